@@ -1,0 +1,28 @@
+# Notes
+
+## Open questions about the spec
+- **Which stage pays for a cycle that spans several?** Each pays for what its own readings added: a
+  stage's wear is the cable's wear at the stage's end, less its wear at the stage's start. So later
+  readings never move wear into or out of an earlier stage.
+- **What does an unfinished cycle cost?** Each swing that isn't paired yet costs half a cycle, as in
+  ASTM E1049. Leaving those out would hide the largest swings.
+- **How is the table read between its rows?** A cycle is charged at the next size up, with no
+  interpolation, and with no correction for the mean tension. A cycle that's larger than the last
+  row is charged at that row, and makes the wear incomplete.
+- **Does unmonitored time taint other stages?** It taints the cable's total, its own stage and every
+  later stage, since those inherit its unfinished cycles. A stage that ended before it stays
+  complete. Time before a gauge's first reading taints only the total and the stages that it's in.
+- **Is a silent gauge a missing batch?** No. If batch numbers follow on but the readings are far
+  apart, cycles are counted across the silence, and the wear is incomplete.
+- **Can bad readings be withdrawn?** Not today. A saved batch is evidence between two parties, and
+  the spec doesn't say who could overrule it.
+
+## Rules that must always hold
+1. My cycle counts are the same however the gauge split its readings, and whichever batch came
+   first.
+2. No cycle is counted across a batch that hasn't arrived.
+3. If a cable went unmonitored, I'm never told that its wear is complete.
+4. A batch that was acknowledged is never lost, changed or counted twice.
+5. Wear is never less than the engineers' table says, and none is lost or charged to two stages.
+6. Only a bridge's own people read its data, only its engineers change its tables and stages, and
+   only a cable's own gauge adds to its readings.
