@@ -25,4 +25,4 @@
 4. A batch that was acknowledged is never lost, changed or counted twice.
 5. Wear is never less than the engineers' table says, and none is lost or charged to two stages.
 6. Only a bridge's own people read its data, only its engineers change its tables and stages, and
-   only a cable's own gauge adds to its readings.
+   only a cable's own gauge adds to its readings. The server's admin is an engineer on every bridge.

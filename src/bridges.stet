@@ -1,20 +1,92 @@
-// The routes for bridges.
+// The routes for bridges, and for the people who work on each.
+import error
 import json { Json }
-import server/http { Created, Reply, Request, Response, Staff }
+import server/http { Created, Reply, Request, Response, SignedIn, Staff }
 import server/private_rows { Private }
 import server/verbs { Verbs }
-import ./state { Bridge, database, Title }
+import ./access
+import ./state { admin_role, Bridge, database, Role, Title }
 
-pub fn add_routes(edit router: http.Router<Text>) { router.write("POST /bridges", create) }
+pub fn add_routes(edit router: http.Router<Text>) {
+  router.write("POST /bridges", create)
+  router.read("GET /bridges", list)
+  router.read("GET /bridges/:bridge/people", list_people)
+  router.write("PUT /bridges/:bridge/people/:name", set_role)
+  router.write("DELETE /bridges/:bridge/people/:name", remove_person)
+}
 
 data NewBridge is Json { name: Title }
-data BridgeReply is Json { id: Text, name: Text }
+data BridgeReply is Json { id: Text, name: Text, role: Role }
+data BridgeList is Json { bridges: List<BridgeReply> }
 
 // Anyone may sign up, so leaving this to an admin is what keeps strangers from storing data.
 fn create(caller: Staff<Text>, request: Request, new: NewBridge) -> Response {
   database.write(request, caller, (state, tx) => {
     id = tx.new_id()
     state.bridges.insert(id, Private(id, Bridge { name: new.name }))
-    Created(BridgeReply { id, name: new.name }).respond()
+    Created(BridgeReply { id, name: new.name, role: :engineer }).respond()
+  })
+}
+
+fn list(caller: SignedIn<Text>, request: Request) -> BridgeList {
+  database.read(request, state => {
+    ids = if caller.role >= admin_role {
+      state.bridges.all().keys()
+    } else {
+      state.roles.all_with_key(it => it.member, caller.id).keys().map(key => key.0)
+    }
+
+    bridges = ids.map(id => {
+      viewer = access.viewer_for(state, caller, id)
+      stored = state.bridges.get(id) else panic("a viewer's bridge exists")
+      BridgeReply { id, name: viewer.open(stored).name, role: viewer.role }
+    })
+
+    BridgeList { bridges }
+  })
+}
+
+data NewRole is Json { role: Role }
+data Person is Json { name: Text, role: Role }
+data People is Json { people: List<Person> }
+
+fn list_people(caller: SignedIn<Text>, request: Request, bridge: Str) -> People {
+  roles = database.read(request, state => {
+    viewer = access.viewer_for(state, caller, bridge)
+    state.roles.all().under(viewer.bridge()).to_list()
+  })
+
+  members = database.members()
+  people = roles.map((((_, id), role)) => {
+    member = members.get(id) else panic("accounts are never removed")
+    Person { name: member.name, role }
+  })
+
+  People { people: people.sorted_by(person => person.name) }
+}
+
+fn set_role(
+  caller: SignedIn<Text>,
+  request: Request,
+  bridge: Str,
+  name: Str,
+  new: NewRole,
+) -> Response {
+  database.write(request, caller, (state, tx) => {
+    _ = access.engineer_for(state, tx, bridge)
+    member = error.found(tx.members.by_name(name))
+    state.roles.put((bridge, member.id), new.role)
+    http.json_of(200, Person { name: member.name, role: new.role })
+  })
+}
+
+fn remove_person(caller: SignedIn<Text>, request: Request, bridge: Str, name: Str) -> Response {
+  database.write(request, caller, (state, tx) => {
+    _ = access.engineer_for(state, tx, bridge)
+    member = error.found(tx.members.by_name(name))
+    if not state.roles.has((bridge, member.id)) { fail error.not_found() }
+    state.roles.remove((bridge, member.id))
+    tx.withhold_stored_responses(member.id)
+    http.empty(204)
   })
 }

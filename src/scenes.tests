@@ -14,3 +14,23 @@ pub fn log_in(name: Str) -> TestClient {
   as_user(name)
     .with_login(anonymous().post("/login", "name={name}&password={name}+password", :form))
 }
+
+// A bridge, with the path of its routes and someone in each role.
+pub data Site { path: Text, engineer: TestClient, contractor: TestClient, owner: TestClient }
+
+// Signs someone up, and has `by` give them a role on the bridge at `path`.
+pub fn enlist(by: TestClient, path: Str, name: Str, role: Str) -> TestClient {
+  person = sign_up(name)
+  expect by.put("{path}/people/{name}", "\{\"role\":\"{role}\"}").status() == 200
+  person
+}
+
+// The engineer is called `name`.
+pub fn new_site(name: Str) -> Site {
+  admin = log_in("root")
+  id = admin.post("/bridges", "\{\"name\":\"{name} bridge\"}").text_at("id")
+  path = "/bridges/{id}"
+  engineer = enlist(admin, path, name, "engineer")
+  contractor = enlist(engineer, path, "{name}-contractor", "contractor")
+  Site { path, engineer, contractor, owner: enlist(engineer, path, "{name}-owner", "owner") }
+}

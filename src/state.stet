@@ -1,4 +1,5 @@
 // The stored data, and the rules that every change to it has to pass.
+import json { Json }
 import server/private_rows { Private }
 import server/saved_state { Tx }
 import server/store
@@ -8,21 +9,50 @@ pub const admin_role = 1
 pub type Title = Text where 1 <= it.char_count() <= 200
 pub data Bridge { name: Title }
 
-// A `Private` row's owner is its bridge's id.
-pub type State { pub bridges: store.Table<Text, Private<Bridge>> = store.Table() }
+pub type Role = engineer | contractor | owner
+pub Role is Json
+
+pub data RoleIndexes { member: store.Index<Text> }
+
+pub RoleIndexes is store.Indexes<(Text, Text), Role> {
+  fn add_keys(edit self, key: (Text, Text), _role: Role) { @member.add(key.1) }
+}
+
+// Every key begins with a bridge's id, which is also the owner of a `Private` row.
+pub type State {
+  pub bridges: store.Table<Text, Private<Bridge>> = store.Table(),
+
+  // By bridge and member.
+  pub roles: store.Table<(Text, Text), Role, store.InMemory, RoleIndexes> = store.Table(),
+}
 
 pub State is store.Tables
 
 pub const database = saved_state.Database<State>.new()
+
+// An admin is an engineer on every bridge, so that no bridge is ever left without one.
+pub fn State.role_of(self, member: Str, server_role: Int, bridge: Str) -> Role? {
+  if not @bridges.has(bridge) { return none }
+  if server_role >= admin_role { :engineer } else { @roles.get((bridge, member)) }
+}
+
+pub fn State.is_engineer(self, tx: Tx, bridge: Str) -> Bool {
+  @role_of(tx.user_id, tx.role, bridge) == :engineer
+}
 
 pub State is saved_state.Stored {
   keeps_members = true
 
   fn rules(before: State, after: State, edit tx: Tx) {
     // A new table won't compile until it's listed here.
-    State { bridges } = after
+    State { bridges, roles } = after
 
     by_admin = bridges.all_changes(before.bridges, (_, _, _) => tx.role >= admin_role)
     tx.guard_rule("only an admin adds a bridge", by_admin)
+
+    by_engineer =
+      roles.all_changes(before.roles, ((bridge, _), _, _) => before.is_engineer(tx, bridge))
+    kept_by_engineer = tx.keeps_rule("only its engineers change a bridge", by_engineer)
+    proved require kept_by_engineer
   }
 }

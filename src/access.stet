@@ -1,0 +1,39 @@
+// Who may do what. Handlers look inside rows only through these functions.
+import error
+import server/http
+import server/private_rows { Private, Reader }
+import server/saved_state { Tx }
+import ./state { Role, State }
+
+// Someone who may read one bridge's rows.
+pub check Viewer { reader: Reader, pub readonly role: Role }
+
+// To anyone else, the bridge doesn't exist.
+pub fn viewer_for(state: State, caller: http.SignedIn<Text>, bridge: Str) -> Viewer {
+  claim if succeeds {
+    result.reader.owner == bridge and state.role_of(caller.id, caller.role, bridge) is not none
+  }
+
+  role = error.found(state.role_of(caller.id, caller.role, bridge))
+  Viewer { reader: private_rows.read_as(bridge), role }
+}
+
+// Begins each change that a person makes to a bridge.
+pub fn engineer_for(state: State, tx: Tx, bridge: Str) -> Viewer {
+  claim if succeeds {
+    result.reader.owner == bridge and state.is_engineer(tx, bridge)
+  }
+
+  role = error.found(state.role_of(tx.user_id, tx.role, bridge))
+  if role is not :engineer {
+    fail error.forbidden("only an engineer may", code: "not_engineer")
+  }
+
+  Viewer { reader: private_rows.read_as(bridge), role }
+}
+
+pub fn Viewer.bridge(self) -> Str { @reader.owner }
+
+pub fn Viewer.open<T>(self, stored: Private<T>) -> read T {
+  stored.read(@reader) else panic("a row under a bridge's key belongs to that bridge")
+}

@@ -1,0 +1,28 @@
+// These tests break each rule in `State.rules` on purpose. The routes never do, so nothing else
+// would notice if a rule were weakened or removed.
+
+// Returns whether the rules let `user_id` make this edit to the bridge "b", where Ann is the
+// engineer and Bo is the contractor.
+fn is_allowed(user_id: Str, make_edit: fn(edit State)) -> Bool {
+  var before = State {}
+  before.bridges.put("b", Private("b", Bridge { name: "Narrows" }))
+  before.roles.put(("b", "ann"), :engineer)
+  before.roles.put(("b", "bo"), :contractor)
+
+  var after = copy before, tx = saved_state.fake_tx(user_id, Moment.epoch())
+  make_edit(edit after)
+  saved_state.run_rules(before, after, edit tx)
+  tx.broken_rule is none
+}
+
+fn is_only_for_engineers(make_edit: fn(edit State)) -> Bool {
+  is_allowed("ann", make_edit) and not is_allowed("bo", make_edit) and not is_allowed("", make_edit)
+}
+
+test "only an admin adds a bridge" {
+  expect not is_allowed("ann", state => state.bridges.put("c", Private("c", Bridge { name: "C" })))
+}
+
+test "only its engineers change a bridge" {
+  expect is_only_for_engineers(state => state.roles.put(("b", "bo"), :engineer))
+}
