@@ -1,4 +1,5 @@
 // Rainflow counting, by the four-point method. It gives the same counts as ASTM E1049.
+part proofs/rainflow
 
 // A cable's tension, in tenths of a kilonewton. A slack cable's gauge may read below zero.
 pub type Load = Int where -1_000_000 <= it <= 1_000_000
@@ -14,7 +15,18 @@ pub type Tally {
 }
 
 pub fn Tally.add(edit self, load: Load) {
+  claim @open == open_after(old @open, load)
+  claim every size: Int {
+    @closed_of(size) == (old self).closed_of(size) + closed_by(old @open, load, size)
+  }
+
   while @open.last() is some(tip) {
+    invariant open_after(@open, load) == open_after(old @open, load)
+    invariant every size: Int {
+      @closed_of(size) + closed_by(@open, load, size)
+        == (old self).closed_of(size) + closed_by(old @open, load, size)
+    }
+
     count = @open.size
     if load == tip { return }
     if count >= 2 and is_between(@open[count - 2], tip, load) {
@@ -24,7 +36,7 @@ pub fn Tally.add(edit self, load: Load) {
         and is_between(@open[count - 3], @open[count - 2], load)
         and is_between(@open[count - 3], tip, load) {
       // The last swing is nested in a larger one, which makes it a whole cycle.
-      @closed.increment((tip - @open[count - 2]).abs())
+      @closed.get_or_insert((tip - @open[count - 2]).abs(), 0) += 1
       @open.truncate(count - 2)
     } else {
       break
@@ -37,13 +49,47 @@ pub fn Tally.add(edit self, load: Load) {
 // Adds the loads that `later` counted, without needing them. Its whole cycles stay as they are,
 // whatever came before, so only its open peaks and valleys have to be counted again.
 pub fn Tally.append(edit self, later: Tally) {
-  for load in later.open { @add(load) }
-  for size, count in later.closed { @closed.get_or_insert(size, 0) += count }
+  // Wherever the loads were split, the result is the count of them all.
+  claim every first: List<Load>, second: List<Load> {
+    if (old self).counts(first) and later.counts(second) { @counts(first + second) }
+  } by {
+    joining_is_exact(first, second)
+  }
+
+  @add_all(later.open)
+  @add_closed(later.closed)
+}
+
+fn Tally.add_all(edit self, loads: [Load]) {
+  claim @open == open_after_all(old @open, loads)
+  claim every size: Int {
+    @closed_of(size) == (old self).closed_of(size) + closed_by_all(old @open, loads, size)
+  }
+
+  for at, load in loads {
+    invariant @open == open_after_all(old @open, loads[..at])
+    invariant every size: Int {
+      @closed_of(size) == (old self).closed_of(size) + closed_by_all(old @open, loads[..at], size)
+    }
+
+    @add(load)
+  }
+}
+
+fn Tally.add_closed(edit self, cycles: Map<Int, Int>) {
+  claim @open == old @open
+  claim every size: Int {
+    @closed_of(size) == (old self).closed_of(size) + (cycles.get(size) else 0)
+  }
+
+  for size, count in cycles { @closed.get_or_insert(size, 0) += count }
 }
 
 pub fn count_cycles(loads: [Load]) -> Tally {
+  claim result.counts(loads)
+
   var tally = Tally {}
-  for load in loads { tally.add(load) }
+  tally.add_all(loads)
   tally
 }
 
@@ -51,8 +97,19 @@ pub fn count_cycles(loads: [Load]) -> Tally {
 pub fn Tally.half_cycles(self) -> Map<Int, Int> {
   var halves = Map<Int, Int>()
   for size, count in @closed { halves[size] = 2 * count }
-  for at in 1..@open.size { halves.increment((@open[at] - @open[at - 1]).abs()) }
+  for at in 1..@open.size {
+    halves.get_or_insert((@open[at] - @open[at - 1]).abs(), 0) += 1
+  }
+
   halves
 }
 
 fn is_between(from: Load, load: Load, to: Load) -> Bool { from <= load <= to or from >= load >= to }
+
+// Whether this is the count of those loads, taken one at a time. Any loads have just one count.
+pub spec fn Tally.counts(self, loads: [Int]) -> Bool {
+  @open == open_after_all([], loads)
+    and every size: Int { @closed_of(size) == closed_by_all([], loads, size) }
+}
+
+spec fn Tally.closed_of(self, size: Int) -> Int { @closed.get(size) else 0 }
