@@ -1,0 +1,93 @@
+// The engineers' table of how many cycles of each size a cable can endure, and the wear that
+// follows from it by Miner's rule: a cycle that can be endured n times uses 1/n of the cable's
+// life.
+import json { Json }
+
+// A cable's whole life, in the units that wear is counted in. With whole units, totals are exact.
+pub const whole_life = 1_000_000_000_000_000_000
+
+pub type Kilonewtons = Decimal(1)
+pub type Range = Kilonewtons where 0 <= it <= 200_000
+pub type CycleLimit = Int where 1 <= it <= 1_000_000_000_000_000
+
+// The cable endures `cycles` cycles of up to `range_kn`, from valley to peak.
+pub data Row { range_kn: Range, cycles: CycleLimit }
+
+pub data Table { harmless_up_to_kn: Range = 0, rows: List<Row> }
+  where 1 <= rows.size <= 200, "must have 1 to 200 rows",
+    harmless_up_to_kn < rows[0].range_kn, "must have only rows above harmless_up_to_kn",
+    is_in_order(rows), "must have rising ranges, and no more cycles for a larger range"
+
+pub Table is Json
+
+fn is_in_order(rows: [Row]) -> Bool {
+  claim result == every late in 0..rows.size {
+    every early in 0..late { rows[early].comes_before(rows[late]) }
+  }
+
+  for at in 1..rows.size {
+    if not rows[at - 1].comes_before(rows[at]) { return false }
+  }
+
+  true
+}
+
+fn Row.comes_before(self, next: Row) -> Bool {
+  @range_kn < next.range_kn and @cycles >= next.cycles
+}
+
+// Where a cycle falls in a table.
+type Band = harmless | row(Size) | beyond
+
+// A size is in tenths of a kilonewton, as rainflow counts it.
+fn Table.band(self, size: Int) -> Band {
+  if size <= @harmless_up_to_kn.units { return :harmless }
+  if @rows.find_where(row => size <= row.range_kn.units) is some(at) { :row(at) } else { :beyond }
+}
+
+pub fn Table.half_cycle_wear(self, size: Int) -> Int {
+  claim (result == 0) == (size <= @harmless_up_to_kn.units)
+
+  // As many cycles as a row allows, of its size or larger, always use up the whole life.
+  claim every row in @rows {
+    if size >= row.range_kn.units { 2 * row.cycles * result >= whole_life }
+  }
+
+  // Between two rows, the larger one applies.
+  claim every at in 1..@rows.size {
+    if size > @rows[at - 1].range_kn.units { 2 * @rows[at].cycles * result >= whole_life }
+  }
+
+  // Rounding up adds less than one unit.
+  claim every row in @rows {
+    if size <= row.range_kn.units { 2 * row.cycles * (result - 1) < whole_life }
+  }
+
+  limit = match @band(size) {
+    :harmless => return 0
+    :row(at) => @rows[at].cycles
+    :beyond => @rows[@rows.size - 1].cycles
+  }
+
+  whole_life.ceil_div(2 * limit)
+}
+
+// What some cycles come to. All the counts are of half cycles.
+pub data Rating { wear: i128 = 0, harmless: Int = 0, by_row: List<Int>, beyond: Int = 0 }
+
+pub fn Rating.half_cycles(self) -> Int { @harmless + @by_row.sum() + @beyond }
+
+// `half_cycles` has how many there were of each size.
+pub fn Table.rate(self, half_cycles: Map<Int, Int>) -> Rating {
+  var rating = Rating { by_row: List.filled(@rows.size, 0) }
+  for size, count in half_cycles {
+    rating.wear += i128(count) * i128(@half_cycle_wear(size))
+    match @band(size) {
+      :harmless => rating.harmless += count
+      :row(at) => rating.by_row[at] += count
+      :beyond => rating.beyond += count
+    }
+  }
+
+  rating
+}
