@@ -3,7 +3,7 @@ import error
 import server/http
 import server/private_rows { Private, Reader }
 import server/saved_state { Tx }
-import ./state { Role, State }
+import ./state { Cable, Role, State }
 
 // Someone who may read one bridge's rows.
 pub check Viewer { reader: Reader, pub readonly role: Role }
@@ -36,4 +36,12 @@ pub fn Viewer.bridge(self) -> Str { @reader.owner }
 
 pub fn Viewer.open<T>(self, stored: Private<T>) -> read T {
   stored.read(@reader) else panic("a row under a bridge's key belongs to that bridge")
+}
+
+// One cable, for someone who may read its rows.
+pub check OpenCable { reader: Reader, pub readonly name: Text, pub readonly settings: Cable }
+
+pub fn Viewer.cable(self, state: State, name: Str) -> OpenCable {
+  stored = error.found(state.cables.get((@bridge(), name)))
+  OpenCable { reader: @reader, name, settings: @open(stored) }
 }

@@ -3,7 +3,9 @@
 
 fn peaks_and_valleys(loads: [Int]) -> List<Int> {
   var distinct = List<Int>()
-  for load in loads { if distinct.last() != load { distinct.push(load) } }
+  for load in loads {
+    if distinct.last() != load { distinct.push(load) }
+  }
 
   var turns = List<Int>()
   for at, load in distinct {

@@ -13,6 +13,7 @@ import server/saved_state
 import ./access
 import ./accounts
 import ./bridges
+import ./cables
 import ./state { admin_role, database }
 
 // A bridge's rows can only be read through access.stet, whose claims say for whom.
@@ -21,6 +22,7 @@ claim never uses private_rows.read_as except [access.viewer_for, access.engineer
 fn add_routes(edit router: http.Router<Text>) {
   accounts.add_routes(edit router)
   bridges.add_routes(edit router)
+  cables.add_routes(edit router)
   router.health("/healthz", () => true)
 }
 
@@ -32,7 +34,11 @@ pub fn main() {
   system.private_file_modes()  // so that this machine's other users can't read what it saves
   host = settings.host("HOST") else "127.0.0.1"
   port = settings.port("PORT") else 8080
-  http_config = http.Config { max_body: 65_536, staff_role: admin_role, logged_params: ["bridge"] }
+  http_config = http.Config {
+    max_body: 65_536,
+    staff_role: admin_role,
+    logged_params: ["bridge", "cable"],
+  }
 
   // Check the settings first, since opening the data may upgrade it, and that can't be undone.
   http_config.validate(host)

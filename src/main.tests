@@ -3,11 +3,13 @@
 import server/access_test { Customer }
 import server/request_search
 import server/scenarios
-import ./scenes { enlist, log_in, new_site, with_server }
+import ./scenes { enlist, log_in, new_site, sample_table, with_server }
 
 fn set_up_customer(name: Str) -> Customer {
   site = new_site(name)
   spare = enlist(site.engineer, site.path, "{name}-spare", "engineer")
+  cable = site.add_cable("{name}-cable")
+  _ = site.engineer.put("{cable}/endurance", sample_table)
   session = log_in(name)
   writes = "POST PUT DELETE /bridges/*"
   Customer {

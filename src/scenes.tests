@@ -34,3 +34,17 @@ pub fn new_site(name: Str) -> Site {
   contractor = enlist(engineer, path, "{name}-contractor", "contractor")
   Site { path, engineer, contractor, owner: enlist(engineer, path, "{name}-owner", "owner") }
 }
+
+// Half a cycle of up to 10 kN costs 0.0005 of the cable's life, and one of up to 100 kN costs
+// 0.005.
+pub const sample_table = `{"rows":[{"range_kn":10,"cycles":1000},{"range_kn":100,"cycles":100}]}`
+
+pub fn cable_json(name: Str) -> Text {
+  "\{\"name\":\"{name}\",\"max_gap_ms\":1000,\"endurance\":{sample_table}}"
+}
+
+// Returns the cable's path.
+pub fn Site.add_cable(self, name: Str) -> Text {
+  expect @engineer.post("{@path}/cables", cable_json(name)).status() == 201
+  "{@path}/cables/{name}"
+}

@@ -3,6 +3,7 @@ import json { Json }
 import server/private_rows { Private }
 import server/saved_state { Tx }
 import server/store
+import ./endurance
 
 pub const admin_role = 1
 
@@ -18,12 +19,20 @@ pub RoleIndexes is store.Indexes<(Text, Text), Role> {
   fn add_keys(edit self, key: (Text, Text), _role: Role) { @member.add(key.1) }
 }
 
+pub type GapMs = Int where 1 <= it <= 86_400_000
+
+// The time between two readings counts as monitored if it's no more than `max_gap_ms`.
+pub data Cable { max_gap_ms: GapMs, endurance: endurance.Table }
+
 // Every key begins with a bridge's id, which is also the owner of a `Private` row.
 pub type State {
   pub bridges: store.Table<Text, Private<Bridge>> = store.Table(),
 
   // By bridge and member.
   pub roles: store.Table<(Text, Text), Role, store.InMemory, RoleIndexes> = store.Table(),
+
+  // By bridge and name.
+  pub cables: store.Table<(Text, Text), Private<Cable>> = store.Table(),
 }
 
 pub State is store.Tables
@@ -45,13 +54,15 @@ pub State is saved_state.Stored {
 
   fn rules(before: State, after: State, edit tx: Tx) {
     // A new table won't compile until it's listed here.
-    State { bridges, roles } = after
+    State { bridges, roles, cables } = after
 
     by_admin = bridges.all_changes(before.bridges, (_, _, _) => tx.role >= admin_role)
     tx.guard_rule("only an admin adds a bridge", by_admin)
 
-    by_engineer =
-      roles.all_changes(before.roles, ((bridge, _), _, _) => before.is_engineer(tx, bridge))
+    by_engineer = roles.all_changes(
+      before.roles,
+      ((bridge, _), _, _) => before.is_engineer(tx, bridge),
+    ) and cables.all_changes(before.cables, ((bridge, _), _, _) => before.is_engineer(tx, bridge))
     kept_by_engineer = tx.keeps_rule("only its engineers change a bridge", by_engineer)
     proved require kept_by_engineer
   }

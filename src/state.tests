@@ -25,4 +25,8 @@ test "only an admin adds a bridge" {
 
 test "only its engineers change a bridge" {
   expect is_only_for_engineers(state => state.roles.put(("b", "bo"), :engineer))
+
+  limits = endurance.Table { rows: [endurance.Row { range_kn: 1, cycles: 1 }] }
+  cable = Private("b", Cable { max_gap_ms: 1, endurance: limits })
+  expect is_only_for_engineers(state => state.cables.put(("b", "N1"), cable))
 }
