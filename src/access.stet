@@ -3,6 +3,7 @@ import error
 import server/http
 import server/private_rows { Private, Reader }
 import server/saved_state { Tx }
+import ./schedule { Schedule }
 import ./state { Cable, Role, State }
 
 // Someone who may read one bridge's rows.
@@ -36,6 +37,10 @@ pub fn Viewer.bridge(self) -> Str { @reader.owner }
 
 pub fn Viewer.open<T>(self, stored: Private<T>) -> read T {
   stored.read(@reader) else panic("a row under a bridge's key belongs to that bridge")
+}
+
+pub fn Viewer.schedule(self, state: State) -> Schedule {
+  if state.schedules.get(@bridge()) is some(stored) { @open(stored) } else { Schedule() }
 }
 
 // One cable, for someone who may read its rows.

@@ -14,6 +14,7 @@ import ./access
 import ./accounts
 import ./bridges
 import ./cables
+import ./stages
 import ./state { admin_role, database }
 
 // A bridge's rows can only be read through access.stet, whose claims say for whom.
@@ -23,6 +24,7 @@ fn add_routes(edit router: http.Router<Text>) {
   accounts.add_routes(edit router)
   bridges.add_routes(edit router)
   cables.add_routes(edit router)
+  stages.add_routes(edit router)
   router.health("/healthz", () => true)
 }
 
@@ -37,7 +39,7 @@ pub fn main() {
   http_config = http.Config {
     max_body: 65_536,
     staff_role: admin_role,
-    logged_params: ["bridge", "cable"],
+    logged_params: ["bridge", "cable", "stage"],
   }
 
   // Check the settings first, since opening the data may upgrade it, and that can't be undone.

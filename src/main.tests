@@ -10,6 +10,7 @@ fn set_up_customer(name: Str) -> Customer {
   spare = enlist(site.engineer, site.path, "{name}-spare", "engineer")
   cable = site.add_cable("{name}-cable")
   _ = site.engineer.put("{cable}/endurance", sample_table)
+  _ = site.put_stage("{name}-stage", 0, 60)
   session = log_in(name)
   writes = "POST PUT DELETE /bridges/*"
   Customer {

@@ -1,5 +1,5 @@
 // Helpers for tests that run the real server on a simulated network, disk and clock.
-import server/scenarios { TestClient, anonymous, as_user }
+import server/scenarios { Reply, TestClient, anonymous, as_user }
 import ./main
 
 pub fn with_server(scene: fn()) {
@@ -47,4 +47,12 @@ pub fn cable_json(name: Str) -> Text {
 pub fn Site.add_cable(self, name: Str) -> Text {
   expect @engineer.post("{@path}/cables", cable_json(name)).status() == 201
   "{@path}/cables/{name}"
+}
+
+// The time that many seconds into the day on which a scene starts, at 09:00.
+pub fn second(count: Int) -> Moment { Moment.from_seconds(1_803_859_200 + count) }
+
+pub fn Site.put_stage(self, name: Str, from: Int, to: Int?) -> Reply {
+  end = if to is some(seconds) { "\"{second(seconds)}\"" } else { "null" }
+  @engineer.put("{@path}/stages/{name}", "\{\"starts_at\":\"{second(from)}\",\"ends_at\":{end}}")
 }

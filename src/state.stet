@@ -4,6 +4,7 @@ import server/private_rows { Private }
 import server/saved_state { Tx }
 import server/store
 import ./endurance
+import ./schedule { Schedule }
 
 pub const admin_role = 1
 
@@ -27,6 +28,7 @@ pub data Cable { max_gap_ms: GapMs, endurance: endurance.Table }
 // Every key begins with a bridge's id, which is also the owner of a `Private` row.
 pub type State {
   pub bridges: store.Table<Text, Private<Bridge>> = store.Table(),
+  pub schedules: store.Table<Text, Private<Schedule>> = store.Table(),
 
   // By bridge and member.
   pub roles: store.Table<(Text, Text), Role, store.InMemory, RoleIndexes> = store.Table(),
@@ -54,7 +56,7 @@ pub State is saved_state.Stored {
 
   fn rules(before: State, after: State, edit tx: Tx) {
     // A new table won't compile until it's listed here.
-    State { bridges, roles, cables } = after
+    State { bridges, schedules, roles, cables } = after
 
     by_admin = bridges.all_changes(before.bridges, (_, _, _) => tx.role >= admin_role)
     tx.guard_rule("only an admin adds a bridge", by_admin)
@@ -62,7 +64,9 @@ pub State is saved_state.Stored {
     by_engineer = roles.all_changes(
       before.roles,
       ((bridge, _), _, _) => before.is_engineer(tx, bridge),
-    ) and cables.all_changes(before.cables, ((bridge, _), _, _) => before.is_engineer(tx, bridge))
+    )
+      and cables.all_changes(before.cables, ((bridge, _), _, _) => before.is_engineer(tx, bridge))
+      and schedules.all_changes(before.schedules, (bridge, _, _) => before.is_engineer(tx, bridge))
     kept_by_engineer = tx.keeps_rule("only its engineers change a bridge", by_engineer)
     proved require kept_by_engineer
   }

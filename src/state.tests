@@ -25,6 +25,7 @@ test "only an admin adds a bridge" {
 
 test "only its engineers change a bridge" {
   expect is_only_for_engineers(state => state.roles.put(("b", "bo"), :engineer))
+  expect is_only_for_engineers(state => state.schedules.put("b", Private("b", Schedule())))
 
   limits = endurance.Table { rows: [endurance.Row { range_kn: 1, cycles: 1 }] }
   cable = Private("b", Cable { max_gap_ms: 1, endurance: limits })

@@ -1,0 +1,65 @@
+// The routes for a bridge's stages of work.
+import error
+import json { Json }
+import server/http { Request, Response, SignedIn }
+import server/private_rows { Private }
+import server/verbs { Verbs }
+import ./access
+import ./name { Name }
+import ./schedule { max_stages, Refusal, Stage }
+import ./state { database }
+
+pub fn add_routes(edit router: http.Router<Text>) {
+  router.read("GET /bridges/:bridge/stages", list)
+  router.write("PUT /bridges/:bridge/stages/:stage", put)
+  router.write("DELETE /bridges/:bridge/stages/:stage", delete)
+}
+
+data Times is Json { starts_at: Moment, ends_at: Moment? }
+data StageReply { name: Text, starts_at: Moment, ends_at: Moment? }
+StageReply is Json { writes_null = true }
+data StageList is Json { stages: List<StageReply> }
+
+fn reply_for(stage: Stage) -> StageReply {
+  StageReply { name: stage.name, starts_at: stage.starts_at, ends_at: stage.ends_at }
+}
+
+fn list(caller: SignedIn<Text>, request: Request, bridge: Str) -> StageList {
+  database.read(request, state => {
+    schedule = access.viewer_for(state, caller, bridge).schedule(state)
+    StageList { stages: schedule.stages.map(reply_for) }
+  })
+}
+
+fn put(
+  caller: SignedIn<Text>,
+  request: Request,
+  bridge: Str,
+  stage: Name,
+  times: Times,
+) -> Response {
+  database.write(request, caller, (state, tx) => {
+    var schedule = access.engineer_for(state, tx, bridge).schedule(state)
+    new = Stage { name: stage, starts_at: times.starts_at, ends_at: times.ends_at }
+    schedule.put(new) catch refusal { fail error_for(refusal) }
+    state.schedules.put(bridge, Private(bridge, schedule))
+    http.json_of(200, reply_for(new))
+  })
+}
+
+fn error_for(refusal: Refusal) -> error.Error {
+  match refusal {
+    :ends_too_soon => error.bad_request("a stage has to end after it starts", code: "ends_too_soon")
+    :overlaps => error.conflict("the stage overlaps another", code: "stages_overlap")
+    :too_many => error.conflict("a bridge has at most {max_stages} stages", code: "too_many_stages")
+  }
+}
+
+fn delete(caller: SignedIn<Text>, request: Request, bridge: Str, stage: Str) -> Response {
+  database.write(request, caller, (state, tx) => {
+    var schedule = access.engineer_for(state, tx, bridge).schedule(state)
+    if not schedule.remove(stage) { fail error.not_found() }
+    state.schedules.put(bridge, Private(bridge, schedule))
+    http.empty(204)
+  })
+}
