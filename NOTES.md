@@ -26,3 +26,7 @@
 5. Wear is never less than the engineers' table says, and none is lost or charged to two stages.
 6. Only a bridge's own people read its data, only its engineers change its tables and stages, and
    only a cable's own gauge adds to its readings. The server's admin is an engineer on every bridge.
+
+## Other rules
+- A gauge's key belongs to its cable, and keeps working after the engineer who made it leaves.
+- A cable's name and `max_gap_ms` never change, and a cable is never removed.

@@ -35,9 +35,7 @@ pub fn engineer_for(state: State, tx: Tx, bridge: Str) -> Viewer {
 
 pub fn Viewer.bridge(self) -> Str { @reader.owner }
 
-pub fn Viewer.open<T>(self, stored: Private<T>) -> read T {
-  stored.read(@reader) else panic("a row under a bridge's key belongs to that bridge")
-}
+pub fn Viewer.open<T>(self, stored: Private<T>) -> read T { open_with(@reader, stored) }
 
 pub fn Viewer.schedule(self, state: State) -> Schedule {
   if state.schedules.get(@bridge()) is some(stored) { @open(stored) } else { Schedule() }
@@ -49,4 +47,28 @@ pub check OpenCable { reader: Reader, pub readonly name: Text, pub readonly sett
 pub fn Viewer.cable(self, state: State, name: Str) -> OpenCable {
   stored = error.found(state.cables.get((@bridge(), name)))
   OpenCable { reader: @reader, name, settings: @open(stored) }
+}
+
+// A gauge reaches only the cable that its key was made for.
+pub fn gauged_cable(state: State, tx: Tx, bridge: Str, name: Str) -> OpenCable {
+  claim if succeeds {
+    result.reader.owner == bridge and result.name == name and state.is_gauge(tx, bridge, name)
+  }
+
+  if not state.is_gauge(tx, bridge, name) { fail error.not_found() }
+  reader = private_rows.read_as(bridge)
+  stored = state.cables.get((bridge, name)) else panic("cables are never removed")
+  OpenCable { reader, name, settings: open_with(reader, stored) }
+}
+
+pub fn OpenCable.bridge(self) -> Str { @reader.owner }
+
+pub fn OpenCable.key(self) -> (Text, Text) { (@bridge(), @name) }
+
+pub fn OpenCable.batch_key(self, number: Int) -> (Text, Text, Int) { (@bridge(), @name, number) }
+
+pub fn OpenCable.open<T>(self, stored: Private<T>) -> read T { open_with(@reader, stored) }
+
+fn open_with<T>(reader: Reader, stored: Private<T>) -> read T {
+  stored.read(reader) else panic("a row under a bridge's key belongs to that bridge")
 }

@@ -4,10 +4,11 @@ import json { Json }
 import server/http { Created, Reply, Request, Response, SignedIn }
 import server/private_rows { Private }
 import server/verbs { Verbs }
-import ./access
+import ./access { OpenCable }
 import ./endurance
+import ./history
 import ./name { Name }
-import ./state { Cable, database, GapMs }
+import ./state { Cable, database, GapMs, State }
 
 const max_cables = 1000
 
@@ -19,16 +20,22 @@ pub fn add_routes(edit router: http.Router<Text>) {
 }
 
 data NewCable is Json { name: Name, max_gap_ms: GapMs, endurance: endurance.Table }
-data CableReply is Json { name: Text, max_gap_ms: Int, endurance: endurance.Table }
+data CableReply { name: Text, max_gap_ms: Int, endurance: endurance.Table, last_batch: Int? }
+CableReply is Json { writes_null = true }
 data CableList is Json { cables: List<Text> }
 
-fn reply_for(name: Str, cable: Cable) -> CableReply {
-  CableReply { name, max_gap_ms: cable.max_gap_ms, endurance: cable.endurance }
+fn reply_for(state: State, cable: OpenCable) -> CableReply {
+  CableReply {
+    name: cable.name,
+    max_gap_ms: cable.settings.max_gap_ms,
+    endurance: cable.settings.endurance,
+    last_batch: history.last_number(state, cable),
+  }
 }
 
 fn create(caller: SignedIn<Text>, request: Request, bridge: Str, new: NewCable) -> Response {
   database.write(request, caller, (state, tx) => {
-    _ = access.engineer_for(state, tx, bridge)
+    engineer = access.engineer_for(state, tx, bridge)
     if state.cables.has((bridge, new.name)) {
       fail error.conflict("the bridge has a cable with that name", code: "name_taken")
     }
@@ -39,7 +46,7 @@ fn create(caller: SignedIn<Text>, request: Request, bridge: Str, new: NewCable) 
 
     cable = Cable { max_gap_ms: new.max_gap_ms, endurance: new.endurance }
     state.cables.insert((bridge, new.name), Private(bridge, cable))
-    Created(reply_for(new.name, cable)).respond()
+    Created(reply_for(state, engineer.cable(state, new.name))).respond()
   })
 }
 
@@ -52,7 +59,7 @@ fn list(caller: SignedIn<Text>, request: Request, bridge: Str) -> CableList {
 
 fn show(caller: SignedIn<Text>, request: Request, bridge: Str, cable: Str) -> CableReply {
   database.read(request, state => {
-    reply_for(cable, access.viewer_for(state, caller, bridge).cable(state, cable).settings)
+    reply_for(state, access.viewer_for(state, caller, bridge).cable(state, cable))
   })
 }
 
@@ -64,9 +71,9 @@ fn set_endurance(
   new: endurance.Table,
 ) -> Response {
   database.write(request, caller, (state, tx) => {
-    found = access.engineer_for(state, tx, bridge).cable(state, cable)
-    changed = Cable { ..found.settings, endurance: new }
+    engineer = access.engineer_for(state, tx, bridge)
+    changed = Cable { ..engineer.cable(state, cable).settings, endurance: new }
     state.cables.put((bridge, cable), Private(bridge, changed))
-    http.json_of(200, reply_for(cable, changed))
+    http.json_of(200, reply_for(state, engineer.cable(state, cable)))
   })
 }

@@ -10,21 +10,28 @@ import server/http
 import server/members
 import server/private_rows
 import server/saved_state
+import server/saved_state_disk
 import ./access
 import ./accounts
 import ./bridges
 import ./cables
+import ./gauges
 import ./stages
 import ./state { admin_role, database }
 
 // A bridge's rows can only be read through access.stet, whose claims say for whom.
-claim never uses private_rows.read_as except [access.viewer_for, access.engineer_for]
+claim never uses private_rows.read_as except [
+  access.viewer_for,
+  access.engineer_for,
+  access.gauged_cable,
+]
 
 fn add_routes(edit router: http.Router<Text>) {
   accounts.add_routes(edit router)
   bridges.add_routes(edit router)
   cables.add_routes(edit router)
   stages.add_routes(edit router)
+  gauges.add_routes(edit router)
   router.health("/healthz", () => true)
 }
 
@@ -39,12 +46,12 @@ pub fn main() {
   http_config = http.Config {
     max_body: 65_536,
     staff_role: admin_role,
-    logged_params: ["bridge", "cable", "stage"],
+    logged_params: ["bridge", "cable", "stage", "number"],
   }
 
   // Check the settings first, since opening the data may upgrade it, and that can't be undone.
   http_config.validate(host)
-  with saved_state.Store = database.open() {
+  with saved_state.Store = saved_state_disk.open(database) {
     members.add_admin_from_env("ADMIN_NAME", "ADMIN_PASSWORD", database, role: admin_role)
     cores.each(config.core_count(port), _ => {
       http.serve(

@@ -11,10 +11,12 @@ fn set_up_customer(name: Str) -> Customer {
   cable = site.add_cable("{name}-cable")
   _ = site.engineer.put("{cable}/endurance", sample_table)
   _ = site.put_stage("{name}-stage", 0, 60)
+  gauge = site.new_gauge(cable)
+  _ = gauge.send(1, 0, [name.size, 50, 20])
   session = log_in(name)
   writes = "POST PUT DELETE /bridges/*"
   Customer {
-    people: [site.engineer, site.contractor, site.owner],
+    people: [site.engineer, site.contractor, site.owner, gauge.client],
     staff: [log_in("root")],
     staff_only: ["POST /bridges"],
     refused: [(site.contractor, writes), (site.owner, writes)],

@@ -56,3 +56,18 @@ pub fn Site.put_stage(self, name: Str, from: Int, to: Int?) -> Reply {
   end = if to is some(seconds) { "\"{second(seconds)}\"" } else { "null" }
   @engineer.put("{@path}/stages/{name}", "\{\"starts_at\":\"{second(from)}\",\"ends_at\":{end}}")
 }
+
+// A gauge, and the path of its cable.
+pub data Gauge { client: TestClient, cable: Text }
+
+pub fn Site.new_gauge(self, cable: Str) -> Gauge {
+  reply = @engineer.post("{cable}/gauge-key", "\{}")
+  Gauge { client: as_user("{@engineer.name}-gauge").with_login(reply, token_at: "key"), cable }
+}
+
+// Sends tensions in kilonewtons that were read a second apart, starting at `second(from)`.
+pub fn Gauge.send(self, number: Int, from: Int, tensions: [Int]) -> Reply {
+  readings =
+    List.filled_by(tensions.size, at => "\{\"at\":\"{second(from + at)}\",\"kn\":{tensions[at]}}")
+  @client.put("{@cable}/batches/{number}", "\{\"readings\":[{readings.join(",")}]}")
+}

@@ -3,6 +3,7 @@ import json { Json }
 import server/private_rows { Private }
 import server/saved_state { Tx }
 import server/store
+import ./batch { Batch }
 import ./endurance
 import ./schedule { Schedule }
 
@@ -35,6 +36,12 @@ pub type State {
 
   // By bridge and name.
   pub cables: store.Table<(Text, Text), Private<Cable>> = store.Table(),
+
+  // The id of each gauge's API key, by bridge and cable.
+  pub gauge_keys: store.Table<(Text, Text), Text> = store.Table(),
+
+  // By bridge, cable and number.
+  pub batches: store.Table<(Text, Text, Int), Private<Batch>, store.OnDisk> = store.Table(),
 }
 
 pub State is store.Tables
@@ -51,12 +58,16 @@ pub fn State.is_engineer(self, tx: Tx, bridge: Str) -> Bool {
   @role_of(tx.user_id, tx.role, bridge) == :engineer
 }
 
+pub fn State.is_gauge(self, tx: Tx, bridge: Str, cable: Str) -> Bool {
+  @gauge_keys.get((bridge, cable)) is some(id) and tx.user_id == "key:{id}"
+}
+
 pub State is saved_state.Stored {
   keeps_members = true
 
   fn rules(before: State, after: State, edit tx: Tx) {
     // A new table won't compile until it's listed here.
-    State { bridges, schedules, roles, cables } = after
+    State { bridges, schedules, roles, cables, gauge_keys, batches } = after
 
     by_admin = bridges.all_changes(before.bridges, (_, _, _) => tx.role >= admin_role)
     tx.guard_rule("only an admin adds a bridge", by_admin)
@@ -67,7 +78,22 @@ pub State is saved_state.Stored {
     )
       and cables.all_changes(before.cables, ((bridge, _), _, _) => before.is_engineer(tx, bridge))
       and schedules.all_changes(before.schedules, (bridge, _, _) => before.is_engineer(tx, bridge))
+      and gauge_keys.all_changes(
+        before.gauge_keys,
+        ((bridge, _), _, _) => before.is_engineer(tx, bridge),
+      )
     kept_by_engineer = tx.keeps_rule("only its engineers change a bridge", by_engineer)
     proved require kept_by_engineer
+
+    by_gauge = batches.all_changes(
+      before.batches,
+      ((bridge, cable, _), _, _) => before.is_gauge(tx, bridge, cable),
+    )
+    kept_by_gauge = tx.keeps_rule("only its gauge adds to a cable's readings", by_gauge)
+    proved require kept_by_gauge
+
+    is_final = batches.all_old_rows(before.batches, _ => false)
+    kept_is_final = tx.keeps_rule("a saved batch is never changed or removed", is_final)
+    proved require kept_is_final
   }
 }

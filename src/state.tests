@@ -2,17 +2,23 @@
 // would notice if a rule were weakened or removed.
 
 // Returns whether the rules let `user_id` make this edit to the bridge "b", where Ann is the
-// engineer and Bo is the contractor.
+// engineer and Bo is the contractor. Cable N1 has the key g1, and one batch.
 fn is_allowed(user_id: Str, make_edit: fn(edit State)) -> Bool {
   var before = State {}
   before.bridges.put("b", Private("b", Bridge { name: "Narrows" }))
   before.roles.put(("b", "ann"), :engineer)
   before.roles.put(("b", "bo"), :contractor)
+  before.gauge_keys.put(("b", "N1"), "g1")
+  before.batches.put(("b", "N1", 1), batch_of(5))
 
   var after = copy before, tx = saved_state.fake_tx(user_id, Moment.epoch())
   make_edit(edit after)
   saved_state.run_rules(before, after, edit tx)
   tx.broken_rule is none
+}
+
+fn batch_of(load: u8) -> Private<Batch> {
+  Private("b", Batch { readings: [batch.Reading { at: Moment.epoch(), load }] })
 }
 
 fn is_only_for_engineers(make_edit: fn(edit State)) -> Bool {
@@ -26,8 +32,23 @@ test "only an admin adds a bridge" {
 test "only its engineers change a bridge" {
   expect is_only_for_engineers(state => state.roles.put(("b", "bo"), :engineer))
   expect is_only_for_engineers(state => state.schedules.put("b", Private("b", Schedule())))
+  expect is_only_for_engineers(state => state.gauge_keys.remove(("b", "N1")))
 
   limits = endurance.Table { rows: [endurance.Row { range_kn: 1, cycles: 1 }] }
   cable = Private("b", Cable { max_gap_ms: 1, endurance: limits })
   expect is_only_for_engineers(state => state.cables.put(("b", "N1"), cable))
+}
+
+test "only its gauge adds to a cable's readings" {
+  expect is_allowed("key:g1", state => state.batches.put(("b", "N1", 2), batch_of(6)))
+  expect not is_allowed("key:g1", state => state.batches.put(("b", "N2", 2), batch_of(6)))
+  expect not is_allowed(
+    each("key:g2", "ann"),
+    state => state.batches.put(("b", "N1", 2), batch_of(6)),
+  )
+}
+
+test "a saved batch is never changed or removed" {
+  expect not is_allowed("key:g1", state => state.batches.put(("b", "N1", 1), batch_of(6)))
+  expect not is_allowed("key:g1", state => state.batches.remove(("b", "N1", 1)))
 }
