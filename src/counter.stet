@@ -1,0 +1,118 @@
+// Follows one cable through time, and breaks the count wherever a batch is missing.
+import json { Json }
+import ./batch { Reading }
+import ./endurance { Rating }
+import ./stretch { monitored_between, Stretch }
+
+// The batches `first` to `last`, including both.
+pub data Numbers is Json { first: Int, last: Int }
+
+// Readings from batches that follow on from each other. It may begin or end partway through one.
+pub data Piece { batches: Numbers, stretch: Stretch }
+
+// The earliest reading that has arrived and isn't counted yet.
+pub data Upcoming { batch: Int, at: Moment }
+
+// A cable's totals, from its first reading up to and including the time `at`.
+pub data Snapshot {
+  at: Moment,
+  first_at: Moment?,
+  last_at: Moment?,
+  monitored: Duration,
+  rating: Rating,
+
+  // The batches that haven't arrived, and may hold readings up to `at`.
+  missing: List<Numbers>,
+}
+
+// A cable may have any number of holes, so only the first are listed.
+const max_listed_holes = 100
+
+pub type Counter {
+  max_gap: Duration,
+  first_at: Moment? = none,
+  last_batch: Int = 0,
+  missing: List<Numbers> = [],
+
+  // The readings since the latest missing batch.
+  current: Stretch? = none,
+
+  // What the earlier stretches came to. Their open swings stay half cycles.
+  earlier_half_cycles: Map<Int, Int> = Map(),
+  earlier_monitored: Duration = 0s,
+}
+
+pub fn Counter.new(max_gap: Duration) -> Counter { Counter { max_gap } }
+
+// Pieces have to be added in order.
+pub fn Counter.add(edit self, piece: Piece) {
+  // After a missing batch, the count starts again and the time in between isn't monitored.
+  claim if piece.batches.first > old @last_batch + 1 {
+    identical(@current, some(piece.stretch)) and not @missing.is_empty()
+  }
+
+  // Otherwise, unfinished cycles are carried over.
+  claim every first: List<Reading>, second: List<Reading> {
+    if piece.batches.first <= old @last_batch + 1 and old @current is some(before) {
+      if before.counts(first) and piece.stretch.counts(second) {
+        @current is some(after) and after.counts(first + second)
+      }
+    }
+  }
+
+  if @hole_before(piece.batches.first) is some(hole) {
+    list_hole(edit @missing, hole)
+    @earlier_half_cycles = @half_cycles()
+    @earlier_monitored = @monitored()
+    @current = piece.stretch
+  } else if edit @current is some(current) {
+    current.append(piece.stretch, @max_gap)
+  } else {
+    @current = piece.stretch
+  }
+
+  @first_at = @first_at else piece.stretch.first_at
+  @last_batch = piece.batches.last
+}
+
+// Every reading up to `at` has to have been added, and no later one.
+pub fn Counter.snapshot(
+  self,
+  at: Moment,
+  upcoming: Upcoming?,
+  limits: endurance.Table,
+) -> Snapshot {
+  last_at = @current?.last_at
+  var monitored = @monitored(), missing = copy @missing
+
+  // The time since the last reading depends on what comes next.
+  if last_at != at and upcoming is some(next) {
+    if @hole_before(next.batch) is some(hole) {
+      list_hole(edit missing, hole)
+    } else if last_at is some(last) and monitored_between(last, next.at, @max_gap) > 0s {
+      monitored += at - last
+    }
+  }
+
+  rating = limits.rate(@half_cycles())
+  Snapshot { at, first_at: @first_at, last_at, monitored, rating, missing }
+}
+
+fn Counter.hole_before(self, batch: Int) -> Numbers? {
+  if batch > @last_batch + 1 { Numbers { first: @last_batch + 1, last: batch - 1 } } else { none }
+}
+
+fn list_hole(edit missing: List<Numbers>, hole: Numbers) {
+  if missing.size < max_listed_holes { missing.push(hole) }
+}
+
+fn Counter.monitored(self) -> Duration { @earlier_monitored + (@current?.monitored else 0s) }
+
+fn Counter.half_cycles(self) -> Map<Int, Int> {
+  var halves = copy @earlier_half_cycles
+  if @current is some(current) {
+    for size, count in current.tally.half_cycles() { halves.get_or_insert(size, 0) += count }
+  }
+
+  halves
+}

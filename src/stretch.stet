@@ -1,0 +1,47 @@
+// A summary of readings that have no missing batch among them.
+import server/store
+import ./batch { Reading }
+import ./rainflow { Tally }
+
+pub type Stretch {
+  pub readonly first_at: Moment,
+  pub readonly last_at: Moment,
+
+  // How much of the time from the first reading to the last was between readings close enough
+  // together.
+  pub readonly monitored: Duration,
+  pub readonly tally: Tally,
+}
+
+pub fn Stretch.new(readings: [Reading], max_gap: Duration) -> Stretch {
+  require not readings.is_empty()
+  claim result.counts(readings)
+
+  var monitored = 0s
+  for at in 1..readings.size {
+    monitored += monitored_between(readings[at - 1].at, readings[at].at, max_gap)
+  }
+
+  tally = rainflow.count_cycles(readings.map(reading => reading.load))
+  Stretch { first_at: readings[0].at, last_at: readings[readings.size - 1].at, monitored, tally }
+}
+
+// `later` has to begin with the reading that follows this stretch's last.
+pub fn Stretch.append(edit self, later: Stretch, max_gap: Duration) {
+  claim every first: List<Reading>, second: List<Reading> {
+    if (old self).counts(first) and later.counts(second) { @counts(first + second) }
+  }
+
+  @monitored += monitored_between(@last_at, later.first_at, max_gap) + later.monitored
+  @last_at = later.last_at
+  @tally.append(later.tally)
+}
+
+// If two readings are too far apart, none of the time between them was monitored.
+pub fn monitored_between(earlier: Moment, later: Moment, max_gap: Duration) -> Duration {
+  if later - earlier <= max_gap { later - earlier } else { 0s }
+}
+
+pub spec fn Stretch.counts(self, readings: [Reading]) -> Bool {
+  @tally.counts(readings.map(reading => reading.load))
+}
