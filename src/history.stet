@@ -1,8 +1,12 @@
-// Saves a cable's batches.
+// Saves a cable's batches, and reads them back for a report.
 import server/private_rows { Private }
 import ./access { OpenCable }
 import ./batch { Batch, BatchNumber }
+import ./counter { Counter, Numbers, Piece, Snapshot, Upcoming }
+import ./schedule { Schedule }
 import ./state { State }
+import ./stretch { Stretch }
+import ./wear
 
 pub type Outcome = saved | repeated
 pub type Refusal = number_reused | out_of_order
@@ -31,4 +35,49 @@ fn fits_between_neighbors(state: State, cable: OpenCable, number: Int, batch: Ba
 // The highest number that has arrived, which a replacement gauge has to go on from.
 pub fn last_number(state: State, cable: OpenCable) -> Int? {
   state.batches.all().under(cable.key()).reversed().limit(1).keys().first()?.2
+}
+
+pub fn report(state: State, cable: OpenCable, schedule: Schedule, until: Moment) -> wear.Report {
+  wear.report(schedule, until, times => snapshots(state, cable, times))
+}
+
+// Goes through the cable's history once. The times have to be in order.
+fn snapshots(state: State, cable: OpenCable, times: [Moment]) -> List<Snapshot> {
+  var counter = Counter(cable.settings.max_gap()), cursor = Cursor {}, taken = List<Snapshot>()
+  for time in times {
+    upcoming = cursor.count_until(time, state, cable, edit counter)
+    taken.push(counter.snapshot(time, upcoming, cable.settings.endurance))
+  }
+
+  taken
+}
+
+// Everything before batch `number` has been counted, along with the first `done` of its readings.
+type Cursor { number: Int = 1, done: Size = 0 }
+
+// Returns the first reading after `time`, if one has arrived.
+fn Cursor.count_until(
+  edit self,
+  time: Moment,
+  state: State,
+  cable: OpenCable,
+  edit counter: Counter,
+) -> Upcoming? {
+  loop {
+    next = state.batches.all().under(cable.key()).from(cable.batch_key(@number)).limit(1).to_list()
+    ((_, _, number), stored) = try next.first()
+    rest = cable.open(stored).readings[@done..]
+    due = rest.partition_point(reading => reading.at <= time)
+    if due > 0 {
+      stretch = Stretch(rest[..due], cable.settings.max_gap())
+      counter.add(Piece { batches: Numbers { first: number, last: number }, stretch })
+    }
+
+    if due < rest.size {
+      self = Cursor { number, done: @done + due }
+      return Upcoming { batch: number, at: rest[due].at }
+    }
+
+    self = Cursor { number: number + 1 }
+  }
 }

@@ -1,5 +1,4 @@
 // A summary of readings that have no missing batch among them.
-import server/store
 import ./batch { Reading }
 import ./rainflow { Tally }
 
