@@ -16,6 +16,7 @@ import ./accounts
 import ./bridges
 import ./cables
 import ./gauges
+import ./reports
 import ./stages
 import ./state { admin_role, database }
 
@@ -32,6 +33,7 @@ fn add_routes(edit router: http.Router<Text>) {
   cables.add_routes(edit router)
   stages.add_routes(edit router)
   gauges.add_routes(edit router)
+  reports.add_routes(edit router)
   router.health("/healthz", () => true)
 }
 

@@ -1,0 +1,144 @@
+// The routes that report wear.
+import format
+import json { Json }
+import server/http { Request, SignedIn }
+import server/verbs { Verbs }
+import ./access { OpenCable }
+import ./counter { Numbers }
+import ./endurance { Kilonewtons, Rating, whole_life }
+import ./history
+import ./schedule { Schedule }
+import ./state { database, State }
+import ./wear { Doubt, Figure }
+
+pub fn add_routes(edit router: http.Router<Text>) {
+  router.with(http.Options { slow: :cut }, group => {
+    group.read("GET /bridges/:bridge/wear", bridge_wear)
+    group.read("GET /bridges/:bridge/cables/:cable/wear", cable_wear)
+  })
+}
+
+data Until is http.Query { until: Moment? }
+
+fn cable_wear(
+  caller: SignedIn<Text>,
+  request: Request,
+  bridge: Str,
+  cable: Str,
+  wanted: Until,
+) -> CableWear {
+  until = not_after_now(wanted.until)
+  database.read(request, state => {
+    viewer = access.viewer_for(state, caller, bridge)
+    wear_of(state, viewer.cable(state, cable), viewer.schedule(state), until)
+  })
+}
+
+type PageSize = Int where 1 <= it <= 50
+data Wanted is http.Query { until: Moment?, after: Text = "", limit: PageSize = 10 }
+data BridgeWear { cables: List<CableWear>, next: Text? }
+BridgeWear is Json { writes_null = true }
+
+// This pages by name, since a table's own `page` would work out one report too many.
+fn bridge_wear(
+  caller: SignedIn<Text>,
+  request: Request,
+  bridge: Str,
+  wanted: Wanted,
+) -> BridgeWear {
+  until = not_after_now(wanted.until)
+  database.read(request, state => {
+    viewer = access.viewer_for(state, caller, bridge)
+    schedule = viewer.schedule(state)
+    keys = state.cables.all().under(bridge).after((bridge, wanted.after)).keys()
+    cables = keys.first_items(wanted.limit)
+      .map(key => wear_of(state, viewer.cable(state, key.1), schedule, until))
+    BridgeWear {
+      cables,
+      next: if keys.size > wanted.limit { keys[wanted.limit - 1].1 } else { none },
+    }
+  })
+}
+
+fn not_after_now(until: Moment?) -> Moment {
+  now = Clock.now()
+  min(until else now, now)
+}
+
+type Status = complete | incomplete
+
+// `wear` is a fraction of the cable's life.
+data FigureReply is Json {
+  wear: F64,
+  status: Status,
+  incomplete_because: List<Doubt>,
+  cycles: F64,
+  from: Moment,
+  until: Moment,
+  unmonitored_seconds: F64,
+}
+
+data StageReply is Json { stage: Text, figure: format.Flat<FigureReply> }
+data SizeCount is Json { above_kn: Kilonewtons, up_to_kn: Kilonewtons?, cycles: F64 }
+
+data CableWear {
+  cable: Text,
+  total: format.Flat<FigureReply>,
+  wear_outside_stages: F64,
+  stages: List<StageReply>,
+  cycles_by_size: List<SizeCount>,
+  last_reading_at: Moment?,
+  missing_batches: List<Numbers>,
+}
+
+CableWear is Json { writes_null = true }
+
+fn wear_of(state: State, cable: OpenCable, schedule: Schedule, until: Moment) -> CableWear {
+  report = history.report(state, cable, schedule, until)
+  CableWear {
+    cable: cable.name,
+    total: format.Flat(reply_for(report.total)),
+    wear_outside_stages: fraction_of_life(report.wear_outside_stages()),
+    stages: report.stages.map(it => StageReply {
+      stage: it.name,
+      figure: format.Flat(reply_for(it.figure)),
+    }),
+    cycles_by_size: counts_by_size(report.latest.rating, cable.settings.endurance),
+    last_reading_at: report.latest.last_at,
+    missing_batches: report.latest.missing,
+  }
+}
+
+fn reply_for(figure: Figure) -> FigureReply {
+  claim if figure.unmonitored > 0s { result.status is :incomplete }
+  claim (result.status is :complete) == figure.doubts.is_empty()
+
+  FigureReply {
+    wear: fraction_of_life(figure.wear),
+    status: if figure.doubts.is_empty() { :complete } else { :incomplete },
+    incomplete_because: figure.doubts,
+    cycles: cycles(figure.half_cycles),
+    from: figure.from,
+    until: figure.until,
+    unmonitored_seconds: figure.unmonitored.float_seconds(),
+  }
+}
+
+// There's one count for harmless cycles, one for each row, and one for cycles beyond the table.
+fn counts_by_size(rating: Rating, limits: endurance.Table) -> List<SizeCount> {
+  var above_kn = limits.harmless_up_to_kn
+  var counts: List<SizeCount> = [
+    SizeCount { above_kn: 0, up_to_kn: above_kn, cycles: cycles(rating.harmless) },
+  ]
+  for at, row in limits.rows {
+    counts.push(SizeCount { above_kn, up_to_kn: row.range_kn, cycles: cycles(rating.by_row[at]) })
+    above_kn = row.range_kn
+  }
+
+  counts.push(SizeCount { above_kn, up_to_kn: none, cycles: cycles(rating.beyond) })
+  counts
+}
+
+fn fraction_of_life(wear: i128) -> F64 { F64(wear) / F64(whole_life) }
+
+fn cycles(half_cycles: Int) -> F64 { F64(half_cycles) / 2.0 }

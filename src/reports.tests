@@ -1,0 +1,98 @@
+import tasks
+import server/scenarios { Reply }
+import ./scenes { Gauge, new_site, second, Site, with_server }
+
+fn Site.wear(self, cable: Str, until: Int) -> Reply {
+  @owner.get("{cable}/wear?until={second(until)}")
+}
+
+// Three batches that cover seconds 0 to 8. These are ASTM E1049's loads, times ten.
+fn Gauge.send_sample(self, number: Int) -> Reply {
+  tensions = [980, 1010, 970, 1050, 990, 1030, 960, 1040, 980]
+  @send(number, 3 * number - 3, tensions[3 * number - 3..3 * number])
+}
+
+test "wear is split by stage, and a late batch completes it" with scenarios {
+  with_server(() => {
+    site = new_site("ann")
+    gauge = site.new_gauge(site.add_cable("N1"))
+    _ = (site.put_stage("unload", 0, 2), site.put_stage("restress", 3, none))
+    _ = (gauge.send_sample(1), gauge.send_sample(3))
+
+    early = site.wear(gauge.cable, 8)
+    expect early.json_at("cycles") == "2" and early.text_at("status") == "incomplete"
+    expect early.json_at("incomplete_because") == `["unmonitored_time","missing_batch"]`
+    expect early.json_at("missing_batches") == `[{"first":2,"last":2}]`
+    expect early.json_at("unmonitored_seconds") == "4"
+    expect early.text_at("stages.0.status") == "complete"
+    expect early.text_at("stages.1.status") == "incomplete"
+
+    _ = gauge.send_sample(2)
+    late = site.wear(gauge.cable, 8)
+    expect late.json_at("cycles") == "4" and late.text_at("status") == "complete"
+    expect late.json_at("wear") == "0.04" and late.json_at("wear_outside_stages") == "0.005"
+    expect late.json_at("stages.0") == early.json_at("stages.0")
+    expect late.json_at("stages.0.wear") == "0.01" and late.json_at("stages.1.wear") == "0.025"
+    expect late.json_at("cycles_by_size.2") == `{"above_kn":10.0,"up_to_kn":100.0,"cycles":4}`
+  })
+}
+
+test "a gauge that's silent, or never reported, leaves the wear incomplete" with scenarios {
+  with_server(() => {
+    site = new_site("ann")
+    gauge = site.new_gauge(site.add_cable("N1"))
+    expect site.contractor.get("{gauge.cable}/wear").text_at("status") == "incomplete"
+
+    _ = gauge.send_sample(1)
+    expect site.wear(gauge.cable, 2).text_at("status") == "complete"
+    expect site.wear(gauge.cable, 3).json_at("incomplete_because") == `["unmonitored_time"]`
+    expect site.contractor.get("{gauge.cable}/wear").text_at("status") == "incomplete"
+    expect site.wear(gauge.cable, 999_999).text_at("until").starts_with("2027-03-01T09:")
+  })
+}
+
+test "a cycle beyond the table is flagged, until a new table rates it" with scenarios {
+  with_server(() => {
+    site = new_site("ann")
+    gauge = site.new_gauge(site.add_cable("N1"))
+    _ = gauge.send(1, 0, [0, 500])
+    expect site.wear(gauge.cable, 1).json_at("incomplete_because") == `["cycles_beyond_table"]`
+    expect site.wear(gauge.cable, 1).json_at("wear") == "0.005"
+
+    _ = site.engineer.put("{gauge.cable}/endurance", `{"rows":[{"range_kn":500,"cycles":2}]}`)
+    expect site.wear(gauge.cable, 1).text_at("status") == "complete"
+    expect site.wear(gauge.cable, 1).json_at("wear") == "0.25"
+  })
+}
+
+test "a bridge's report has each cable, a page at a time" with scenarios {
+  with_server(() => {
+    site = new_site("ann")
+    for name in ["N1", "N10", "N2"] { _ = site.add_cable(name) }
+    _ = site.new_gauge("{site.path}/cables/N10").send_sample(1)
+
+    first = site.wear(site.path, 2)
+    expect first.json_at("cables.1") == site.wear("{site.path}/cables/N10", 2).body
+    expect first.json_at("cables.0.wear") == "0" and first.json_at("next") == "null"
+    expect site.owner.get("{site.path}/wear?limit=1").text_at("next") == "N1"
+    expect site.owner.get("{site.path}/wear?limit=1&after=N1").text_at("cables.0.cable") == "N10"
+    expect site.owner.get("{site.path}/wear?after={"z".repeat(9000)}").int_at("cables.size") == 0
+  })
+}
+
+test "whatever fails, an acknowledged batch is kept and a retry isn't counted twice"
+    with scenarios {
+  set_time_limit(5m)
+  with_server(() => {
+    site = new_site("ann")
+    gauge = site.new_gauge(site.add_cable("N1"))
+    replies = simulate(() => tasks.map_index(3, i => gauge.send_sample(i + 1)))
+    for i, reply in replies {
+      status = gauge.send_sample(i + 1).status()
+      expect status == 200 or (status == 201 and reply.end is not :status(201))
+    }
+
+    seen = site.wear(gauge.cable, 8)
+    expect seen.json_at("cycles") == "4" and seen.text_at("status") == "complete"
+  })
+}
