@@ -67,6 +67,10 @@ pub fn OpenCable.key(self) -> (Text, Text) { (@bridge(), @name) }
 
 pub fn OpenCable.batch_key(self, number: Int) -> (Text, Text, Int) { (@bridge(), @name, number) }
 
+pub fn OpenCable.summary_key(self, span: Int, first: Int) -> (Text, Text, Int, Int) {
+  (@bridge(), @name, span, first)
+}
+
 pub fn OpenCable.open<T>(self, stored: Private<T>) -> read T { open_with(@reader, stored) }
 
 fn open_with<T>(reader: Reader, stored: Private<T>) -> read T {

@@ -6,6 +6,7 @@ import ./counter { Counter, Numbers, Piece, Snapshot, Upcoming }
 import ./schedule { Schedule }
 import ./state { State }
 import ./stretch { Stretch }
+import ./summaries
 import ./wear
 
 pub type Outcome = saved | repeated
@@ -20,6 +21,7 @@ pub fn add(edit state: State, cable: OpenCable, number: BatchNumber, batch: Batc
 
   if not fits_between_neighbors(state, cable, number, batch) { fail Refusal.out_of_order }
   state.batches.insert(cable.batch_key(number), Private(cable.bridge(), batch))
+  summaries.add_around(edit state, cable, number)
   :saved
 }
 
@@ -64,6 +66,12 @@ fn Cursor.count_until(
   edit counter: Counter,
 ) -> Upcoming? {
   loop {
+    if @done == 0 and summaries.largest_from(state, cable, @number, time) is some(piece) {
+      counter.add(piece)
+      @number = piece.batches.last + 1
+      continue
+    }
+
     next = state.batches.all().under(cable.key()).from(cable.batch_key(@number)).limit(1).to_list()
     ((_, _, number), stored) = try next.first()
     rest = cable.open(stored).readings[@done..]

@@ -119,6 +119,54 @@ test "reports agree with a plain model as batches arrive" (seed: u32) {
   }
 }
 
+fn expect_same_without_summaries(state: State, cable: OpenCable, times: [Moment]) {
+  var plain = copy state
+  plain.summaries.clear()
+  expect snapshots(state, cable, times) == snapshots(plain, cable, times)
+}
+
+test "summaries of every level leave a report as it was" {
+  set_time_limit(2m)
+  count = 33_000
+  var rng = random.new(7), order = List.filled_by(count, at => at + 1)
+  rng.shuffle(edit order)
+
+  (empty, cable) = new_cable()
+  var state = empty
+  for step, number in order {
+    // One pair of readings in every three is too far apart.
+    readings = List.filled_by(2, at => {
+      Reading { at: second(4 * number + at * (1 + number % 3)), load: rng.below(30) }
+    })
+
+    _ = add(edit state, cable, BatchNumber(number), Batch { readings })
+    if step != count - 20 and step != count - 1 { continue }
+    times = List.filled_by(30, _ => second(rng.below(4 * count))).sorted()
+    expect_same_without_summaries(state, cable, times)
+    expect_same_without_summaries(state, cable, [second(5 * count)])
+  }
+
+  expect state.summaries.has(cable.summary_key(32_768, 1))
+}
+
+test "a block that's too varied to summarize is still counted" {
+  set_time_limit(2m)
+  (empty, cable) = new_cable()
+  var state = empty
+  for number in 1..=64 {
+    // Each swing is larger than the last, so none ever closes.
+    readings = List.filled_by(7000, at => {
+      place = 7000 * number + at
+      Reading { at: second(place), load: if at % 2 == 0 { place } else { -place } }
+    })
+
+    _ = add(edit state, cable, BatchNumber(number), Batch { readings })
+  }
+
+  expect state.summaries.size() == 8
+  expect report(state, cable, Schedule(), second(999_999)).total.half_cycles == 64 * 7000 - 1
+}
+
 // Also returns the second of the last reading.
 fn random_batches(edit rng: random.Rng) -> (List<Batch>, Int) {
   (longest_step, spread) = (2 + rng.below(2), 6 + rng.below(2))

@@ -1,6 +1,8 @@
 // Rainflow counting, by the four-point method. It gives the same counts as ASTM E1049.
 part proofs/rainflow
 
+import server/store
+
 // A cable's tension, in tenths of a kilonewton. A slack cable's gauge may read below zero.
 pub type Load = Int where -1_000_000 <= it <= 1_000_000
 
@@ -13,6 +15,8 @@ pub type Tally {
   // How many whole cycles there have been of each size, from valley to peak.
   pub readonly closed: Map<Int, Int> = Map(),
 }
+
+pub Tally is store.Row
 
 pub fn Tally.add(edit self, load: Load) {
   claim @open == open_after(old @open, load)

@@ -96,3 +96,18 @@ test "whatever fails, an acknowledged batch is kept and a retry isn't counted tw
     expect seen.json_at("cycles") == "4" and seen.text_at("status") == "complete"
   })
 }
+
+test "whatever fails, batches that race to complete a block are each counted once" with scenarios {
+  set_time_limit(5m)
+  with_server(() => {
+    site = new_site("ann")
+    gauge = site.new_gauge(site.add_cable("N1"))
+    for number in [1, 2, 4, 5, 6, 7, 9] { _ = gauge.send(number, 2 * number, [0, 5]) }
+    late = [3, 8]
+    _ = simulate(() => tasks.map_index(2, i => gauge.send(late[i], 2 * late[i], [0, 5])))
+    for number in late { _ = gauge.send(number, 2 * number, [0, 5]) }
+
+    seen = site.wear(gauge.cable, 19)
+    expect seen.json_at("cycles") == "8.5" and seen.text_at("status") == "complete"
+  })
+}

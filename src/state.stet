@@ -6,6 +6,7 @@ import server/store
 import ./batch { Batch }
 import ./endurance
 import ./schedule { Schedule }
+import ./stretch { Stretch }
 
 pub const admin_role = 1
 
@@ -44,6 +45,10 @@ pub type State {
 
   // By bridge, cable and number.
   pub batches: store.Table<(Text, Text, Int), Private<Batch>, store.OnDisk> = store.Table(),
+
+  // Blocks of batches, by bridge, cable, how many batches and the first one's number.
+  pub summaries: store.Table<(Text, Text, Int, Int), Private<Stretch>, store.OnDisk> =
+    store.Table(),
 }
 
 pub State is store.Tables
@@ -69,7 +74,7 @@ pub State is saved_state.Stored {
 
   fn rules(before: State, after: State, edit tx: Tx) {
     // A new table won't compile until it's listed here.
-    State { bridges, schedules, roles, cables, gauge_keys, batches } = after
+    State { bridges, schedules, roles, cables, gauge_keys, batches, summaries } = after
 
     by_admin = bridges.all_changes(before.bridges, (_, _, _) => tx.role >= admin_role)
     tx.guard_rule("only an admin adds a bridge", by_admin)
@@ -91,11 +96,16 @@ pub State is saved_state.Stored {
       before.batches,
       ((bridge, cable, _), _, _) => before.is_gauge(tx, bridge, cable),
     )
+      and summaries.all_changes(
+        before.summaries,
+        ((bridge, cable, _, _), _, _) => before.is_gauge(tx, bridge, cable),
+      )
     kept_by_gauge = tx.keeps_rule("only its gauge adds to a cable's readings", by_gauge)
     proved require kept_by_gauge
 
     is_final = batches.all_old_rows(before.batches, _ => false)
-    kept_is_final = tx.keeps_rule("a saved batch is never changed or removed", is_final)
+      and summaries.all_old_rows(before.summaries, _ => false)
+    kept_is_final = tx.keeps_rule("a saved batch or summary is never changed or removed", is_final)
     proved require kept_is_final
   }
 }

@@ -2,7 +2,7 @@
 // would notice if a rule were weakened or removed.
 
 // Returns whether the rules let `user_id` make this edit to the bridge "b", where Ann is the
-// engineer and Bo is the contractor. Cable N1 has the key g1, and one batch.
+// engineer and Bo is the contractor. Cable N1 has the key g1, a batch and a summary.
 fn is_allowed(user_id: Str, make_edit: fn(edit State)) -> Bool {
   var before = State {}
   before.bridges.put("b", Private("b", Bridge { name: "Narrows" }))
@@ -10,6 +10,7 @@ fn is_allowed(user_id: Str, make_edit: fn(edit State)) -> Bool {
   before.roles.put(("b", "bo"), :contractor)
   before.gauge_keys.put(("b", "N1"), "g1")
   before.batches.put(("b", "N1", 1), batch_of(5))
+  before.summaries.put(("b", "N1", 8, 1), summary())
 
   var after = copy before, tx = saved_state.fake_tx(user_id, Moment.epoch())
   make_edit(edit after)
@@ -19,6 +20,10 @@ fn is_allowed(user_id: Str, make_edit: fn(edit State)) -> Bool {
 
 fn batch_of(load: u8) -> Private<Batch> {
   Private("b", Batch { readings: [batch.Reading { at: Moment.epoch(), load }] })
+}
+
+fn summary() -> Private<Stretch> {
+  Private("b", Stretch([batch.Reading { at: Moment.epoch(), load: 0 }], 1s))
 }
 
 fn is_only_for_engineers(make_edit: fn(edit State)) -> Bool {
@@ -40,6 +45,7 @@ test "only its engineers change a bridge" {
 }
 
 test "only its gauge adds to a cable's readings" {
+  expect not is_allowed("ann", state => state.summaries.put(("b", "N1", 8, 9), summary()))
   expect is_allowed("key:g1", state => state.batches.put(("b", "N1", 2), batch_of(6)))
   expect not is_allowed("key:g1", state => state.batches.put(("b", "N2", 2), batch_of(6)))
   expect not is_allowed(
@@ -48,7 +54,8 @@ test "only its gauge adds to a cable's readings" {
   )
 }
 
-test "a saved batch is never changed or removed" {
+test "a saved batch or summary is never changed or removed" {
+  expect not is_allowed("key:g1", state => state.summaries.remove(("b", "N1", 8, 1)))
   expect not is_allowed("key:g1", state => state.batches.put(("b", "N1", 1), batch_of(6)))
   expect not is_allowed("key:g1", state => state.batches.remove(("b", "N1", 1)))
 }

@@ -1,4 +1,5 @@
 // A summary of readings that have no missing batch among them.
+import server/store
 import ./batch { Reading }
 import ./rainflow { Tally }
 
@@ -11,6 +12,8 @@ pub type Stretch {
   pub readonly monitored: Duration,
   pub readonly tally: Tally,
 }
+
+pub Stretch is store.Row
 
 pub fn Stretch.new(readings: [Reading], max_gap: Duration) -> Stretch {
   require not readings.is_empty()

@@ -1,0 +1,80 @@
+// Saves a summary of each full block of batches, so that a report needn't count a whole history.
+//
+// A block is 8 batches, or 8 smaller blocks, so the first two are batches 1 to 8 and 9 to 16. Its
+// summary depends on neither the stages nor the endurance table, so it never goes out of date. If
+// there's none, a report reads the block's parts instead.
+import server/private_rows { Private }
+import ./access { OpenCable }
+import ./counter { Numbers, Piece }
+import ./state { State }
+import ./stretch { Stretch }
+
+const parts_per_block = 8
+
+// How many batches are in a block of each level.
+const spans = [8, 64, 512, 4096, 32_768]
+
+// Other writers wait while a summary is made, so a block gets none if its parts have more open
+// peaks and distinct sizes than this. A real cable's have a few thousand each.
+const max_entries = 400_000
+
+// Summarizes the blocks that this batch has completed.
+pub fn add_around(edit state: State, cable: OpenCable, number: Int) {
+  for span in spans {
+    first = number - (number - 1) % span
+    summary = join_parts(state, cable, span / parts_per_block, first) else return
+    state.summaries.insert(cable.summary_key(span, first), Private(cable.bridge(), summary))
+  }
+}
+
+fn join_parts(state: State, cable: OpenCable, part_span: Int, first: Int) -> Stretch? {
+  starts = List.filled_by(parts_per_block, at => first + at * part_span)
+
+  // The last part is usually the one that's absent.
+  if not starts.reversed().all(start => has_part(state, cable, part_span, start)) { return none }
+
+  var joined: Stretch? = none, entries = 0
+  for start in starts {
+    next = read_part(state, cable, part_span, start) else panic("the part was just found")
+    entries += next.tally.open.size + next.tally.closed.size
+    if entries > max_entries { return none }
+    if edit joined is some(so_far) {
+      so_far.append(next, cable.settings.max_gap())
+    } else {
+      joined = next
+    }
+  }
+
+  joined
+}
+
+fn has_part(state: State, cable: OpenCable, span: Int, first: Int) -> Bool {
+  if span == 1 {
+    state.batches.has(cable.batch_key(first))
+  } else {
+    state.summaries.has(cable.summary_key(span, first))
+  }
+}
+
+fn read_part(state: State, cable: OpenCable, span: Int, first: Int) -> Stretch? {
+  if span == 1 {
+    stored = try state.batches.get(cable.batch_key(first))
+    return Stretch(cable.open(stored).readings, cable.settings.max_gap())
+  }
+
+  stored = try state.summaries.get(cable.summary_key(span, first))
+  cable.open(stored)
+}
+
+// The largest summary that begins with batch `first` and has no reading after `until`.
+pub fn largest_from(state: State, cable: OpenCable, first: Int, until: Moment) -> Piece? {
+  for _, span in reverse spans {
+    if (first - 1) % span != 0 { continue }
+    stretch = read_part(state, cable, span, first) else continue
+    if stretch.last_at <= until {
+      return Piece { batches: Numbers { first, last: first + span - 1 }, stretch }
+    }
+  }
+
+  none
+}
