@@ -30,6 +30,7 @@ const max_listed_holes = 100
 
 pub type Counter {
   max_gap: Duration,
+  limits: endurance.Table,
   first_at: Moment? = none,
   last_batch: Int = 0,
   missing: List<Numbers> = [],
@@ -38,11 +39,13 @@ pub type Counter {
   current: Stretch? = none,
 
   // What the earlier stretches came to. Their open swings stay half cycles.
-  earlier_half_cycles: Map<Int, Int> = Map(),
+  earlier_rating: Rating,
   earlier_monitored: Duration = 0s,
 }
 
-pub fn Counter.new(max_gap: Duration) -> Counter { Counter { max_gap } }
+pub fn Counter.new(max_gap: Duration, limits: endurance.Table) -> Counter {
+  Counter { max_gap, limits, earlier_rating: limits.empty_rating() }
+}
 
 // Pieces have to be added in order.
 pub fn Counter.add(edit self, piece: Piece) {
@@ -62,7 +65,7 @@ pub fn Counter.add(edit self, piece: Piece) {
 
   if @hole_before(piece.batches.first) is some(hole) {
     list_hole(edit @missing, hole)
-    @earlier_half_cycles = @half_cycles()
+    @earlier_rating = @rating()
     @earlier_monitored = @monitored()
     @current = piece.stretch
   } else if edit @current is some(current) {
@@ -76,12 +79,7 @@ pub fn Counter.add(edit self, piece: Piece) {
 }
 
 // Every reading up to `at` has to have been added, and no later one.
-pub fn Counter.snapshot(
-  self,
-  at: Moment,
-  upcoming: Upcoming?,
-  limits: endurance.Table,
-) -> Snapshot {
+pub fn Counter.snapshot(self, at: Moment, upcoming: Upcoming?) -> Snapshot {
   last_at = @current?.last_at
   var monitored = @monitored(), missing = copy @missing
 
@@ -94,8 +92,7 @@ pub fn Counter.snapshot(
     }
   }
 
-  rating = limits.rate(@half_cycles())
-  Snapshot { at, first_at: @first_at, last_at, monitored, rating, missing }
+  Snapshot { at, first_at: @first_at, last_at, monitored, rating: @rating(), missing }
 }
 
 fn Counter.hole_before(self, batch: Int) -> Numbers? {
@@ -108,11 +105,11 @@ fn list_hole(edit missing: List<Numbers>, hole: Numbers) {
 
 fn Counter.monitored(self) -> Duration { @earlier_monitored + (@current?.monitored else 0s) }
 
-fn Counter.half_cycles(self) -> Map<Int, Int> {
-  var halves = copy @earlier_half_cycles
+fn Counter.rating(self) -> Rating {
+  var rating = copy @earlier_rating
   if @current is some(current) {
-    for size, count in current.tally.half_cycles() { halves.get_or_insert(size, 0) += count }
+    current.tally.visit_half_cycles((size, count) => @limits.charge(edit rating, size, count))
   }
 
-  halves
+  rating
 }

@@ -9,7 +9,7 @@ fn second(count: Int) -> Moment { Moment.from_seconds(count) }
 
 // Each batch is its number, and its readings as a second and a load. They may be 2 s apart.
 fn counter_of(batches: [(Int, List<(Int, Load)>)]) -> Counter {
-  var counter = Counter(2s)
+  var counter = Counter(2s, limits())
   for (number, sent) in batches {
     readings = sent.map(((at, load)) => Reading { at: second(at), load })
     counter.add(Piece {
@@ -22,34 +22,32 @@ fn counter_of(batches: [(Int, List<(Int, Load)>)]) -> Counter {
 }
 
 test "a swing from one batch to the next is counted" {
-  seen = counter_of([(1, [(0, 0), (1, 5)]), (2, [(2, 100), (3, 95)])])
-    .snapshot(second(3), none, limits())
+  seen = counter_of([(1, [(0, 0), (1, 5)]), (2, [(2, 100), (3, 95)])]).snapshot(second(3), none)
   expect seen.rating.by_row == [1, 1] and seen.monitored == 3s and seen.missing.is_empty()
 }
 
 test "nothing is counted across a missing batch" {
-  seen = counter_of([(1, [(0, 0), (1, 5)]), (4, [(2, 100), (3, 95)])])
-    .snapshot(second(3), none, limits())
+  seen = counter_of([(1, [(0, 0), (1, 5)]), (4, [(2, 100), (3, 95)])]).snapshot(second(3), none)
   expect seen.rating.by_row == [2, 0] and seen.monitored == 2s
   expect seen.missing == [Numbers { first: 2, last: 3 }]
 }
 
 test "a silence is counted across, but isn't monitored" {
-  seen = counter_of([(1, [(0, 0), (3, 100), (5, 95)])]).snapshot(second(5), none, limits())
+  seen = counter_of([(1, [(0, 0), (3, 100), (5, 95)])]).snapshot(second(5), none)
   expect seen.rating.by_row == [1, 1] and seen.monitored == 2s
 }
 
 test "the time since the last reading is monitored only if the very next one came soon" {
   counter = counter_of([(1, [(0, 0), (1, 5)])])
-  soon = counter.snapshot(second(2), Upcoming { batch: 2, at: second(3) }, limits())
-  late = counter.snapshot(second(2), Upcoming { batch: 2, at: second(4) }, limits())
-  skipped = counter.snapshot(second(2), Upcoming { batch: 3, at: second(3) }, limits())
+  soon = counter.snapshot(second(2), Upcoming { batch: 2, at: second(3) })
+  late = counter.snapshot(second(2), Upcoming { batch: 2, at: second(4) })
+  skipped = counter.snapshot(second(2), Upcoming { batch: 3, at: second(3) })
   expect soon.monitored == 2s and late.monitored == 1s and skipped.monitored == 1s
-  expect counter.snapshot(second(2), none, limits()).monitored == 1s
+  expect counter.snapshot(second(2), none).monitored == 1s
   expect skipped.missing == [Numbers { first: 2, last: 2 }]
 }
 
 test "only the first holes are listed" {
   counter = counter_of(List.filled_by(150, at => (2 * at + 2, [(at, 0)])))
-  expect counter.snapshot(second(150), none, limits()).missing.size == max_listed_holes
+  expect counter.snapshot(second(150), none).missing.size == max_listed_holes
 }

@@ -42,7 +42,8 @@ type Band = harmless | row(Size) | beyond
 // A size is in tenths of a kilonewton, as rainflow counts it.
 fn Table.band(self, size: Int) -> Band {
   if size <= @harmless_up_to_kn.units { return :harmless }
-  if @rows.find_where(row => size <= row.range_kn.units) is some(at) { :row(at) } else { :beyond }
+  at = @rows.partition_point(row => row.range_kn.units < size)
+  if at < @rows.size { :row(at) } else { :beyond }
 }
 
 pub fn Table.half_cycle_wear(self, size: Int) -> Int {
@@ -77,17 +78,16 @@ pub data Rating { wear: i128 = 0, harmless: Int = 0, by_row: List<Int>, beyond: 
 
 pub fn Rating.half_cycles(self) -> Int { @harmless + @by_row.sum() + @beyond }
 
-// `half_cycles` has how many there were of each size.
-pub fn Table.rate(self, half_cycles: Map<Int, Int>) -> Rating {
-  var rating = Rating { by_row: List.filled(@rows.size, 0) }
-  for size, count in half_cycles {
-    rating.wear += i128(count) * i128(@half_cycle_wear(size))
-    match @band(size) {
-      :harmless => rating.harmless += count
-      :row(at) => rating.by_row[at] += count
-      :beyond => rating.beyond += count
-    }
-  }
+pub fn Table.empty_rating(self) -> Rating { Rating { by_row: List.filled(@rows.size, 0) } }
 
-  rating
+// Adds `count` half cycles of this size to a rating that this table began.
+pub fn Table.charge(self, edit rating: Rating, size: Int, count: Int) {
+  claim rating.wear == old rating.wear + count * @half_cycle_wear(size)
+
+  rating.wear += i128(count) * i128(@half_cycle_wear(size))
+  match @band(size) {
+    :harmless => rating.harmless += count
+    :row(at) => rating.by_row[at] += count
+    :beyond => rating.beyond += count
+  }
 }

@@ -12,7 +12,11 @@ test "a cycle is charged at the next size up, or at the last row" {
 }
 
 test "a rating adds up each band" {
-  rating = sample().rate(Map.of_pairs([(5, 7), (50, 600), (100, 400), (150, 99), (900, 1)]))
+  var rating = sample().empty_rating()
+  for (size, count) in [(5, 7), (50, 600), (100, 400), (150, 99), (900, 1)] {
+    sample().charge(edit rating, size, count)
+  }
+
   expect rating == Rating { wear: whole_life, harmless: 7, by_row: [1000, 99], beyond: 1 }
   expect rating.half_cycles() == 1107
 }
@@ -37,8 +41,9 @@ test "another reading never lowers the wear" (steps: List<Step>) {
   var tally = rainflow.count_cycles([]), wear: i128 = 0
   for step in steps {
     tally.add(step * step * 5)
-    next = sample().rate(tally.half_cycles()).wear
-    expect next >= wear
-    wear = next
+    var rating = sample().empty_rating()
+    tally.visit_half_cycles((size, count) => sample().charge(edit rating, size, count))
+    expect rating.wear >= wear
+    wear = rating.wear
   }
 }

@@ -45,10 +45,11 @@ pub fn report(state: State, cable: OpenCable, schedule: Schedule, until: Moment)
 
 // Goes through the cable's history once. The times have to be in order.
 fn snapshots(state: State, cable: OpenCable, times: [Moment]) -> List<Snapshot> {
-  var counter = Counter(cable.settings.max_gap()), cursor = Cursor {}, taken = List<Snapshot>()
+  var counter = Counter(cable.settings.max_gap(), cable.settings.endurance)
+  var cursor = Cursor {}, taken = List<Snapshot>()
   for time in times {
     upcoming = cursor.count_until(time, state, cable, edit counter)
-    taken.push(counter.snapshot(time, upcoming, cable.settings.endurance))
+    taken.push(counter.snapshot(time, upcoming))
   }
 
   taken

@@ -97,15 +97,11 @@ pub fn count_cycles(loads: [Load]) -> Tally {
   tally
 }
 
-// How many half cycles there have been of each size. A whole cycle is two.
-pub fn Tally.half_cycles(self) -> Map<Int, Int> {
-  var halves = Map<Int, Int>()
-  for size, count in @closed { halves[size] = 2 * count }
-  for at in 1..@open.size {
-    halves.get_or_insert((@open[at] - @open[at - 1]).abs(), 0) += 1
-  }
-
-  halves
+// Calls `visit` with a size and a number of half cycles, until it has had them all. A whole cycle
+// is two, and a size may come more than once.
+pub fn Tally.visit_half_cycles(self, visit: fn(Int, Int)) {
+  for size, count in @closed { visit(size, 2 * count) }
+  for at in 1..@open.size { visit((@open[at] - @open[at - 1]).abs(), 1) }
 }
 
 fn is_between(from: Load, load: Load, to: Load) -> Bool { from <= load <= to or from >= load >= to }

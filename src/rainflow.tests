@@ -3,6 +3,12 @@ import ./astm
 // With so few values, ties and flat stretches are common.
 type Coarse = Int where -3 <= it <= 3
 
+fn Tally.half_cycles(self) -> Map<Int, Int> {
+  var halves = Map<Int, Int>()
+  @visit_half_cycles((size, count) => halves.get_or_insert(size, 0) += count)
+  halves
+}
+
 test "the worked example in ASTM E1049" {
   tally = count_cycles([-2, 1, -3, 5, -1, 3, -4, 4, -2])
   expect tally.half_cycles() == Map.of_pairs([(3, 1), (4, 3), (6, 1), (8, 2), (9, 1)])
