@@ -42,13 +42,26 @@ pub type Counter {
   earlier_rating: Rating,
   earlier_monitored: Duration = 0s,
 }
+  claim match (@first_at, @current) {
+    (some(first), some(current)) => 0s <= @earlier_monitored <= current.first_at - first
+    (none, none) => @earlier_monitored == 0s
+    else => false
+  }
 
 pub fn Counter.new(max_gap: Duration, limits: endurance.Table) -> Counter {
   Counter { max_gap, limits, earlier_rating: limits.empty_rating() }
 }
 
-// Pieces have to be added in order.
 pub fn Counter.add(edit self, piece: Piece) {
+  require if @current is some(before) { before.last_at < piece.stretch.first_at }
+
+  // A silence or a missing batch is never forgotten.
+  claim if @is_unbroken() {
+    (old self).is_unbroken()
+      and piece.stretch.is_unbroken()
+      and (old self).leads_to(piece.batches.first, piece.stretch.first_at)
+  }
+
   // After a missing batch, the count starts again and the time in between isn't monitored.
   claim if piece.batches.first > old @last_batch + 1 {
     identical(@current, some(piece.stretch)) and not @missing.is_empty()
@@ -80,6 +93,15 @@ pub fn Counter.add(edit self, piece: Piece) {
 
 // Every reading up to `at` has to have been added, and no later one.
 pub fn Counter.snapshot(self, at: Moment, upcoming: Upcoming?) -> Snapshot {
+  require if @current is some(current) { current.last_at <= at }
+  require if upcoming is some(next) { at < next.at }
+
+  // The whole time counts as monitored only if there was no break up to the reading that ends it.
+  claim if result.first_at is some(first) and result.monitored >= at - first {
+    @is_unbroken()
+      and (result.last_at == at or (upcoming is some(next) and @leads_to(next.batch, next.at)))
+  }
+
   last_at = @current?.last_at
   var monitored = @monitored(), missing = copy @missing
 
@@ -112,4 +134,19 @@ fn Counter.rating(self) -> Rating {
   }
 
   rating
+}
+
+// All the time from the first reading to the latest was monitored.
+spec fn Counter.is_unbroken(self) -> Bool {
+  if @first_at is some(first) and @current is some(current) {
+    @earlier_monitored == current.first_at - first and current.is_unbroken()
+  } else {
+    true
+  }
+}
+
+// There's no missing batch and no silence from the latest reading to this one.
+spec fn Counter.leads_to(self, batch: Int, at: Moment) -> Bool {
+  current = @current else return true
+  batch <= @last_batch + 1 and at - current.last_at <= @max_gap
 }

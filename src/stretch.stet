@@ -1,6 +1,6 @@
 // A summary of readings that have no missing batch among them.
 import server/store
-import ./batch { Reading }
+import ./batch { is_batch, Reading }
 import ./rainflow { Tally }
 
 pub type Stretch {
@@ -12,15 +12,22 @@ pub type Stretch {
   pub readonly monitored: Duration,
   pub readonly tally: Tally,
 }
+  claim 0s <= @monitored <= @last_at - @first_at
 
 pub Stretch is store.Row
 
 pub fn Stretch.new(readings: [Reading], max_gap: Duration) -> Stretch {
-  require not readings.is_empty()
+  require is_batch(readings)
   claim result.counts(readings)
+  claim result.first_at == readings[0].at and result.last_at == readings[readings.size - 1].at
+  claim result.is_unbroken() == has_no_silence(readings, max_gap)
 
   var monitored = 0s
   for at in 1..readings.size {
+    invariant 0s <= monitored <= readings[at - 1].at - readings[0].at
+    invariant (monitored == readings[at - 1].at - readings[0].at)
+      == has_no_silence(readings[..at], max_gap)
+
     monitored += monitored_between(readings[at - 1].at, readings[at].at, max_gap)
   }
 
@@ -30,6 +37,14 @@ pub fn Stretch.new(readings: [Reading], max_gap: Duration) -> Stretch {
 
 // `later` has to begin with the reading that follows this stretch's last.
 pub fn Stretch.append(edit self, later: Stretch, max_gap: Duration) {
+  require @last_at < later.first_at
+  claim @first_at == old @first_at and @last_at == later.last_at
+
+  // Nothing that comes later hides a silence.
+  claim @is_unbroken()
+    == ((old self).is_unbroken()
+      and later.first_at - old @last_at <= max_gap
+      and later.is_unbroken())
   claim every first: List<Reading>, second: List<Reading> {
     if (old self).counts(first) and later.counts(second) { @counts(first + second) }
   }
@@ -46,4 +61,10 @@ pub fn monitored_between(earlier: Moment, later: Moment, max_gap: Duration) -> D
 
 pub spec fn Stretch.counts(self, readings: [Reading]) -> Bool {
   @tally.counts(readings.map(reading => reading.load))
+}
+
+pub spec fn Stretch.is_unbroken(self) -> Bool { @monitored == @last_at - @first_at }
+
+spec fn has_no_silence(readings: [Reading], max_gap: Duration) -> Bool {
+  every at in 1..readings.size { readings[at].at - readings[at - 1].at <= max_gap }
 }
