@@ -30,3 +30,10 @@
 ## Other rules
 - A gauge's key belongs to its cable, and keeps working after the engineer who made it leaves.
 - A cable's name and `max_gap_ms` never change, and a cable is never removed.
+- A reading that's exactly on a stage's boundary belongs to the time before it, since that's when
+  its swing happened.
+- A cable's total covers the time from its first reading or the bridge's first stage, whichever is
+  earlier. A cable with no readings is incomplete.
+- An `until` in the future means now.
+- Changing or removing a stage, even a finished one, reassigns the wear. No earlier version of a
+  stage or a table is kept.

@@ -1,4 +1,100 @@
 # Bridge Cable Fatigue Tally
 
 An HTTP service that counts load cycles in bridge cables by the rainflow method, and totals the wear
-caused during each stage of replacement work.
+caused during each stage of replacement work. Gauges send numbered batches of tension readings, in
+any order. Engineers supply the endurance tables and the stages. The contractor and the owner read
+the wear. NOTES.md has the choices made where the spec is silent, which an engineer should review.
+
+## Running it
+
+    stet build
+    ADMIN_NAME=root ADMIN_PASSWORD='a long password' tmp/main
+
+It listens on `HOST` and `PORT` (127.0.0.1:8080), and saves its data in the folder `DATA` (data/).
+This adds a cable, sends it a batch and reads its wear:
+
+```sh
+api=127.0.0.1:8080
+field() { python3 -c "import json, sys; print(json.load(sys.stdin)['$1'])"; }
+token=$(curl -s $api/login --json '{"name": "root", "password": "a long password"}' | field token)
+me="Authorization: Bearer $token"
+bridge=$api/bridges/$(curl -s $api/bridges -H "$me" --json '{"name": "Narrows"}' | field id)
+
+curl -s $bridge/cables -H "$me" --json '{"name": "N12", "max_gap_ms": 1000, "endurance": {
+  "harmless_up_to_kn": 5,
+  "rows": [{"range_kn": 50, "cycles": 1000000}, {"range_kn": 200, "cycles": 10000}]}}'
+curl -s -X PUT $bridge/stages/unload-N11 -H "$me" --json '{"starts_at": "2026-11-02T08:00:01Z"}'
+key=$(curl -s $bridge/cables/N12/gauge-key -H "$me" --json '{}' | field key)
+
+curl -s -X PUT $bridge/cables/N12/batches/1 -H "Authorization: Bearer $key" --json '{"readings": [
+  {"at": "2026-11-02T08:00:00Z", "kn": 3000}, {"at": "2026-11-02T08:00:01Z", "kn": 3040.5},
+  {"at": "2026-11-02T08:00:02Z", "kn": 3010}, {"at": "2026-11-02T08:00:03Z", "kn": 3150}]}'
+curl -s "$bridge/cables/N12/wear?until=2026-11-02T08:00:03Z" -H "$me"
+```
+
+## Routes
+
+`B` is `/bridges/ID`, and `C` is `B/cables/NAME`. Cables and stages are named with up to 64 letters,
+digits, `-` and `_`. Times are RFC 3339. Tensions are in kN, with at most one decimal place, within
+±100,000. A refusal is `{"error": CODE, "message": TEXT}`.
+
+| Route | Who | What |
+|-|-|-|
+| `POST /join`, `POST /login` | anyone | Send `name` and `password`, and get a bearer `token`, which `POST /logout` ends |
+| `POST /bridges` | the admin | Adds a bridge, with a `name` |
+| `GET /bridges` | anyone signed in | The bridges that they work on |
+| `PUT`, `DELETE B/people/NAME` | engineers | Gives an account a `role`: `engineer`, `contractor` or `owner` |
+| `POST B/cables` | engineers | Adds a cable, up to 1,000 |
+| `PUT C/endurance` | engineers | Replaces its table, of up to 200 rows, which rates its whole history anew |
+| `PUT`, `DELETE B/stages/NAME` | engineers | Sets `starts_at`, and `ends_at` once it's known. Up to 500 stages, which can't overlap |
+| `POST`, `DELETE C/gauge-key` | engineers | Replaces or revokes the gauge's `key`. Ten minutes after login, `POST` needs `password` |
+| `PUT C/batches/NUMBER` | the cable's gauge | Saves 1 to 10,000 `readings` |
+| `GET B/people`, `B/stages`, `B/cables`, `C` | the bridge's people | What's set up |
+| `GET C/wear` | the bridge's people | The cable's wear up to `?until=`, or up to now |
+| `GET B/wear` | the bridge's people | The same for each cable, `?limit=` at a time (10, up to 50). Pass `next` as `?after=` |
+| `GET /healthz` | anyone | Whether the server is up |
+
+**Batches** are numbered from 1, in the order of their readings' times. A new one gets 201, and an
+exact repeat gets 200. One that reuses a number, or is out of order with its neighbors, gets 409. A
+reading over five minutes in the future gets 400. A replacement gauge goes on from the cable's
+`last_batch`.
+
+**`wear`** is the fraction of the cable's life that's used, by Miner's rule: a cycle that can be
+endured n times costs 1/n, and an unfinished one costs half that. A report has it for the cable, for
+each of the `stages` that has begun, and as `wear_outside_stages`. It also has `cycles_by_size`, and
+the first 100 ranges of `missing_batches`.
+
+**`status`** is `complete` or `incomplete`, for the cable and for each stage. `incomplete_because`
+lists why:
+- `unmonitored_time`: some time isn't between two successive readings that are at most `max_gap_ms`
+  apart. That includes the time since the latest reading, so a cable's total up to now is nearly
+  always incomplete. To leave that time out, pass its `last_reading_at` as `until`.
+- `missing_batch`: an earlier batch hasn't arrived.
+- `cycles_beyond_table`: a cycle was larger than the table's last row.
+
+## What's proved, and what's tested
+
+Proved, for all inputs:
+- Counting readings in parts and joining the counts gives exactly the count of them all, wherever
+  they're split.
+- After a missing batch the count starts afresh, and otherwise it carries on.
+- Given the readings in order, the time from the first one counts as fully monitored only if it has
+  no silence and no missing batch. A figure with any unmonitored time is labeled incomplete.
+- Half a cycle never costs less than the table says. Within the table, rounding adds less than
+  10⁻¹⁸ of a life to it.
+- A bridge's stages never overlap.
+- No route changes or removes a saved batch. Only a cable's gauge adds one, and only a bridge's
+  engineers change its people, cables, keys and stages. These are also checked on every change.
+- A bridge's name, cables, stages and readings are opened only for its people, the admin or one of
+  its gauges. This and the last point trust the library's sign-in and store.
+
+Only tested:
+- That the counting is rainflow: against the steps and the worked example in ASTM E1049.
+- Finding the right batches and saved summaries for a report, and adding up the wear by stage:
+  against a plain model, with batches in random orders.
+- That acknowledged batches survive crashes, disk faults and races, and that each route keeps
+  bridges and roles apart.
+
+On four cores, a cable with 20 million readings was reported in 0.15 s with 20 stages, and in 2 s
+with 500. A faulty gauge that sends noise over the whole range of tensions takes about 1 s for each
+20 stages, and a request is cut off at 30 s.
