@@ -70,14 +70,7 @@ fn Tally.add_all(edit self, loads: [Load]) {
     @closed_of(size) == (old self).closed_of(size) + closed_by_all(old @open, loads, size)
   }
 
-  for at, load in loads {
-    invariant @open == open_after_all(old @open, loads[..at])
-    invariant every size: Int {
-      @closed_of(size) == (old self).closed_of(size) + closed_by_all(old @open, loads[..at], size)
-    }
-
-    @add(load)
-  }
+  for load in loads { @add(load) }
 }
 
 fn Tally.add_closed(edit self, cycles: Map<Int, Int>) {

@@ -65,13 +65,7 @@ proof fn stays_settled(open: [Int], load: Int) {
   claim is_settled(open_after(open, load))
 
   if open.size >= 1 { stays_settled(open[..open.size - 1], load) }
-  if open.size >= 2 {
-    prove open[..open.size - 1][..open.size - 2] == open[..open.size - 2]
-    prove is_settled(open[..open.size - 1])
-    stays_settled(open[..open.size - 2], load)
-  }
-
-  prove (open + [load])[..open.size] == open
+  if open.size >= 2 { stays_settled(open[..open.size - 2], load) }
 }
 
 proof fn all_stay_settled(open: [Int], loads: [Int]) {
@@ -93,14 +87,10 @@ proof fn passing_load_is_ignored(open: [Int], passing: Int, load: Int, size: Int
 
   count = open.size
   if open[count - 1] == passing or passing == load { return }
-  prove is_settled(open[..count - 1])
   if extends_swing(open, passing) {
     passing_load_is_ignored(open[..count - 1], passing, load, size)
   } else if closes_cycle(open, passing) {
-    prove open[..count - 1][..count - 2] == open[..count - 2]
     passing_load_is_ignored(open[..count - 2], passing, load, size)
-  } else {
-    prove (open + [passing])[..count] == open
   }
 }
 
@@ -115,11 +105,9 @@ proof fn swing_spans_last_step(open: [Int], load: Int) {
   )
 
   count = open.size
-  prove is_settled(open[..count - 1])
   if extends_swing(open, load) {
     swing_spans_last_step(open[..count - 1], load)
   } else if closes_cycle(open, load) {
-    prove open[..count - 1][..count - 2] == open[..count - 2]
     swing_spans_last_step(open[..count - 2], load)
   }
 }
@@ -133,21 +121,9 @@ proof fn dip_adds_one_cycle(open: [Int], dip: Int, load: Int, size: Int) {
     == closed_by(open, load, size) + one_if_size(open[open.size - 1], dip, size)
 
   count = open.size
-  earlier = open[..count - 1]
-  prove is_settled(earlier)
-  prove earlier[..count - 2] == open[..count - 2]
-  prove earlier[..count - 2] + [earlier[count - 2]] == earlier
-  prove earlier + [open[count - 1]] == open
-  prove open_after(open, load) == open_after(earlier, load)
-  prove closed_by(open, load, size) == closed_by(earlier, load, size)
   if closes_cycle(open, dip) {
     // The dip is level with the start of the swing, so the same cycle closes a step sooner.
     prove dip == open[count - 2]
-    prove open_after(open[..count - 2], dip) == earlier
-    prove closed_by(open[..count - 2], dip, size) == 0
-  } else {
-    prove open_after(open, dip) == open + [dip]
-    prove (open + [dip])[..count - 1] == earlier
   }
 }
 
@@ -184,10 +160,7 @@ proof fn step_can_go_first(open: [Int], later: [Int], load: Int, size: Int) {
     passing_load_is_ignored(open_after_all(open, later[..count - 1]), later[count - 1], load, size)
   } else if closes_cycle(later, load) {
     earlier = later[..count - 2]
-    prove later[..count - 1][..count - 2] == earlier
-    prove is_settled(later[..count - 1])
     step_can_go_first(open, earlier, load, size)
-    all_stay_settled(open, earlier)
     nested_swing_adds_one_cycle(
       open_after_all(open, earlier),
       later[count - 2],
@@ -195,13 +168,6 @@ proof fn step_can_go_first(open: [Int], later: [Int], load: Int, size: Int) {
       load,
       size,
     )
-    prove open_after_all(open, later[..count - 1])
-      == open_after(open_after_all(open, earlier), later[count - 2])
-    prove closed_by_all(open, later[..count - 1], size)
-      == closed_by_all(open, earlier, size)
-        + closed_by(open_after_all(open, earlier), later[count - 2], size)
-  } else {
-    prove (later + [load])[..count] == later
   }
 }
 
@@ -217,11 +183,7 @@ proof fn joining_is_exact_for(first: [Int], second: [Int], size: Int) {
     earlier = second[..second.size - 1]
     joining_is_exact_for(first, earlier, size)
     all_stay_settled([], first)
-    all_stay_settled([], earlier)
     step_can_go_first(open_after_all([], first), open_after_all([], earlier), last, size)
-    prove (first + second)[..first.size + earlier.size] == first + earlier
-  } else {
-    prove first + second == first
   }
 }
 
