@@ -3,7 +3,7 @@ import server/saved_state
 import ./access
 import ./astm
 import ./batch { Reading }
-import ./endurance { Row, Table, whole_life }
+import ./endurance { Rating, Row, Table, whole_life }
 import ./schedule { Stage }
 import ./state { Cable }
 
@@ -21,16 +21,15 @@ fn new_cable() -> (State, OpenCable) {
   (state, cable)
 }
 
-// A plain model of README.md's rules, which works in whole seconds and starts afresh for each
-// question.
-data Arrived { batch: Int, second: Int, load: Int }
+// A plain model of README.md's rules, which starts afresh for each question.
+data Arrived { batch: Int, at: Moment, load: Int }
 data Model { readings: List<Arrived> }
 
-fn Model.half_cycles(self, until: Int) -> List<Int> {
+fn Model.half_cycles(self, until: Moment) -> List<Int> {
   var runs = List<List<Int>>()
-  for at, reading in @readings {
-    if reading.second > until { break }
-    if at == 0 or reading.batch > @readings[at - 1].batch + 1 { runs.push([]) }
+  for place, reading in @readings {
+    if reading.at > until { break }
+    if place == 0 or reading.batch > @readings[place - 1].batch + 1 { runs.push([]) }
     runs[runs.size - 1].push(reading.load)
   }
 
@@ -42,49 +41,102 @@ fn Model.half_cycles(self, until: Int) -> List<Int> {
   sizes
 }
 
-fn Model.hundredths_of_life(self, until: Int) -> Int {
-  @half_cycles(until).sum(size => if size <= 1 { 0 } else if size <= 3 { 1 } else { 10 })
+fn Model.rating(self, until: Moment) -> Rating {
+  sizes = @half_cycles(until)
+  hundredths = sizes.sum(size => if size <= 1 { 0 } else if size <= 3 { 1 } else { 10 })
+  Rating {
+    wear: i128(hundredths) * i128(whole_life / 100),
+    harmless: sizes.count(size => size <= 1),
+    by_row: [sizes.count(size => size is 2 | 3), sizes.count(size => size is 4 | 5)],
+    beyond: sizes.count(size => size > 5),
+  }
 }
 
-fn Model.unmonitored_seconds(self, from: Int, until: Int) -> Int {
-  var count = 0
-  for start in from..until {
-    is_monitored = any at in 1..@readings.size {
-      @readings[at - 1].second <= start < @readings[at].second
-        and @readings[at].second - @readings[at - 1].second <= 2
-        and @readings[at].batch - @readings[at - 1].batch <= 1
+// Cuts the time at each reading, and asks of each part whether two readings vouch for it.
+fn Model.unmonitored(self, from: Moment, until: Moment) -> Duration {
+  var cuts = @readings.map(reading => reading.at).filter(at => from < at < until)
+  cuts.push(until)
+
+  var start = from, total = 0s
+  for end in cuts {
+    is_monitored = any next in 1..@readings.size {
+      @readings[next - 1].at <= start
+        and end <= @readings[next].at
+        and @readings[next].at - @readings[next - 1].at <= 2s
+        and @readings[next].batch - @readings[next - 1].batch <= 1
     }
 
-    if not is_monitored { count += 1 }
+    if not is_monitored { total += end - start }
+    start = end
   }
 
-  count
+  total
 }
 
-fn Model.is_complete(self, from: Int, until: Int) -> Bool {
-  first = @readings.first() else return false
-  first.batch == 1
-    and first.second <= from
-    and @unmonitored_seconds(first.second, until) == 0
-    and @half_cycles(until).all(size => size <= 5)
+// The batches that a later one shows to be missing, and that may have readings up to `until`.
+fn Model.missing(self, until: Moment) -> List<Numbers> {
+  var ranges = List<Numbers>()
+  for number in 1..(@readings.last()?.batch else 0) {
+    if @readings.any(it => it.batch == number or (it.batch < number and it.at >= until)) {
+      continue
+    }
+
+    if ranges.last()?.last == number - 1 {
+      ranges[ranges.size - 1].last = number
+    } else {
+      ranges.push(Numbers { first: number, last: number })
+    }
+  }
+
+  ranges
 }
 
-// `counted_after` is the last second whose readings the figure leaves out.
-fn Model.expect_figure(self, figure: wear.Figure, counted_after: Int, from: Int, until: Int) {
-  expect figure.from == second(from) and figure.until == second(until)
-  hundredths = @hundredths_of_life(until) - @hundredths_of_life(counted_after)
-  expect figure.wear == i128(hundredths) * i128(whole_life / 100)
+fn Model.doubts(self, from: Moment, until: Moment) -> List<wear.Doubt> {
+  var doubts = List<wear.Doubt>()
+  first = @readings[0].at
+  if first > from or @unmonitored(first, until) > 0s { doubts.push(:unmonitored_time) }
+  if not @missing(until).is_empty() { doubts.push(:missing_batch) }
+  if @half_cycles(until).any(size => size > 5) { doubts.push(:cycles_beyond_table) }
+  doubts
+}
+
+// The figure leaves out the readings up to and including `counted_after`.
+fn Model.expect_figure(
+  self,
+  figure: wear.Figure,
+  counted_after: Moment,
+  from: Moment,
+  until: Moment,
+) {
+  expect figure.from == from and figure.until == until
+  expect figure.wear == @rating(until).wear - @rating(counted_after).wear
   expect figure.half_cycles == @half_cycles(until).size - @half_cycles(counted_after).size
-  expect figure.unmonitored == @unmonitored_seconds(from, until) * 1s
-  expect figure.doubts.is_empty() == @is_complete(from, until)
+  expect figure.unmonitored == @unmonitored(from, until)
+  expect figure.doubts == @doubts(from, until)
+}
+
+fn Model.expect_report(self, seen: wear.Report, stages: [Stage], until: Moment) {
+  begun = stages.filter(stage => stage.starts_at < until)
+  expect seen.stages.map(stage => stage.name) == begun.map(stage => stage.name)
+  for place, stage in begun {
+    end = if stage.ends_at is some(end) and end < until { end } else { until }
+    @expect_figure(seen.stages[place].figure, stage.starts_at, stage.starts_at, end)
+  }
+
+  began = min(min(@readings[0].at, begun.first()?.starts_at else until), until)
+  @expect_figure(seen.total, @readings[0].at - 1s, began, until)
+  expect seen.wear_outside_stages() >= 0
+  expect seen.latest.rating == @rating(until)
+  expect seen.latest.missing == @missing(until)
+  expect seen.latest.last_at == @readings.last_where(reading => reading.at <= until)?.at
 }
 
 // Sends up to 40 batches in a random order, with holes, silences and repeats, and compares a report
 // with the model's after each few.
 test "reports agree with a plain model as batches arrive" (seed: u32) {
   var rng = random.new(seed)
-  (batches, end) = random_batches(edit rng)
-  (schedule, stages) = random_stages(edit rng, end)
+  batches = random_batches(edit rng)
+  schedule = random_schedule(edit rng, batches)
   var order = List.filled_by(batches.size, at => at)
   if rng.below(2) == 0 { rng.shuffle(edit order) }
 
@@ -95,27 +147,14 @@ test "reports agree with a plain model as batches arrive" (seed: u32) {
     expect add(edit state, cable, number, batches[at]) == :saved
     expect add(edit state, cable, number, batches[at]) == :repeated
     for reading in batches[at].readings {
-      model.readings.push(Arrived {
-        batch: number,
-        second: reading.at.seconds(),
-        load: reading.load,
-      })
+      model.readings.push(Arrived { batch: number, at: reading.at, load: reading.load })
     }
 
     if step < order.size - 2 and rng.below(8) > 0 { continue }
-    model.readings.sort_by(reading => reading.second)
-    until = rng.below(end + 3)
-    seen = report(state, cable, schedule, second(until))
-
-    begun = stages.filter(((from, _)) => from < until)
-    expect seen.stages.size == begun.size
-    for place, (from, to) in begun {
-      model.expect_figure(seen.stages[place].figure, from, from, min(to, until))
-    }
-
-    began = min(min(model.readings[0].second, begun.first()?.0 else until), until)
-    model.expect_figure(seen.total, -1, began, until)
-    expect seen.wear_outside_stages() >= 0
+    model.readings.sort_by(reading => reading.at)
+    until = random_time(edit rng, batches)
+    model.expect_report(report(state, cable, schedule, until), schedule.stages, until)
+    expect last_number(state, cable) == model.readings.last()?.batch
   }
 }
 
@@ -167,32 +206,43 @@ test "a block that's too varied to summarize is still counted" {
   expect report(state, cable, Schedule(), second(999_999)).total.half_cycles == 64 * 7000 - 1
 }
 
-// Also returns the second of the last reading.
-fn random_batches(edit rng: random.Rng) -> (List<Batch>, Int) {
-  (longest_step, spread) = (2 + rng.below(2), 6 + rng.below(2))
-  var batches = List<Batch>(), now = rng.below(3)
+// The last two of these are silences.
+const steps = [1us, 999us, 1500ms, 2s, 2_000_001us, 3s]
+
+fn random_batches(edit rng: random.Rng) -> List<Batch> {
+  (step_kinds, spread) = (steps.size - 2 * rng.below(2), 6 + rng.below(2))
+  var batches = List<Batch>(), now = second(rng.below(3))
   for _ in 0..=rng.below(40) {
     var readings = List<Reading>()
     for _ in 0..=rng.below(3) {
-      now += if rng.below(6) == 0 { 1 + rng.below(longest_step) } else { 1 }
-      readings.push(Reading { at: second(now), load: rng.below(spread) })
+      now += if rng.below(6) == 0 { steps[rng.below(step_kinds)] } else { 1s }
+      readings.push(Reading { at: now, load: rng.below(spread) })
     }
 
     batches.push(Batch { readings })
   }
 
-  (batches, now)
+  batches
 }
 
-// Also returns each stage's start and end, in seconds.
-fn random_stages(edit rng: random.Rng, end: Int) -> (Schedule, List<(Int, Int)>) {
-  var schedule = Schedule(), stages = List<(Int, Int)>(), from = rng.below(6)
-  for at in 0..rng.below(4) {
-    to = from + 1 + rng.below(end / 2 + 1)
-    schedule.put(Stage { name: "s{at}", starts_at: second(from), ends_at: second(to) })
-    stages.push((from, to))
-    from = to + rng.below(2) * rng.below(5)
+// A time that's exactly on a reading, or just beside one, or some way off.
+fn random_time(edit rng: random.Rng, batches: [Batch]) -> Moment {
+  readings = batches[rng.below(batches.size)].readings
+  offsets = [0s, 0s, 0s, 1us, -1us, 400ms, 3s, -3s]
+  readings[rng.below(readings.size)].at + offsets[rng.below(offsets.size)]
+}
+
+// Stages may touch or have time between them, and the last may have no end.
+fn random_schedule(edit rng: random.Rng, batches: [Batch]) -> Schedule {
+  var cuts = List.filled_by(rng.below(7), _ => random_time(edit rng, batches)).sorted()
+  cuts.dedup()
+
+  var schedule = Schedule()
+  for at, starts_at in cuts {
+    if rng.below(3) > 0 {
+      schedule.put(Stage { name: "s{at}", starts_at, ends_at: cuts.get(at + 1) })
+    }
   }
 
-  (schedule, stages)
+  schedule
 }

@@ -51,6 +51,27 @@ test "a gauge that's silent, or never reported, leaves the wear incomplete" with
   })
 }
 
+test "times that are finer than a second keep their place" with scenarios {
+  with_server(() => {
+    site = new_site("ann")
+    gauge = site.new_gauge(site.add_cable("N1"))
+    readings = [("00.25", 0), ("01.25", 50), ("01.250001", 0), ("02.250002", 50)].map(
+      ((at, kn)) => "\{\"at\":\"2027-03-01T00:00:{at}Z\",\"kn\":{kn}}"
+    )
+    sent = "\{\"readings\":[{readings.join(",")}]}"
+    expect gauge.client.put("{gauge.cable}/batches/1", sent).status() == 201
+    times = `{"starts_at":"2027-03-01T00:00:01.25Z","ends_at":"2027-03-01T00:00:01.250001Z"}`
+    expect site.engineer.put("{site.path}/stages/blink", times).status() == 200
+
+    // README.md says to pass this back, so it can't be rounded.
+    last_at = site.owner.get("{gauge.cable}/wear").text_at("last_reading_at")
+    seen = site.owner.get("{gauge.cable}/wear?until={last_at}")
+    expect seen.json_at("cycles") == "1.5" and seen.json_at("unmonitored_seconds") == "1.000001"
+    expect seen.json_at("stages.0.cycles") == "0.5"
+    expect seen.text_at("stages.0.status") == "complete"
+  })
+}
+
 test "a cycle beyond the table is flagged, until a new table rates it" with scenarios {
   with_server(() => {
     site = new_site("ann")
