@@ -3,13 +3,20 @@
 import server/access_test { Customer }
 import server/request_search
 import server/scenarios
-import ./scenes { enlist, log_in, new_site, sample_table, with_server }
+import server/two_worlds
+import ./scenes { add_bridge, cable_json, enlist, log_in, new_site, Site, with_server }
+
+// A cable's only text is the name that's in its path, so a number has to show whose it is.
+fn table_of(name: Str) -> Text {
+  cycles = 700_000_000_000_000 + name.bytes.sum()
+  "\{\"rows\":[\{\"range_kn\":100,\"cycles\":{cycles}}]}"
+}
 
 fn set_up_customer(name: Str) -> Customer {
   site = new_site(name)
   spare = enlist(site.engineer, site.path, "{name}-spare", "engineer")
   cable = site.add_cable("{name}-cable")
-  _ = site.engineer.put("{cable}/endurance", sample_table)
+  _ = site.engineer.put("{cable}/endurance", table_of(name))
   _ = site.put_stage("{name}-stage", 0, 60)
   gauge = site.new_gauge(cable)
   _ = gauge.send(1, 0, [name.size, 50, 20])
@@ -38,4 +45,32 @@ test "each route keeps bridges apart, and only engineers write" with scenarios {
 
 test "no sequence of requests breaks a rule" (seed: request_search.Seed) with scenarios {
   request_search.run(with_server, seed, set_up_customer)
+}
+
+type Secret = cable | stage | batch
+
+// Every id and word in the scene is tried in every input, so it has as few of them as it can.
+test "another bridge's engineer can't tell that a bridge has a cable, a stage or a batch"
+    with scenarios {
+  set_time_limit(5m)
+  secret = each(Secret.all)
+  two_worlds.run(with_server, worlds => {
+    admin = log_in("root")
+    (path, other) = (add_bridge(admin, "bo"), add_bridge(admin, "bo"))
+    site = Site { path, engineer: admin, contractor: admin, owner: admin }
+    outsider = enlist(admin, other, "bo", "engineer")
+
+    // The first batch that a server saves shifts its random numbers, and so its later tokens. So
+    // both worlds have that one.
+    gauge = if secret is :batch { site.new_gauge(site.add_cable("bo")) } else { none }
+    _ = gauge.map(ready => ready.send(1, 0, [1]))
+    _ = worlds.secretly(owner: admin, outsiders: [outsider], () => {
+      if gauge is some(ready) { return ready.send(2, 1, [1]) }
+      if secret is :stage { return site.put_stage("bo", 0, none) }
+      admin.post("{path}/cables", cable_json("bo"))
+    })
+
+    _ = outsider.post("{path}/cables", cable_json("bo"))
+    _ = outsider.put("{path}/cables/bo/endurance", table_of("bo"))
+  })
 }

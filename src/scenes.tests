@@ -25,11 +25,16 @@ pub fn enlist(by: TestClient, path: Str, name: Str, role: Str) -> TestClient {
   person
 }
 
+// Returns the bridge's path.
+pub fn add_bridge(admin: TestClient, name: Str) -> Text {
+  id = admin.post("/bridges", "\{\"name\":\"{name} bridge\"}").text_at("id")
+  "/bridges/{id}"
+}
+
 // The engineer is called `name`.
 pub fn new_site(name: Str) -> Site {
   admin = log_in("root")
-  id = admin.post("/bridges", "\{\"name\":\"{name} bridge\"}").text_at("id")
-  path = "/bridges/{id}"
+  path = add_bridge(admin, name)
   engineer = enlist(admin, path, name, "engineer")
   contractor = enlist(engineer, path, "{name}-contractor", "contractor")
   Site { path, engineer, contractor, owner: enlist(engineer, path, "{name}-owner", "owner") }
