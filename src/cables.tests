@@ -16,5 +16,6 @@ test "an engineer adds a cable and replaces its table" with scenarios {
     expect site.owner.get(cable).int_at("endurance.rows.0.cycles") == 1000
     expect site.engineer.put("{cable}/endurance", revised).status() == 200
     expect site.owner.get(cable).int_at("endurance.rows.0.cycles") == 7
+    expect site.owner.get(cable).int_at("max_gap_ms") == 1000
   })
 }

@@ -20,11 +20,13 @@ import ./reports
 import ./stages
 import ./state { admin_role, database }
 
-// A bridge's rows can only be read through access.stet, whose claims say for whom.
+// A bridge's rows can only be read through access.stet, whose claims say for whom. The rules
+// on the stored data look inside them too, but only to say yes or no.
 claim never uses private_rows.read_as except [
   access.viewer_for,
   access.engineer_for,
   access.gauged_cable,
+  state.keeps_max_gap,
 ]
 
 fn add_routes(edit router: http.Router<Text>) {

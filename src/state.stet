@@ -107,5 +107,18 @@ pub State is saved_state.Stored {
       and summaries.all_old_rows(before.summaries, _ => false)
     kept_is_final = tx.keeps_rule("a saved batch or summary is never changed or removed", is_final)
     proved require kept_is_final
+
+    // Saved summaries were made with the cable's `max_gap_ms`.
+    is_lasting =
+      cables.all_changes(before.cables, ((bridge, _), was, now) => keeps_max_gap(bridge, was, now))
+    kept_is_lasting =
+      tx.keeps_rule("a cable is never removed, and keeps its max_gap_ms", is_lasting)
+    proved require kept_is_lasting
   }
+}
+
+fn keeps_max_gap(bridge: Str, was: Private<Cable>?, now: Private<Cable>?) -> Bool {
+  reader = private_rows.read_as(bridge)
+  earlier = was else return true
+  now is some(later) and later.read(reader)?.max_gap_ms == earlier.read(reader)?.max_gap_ms
 }

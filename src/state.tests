@@ -8,6 +8,7 @@ fn is_allowed(user_id: Str, make_edit: fn(edit State)) -> Bool {
   before.bridges.put("b", Private("b", Bridge { name: "Narrows" }))
   before.roles.put(("b", "ann"), :engineer)
   before.roles.put(("b", "bo"), :contractor)
+  before.cables.put(("b", "N1"), cable_of(1000, cycles: 1))
   before.gauge_keys.put(("b", "N1"), "g1")
   before.batches.put(("b", "N1", 1), batch_of(5))
   before.summaries.put(("b", "N1", 8, 1), summary())
@@ -16,6 +17,11 @@ fn is_allowed(user_id: Str, make_edit: fn(edit State)) -> Bool {
   make_edit(edit after)
   saved_state.run_rules(before, after, edit tx)
   tx.broken_rule is none
+}
+
+fn cable_of(max_gap_ms: GapMs, cycles: endurance.CycleLimit) -> Private<Cable> {
+  limits = endurance.Table { rows: [endurance.Row { range_kn: 1, cycles }] }
+  Private("b", Cable { max_gap_ms, endurance: limits })
 }
 
 fn batch_of(load: u8) -> Private<Batch> {
@@ -38,10 +44,8 @@ test "only its engineers change a bridge" {
   expect is_only_for_engineers(state => state.roles.put(("b", "bo"), :engineer))
   expect is_only_for_engineers(state => state.schedules.put("b", Private("b", Schedule())))
   expect is_only_for_engineers(state => state.gauge_keys.remove(("b", "N1")))
-
-  limits = endurance.Table { rows: [endurance.Row { range_kn: 1, cycles: 1 }] }
-  cable = Private("b", Cable { max_gap_ms: 1, endurance: limits })
-  expect is_only_for_engineers(state => state.cables.put(("b", "N1"), cable))
+  expect is_only_for_engineers(state => state.cables.put(("b", "N1"), cable_of(1000, cycles: 2)))
+  expect is_only_for_engineers(state => state.cables.put(("b", "N2"), cable_of(5, cycles: 2)))
 }
 
 test "only its gauge adds to a cable's readings" {
@@ -58,4 +62,10 @@ test "a saved batch or summary is never changed or removed" {
   expect not is_allowed("key:g1", state => state.summaries.remove(("b", "N1", 8, 1)))
   expect not is_allowed("key:g1", state => state.batches.put(("b", "N1", 1), batch_of(6)))
   expect not is_allowed("key:g1", state => state.batches.remove(("b", "N1", 1)))
+}
+
+test "a cable is never removed, and keeps its max_gap_ms" {
+  expect not is_allowed("ann", state => state.cables.remove(("b", "N1")))
+  changed = cable_of(each(999, 1001), cycles: 1)
+  expect not is_allowed("ann", state => state.cables.put(("b", "N1"), changed))
 }
