@@ -3,6 +3,7 @@ import error
 import server/http
 import server/private_rows { Private, Reader }
 import server/saved_state { Tx }
+import ./archive { Archive }
 import ./schedule { Schedule }
 import ./state { Cable, Role, State }
 
@@ -72,6 +73,8 @@ pub fn OpenCable.summary_key(self, span: Int, first: Int) -> (Text, Text, Int, I
 }
 
 pub fn OpenCable.open<T>(self, stored: Private<T>) -> read T { open_with(@reader, stored) }
+
+pub spec fn OpenCable.archive(self, state: State) -> Archive { state.archive(@reader.owner, @name) }
 
 fn open_with<T>(reader: Reader, stored: Private<T>) -> read T {
   stored.read(reader) else panic("a row under a bridge's key belongs to that bridge")

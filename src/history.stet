@@ -1,6 +1,7 @@
 // Saves a cable's batches, and reads them back for a report.
 import server/private_rows { Private }
 import ./access { OpenCable }
+import ./archive
 import ./batch { Batch, BatchNumber }
 import ./counter { Counter, Numbers, Piece, Snapshot, Upcoming }
 import ./schedule { Schedule }
@@ -14,6 +15,22 @@ pub type Refusal = number_reused | out_of_order
 
 // Batches may arrive in any order, and more than once.
 pub fn add(edit state: State, cable: OpenCable, number: BatchNumber, batch: Batch) -> Outcome {
+  claim if succeeds { cable.archive(state).batch(number) == batch }
+  claim if fails or result is :repeated { identical(state, old state) }
+
+  // A batch is refused only if it contradicts one that's saved.
+  claim if cable.archive(old state).batch(number) is some(saved) {
+    if saved == batch { succeeds and result is :repeated } else { fails :number_reused }
+  } else if (old state).is_valid() {
+    if cable.archive(old state).has_place_for(number, batch) {
+      succeeds and result is :saved
+    } else {
+      fails :out_of_order
+    }
+  }
+
+  claim if (old state).is_valid() { state.is_valid() }
+
   if state.batches.get(cable.batch_key(number)) is some(stored) {
     if cable.open(stored) != batch { fail Refusal.number_reused }
     return :repeated
@@ -27,11 +44,21 @@ pub fn add(edit state: State, cable: OpenCable, number: BatchNumber, batch: Batc
 
 // This keeps the order of a cable's batch numbers the same as the order of its readings.
 fn fits_between_neighbors(state: State, cable: OpenCable, number: Int, batch: Batch) -> Bool {
-  key = cable.batch_key(number)
-  earlier = state.batches.all().under(cable.key()).before(key).reversed().limit(1).values()
-  later = state.batches.all().under(cable.key()).after(key).limit(1).values()
-  earlier.all(stored => cable.open(stored).last_at() < batch.first_at())
-    and later.all(stored => batch.last_at() < cable.open(stored).first_at())
+  claim if cable.archive(state).is_in_order() {
+    result == cable.archive(state).has_place_for(number, batch)
+  }
+
+  earlier = archive.last_before(state.batches, cable.bridge(), cable.name, number)
+  later = archive.first_from(state.batches, cable.bridge(), cable.name, number + 1)
+  if earlier is some((_, stored)) and cable.open(stored).last_at() >= batch.first_at() {
+    return false
+  }
+
+  if later is some((_, stored)) and batch.last_at() >= cable.open(stored).first_at() {
+    return false
+  }
+
+  true
 }
 
 // The highest number that has arrived, which a replacement gauge has to go on from.

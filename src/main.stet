@@ -27,6 +27,7 @@ claim never uses private_rows.read_as except [
   access.engineer_for,
   access.gauged_cable,
   state.keeps_max_gap,
+  state.ends_before,
 ]
 
 fn add_routes(edit router: http.Router<Text>) {

@@ -3,6 +3,7 @@ import json { Json }
 import server/private_rows { Private }
 import server/saved_state { Tx }
 import server/store
+import ./archive { Archive, BatchKey }
 import ./batch { Batch }
 import ./endurance
 import ./schedule { Schedule }
@@ -114,6 +115,14 @@ pub State is saved_state.Stored {
     kept_is_lasting =
       tx.keeps_rule("a cable is never removed, and keeps its max_gap_ms", is_lasting)
     proved require kept_is_lasting
+
+    in_order = batches.all_changes(before.batches, (key, _, _) => after.is_between_neighbors(key))
+    tx.guard_rule("a cable's batches are numbered in the order of their times", in_order)
+
+    if not tx.skips_proof {
+      proved require if before.is_valid() { after.is_valid() }
+      proved require if before.is_valid() { in_order }
+    }
   }
 }
 
@@ -122,3 +131,34 @@ fn keeps_max_gap(bridge: Str, was: Private<Cable>?, now: Private<Cable>?) -> Boo
   earlier = was else return true
   now is some(later) and later.read(reader)?.max_gap_ms == earlier.read(reader)?.max_gap_ms
 }
+
+fn State.is_between_neighbors(self, key: BatchKey) -> Bool {
+  claim if @archive(key.0, key.1).is_in_order() { result }
+
+  (bridge, cable, number) = key
+  stored = @batches.get(key) else return true
+  if archive.last_before(@batches, bridge, cable, number) is some((_, earlier))
+      and not ends_before(earlier, stored) {
+    return false
+  }
+
+  (_, later) = archive.first_from(@batches, bridge, cable, number + 1) else return true
+  ends_before(stored, later)
+}
+
+fn ends_before(early: Private<Batch>, late: Private<Batch>) -> Bool {
+  early.read(private_rows.read_as(early.owner)) is some(first)
+    and late.read(private_rows.read_as(late.owner)) is some(second)
+    and first.last_at() < second.first_at()
+}
+
+pub spec fn State.archive(self, bridge: Str, cable: Str) -> Archive {
+  Archive { batches: @batches, bridge, cable }
+}
+
+// This is true of a new server, and no change makes it false. It's proved, and never runs.
+pub spec fn State.is_valid(self) -> Bool {
+  every bridge: Text, cable: Text { @archive(bridge, cable).is_in_order() }
+}
+
+pub proof fn new_state_is_valid() { claim State {}.is_valid() }

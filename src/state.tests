@@ -2,7 +2,7 @@
 // would notice if a rule were weakened or removed.
 
 // Returns whether the rules let `user_id` make this edit to the bridge "b", where Ann is the
-// engineer and Bo is the contractor. Cable N1 has the key g1, a batch and a summary.
+// engineer and Bo is the contractor. Cable N1 has the key g1, batches 1 and 4, and a summary.
 fn is_allowed(user_id: Str, make_edit: fn(edit State)) -> Bool {
   var before = State {}
   before.bridges.put("b", Private("b", Bridge { name: "Narrows" }))
@@ -10,7 +10,8 @@ fn is_allowed(user_id: Str, make_edit: fn(edit State)) -> Bool {
   before.roles.put(("b", "bo"), :contractor)
   before.cables.put(("b", "N1"), cable_of(1000, cycles: 1))
   before.gauge_keys.put(("b", "N1"), "g1")
-  before.batches.put(("b", "N1", 1), batch_of(5))
+  before.batches.put(("b", "N1", 1), batch_at(10))
+  before.batches.put(("b", "N1", 4), batch_at(20))
   before.summaries.put(("b", "N1", 8, 1), summary())
 
   var after = copy before, tx = saved_state.fake_tx(user_id, Moment.epoch())
@@ -24,8 +25,11 @@ fn cable_of(max_gap_ms: GapMs, cycles: endurance.CycleLimit) -> Private<Cable> {
   Private("b", Cable { max_gap_ms, endurance: limits })
 }
 
-fn batch_of(load: u8) -> Private<Batch> {
-  Private("b", Batch { readings: [batch.Reading { at: Moment.epoch(), load }] })
+// Its readings are at `second`, and a second later.
+fn batch_at(second: Int) -> Private<Batch> {
+  readings =
+    List.filled_by(2, at => batch.Reading { at: Moment.from_seconds(second + at), load: 0 })
+  Private("b", Batch { readings })
 }
 
 fn summary() -> Private<Stretch> {
@@ -50,17 +54,17 @@ test "only its engineers change a bridge" {
 
 test "only its gauge adds to a cable's readings" {
   expect not is_allowed("ann", state => state.summaries.put(("b", "N1", 8, 9), summary()))
-  expect is_allowed("key:g1", state => state.batches.put(("b", "N1", 2), batch_of(6)))
-  expect not is_allowed("key:g1", state => state.batches.put(("b", "N2", 2), batch_of(6)))
+  expect is_allowed("key:g1", state => state.batches.put(("b", "N1", 2), batch_at(12)))
+  expect not is_allowed("key:g1", state => state.batches.put(("b", "N2", 2), batch_at(12)))
   expect not is_allowed(
     each("key:g2", "ann"),
-    state => state.batches.put(("b", "N1", 2), batch_of(6)),
+    state => state.batches.put(("b", "N1", 2), batch_at(12)),
   )
 }
 
 test "a saved batch or summary is never changed or removed" {
   expect not is_allowed("key:g1", state => state.summaries.remove(("b", "N1", 8, 1)))
-  expect not is_allowed("key:g1", state => state.batches.put(("b", "N1", 1), batch_of(6)))
+  expect not is_allowed("key:g1", state => state.batches.put(("b", "N1", 1), batch_at(9)))
   expect not is_allowed("key:g1", state => state.batches.remove(("b", "N1", 1)))
 }
 
@@ -68,4 +72,14 @@ test "a cable is never removed, and keeps its max_gap_ms" {
   expect not is_allowed("ann", state => state.cables.remove(("b", "N1")))
   changed = cable_of(each(999, 1001), cycles: 1)
   expect not is_allowed("ann", state => state.cables.put(("b", "N1"), changed))
+}
+
+test "a cable's batches are numbered in the order of their times" {
+  for second in 5..25 {
+    is_saved = is_allowed("key:g1", state => state.batches.put(("b", "N1", 3), batch_at(second)))
+    expect is_saved == (12 <= second <= 18)
+  }
+
+  expect is_allowed("key:g1", state => state.batches.put(("b", "N1", 5), batch_at(22)))
+  expect not is_allowed("key:g1", state => state.batches.put(("b", "N1", 5), batch_at(21)))
 }

@@ -1,0 +1,119 @@
+// Finds a cable's saved batches, and describes them for claims.
+import server/private_rows { Private }
+import server/store
+import ./batch { Batch }
+
+// A bridge, a cable and a number.
+pub type BatchKey = (Text, Text, Int)
+pub type Batches = store.Table<BatchKey, Private<Batch>, store.OnDisk>
+
+// The cable's first batch whose number is `number` or more.
+pub fn first_from(
+  batches: Batches,
+  bridge: Text,
+  cable: Text,
+  number: Int,
+) -> (Int, Private<Batch>)? {
+  spec archive = Archive { batches, bridge, cable }
+  claim if result is some((found, stored)) {
+    found >= number and identical(archive.row(found), some(stored))
+  }
+
+  claim every other: Int {
+    if other >= number and archive.row(other) is not none {
+      result is some((found, _)) and found <= other
+    }
+  }
+
+  walk = batches.all().under((bridge, cable)).from((bridge, cable, number))
+  prove every other: Int {
+    identical(
+      walk.plan.rows.get((bridge, cable, other)),
+      if other >= number { archive.row(other) } else { none },
+    )
+  } by {
+    keys_sort_by_number(bridge, cable, number, other)
+  }
+
+  prove every key: BatchKey {
+    if walk.plan.rows.get(key) is not none { key.0 == bridge and key.1 == cable }
+  }
+
+  ((_, _, found), stored) = try walk.limit(1).to_list().first()
+  (found, stored)
+}
+
+// The cable's last batch whose number is below `number`.
+pub fn last_before(
+  batches: Batches,
+  bridge: Text,
+  cable: Text,
+  number: Int,
+) -> (Int, Private<Batch>)? {
+  spec archive = Archive { batches, bridge, cable }
+  claim if result is some((found, stored)) {
+    found < number and identical(archive.row(found), some(stored))
+  }
+
+  claim every other: Int {
+    if other < number and archive.row(other) is not none {
+      result is some((found, _)) and found >= other
+    }
+  }
+
+  walk = batches.all().under((bridge, cable)).before((bridge, cable, number)).reversed()
+  prove every other: Int {
+    identical(
+      walk.plan.rows.get((bridge, cable, other)),
+      if other < number { archive.row(other) } else { none },
+    )
+  } by {
+    keys_sort_by_number(bridge, cable, number, other)
+  }
+
+  prove every key: BatchKey {
+    if walk.plan.rows.get(key) is not none { key.0 == bridge and key.1 == cable }
+  }
+
+  ((_, _, found), stored) = try walk.limit(1).to_list().first()
+  (found, stored)
+}
+
+spec fn bound(bridge: Text, cable: Text, number: Int) -> store.Prefix<BatchKey> {
+  (bridge, cable, number)
+}
+
+proof fn keys_sort_by_number(bridge: Text, cable: Text, number: Int, other: Int) {
+  require Int.min_value() <= number <= Int.max_value(), Int.min_value() <= other <= Int.max_value()
+  claim bound(bridge, cable, number).follows((bridge, cable, other)) == (other < number)
+}
+
+// One cable's batches.
+pub spec data Archive { batches: Batches, bridge: Text, cable: Text }
+
+pub spec fn Archive.row(self, number: Int) -> Private<Batch>? {
+  @batches.row((@bridge, @cable, number))
+}
+
+pub spec fn Archive.batch(self, number: Int) -> Batch? {
+  stored = try @row(number)
+  stored.read(private_rows.read_as(stored.owner))
+}
+
+// Whether `batch` is later than all that have lower numbers, and earlier than all that have higher.
+pub spec fn Archive.has_place_for(self, number: Int, batch: Batch) -> Bool {
+  every other: Int {
+    if @batch(other) is some(saved) {
+      (other >= number or saved.last_at() < batch.first_at())
+        and (other <= number or batch.last_at() < saved.first_at())
+    }
+  }
+}
+
+pub spec fn Archive.is_in_order(self) -> Bool {
+  every early: Int, late: Int {
+    if early < late and @batch(early) is some(first) and @batch(late) is some(second) {
+      first.last_at() < second.first_at()
+    }
+  }
+}
