@@ -129,10 +129,7 @@ fn Counter.monitored(self) -> Duration { @earlier_monitored + (@current?.monitor
 
 fn Counter.rating(self) -> Rating {
   var rating = copy @earlier_rating
-  if @current is some(current) {
-    current.tally.visit_half_cycles((size, count) => @limits.charge(edit rating, size, count))
-  }
-
+  if @current is some(current) { @limits.charge_all(edit rating, current.tally) }
   rating
 }
 

@@ -2,6 +2,7 @@
 // follows from it by Miner's rule: a cycle that can be endured n times uses 1/n of the cable's
 // life.
 import json { Json }
+import ./rainflow { Tally }
 
 // A cable's whole life, in the units that wear is counted in. With whole units, totals are exact.
 pub const whole_life = 1_000_000_000_000_000_000
@@ -47,6 +48,7 @@ fn Table.band(self, size: Int) -> Band {
 }
 
 pub fn Table.half_cycle_wear(self, size: Int) -> Int {
+  claim result == @cost(:wear, size)
   claim (result == 0) == (size <= @harmless_up_to_kn.units)
 
   // As many cycles as a row allows, of its size or larger, always use up the whole life.
@@ -78,11 +80,33 @@ pub data Rating { wear: i128 = 0, harmless: Int = 0, by_row: List<Int>, beyond: 
 
 pub fn Rating.half_cycles(self) -> Int { @harmless + @by_row.sum() + @beyond }
 
-pub fn Table.empty_rating(self) -> Rating { Rating { by_row: List.filled(@rows.size, 0) } }
+pub fn Table.empty_rating(self) -> Rating {
+  claim every measure: Measure { result.amount(measure) == 0 }
 
-// Adds `count` half cycles of this size to a rating that this table began.
-pub fn Table.charge(self, edit rating: Rating, size: Int, count: Int) {
+  Rating { by_row: List.filled(@rows.size, 0) }
+}
+
+// Adds a tally's cycles to a rating that this table began. Each open swing is half a cycle.
+pub fn Table.charge_all(self, edit rating: Rating, tally: Tally) {
+  claim rating.by_row.size == old rating.by_row.size
+  claim every measure: Measure {
+    rating.amount(measure)
+      == (old rating).amount(measure) + tally.total(size => @cost(measure, size))
+  }
+
+  for size, count in tally.closed { @charge(edit rating, size, 2 * count) }
+  for at in 1..tally.open.size {
+    @charge(edit rating, (tally.open[at] - tally.open[at - 1]).abs(), 1)
+  }
+}
+
+// Adds `count` half cycles of this size.
+fn Table.charge(self, edit rating: Rating, size: Int, count: Int) {
   claim rating.wear == old rating.wear + count * @half_cycle_wear(size)
+  claim rating.by_row.size == old rating.by_row.size
+  claim every measure: Measure {
+    rating.amount(measure) == (old rating).amount(measure) + count * @cost(measure, size)
+  }
 
   rating.wear += i128(count) * i128(@half_cycle_wear(size))
   match @band(size) {
@@ -90,4 +114,39 @@ pub fn Table.charge(self, edit rating: Rating, size: Int, count: Int) {
     :row(at) => rating.by_row[at] += count
     :beyond => rating.beyond += count
   }
+}
+
+// Each number that a rating has, so that a claim can be about them all.
+pub type Measure = wear | half_cycles | harmless | row(Size) | beyond
+
+pub spec fn Rating.amount(self, measure: Measure) -> Int {
+  match measure {
+    :wear => @wear
+    :half_cycles => @harmless + @by_row.sum() + @beyond
+    :harmless => @harmless
+    :row(at) => @by_row.get(at) else 0
+    :beyond => @beyond
+  }
+}
+
+// What half a cycle of this size adds to that number.
+pub spec fn Table.cost(self, measure: Measure, size: Int) -> Int {
+  is_harmless = size <= @harmless_up_to_kn.units
+  row = @rows.find_where(row => size <= row.range_kn.units)
+  match measure {
+    :wear => if is_harmless {
+      0
+    } else {
+      whole_life.ceil_div(2 * @rows[row else @rows.size - 1].cycles)
+    }
+    :half_cycles => 1
+    :harmless => if is_harmless { 1 } else { 0 }
+    :row(at) => if not is_harmless and row == at { 1 } else { 0 }
+    :beyond => if row is none { 1 } else { 0 }
+  }
+}
+
+pub proof fn larger_cycles_never_cost_less(limits: Table, measure: Measure) {
+  require measure is :wear | :half_cycles | :beyond
+  claim rainflow.is_rising(size => limits.cost(measure, size))
 }

@@ -1,5 +1,3 @@
-import ./rainflow
-
 fn sample() -> Table {
   rows: List<Row> = [Row { range_kn: 10, cycles: 1000 }, Row { range_kn: 20, cycles: 100 }]
   Table { harmless_up_to_kn: 1, rows }
@@ -42,7 +40,7 @@ test "another reading never lowers the wear" (steps: List<Step>) {
   for step in steps {
     tally.add(step * step * 5)
     var rating = sample().empty_rating()
-    tally.visit_half_cycles((size, count) => sample().charge(edit rating, size, count))
+    sample().charge_all(edit rating, tally)
     expect rating.wear >= wear
     wear = rating.wear
   }

@@ -1,5 +1,5 @@
 // Rainflow counting, by the four-point method. It gives the same counts as ASTM E1049.
-part proofs/rainflow
+part proofs/rainflow, proofs/half_cycles
 
 import server/store
 
@@ -90,13 +90,6 @@ pub fn count_cycles(loads: [Load]) -> Tally {
   tally
 }
 
-// Calls `visit` with a size and a number of half cycles, until it has had them all. A whole cycle
-// is two, and a size may come more than once.
-pub fn Tally.visit_half_cycles(self, visit: fn(Int, Int)) {
-  for size, count in @closed { visit(size, 2 * count) }
-  for at in 1..@open.size { visit((@open[at] - @open[at - 1]).abs(), 1) }
-}
-
 fn is_between(from: Load, load: Load, to: Load) -> Bool { from <= load <= to or from >= load >= to }
 
 // Whether this is the count of those loads, taken one at a time. Any loads have just one count.
@@ -106,3 +99,13 @@ pub spec fn Tally.counts(self, loads: [Int]) -> Bool {
 }
 
 spec fn Tally.closed_of(self, size: Int) -> Int { @closed.get(size) else 0 }
+
+// The size of each half cycle in these loads. A whole cycle is listed twice.
+pub spec fn half_cycles(loads: [Load]) -> [Int] {
+  whole_cycles(loads) + whole_cycles(loads) + swings(open_after_all([], loads))
+}
+
+// What its half cycles come to, if one of each size costs `cost(size)`.
+pub spec fn Tally.total(self, cost: fn(Int) -> Int) -> Int {
+  @closed.entry_list().sum(entry => 2 * entry.value * cost(entry.key)) + swings(@open).sum(cost)
+}

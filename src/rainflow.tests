@@ -5,7 +5,8 @@ type Coarse = Int where -3 <= it <= 3
 
 fn Tally.half_cycles(self) -> Map<Int, Int> {
   var halves = Map<Int, Int>()
-  @visit_half_cycles((size, count) => halves.get_or_insert(size, 0) += count)
+  for size, count in @closed { halves[size] = 2 * count }
+  for at in 1..@open.size { halves.increment((@open[at] - @open[at - 1]).abs()) }
   halves
 }
 
