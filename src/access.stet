@@ -46,6 +46,10 @@ pub fn Viewer.schedule(self, state: State) -> Schedule {
 pub check OpenCable { reader: Reader, pub readonly name: Text, pub readonly settings: Cable }
 
 pub fn Viewer.cable(self, state: State, name: Str) -> OpenCable {
+  claim if succeeds {
+    result.reader.owner == @reader.owner and result.name == name and result.is_from(state)
+  }
+
   stored = error.found(state.cables.get((@bridge(), name)))
   OpenCable { reader: @reader, name, settings: @open(stored) }
 }
@@ -55,6 +59,8 @@ pub fn gauged_cable(state: State, tx: Tx, bridge: Str, name: Str) -> OpenCable {
   claim if succeeds {
     result.reader.owner == bridge and result.name == name and state.is_gauge(tx, bridge, name)
   }
+
+  claim if succeeds { result.is_from(state) }
 
   if not state.is_gauge(tx, bridge, name) { fail error.not_found() }
   reader = private_rows.read_as(bridge)
@@ -75,6 +81,10 @@ pub fn OpenCable.summary_key(self, span: Int, first: Int) -> (Text, Text, Int, I
 pub fn OpenCable.open<T>(self, stored: Private<T>) -> read T { open_with(@reader, stored) }
 
 pub spec fn OpenCable.archive(self, state: State) -> Archive { state.archive(@reader.owner, @name) }
+
+pub spec fn OpenCable.is_from(self, state: State) -> Bool {
+  state.max_gap_of(@reader.owner, @name) == @settings.max_gap()
+}
 
 fn open_with<T>(reader: Reader, stored: Private<T>) -> read T {
   stored.read(reader) else panic("a row under a bridge's key belongs to that bridge")

@@ -1,7 +1,11 @@
 // Finds a cable's saved batches, and describes them for claims.
+part proofs/archive
+
 import server/private_rows { Private }
 import server/store
 import ./batch { Batch }
+import ./stretch { Stretch }
+import ./timeline { Entry }
 
 // A bridge, a cable and a number.
 pub type BatchKey = (Text, Text, Int)
@@ -79,19 +83,16 @@ pub fn last_before(
   (found, stored)
 }
 
-spec fn bound(bridge: Text, cable: Text, number: Int) -> store.Prefix<BatchKey> {
-  (bridge, cable, number)
-}
-
-proof fn keys_sort_by_number(bridge: Text, cable: Text, number: Int, other: Int) {
-  require Int.min_value() <= number <= Int.max_value(), Int.min_value() <= other <= Int.max_value()
-  claim bound(bridge, cable, number).follows((bridge, cable, other)) == (other < number)
-}
-
 // One cable's batches.
 pub spec data Archive { batches: Batches, bridge: Text, cable: Text }
 
+// A proof's texts and numbers have no limits, but a key's do.
+pub spec fn can_be_key(bridge: Str, cable: Str, number: Int) -> Bool {
+  max(bridge.size, cable.size) <= Size.max_items() and Int.min_value() <= number <= Int.max_value()
+}
+
 pub spec fn Archive.row(self, number: Int) -> Private<Batch>? {
+  if not can_be_key(@bridge, @cable, number) { return none }
   @batches.row((@bridge, @cable, number))
 }
 
@@ -116,4 +117,29 @@ pub spec fn Archive.is_in_order(self) -> Bool {
       first.last_at() < second.first_at()
     }
   }
+}
+
+// The readings of whichever batches have arrived, from `first` up to but not including `end`.
+pub spec fn Archive.entries(self, first: Int, end: Int) -> [Entry] {
+  decreases end - first
+
+  if end <= first { return [] }
+  @entries(first, end - 1) + @entries_of(end - 1)
+}
+
+pub spec fn Archive.entries_of(self, number: Int) -> [Entry] {
+  if @batch(number) is some(saved) { timeline.numbered(number, saved.readings) } else { [] }
+}
+
+// Whether all the batches from `first` to before `end` have arrived, and `stretch` sums them up.
+pub spec fn Archive.has_block(
+  self,
+  first: Int,
+  end: Int,
+  stretch: Stretch,
+  max_gap: Duration,
+) -> Bool {
+  first < end
+    and (every number in first..end { @batch(number) is not none })
+    and stretch.sums_up(@entries(first, end), max_gap)
 }

@@ -72,8 +72,18 @@ fn set_endurance(
 ) -> Response {
   database.write(request, caller, (state, tx) => {
     engineer = access.engineer_for(state, tx, bridge)
-    changed = Cable { ..engineer.cable(state, cable).settings, endurance: new }
-    state.cables.put((bridge, cable), Private(bridge, changed))
+    replace_table(edit state, engineer.cable(state, cable), new)
     http.json_of(200, reply_for(state, engineer.cable(state, cable)))
   })
+}
+
+fn replace_table(edit state: State, cable: OpenCable, new: endurance.Table) {
+  proved require cable.is_from(state)
+  claim if (old state).is_valid() { state.is_valid() }
+
+  changed = Cable { ..cable.settings, endurance: new }
+  state.cables.put(cable.key(), Private(cable.bridge(), changed))
+  prove every bridge: Text, name: Text {
+    state.max_gap_of(bridge, name) == (old state).max_gap_of(bridge, name)
+  }
 }

@@ -29,7 +29,7 @@ pub fn add(edit state: State, cable: OpenCable, number: BatchNumber, batch: Batc
     }
   }
 
-  claim if (old state).is_valid() { state.is_valid() }
+  claim if (old state).is_valid() and cable.is_from(old state) { state.is_valid() }
 
   if state.batches.get(cable.batch_key(number)) is some(stored) {
     if cable.open(stored) != batch { fail Refusal.number_reused }
@@ -38,6 +38,22 @@ pub fn add(edit state: State, cable: OpenCable, number: BatchNumber, batch: Batc
 
   if not fits_between_neighbors(state, cable, number, batch) { fail Refusal.out_of_order }
   state.batches.insert(cable.batch_key(number), Private(cable.bridge(), batch))
+  prove if (old state).has_true_summaries() { state.has_true_summaries() } by {
+    prove every bridge: Text, name: Text, span: Int, first: Int {
+      if (old state).summary(bridge, name, span, first) is not none {
+        (old state).archive(bridge, name).entries(first, first + span)
+          == state.archive(bridge, name).entries(first, first + span)
+      }
+    } by {
+      archive.same_batches_have_same_entries(
+        (old state).archive(bridge, name),
+        state.archive(bridge, name),
+        first,
+        first + span,
+      )
+    }
+  }
+
   summaries.add_around(edit state, cable, number)
   :saved
 }

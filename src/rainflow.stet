@@ -60,6 +60,8 @@ pub fn Tally.append(edit self, later: Tally) {
     joining_is_exact(first, second)
   }
 
+  claim @joins(old self, later)
+
   @add_all(later.open)
   @add_closed(later.closed)
 }
@@ -96,6 +98,16 @@ fn is_between(from: Load, load: Load, to: Load) -> Bool { from <= load <= to or 
 pub spec fn Tally.counts(self, loads: [Int]) -> Bool {
   @open == open_after_all([], loads)
     and every size: Int { @closed_of(size) == closed_by_all([], loads, size) }
+}
+
+// Whether this is what `append` makes of those two.
+pub spec fn Tally.joins(self, earlier: Tally, later: Tally) -> Bool {
+  @open == open_after_all(earlier.open, later.open) and every size: Int {
+    @closed_of(size)
+      == earlier.closed_of(size)
+        + later.closed_of(size)
+        + closed_by_all(earlier.open, later.open, size)
+  }
 }
 
 spec fn Tally.closed_of(self, size: Int) -> Int { @closed.get(size) else 0 }

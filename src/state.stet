@@ -156,9 +156,30 @@ pub spec fn State.archive(self, bridge: Str, cable: Str) -> Archive {
   Archive { batches: @batches, bridge, cable }
 }
 
+pub spec fn State.max_gap_of(self, bridge: Str, cable: Str) -> Duration? {
+  stored = try @cables.row((bridge, cable))
+  stored.read(private_rows.read_as(bridge))?.max_gap()
+}
+
+pub spec fn State.summary(self, bridge: Str, cable: Str, span: Int, first: Int) -> Stretch? {
+  stored = try @summaries.row((bridge, cable, span, first))
+  stored.read(private_rows.read_as(bridge))
+}
+
 // This is true of a new server, and no change makes it false. It's proved, and never runs.
 pub spec fn State.is_valid(self) -> Bool {
-  every bridge: Text, cable: Text { @archive(bridge, cable).is_in_order() }
+  (every bridge: Text, cable: Text { @archive(bridge, cable).is_in_order() })
+    and @has_true_summaries()
+}
+
+// Each summary is of just its block's batches, and they have all arrived.
+pub spec fn State.has_true_summaries(self) -> Bool {
+  every bridge: Text, cable: Text, span: Int, first: Int {
+    if @summary(bridge, cable, span, first) is some(stretch) {
+      @max_gap_of(bridge, cable) is some(max_gap)
+        and @archive(bridge, cable).has_block(first, first + span, stretch, max_gap)
+    }
+  }
 }
 
 pub proof fn new_state_is_valid() { claim State {}.is_valid() }

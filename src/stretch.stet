@@ -2,6 +2,7 @@
 import server/store
 import ./batch { is_batch, Reading }
 import ./rainflow { Tally }
+import ./timeline { Entries, Entry }
 
 pub type Stretch {
   pub readonly first_at: Moment,
@@ -21,12 +22,20 @@ pub fn Stretch.new(readings: [Reading], max_gap: Duration) -> Stretch {
   claim result.counts(readings)
   claim result.first_at == readings[0].at and result.last_at == readings[readings.size - 1].at
   claim result.is_unbroken() == has_no_silence(readings, max_gap)
+  claim every number: Int { result.sums_up(timeline.numbered(number, readings), max_gap) } by {
+    prove timeline.loads(timeline.numbered(number, readings))
+      == readings.map(reading => reading.load)
+  }
 
   var monitored = 0s
   for at in 1..readings.size {
     invariant 0s <= monitored <= readings[at - 1].at - readings[0].at
     invariant (monitored == readings[at - 1].at - readings[0].at)
       == has_no_silence(readings[..at], max_gap)
+    invariant every number: Int {
+      monitored.micros()
+        == timeline.monitored_micros(timeline.numbered(number, readings)[..at], max_gap)
+    }
 
     monitored += monitored_between(readings[at - 1].at, readings[at].at, max_gap)
   }
@@ -49,6 +58,25 @@ pub fn Stretch.append(edit self, later: Stretch, max_gap: Duration) {
     if (old self).counts(first) and later.counts(second) { @counts(first + second) }
   }
 
+  claim every first: Entries, second: Entries {
+    if (old self).sums_up(first.all, max_gap)
+        and later.sums_up(second.all, max_gap)
+        and not timeline.skips_batch(first.all, second.all[0]) {
+      @sums_up(first.all + second.all, max_gap)
+    }
+  } by {
+    timeline.monitored_time_adds_up(first.all, second.all, max_gap)
+    prove timeline.loads(first.all + second.all)
+      == timeline.loads(first.all) + timeline.loads(second.all)
+    rainflow.joined_tally_counts_all(
+      @tally,
+      old @tally,
+      later.tally,
+      timeline.loads(first.all),
+      timeline.loads(second.all),
+    )
+  }
+
   @monitored += monitored_between(@last_at, later.first_at, max_gap) + later.monitored
   @last_at = later.last_at
   @tally.append(later.tally)
@@ -61,6 +89,16 @@ pub fn monitored_between(earlier: Moment, later: Moment, max_gap: Duration) -> D
 
 pub spec fn Stretch.counts(self, readings: [Reading]) -> Bool {
   @tally.counts(readings.map(reading => reading.load))
+}
+
+// Whether this is the summary of just these readings, with no missing batch among them.
+pub spec fn Stretch.sums_up(self, entries: [Entry], max_gap: Duration) -> Bool {
+  entries.size > 0
+    and timeline.has_no_hole(entries)
+    and @first_at == entries[0].at
+    and @last_at == entries[entries.size - 1].at
+    and @monitored.micros() == timeline.monitored_micros(entries, max_gap)
+    and @tally.counts(timeline.loads(entries))
 }
 
 pub spec fn Stretch.is_unbroken(self) -> Bool { @monitored == @last_at - @first_at }

@@ -5,6 +5,7 @@
 // there's none, a report reads the block's parts instead.
 import server/private_rows { Private }
 import ./access { OpenCable }
+import ./archive
 import ./counter { Numbers, Piece }
 import ./state { State }
 import ./stretch { Stretch }
@@ -20,7 +21,13 @@ const max_entries = 400_000
 
 // Summarizes the blocks that this batch has completed.
 pub fn add_around(edit state: State, cable: OpenCable, number: Int) {
+  claim identical(state, State { ..old state, summaries: state.summaries })
+  claim if can_trust(old state, cable) { state.has_true_summaries() }
+
   for span in spans {
+    invariant identical(state, State { ..old state, summaries: state.summaries })
+    invariant if can_trust(old state, cable) { state.has_true_summaries() }
+
     first = number - (number - 1) % span
     summary = join_parts(state, cable, span / parts_per_block, first) else return
     state.summaries.insert(cable.summary_key(span, first), Private(cable.bridge(), summary))
@@ -28,18 +35,45 @@ pub fn add_around(edit state: State, cable: OpenCable, number: Int) {
 }
 
 fn join_parts(state: State, cable: OpenCable, part_span: Int, first: Int) -> Stretch? {
+  claim if can_trust(state, cable) and result is some(stretch) {
+    is_block(state, cable, first, first + parts_per_block * part_span, stretch)
+  }
+
   starts = List.filled_by(parts_per_block, at => first + at * part_span)
 
   // The last part is usually the one that's absent.
   if not starts.reversed().all(start => has_part(state, cable, part_span, start)) { return none }
 
   var joined: Stretch? = none, entries = 0
-  for start in starts {
+  for at, start in starts {
+    invariant (joined is none) == (at == 0)
+    invariant if can_trust(state, cable) and joined is some(so_far) {
+      is_block(state, cable, first, first + at * part_span, so_far)
+    }
+
     next = read_part(state, cable, part_span, start) else panic("the part was just found")
     entries += next.tally.open.size + next.tally.closed.size
     if entries > max_entries { return none }
     if edit joined is some(so_far) {
+      spec saved = cable.archive(state)
+      spec end = start + part_span
+      spec max_gap = cable.settings.max_gap()
+      prove start == first + at * part_span
+      proof if can_trust(state, cable) {
+        archive.blocks_follow_on(saved, first, start, end, so_far, next, max_gap)
+      }
+
+      prove if can_trust(state, cable) {
+        so_far.sums_up(saved.entries(first, start), max_gap)
+          and next.sums_up(saved.entries(start, end), max_gap)
+      }
+
       so_far.append(next, cable.settings.max_gap())
+      prove if can_trust(state, cable) {
+        so_far.sums_up(saved.entries(first, start) + saved.entries(start, end), max_gap)
+      }
+
+      prove if can_trust(state, cable) { saved.has_block(first, end, so_far, max_gap) }
     } else {
       joined = next
     }
@@ -57,6 +91,10 @@ fn has_part(state: State, cable: OpenCable, span: Int, first: Int) -> Bool {
 }
 
 fn read_part(state: State, cable: OpenCable, span: Int, first: Int) -> Stretch? {
+  claim if can_trust(state, cable) and result is some(stretch) {
+    is_block(state, cable, first, first + span, stretch)
+  }
+
   if span == 1 {
     stored = try state.batches.get(cable.batch_key(first))
     return Stretch(cable.open(stored).readings, cable.settings.max_gap())
@@ -68,6 +106,14 @@ fn read_part(state: State, cable: OpenCable, span: Int, first: Int) -> Stretch? 
 
 // The largest summary that begins with batch `first` and has no reading after `until`.
 pub fn largest_from(state: State, cable: OpenCable, first: Int, until: Moment) -> Piece? {
+  claim if result is some(piece) {
+    piece.batches.first == first and piece.stretch.last_at <= until
+  }
+
+  claim if can_trust(state, cable) and result is some(piece) {
+    is_block(state, cable, first, piece.batches.last + 1, piece.stretch)
+  }
+
   for _, span in reverse spans {
     if (first - 1) % span != 0 { continue }
     stretch = read_part(state, cable, span, first) else continue
@@ -77,4 +123,12 @@ pub fn largest_from(state: State, cable: OpenCable, first: Int, until: Moment) -
   }
 
   none
+}
+
+spec fn can_trust(state: State, cable: OpenCable) -> Bool {
+  state.has_true_summaries() and cable.is_from(state)
+}
+
+spec fn is_block(state: State, cable: OpenCable, first: Int, end: Int, stretch: Stretch) -> Bool {
+  cable.archive(state).has_block(first, end, stretch, cable.settings.max_gap())
 }

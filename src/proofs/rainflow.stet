@@ -201,3 +201,17 @@ proof fn joining_is_exact(first: [Int], second: [Int]) {
 
   joining_is_exact_for(first, second, 0)
 }
+
+// This is `append`'s claim, for more loads than a list could hold.
+pub proof fn joined_tally_counts_all(
+  joined: Tally,
+  earlier: Tally,
+  later: Tally,
+  first: [Int],
+  second: [Int],
+) {
+  require joined.joins(earlier, later), earlier.counts(first), later.counts(second)
+  claim joined.counts(first + second)
+
+  joining_is_exact(first, second)
+}

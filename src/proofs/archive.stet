@@ -1,0 +1,62 @@
+// How the saved batches fit together.
+part of archive
+
+spec fn bound(bridge: Text, cable: Text, number: Int) -> store.Prefix<BatchKey> {
+  (bridge, cable, number)
+}
+
+proof fn keys_sort_by_number(bridge: Text, cable: Text, number: Int, other: Int) {
+  require Int.min_value() <= number <= Int.max_value(), Int.min_value() <= other <= Int.max_value()
+  claim bound(bridge, cable, number).follows((bridge, cable, other)) == (other < number)
+}
+
+pub proof fn entries_join(archive: Archive, first: Int, middle: Int, end: Int) {
+  require first <= middle <= end
+  claim archive.entries(first, end) == archive.entries(first, middle) + archive.entries(middle, end)
+  decreases end - middle
+
+  if middle < end { entries_join(archive, first, middle, end - 1) }
+}
+
+pub proof fn same_batches_have_same_entries(one: Archive, other: Archive, first: Int, end: Int) {
+  require every number in first..end { one.batch(number) == other.batch(number) }
+  claim one.entries(first, end) == other.entries(first, end)
+  decreases end - first
+
+  if first < end { same_batches_have_same_entries(one, other, first, end - 1) }
+}
+
+pub proof fn block_has_its_numbers(
+  archive: Archive,
+  first: Int,
+  end: Int,
+  stretch: Stretch,
+  max_gap: Duration,
+) {
+  require archive.has_block(first, end, stretch, max_gap)
+  claim archive.entries(first, end)[0].batch == first
+  claim timeline.last_batch(archive.entries(first, end)) == end - 1
+
+  entries_join(archive, first, first + 1, end)
+  prove archive.entries(first, first + 1) == archive.entries_of(first)
+}
+
+// One block's last reading is followed by the next block's first.
+pub proof fn blocks_follow_on(
+  archive: Archive,
+  first: Int,
+  middle: Int,
+  end: Int,
+  earlier: Stretch,
+  later: Stretch,
+  max_gap: Duration,
+) {
+  require archive.has_block(first, middle, earlier, max_gap),
+    archive.has_block(middle, end, later, max_gap)
+  claim archive.entries(first, end) == archive.entries(first, middle) + archive.entries(middle, end)
+  claim not timeline.skips_batch(archive.entries(first, middle), archive.entries(middle, end)[0])
+
+  entries_join(archive, first, middle, end)
+  block_has_its_numbers(archive, first, middle, earlier, max_gap)
+  block_has_its_numbers(archive, middle, end, later, max_gap)
+}
