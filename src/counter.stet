@@ -1,8 +1,12 @@
 // Follows one cable through time, and breaks the count wherever a batch is missing.
+part proofs/counter
+
 import json { Json }
 import ./batch { Reading }
-import ./endurance { Rating }
+import ./endurance { Measure, Rating }
+import ./rainflow
 import ./stretch { monitored_between, Stretch }
+import ./timeline { Entries, Entry, Hole }
 
 // The batches `first` to `last`, including both.
 pub data Numbers is Json { first: Int, last: Int }
@@ -49,6 +53,8 @@ pub type Counter {
   }
 
 pub fn Counter.new(max_gap: Duration, limits: endurance.Table) -> Counter {
+  claim result.has_settings(max_gap, limits) and result.follows([])
+
   Counter { max_gap, limits, earlier_rating: limits.empty_rating() }
 }
 
@@ -76,9 +82,34 @@ pub fn Counter.add(edit self, piece: Piece) {
     }
   }
 
+  // Each reading is counted once, in its turn.
+  claim @has_settings(old @max_gap, old @limits)
+  claim every earlier: Entries, added: Entries {
+    if (old self).follows(earlier.all) and piece.covers(added.all, @max_gap) {
+      @follows(earlier.all + added.all)
+    }
+  } by {
+    timeline.run_extends(earlier.all, added.all)
+    if earlier.all.size > 0 {
+      timeline.monitored_time_adds_up(earlier.all, added.all, @max_gap)
+    }
+
+    if old @current is some(before)
+        and @current is some(after)
+        and not timeline.skips_batch(earlier.all, added.all[0]) {
+      rainflow.joined_tally_counts_all(
+        after.tally,
+        before.tally,
+        piece.stretch.tally,
+        timeline.last_run(earlier.all),
+        timeline.loads(added.all),
+      )
+    }
+  }
+
   if @hole_before(piece.batches.first) is some(hole) {
-    list_hole(edit @missing, hole)
     @earlier_rating = @rating()
+    list_hole(edit @missing, hole)
     @earlier_monitored = @monitored()
     @current = piece.stretch
   } else if edit @current is some(current) {
@@ -100,6 +131,15 @@ pub fn Counter.snapshot(self, at: Moment, upcoming: Upcoming?) -> Snapshot {
   claim if result.first_at is some(first) and result.monitored >= at - first {
     @is_unbroken()
       and (result.last_at == at or (upcoming is some(next) and @leads_to(next.batch, next.at)))
+  }
+
+  claim result.at == at
+  claim every entries: Entries, seen: Entries {
+    if @follows(seen.all) and is_cut(entries.all, seen.all, at, upcoming) {
+      result.describes(entries.all, @max_gap, @limits)
+    }
+  } by {
+    timeline.only_next_matters(entries.all, seen.all.size, @max_gap, at)
   }
 
   last_at = @current?.last_at
@@ -128,6 +168,22 @@ fn list_hole(edit missing: List<Numbers>, hole: Numbers) {
 fn Counter.monitored(self) -> Duration { @earlier_monitored + (@current?.monitored else 0s) }
 
 fn Counter.rating(self) -> Rating {
+  claim every seen: Entries {
+    if @follows(seen.all) { @limits.rates(result, timeline.half_cycles(seen.all)) }
+  } by {
+    prove every measure: Measure {
+      result.amount(measure) == @limits.cost_of_all(measure, timeline.half_cycles(seen.all))
+    } by {
+      if @current is some(current) {
+        rainflow.each_half_cycle_costs_once(
+          current.tally,
+          timeline.last_run(seen.all),
+          size => @limits.cost(measure, size),
+        )
+      }
+    }
+  }
+
   var rating = copy @earlier_rating
   if @current is some(current) { @limits.charge_all(edit rating, current.tally) }
   rating

@@ -146,6 +146,15 @@ pub spec fn Table.cost(self, measure: Measure, size: Int) -> Int {
   }
 }
 
+pub spec fn Table.cost_of_all(self, measure: Measure, sizes: [Int]) -> Int {
+  sizes.sum(size => @cost(measure, size))
+}
+
+// Whether the rating is just what half cycles of these sizes come to.
+pub spec fn Table.rates(self, rating: Rating, sizes: [Int]) -> Bool {
+  every measure: Measure { rating.amount(measure) == @cost_of_all(measure, sizes) }
+}
+
 pub proof fn larger_cycles_never_cost_less(limits: Table, measure: Measure) {
   require measure is :wear | :half_cycles | :beyond
   claim rainflow.is_rising(size => limits.cost(measure, size))

@@ -48,6 +48,9 @@ pub fn Stretch.new(readings: [Reading], max_gap: Duration) -> Stretch {
 pub fn Stretch.append(edit self, later: Stretch, max_gap: Duration) {
   require @last_at < later.first_at
   claim @first_at == old @first_at and @last_at == later.last_at
+  claim @tally.joins(old @tally, later.tally)
+  claim @monitored
+    == old @monitored + monitored_between(old @last_at, later.first_at, max_gap) + later.monitored
 
   // Nothing that comes later hides a silence.
   claim @is_unbroken()

@@ -40,3 +40,64 @@ pub spec fn monitored_micros(entries: [Entry], max_gap: Duration) -> Int {
   monitored_micros(entries[..entries.size - 1], max_gap)
     + if is_watched(earlier, last, max_gap) { last.at.micros() - earlier.at.micros() } else { 0 }
 }
+
+pub spec fn is_in_order(entries: [Entry]) -> Bool {
+  every at in 1..entries.size { entries[at - 1].at < entries[at].at }
+}
+
+pub spec fn up_to(entries: [Entry], time: Moment) -> [Entry] {
+  entries.filter(entry => entry.at <= time)
+}
+
+// The loads since the latest missing batch.
+pub spec fn last_run(entries: [Entry]) -> [Load] {
+  last = entries.last() else return []
+  earlier = entries[..entries.size - 1]
+  if skips_batch(earlier, last) { [last.load] } else { last_run(earlier) + [last.load] }
+}
+
+// The half cycles of the runs before that one.
+pub spec fn ended_half_cycles(entries: [Entry]) -> [Int] {
+  last = entries.last() else return []
+  earlier = entries[..entries.size - 1]
+  ended_half_cycles(earlier)
+    + if skips_batch(earlier, last) { rainflow.half_cycles(last_run(earlier)) } else { [] }
+}
+
+// The size of each half cycle. Each run of batches with none missing is counted by itself.
+pub spec fn half_cycles(entries: [Entry]) -> [Int] {
+  ended_half_cycles(entries) + rainflow.half_cycles(last_run(entries))
+}
+
+// The batches `first` to `last`, which haven't arrived.
+pub spec data Hole { first: Int, last: Int }
+
+pub spec fn holes_before(earlier: [Entry], next: Entry) -> [Hole] {
+  if skips_batch(earlier, next) {
+    [Hole { first: last_batch(earlier) + 1, last: next.batch - 1 }]
+  } else {
+    []
+  }
+}
+
+pub spec fn holes(entries: [Entry]) -> [Hole] {
+  last = entries.last() else return []
+  holes(entries[..entries.size - 1]) + holes_before(entries[..entries.size - 1], last)
+}
+
+// The holes that may hide a reading at or before `time`.
+pub spec fn holes_by(entries: [Entry], time: Moment) -> [Hole] {
+  last = entries.last() else return []
+  earlier = entries[..entries.size - 1]
+  is_too_late = earlier.last() is some(previous) and previous.at >= time
+  holes_by(earlier, time) + if is_too_late { [] } else { holes_before(earlier, last) }
+}
+
+// How much of all the time up to `time` was monitored.
+pub spec fn monitored_micros_by(entries: [Entry], max_gap: Duration, time: Moment) -> Int {
+  if entries.size < 2 { return 0 }
+  (earlier, last) = (entries[entries.size - 2], entries[entries.size - 1])
+  share = max(0, min(last.at.micros(), time.micros()) - earlier.at.micros())
+  monitored_micros_by(entries[..entries.size - 1], max_gap, time)
+    + if is_watched(earlier, last, max_gap) { share } else { 0 }
+}

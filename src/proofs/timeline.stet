@@ -16,3 +16,67 @@ pub proof fn monitored_time_adds_up(first: [Entry], second: [Entry], max_gap: Du
     monitored_time_adds_up(first, second[..second.size - 1], max_gap)
   }
 }
+
+// What a run of readings adds to those before it.
+pub proof fn run_extends(first: [Entry], run: [Entry]) {
+  require run.size > 0, has_no_hole(run)
+  claim holes(first + run) == holes(first) + holes_before(first, run[0])
+  claim if skips_batch(first, run[0]) {
+    last_run(first + run) == loads(run) and ended_half_cycles(first + run) == half_cycles(first)
+  } else {
+    last_run(first + run) == last_run(first) + loads(run)
+      and ended_half_cycles(first + run) == ended_half_cycles(first)
+  }
+
+  earlier = run[..run.size - 1]
+  prove (first + run)[..first.size + run.size - 1] == first + earlier
+  prove loads(run) == loads(earlier) + [run[run.size - 1].load]
+  if run.size > 1 { run_extends(first, earlier) }
+}
+
+// Whether the first `count` entries are those up to `time`.
+pub spec fn splits_at(entries: [Entry], count: Int, time: Moment) -> Bool {
+  0 <= count <= entries.size
+    and (count == 0 or entries[count - 1].at <= time)
+    and (count == entries.size or entries[count].at > time)
+}
+
+proof fn all_are_by(entries: [Entry], max_gap: Duration, time: Moment) {
+  require is_in_order(entries), splits_at(entries, entries.size, time)
+  claim up_to(entries, time) == entries and holes_by(entries, time) == holes(entries)
+  claim monitored_micros_by(entries, max_gap, time) == monitored_micros(entries, max_gap)
+
+  if entries.size > 0 { all_are_by(entries[..entries.size - 1], max_gap, time) }
+}
+
+// Of the readings after `time`, only the first makes any difference.
+pub proof fn only_next_matters(entries: [Entry], count: Int, max_gap: Duration, time: Moment) {
+  require is_in_order(entries), splits_at(entries, count, time)
+
+  spec seen = entries[..count]
+  claim up_to(entries, time) == seen
+  claim holes_by(entries, time)
+    == holes(seen)
+      + if count < entries.size and seen.last()?.at != time {
+        holes_before(seen, entries[count])
+      } else {
+        []
+      }
+
+  claim monitored_micros_by(entries, max_gap, time)
+    == monitored_micros(seen, max_gap)
+      + if 0 < count < entries.size and is_watched(entries[count - 1], entries[count], max_gap) {
+        time.micros() - entries[count - 1].at.micros()
+      } else {
+        0
+      }
+
+  if count == entries.size {
+    all_are_by(entries, max_gap, time)
+  } else {
+    earlier = entries[..entries.size - 1]
+    only_next_matters(earlier, count, max_gap, time)
+    prove every at in count..entries.size { entries[at].at > time }
+    prove earlier[..count] == seen
+  }
+}
