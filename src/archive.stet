@@ -112,7 +112,7 @@ pub spec fn Archive.has_place_for(self, number: Int, batch: Batch) -> Bool {
 }
 
 pub spec fn Archive.is_in_order(self) -> Bool {
-  every early: Int, late: Int {
+  (every number: Int { number >= 1 or @row(number) is none }) and every early: Int, late: Int {
     if early < late and @batch(early) is some(first) and @batch(late) is some(second) {
       first.last_at() < second.first_at()
     }
@@ -142,4 +142,15 @@ pub spec fn Archive.has_block(
   first < end
     and (every number in first..end { @batch(number) is not none })
     and stretch.sums_up(@entries(first, end), max_gap)
+}
+
+// All of the cable's readings.
+pub spec fn Archive.timeline(self) -> [Entry] {
+  opaque
+  @entries(1, Int.max_value() + 1)
+}
+
+// The readings of the batches before `number`, and the first `done` of its own.
+pub spec fn Archive.entries_before(self, number: Int, done: Int) -> [Entry] {
+  @entries(1, number) + @entries_of(number).first_items(max(done, 0))
 }

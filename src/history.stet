@@ -1,13 +1,14 @@
 // Saves a cable's batches, and reads them back for a report.
 import server/private_rows { Private }
 import ./access { OpenCable }
-import ./archive
+import ./archive { Archive }
 import ./batch { Batch, BatchNumber }
-import ./counter { Counter, Numbers, Piece, Snapshot, Upcoming }
+import ./counter { Counter, is_cut, is_next, Numbers, Piece, Snapshot, Upcoming }
 import ./schedule { Schedule }
 import ./state { State }
 import ./stretch { Stretch }
 import ./summaries
+import ./timeline { Entry }
 import ./wear
 
 pub type Outcome = saved | repeated
@@ -88,10 +89,35 @@ pub fn report(state: State, cable: OpenCable, schedule: Schedule, until: Moment)
 
 // Goes through the cable's history once. The times have to be in order.
 fn snapshots(state: State, cable: OpenCable, times: [Moment]) -> List<Snapshot> {
+  spec entries = cable.archive(state).timeline()
+  spec max_gap = cable.settings.max_gap()
+  spec limits = cable.settings.endurance
+  claim result.map(snapshot => snapshot.at) == times
+  claim if can_trust(state, cable) and times.is_sorted() {
+    every snapshot in result { snapshot.describes(entries, max_gap, limits) }
+  }
+
   var counter = Counter(cable.settings.max_gap(), cable.settings.endurance)
   var cursor = Cursor {}, taken = List<Snapshot>()
-  for time in times {
+  proof if can_trust(state, cable) { archive.timeline_is_in_order(cable.archive(state)) }
+  for at, time in times {
+    invariant taken.size == at and every done in 0..at { taken[done].at == times[done] }
+    invariant counter.has_settings(max_gap, limits)
+    invariant if can_trust(state, cable) and times.is_sorted() {
+      cursor.agrees_with(counter, cable.archive(state))
+        and if at == 0 {
+          cursor == Cursor {}
+        } else {
+          cursor.is_by(times[at - 1], cable.archive(state))
+        }
+        and every snapshot in taken { snapshot.describes(entries, max_gap, limits) }
+    }
+
     upcoming = cursor.count_until(time, state, cable, edit counter)
+    prove if can_trust(state, cable) and times.is_sorted() {
+      is_cut(entries, cursor.passed(cable.archive(state)), time, upcoming)
+    }
+
     taken.push(counter.snapshot(time, upcoming))
   }
 
@@ -109,27 +135,96 @@ fn Cursor.count_until(
   cable: OpenCable,
   edit counter: Counter,
 ) -> Upcoming? {
+  spec saved = cable.archive(state)
+  spec starts_right = can_trust(state, cable)
+    and (old self).agrees_with(old counter, saved)
+    and (old self).is_by(time, saved)
+  proved require counter.has_settings(cable.settings.max_gap(), cable.settings.endurance)
+  claim counter.has_settings(cable.settings.max_gap(), cable.settings.endurance)
+
+  // It counts each reading up to `time` once and in order, and stops there.
+  claim if starts_right {
+    @agrees_with(counter, saved)
+      and @is_by(time, saved)
+      and is_next(saved.timeline(), @passed(saved), result)
+      and (result is none or (result is some(next) and next.at > time))
+  }
+
   loop {
+    invariant counter.has_settings(cable.settings.max_gap(), cable.settings.endurance)
+    invariant if starts_right { @agrees_with(counter, saved) and @is_by(time, saved) }
+
     if @done == 0 and summaries.largest_from(state, cable, @number, time) is some(piece) {
+      spec end = piece.batches.last + 1
+      proof if starts_right {
+        archive.block_has_its_numbers(saved, @number, end, piece.stretch, cable.settings.max_gap())
+        archive.entries_join(saved, 1, @number, end)
+        prove @passed(saved) == saved.entries(1, @number)
+        prove piece.covers(saved.entries(@number, end), cable.settings.max_gap())
+      }
+
       counter.add(piece)
+      prove if starts_right {
+        counter.follows(saved.entries(1, @number) + saved.entries(@number, end))
+      }
+
       @number = piece.batches.last + 1
+      prove if starts_right { @passed(saved) == saved.entries(1, end) }
       continue
     }
 
-    next = state.batches.all().under(cable.key()).from(cable.batch_key(@number)).limit(1).to_list()
-    ((_, _, number), stored) = try next.first()
-    rest = cable.open(stored).readings[@done..]
-    due = rest.partition_point(reading => reading.at <= time)
-    if due > 0 {
-      stretch = Stretch(rest[..due], cable.settings.max_gap())
-      counter.add(Piece { batches: Numbers { first: number, last: number }, stretch })
+    (number, stored) = archive.first_from(state.batches, cable.bridge(), cable.name, @number) else {
+      proof if starts_right { archive.timeline_ends(saved, @number) }
+      return none
     }
 
+    rest = cable.open(stored).readings[@done..]
+    due = rest.partition_point(reading => reading.at <= time)
+    spec added = timeline.numbered(number, rest[..due])
+    proof if starts_right {
+      archive.hole_has_no_entries(saved, @number, number)
+      archive.timeline_goes_through(saved, number)
+      prove saved.entries_of(number) == timeline.numbered(number, cable.open(stored).readings)
+      prove @passed(saved) == saved.entries_before(number, @done)
+      prove saved.entries_before(number, @done + due) == @passed(saved) + added
+    }
+
+    if due > 0 {
+      stretch = Stretch(rest[..due], cable.settings.max_gap())
+      piece = Piece { batches: Numbers { first: number, last: number }, stretch }
+      prove piece.covers(added, cable.settings.max_gap())
+      counter.add(piece)
+    }
+
+    prove if starts_right { counter.follows(@passed(saved) + added) }
     if due < rest.size {
       self = Cursor { number, done: @done + due }
       return Upcoming { batch: number, at: rest[due].at }
     }
 
+    prove if starts_right {
+      saved.entries_before(number + 1, 0) == saved.entries_before(number, @done + due)
+    }
+
     self = Cursor { number: number + 1 }
   }
+}
+
+spec fn can_trust(state: State, cable: OpenCable) -> Bool {
+  state.is_valid() and cable.is_from(state)
+}
+
+spec fn Cursor.passed(self, saved: Archive) -> [Entry] { saved.entries_before(@number, @done) }
+
+// Whether the counter has had just the readings that this has passed.
+spec fn Cursor.agrees_with(self, counter: Counter, saved: Archive) -> Bool {
+  @number >= 1
+    and (@done == 0 or @done < saved.entries_of(@number).size)
+    and counter.follows(@passed(saved))
+}
+
+// Whether it has passed no reading that's later than `time`.
+spec fn Cursor.is_by(self, time: Moment, saved: Archive) -> Bool {
+  last = @passed(saved).last() else return true
+  last.at <= time
 }

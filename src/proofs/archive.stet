@@ -60,3 +60,47 @@ pub proof fn blocks_follow_on(
   block_has_its_numbers(archive, first, middle, earlier, max_gap)
   block_has_its_numbers(archive, middle, end, later, max_gap)
 }
+
+proof fn entries_are_in_order(archive: Archive, end: Int) {
+  require archive.is_in_order(), end <= Int.max_value() + 1
+  claim timeline.is_in_order(archive.entries(1, end))
+  claim if archive.entries(1, end).last() is some(last) {
+    1 <= last.batch < end
+      and archive.batch(last.batch) is some(saved)
+      and saved.last_at() == last.at
+  }
+
+  decreases end
+
+  if end > 1 { entries_are_in_order(archive, end - 1) }
+}
+
+pub proof fn timeline_is_in_order(archive: Archive) {
+  require archive.is_in_order()
+  claim timeline.is_in_order(archive.timeline())
+
+  entries_are_in_order(archive, Int.max_value() + 1)
+}
+
+pub proof fn hole_has_no_entries(archive: Archive, first: Int, end: Int) {
+  require 1 <= first <= end, every number in first..end { archive.row(number) is none }
+  claim archive.entries(1, end) == archive.entries(1, first)
+  decreases end - first
+
+  if first < end { hole_has_no_entries(archive, first, end - 1) }
+}
+
+pub proof fn timeline_ends(archive: Archive, end: Int) {
+  require 1 <= end <= Int.max_value(),
+    every number: Int { number < end or archive.row(number) is none }
+  claim archive.timeline() == archive.entries(1, end)
+
+  hole_has_no_entries(archive, end, Int.max_value() + 1)
+}
+
+pub proof fn timeline_goes_through(archive: Archive, number: Int) {
+  require 1 <= number <= Int.max_value()
+  claim (archive.entries(1, number) + archive.entries_of(number)).is_prefix_of(archive.timeline())
+
+  entries_join(archive, 1, number + 1, Int.max_value() + 1)
+}
