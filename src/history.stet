@@ -84,7 +84,19 @@ pub fn last_number(state: State, cable: OpenCable) -> Int? {
 }
 
 pub fn report(state: State, cable: OpenCable, schedule: Schedule, until: Moment) -> wear.Report {
-  wear.report(schedule, until, times => snapshots(state, cable, times))
+  claim result.has_periods(schedule, until)
+
+  // Every figure is what the saved readings come to, taken one at a time.
+  claim if can_trust(state, cable) {
+    result.describes(
+      cable.archive(state).timeline(),
+      cable.settings.max_gap(),
+      cable.settings.endurance,
+    )
+  }
+
+  proof if can_trust(state, cable) { archive.timeline_is_in_order(cable.archive(state)) }
+  wear.report(schedule, until, snapshots(state, cable, wear.boundaries(schedule, until)))
 }
 
 // Goes through the cable's history once. The times have to be in order.

@@ -3,6 +3,7 @@
 part proofs/timeline
 
 import ./batch { Reading }
+import ./endurance { Measure }
 import ./rainflow { Load }
 
 // A reading, and the number of the batch that it came in.
@@ -100,4 +101,33 @@ pub spec fn monitored_micros_by(entries: [Entry], max_gap: Duration, time: Momen
   share = max(0, min(last.at.micros(), time.micros()) - earlier.at.micros())
   monitored_micros_by(entries[..entries.size - 1], max_gap, time)
     + if is_watched(earlier, last, max_gap) { share } else { 0 }
+}
+
+// Whether the time just before `time` is between two readings that vouch for it.
+pub spec fn is_monitored_at(entries: [Entry], max_gap: Duration, time: Moment) -> Bool {
+  any next in 1..entries.size {
+    entries[next - 1].at < time <= entries[next].at
+      and is_watched(entries[next - 1], entries[next], max_gap)
+  }
+}
+
+// How much of the time after `from`, up to `until`, wasn't monitored.
+pub spec fn unmonitored_micros(
+  entries: [Entry],
+  max_gap: Duration,
+  from: Moment,
+  until: Moment,
+) -> Int {
+  (until.micros() - from.micros())
+    - (monitored_micros_by(entries, max_gap, until) - monitored_micros_by(entries, max_gap, from))
+}
+
+// What the readings up to `time` come to.
+pub spec fn cost_by(
+  entries: [Entry],
+  limits: endurance.Table,
+  measure: Measure,
+  time: Moment,
+) -> Int {
+  limits.cost_of_all(measure, half_cycles(up_to(entries, time)))
 }

@@ -1,7 +1,11 @@
 // Works out a cable's wear by stage, and says where it's incomplete.
+part proofs/wear
+
 import json { Json }
 import ./counter { Snapshot }
+import ./endurance
 import ./schedule { Schedule }
+import ./timeline { Entries, Entry }
 
 pub type Doubt = unmonitored_time | missing_batch | cycles_beyond_table
 pub Doubt is Json
@@ -22,33 +26,58 @@ pub data StageWear { name: Text, figure: Figure }
 pub data Report { total: Figure, stages: List<StageWear>, latest: Snapshot }
 
 // The part of a stage that a report covers.
-data Period { name: Text, from: Moment, until: Moment }
+pub data Period { name: Text, from: Moment, until: Moment }
 
 // A stage that hasn't begun has none.
-fn periods(schedule: Schedule, until: Moment) -> List<Period> {
+pub fn periods(schedule: Schedule, until: Moment) -> List<Period> {
+  spec begun = schedule.stages.filter(stage => stage.starts_at < until)
+  claim result.size == begun.size and every at, stage in begun {
+    result[at].name == stage.name
+      and result[at].from == stage.starts_at
+      and result[at].until == min(stage.ends_at else until, until)
+  }
+
+  claim every period in result { period.from < period.until <= until }
+  claim every at in 1..result.size { result[at - 1].until <= result[at].from }
+
   schedule.stages.filter(stage => stage.starts_at < until).map(stage => {
     Period { name: stage.name, from: stage.starts_at, until: min(stage.ends_at else until, until) }
   })
 }
 
-// `snapshots_at` is given times in order, and returns a snapshot for each.
-pub fn report(
-  schedule: Schedule,
-  until: Moment,
-  snapshots_at: fn([Moment]) -> List<Snapshot>,
-) -> Report {
+// The times at which a report needs snapshots: each period's start and end, and then `until`.
+pub fn boundaries(schedule: Schedule, until: Moment) -> List<Moment> {
+  claim are_boundaries(result, periods(schedule, until), until)
+  claim result.is_sorted()
+
   begun = periods(schedule, until)
   var times = List<Moment>()
   for period in begun { times.extend([period.from, period.until]) }
   times.push(until)
+  times
+}
 
-  snapshots = snapshots_at(times)
+pub fn report(schedule: Schedule, until: Moment, snapshots: [Snapshot]) -> Report {
+  proved require are_boundaries(
+    snapshots.map(snapshot => snapshot.at),
+    periods(schedule, until),
+    until,
+  )
+  claim result.has_periods(schedule, until)
+  claim every entries: Entries, max_gap: Duration, limits: endurance.Table {
+    if timeline.is_in_order(entries.all)
+        and every snapshot in snapshots { snapshot.describes(entries.all, max_gap, limits) } {
+      result.describes(entries.all, max_gap, limits)
+    }
+  }
+
+  begun = periods(schedule, until)
   stages = List.filled_by(begun.size, at => {
     StageWear { name: begun[at].name, figure: between(snapshots[2 * at], snapshots[2 * at + 1]) }
   })
 
-  latest = snapshots[times.size - 1]
-  Report { total: total(times[0], latest), stages, latest }
+  latest = snapshots[snapshots.size - 1]
+  Report { total: total(snapshots[0].at, latest), stages, latest }
 }
 
 pub fn Report.wear_outside_stages(self) -> i128 {
@@ -57,6 +86,25 @@ pub fn Report.wear_outside_stages(self) -> i128 {
 
 fn between(start: Snapshot, end: Snapshot) -> Figure {
   claim result.wear == end.rating.wear - start.rating.wear
+  claim result.from == start.at and result.until == end.at
+  claim every entries: Entries, max_gap: Duration, limits: endurance.Table {
+    if timeline.is_in_order(entries.all)
+        and start.describes(entries.all, max_gap, limits)
+        and end.describes(entries.all, max_gap, limits) {
+      result.describes_stage(entries.all, max_gap, limits)
+    }
+  } by {
+    timeline.monitored_time_is_bounded(entries.all, max_gap, start.at)
+    timeline.monitored_time_is_bounded(entries.all, max_gap, end.at)
+    timeline.monitored_time_is_bounded(entries.all, max_gap, end.first_at else end.at)
+    prove start.rating.amount(:wear) == timeline.cost_by(entries.all, limits, :wear, start.at)
+    prove end.rating.amount(:wear) == timeline.cost_by(entries.all, limits, :wear, end.at)
+    prove start.rating.amount(:half_cycles)
+      == timeline.cost_by(entries.all, limits, :half_cycles, start.at)
+    prove end.rating.amount(:half_cycles)
+      == timeline.cost_by(entries.all, limits, :half_cycles, end.at)
+    prove end.rating.amount(:beyond) == timeline.cost_by(entries.all, limits, :beyond, end.at)
+  }
 
   unmonitored = (end.at - start.at) - (end.monitored - start.monitored)
   Figure {
@@ -71,6 +119,23 @@ fn between(start: Snapshot, end: Snapshot) -> Figure {
 
 // The total begins with the work or with the readings, whichever came first.
 fn total(work_began: Moment, end: Snapshot) -> Figure {
+  claim result.from == min(work_began, end.first_at else work_began) and result.until == end.at
+  claim every entries: Entries, max_gap: Duration, limits: endurance.Table {
+    if timeline.is_in_order(entries.all)
+        and work_began <= end.at
+        and end.describes(entries.all, max_gap, limits) {
+      result.describes_total(entries.all, max_gap, limits)
+    }
+  } by {
+    timeline.monitored_time_is_bounded(entries.all, max_gap, result.from)
+    timeline.monitored_time_is_bounded(entries.all, max_gap, end.at)
+    timeline.monitored_time_is_bounded(entries.all, max_gap, end.first_at else end.at)
+    prove end.rating.amount(:wear) == timeline.cost_by(entries.all, limits, :wear, end.at)
+    prove end.rating.amount(:half_cycles)
+      == timeline.cost_by(entries.all, limits, :half_cycles, end.at)
+    prove end.rating.amount(:beyond) == timeline.cost_by(entries.all, limits, :beyond, end.at)
+  }
+
   from = min(work_began, end.first_at else work_began)
   unmonitored = (end.at - from) - end.monitored
   Figure {
@@ -91,6 +156,10 @@ fn doubts(unmonitored: Duration, end: Snapshot) -> List<Doubt> {
       and (end.first_at is some(first) and end.monitored >= end.at - first)
       and end.missing.is_empty()
       and end.rating.beyond == 0)
+  claim result.has(:unmonitored_time)
+    == (unmonitored > 0s or not (end.first_at is some(first) and end.monitored >= end.at - first))
+  claim result.has(:missing_batch) == not end.missing.is_empty()
+  claim result.has(:cycles_beyond_table) == (end.rating.beyond != 0)
 
   var found = List<Doubt>()
   is_unbroken = end.first_at is some(first) and end.monitored >= end.at - first

@@ -133,8 +133,8 @@ spec fn cost_after(open: [Int], load: Int, cost: fn(Int) -> Int) -> Int {
 }
 
 // A swing that goes further never costs less, even if it closes cycles on the way.
-proof fn going_further_never_costs_less(open: [Int], tip: Load, load: Load, cost: fn(Int) -> Int) {
-  require is_rising(cost), are_loads(open), is_settled(open + [tip])
+proof fn going_further_never_costs_less(open: [Int], tip: Int, load: Int, cost: fn(Int) -> Int) {
+  require is_rising(cost), are_loads(open + [tip, load]), is_settled(open + [tip])
   require open.size >= 1, lies_between(open[open.size - 1], tip, load)
   claim cost_after(open, load, cost) >= swings(open + [tip]).sum(cost)
 
@@ -149,8 +149,8 @@ proof fn going_further_never_costs_less(open: [Int], tip: Load, load: Load, cost
   }
 }
 
-proof fn step_never_costs_less(open: [Int], load: Load, cost: fn(Int) -> Int) {
-  require is_rising(cost), are_loads(open), is_settled(open)
+proof fn step_never_costs_less(open: [Int], load: Int, cost: fn(Int) -> Int) {
+  require is_rising(cost), are_loads(open + [load]), is_settled(open)
   claim cost_after(open, load, cost) >= swings(open).sum(cost)
 
   count = open.size

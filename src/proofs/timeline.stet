@@ -80,3 +80,57 @@ pub proof fn only_next_matters(entries: [Entry], count: Int, max_gap: Duration, 
     prove earlier[..count] == seen
   }
 }
+
+proof fn another_entry_never_costs_less(
+  entries: [Entry],
+  next: Entry,
+  limits: endurance.Table,
+  measure: Measure,
+) {
+  require measure is :wear | :half_cycles | :beyond
+  claim limits.cost_of_all(measure, half_cycles(entries + [next]))
+    >= limits.cost_of_all(measure, half_cycles(entries))
+
+  endurance.larger_cycles_never_cost_less(limits, measure)
+  prove (entries + [next])[..entries.size] == entries
+  run = if skips_batch(entries, next) { [] } else { last_run(entries) }
+  rainflow.another_load_never_costs_less(run, next.load, size => limits.cost(measure, size))
+}
+
+pub proof fn cost_never_falls(
+  entries: [Entry],
+  limits: endurance.Table,
+  measure: Measure,
+  from: Moment,
+  until: Moment,
+) {
+  require is_in_order(entries), from <= until, measure is :wear | :half_cycles | :beyond
+  claim 0 <= cost_by(entries, limits, measure, from) <= cost_by(entries, limits, measure, until)
+
+  last = entries.last() else return
+  earlier = entries[..entries.size - 1]
+  cost_never_falls(earlier, limits, measure, from, until)
+  another_entry_never_costs_less(up_to(earlier, until), last, limits, measure)
+  if last.at <= from {
+    all_are_by(earlier, 0s, from)
+    all_are_by(earlier, 0s, until)
+  }
+}
+
+// No time before the first reading is monitored, and none counts twice.
+pub proof fn monitored_time_is_bounded(entries: [Entry], max_gap: Duration, time: Moment) {
+  require is_in_order(entries)
+  claim if entries.first() is some(first) and first.at <= time {
+    up_to(entries, time).first()?.at == first.at
+      and 0
+        <= monitored_micros_by(entries, max_gap, time)
+        <= min(time, entries[entries.size - 1].at).micros() - first.at.micros()
+  } else {
+    up_to(entries, time).is_empty() and monitored_micros_by(entries, max_gap, time) == 0
+  }
+
+  if entries.size > 0 {
+    monitored_time_is_bounded(entries[..entries.size - 1], max_gap, time)
+    prove every entry in entries { entries[0].at <= entry.at }
+  }
+}

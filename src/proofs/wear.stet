@@ -1,0 +1,79 @@
+// What it means for a report to agree with a cable's timeline.
+part of wear
+
+pub spec fn are_boundaries(times: [Moment], begun: [Period], until: Moment) -> Bool {
+  times.size == 2 * begun.size + 1
+    and times[times.size - 1] == until
+    and every at, period in begun {
+      times[2 * at] == period.from and times[2 * at + 1] == period.until
+    }
+}
+
+// Whether it's up to `until`, and has a figure for each stage that had begun by then.
+pub spec fn Report.has_periods(self, schedule: Schedule, until: Moment) -> Bool {
+  begun = schedule.stages.filter(stage => stage.starts_at < until)
+  work_began = begun.first()?.starts_at else until
+  @latest.at == until
+    and @total.until == until
+    and @total.from == min(work_began, @latest.first_at else until)
+    and @stages.size == begun.size
+    and every at, stage in begun {
+      @stages[at].name == stage.name
+        and @stages[at].figure.from == stage.starts_at
+        and @stages[at].figure.until == min(stage.ends_at else until, until)
+    }
+}
+
+// Whether all its figures are what these readings come to.
+pub spec fn Report.describes(
+  self,
+  entries: [Entry],
+  max_gap: Duration,
+  limits: endurance.Table,
+) -> Bool {
+  @latest.describes(entries, max_gap, limits)
+    and @total.describes_total(entries, max_gap, limits)
+    and every stage in @stages { stage.figure.describes_stage(entries, max_gap, limits) }
+}
+
+pub spec fn Figure.describes_total(
+  self,
+  entries: [Entry],
+  max_gap: Duration,
+  limits: endurance.Table,
+) -> Bool {
+  @wear == timeline.cost_by(entries, limits, :wear, @until)
+    and @half_cycles == timeline.cost_by(entries, limits, :half_cycles, @until)
+    and @has_its_doubts(entries, max_gap, limits)
+}
+
+pub spec fn Figure.describes_stage(
+  self,
+  entries: [Entry],
+  max_gap: Duration,
+  limits: endurance.Table,
+) -> Bool {
+  @wear
+      == timeline.cost_by(entries, limits, :wear, @until)
+        - timeline.cost_by(entries, limits, :wear, @from)
+    and @half_cycles
+      == timeline.cost_by(entries, limits, :half_cycles, @until)
+        - timeline.cost_by(entries, limits, :half_cycles, @from)
+    and @has_its_doubts(entries, max_gap, limits)
+}
+
+pub spec fn Figure.has_its_doubts(
+  self,
+  entries: [Entry],
+  max_gap: Duration,
+  limits: endurance.Table,
+) -> Bool {
+  is_unbroken = entries.first() is some(first)
+    and first.at <= @until
+    and timeline.unmonitored_micros(entries, max_gap, first.at, @until) <= 0
+  @unmonitored.micros() == timeline.unmonitored_micros(entries, max_gap, @from, @until)
+    and @doubts.has(:unmonitored_time) == (@unmonitored > 0s or not is_unbroken)
+    and @doubts.has(:missing_batch) == not timeline.holes_by(entries, @until).is_empty()
+    and @doubts.has(:cycles_beyond_table)
+      == (timeline.cost_by(entries, limits, :beyond, @until) != 0)
+}
