@@ -84,15 +84,35 @@ pub fn last_number(state: State, cable: OpenCable) -> Int? {
 }
 
 pub fn report(state: State, cable: OpenCable, schedule: Schedule, until: Moment) -> wear.Report {
+  spec entries = cable.archive(state).timeline()
+  spec max_gap = cable.settings.max_gap()
+  spec limits = cable.settings.endurance
   claim result.has_periods(schedule, until)
 
   // Every figure is what the saved readings come to, taken one at a time.
+  claim if can_trust(state, cable) { result.describes(entries, max_gap, limits) }
+
+  // A figure that has no doubts was monitored at every moment.
+  claim if can_trust(state, cable) and result.total.doubts.is_empty() {
+    wear.was_monitored(entries, max_gap, result.total.from, until)
+  } by {
+    wear.complete_means_monitored(result.total, entries, max_gap, limits)
+  }
+
+  claim every stage in result.stages {
+    if can_trust(state, cable) and stage.figure.doubts.is_empty() {
+      wear.was_monitored(entries, max_gap, stage.figure.from, stage.figure.until)
+    }
+  } by {
+    wear.complete_means_monitored(stage.figure, entries, max_gap, limits)
+  }
+
+  // No stage gives wear back, and together they never have more than the cable.
   claim if can_trust(state, cable) {
-    result.describes(
-      cable.archive(state).timeline(),
-      cable.settings.max_gap(),
-      cable.settings.endurance,
-    )
+    (every stage in result.stages { stage.figure.wear >= 0 })
+      and result.stages.sum(stage => stage.figure.wear) <= result.total.wear
+  } by {
+    wear.stages_share_the_wear(result.stages, entries, max_gap, limits, until)
   }
 
   proof if can_trust(state, cable) { archive.timeline_is_in_order(cable.archive(state)) }

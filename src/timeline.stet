@@ -131,3 +131,30 @@ pub spec fn cost_by(
 ) -> Int {
   limits.cost_of_all(measure, half_cycles(up_to(entries, time)))
 }
+
+// The same readings give the same counts at any time, however they were split into batches.
+pub proof fn splitting_makes_no_difference(one: [Entry], other: [Entry], time: Moment) {
+  require is_in_order(one), has_no_hole(one), has_no_hole(other), one.size == other.size
+  require every at, entry in one { entry.at == other[at].at and entry.load == other[at].load }
+  claim half_cycles(up_to(one, time)) == half_cycles(up_to(other, time))
+
+  last = one.last() else return
+  if last.at > time {
+    splitting_makes_no_difference(one[..one.size - 1], other[..other.size - 1], time)
+  } else {
+    all_are_by(one, 0s, time)
+    all_are_by(other, 0s, time)
+    run_extends([], one)
+    run_extends([], other)
+    prove loads(one) == loads(other)
+  }
+}
+
+// What comes before a missing batch and what comes after it are counted as if the other weren't
+// there.
+pub proof fn no_cycle_spans_a_hole(before: [Entry], after: [Entry]) {
+  require after.size > 0, skips_batch(before, after[0])
+  claim half_cycles(before + after) == half_cycles(before) + half_cycles(after)
+
+  hole_parts_the_runs(before, after)
+}

@@ -64,6 +64,11 @@ pub fn report(schedule: Schedule, until: Moment, snapshots: [Snapshot]) -> Repor
     until,
   )
   claim result.has_periods(schedule, until)
+  claim every stage in result.stages { stage.figure.from < stage.figure.until <= until }
+  claim every at in 1..result.stages.size {
+    result.stages[at - 1].figure.until <= result.stages[at].figure.from
+  }
+
   claim every entries: Entries, max_gap: Duration, limits: endurance.Table {
     if timeline.is_in_order(entries.all)
         and every snapshot in snapshots { snapshot.describes(entries.all, max_gap, limits) } {

@@ -134,3 +134,48 @@ pub proof fn monitored_time_is_bounded(entries: [Entry], max_gap: Duration, time
     prove every entry in entries { entries[0].at <= entry.at }
   }
 }
+
+// One moment that wasn't monitored is enough to show in the total.
+pub proof fn no_lapse_is_hidden(
+  entries: [Entry],
+  max_gap: Duration,
+  from: Moment,
+  lapse: Moment,
+  until: Moment,
+) {
+  require is_in_order(entries), from < lapse <= until, not is_monitored_at(entries, max_gap, lapse)
+  claim unmonitored_micros(entries, max_gap, from, until) > 0
+
+  if entries.size > 0 { lapse_is_left_out(entries, max_gap, from, lapse, until) }
+}
+
+proof fn lapse_is_left_out(
+  entries: [Entry],
+  max_gap: Duration,
+  from: Moment,
+  lapse: Moment,
+  until: Moment,
+) {
+  require is_in_order(entries), from < lapse <= until, not is_monitored_at(entries, max_gap, lapse)
+  require entries.size > 0
+
+  spec end = entries[entries.size - 1].at
+  claim monitored_micros_by(entries, max_gap, until)
+      - monitored_micros_by(entries, max_gap, from)
+      + (if lapse <= end { 1 } else { 0 })
+    <= min(until, end).micros() - min(from, end).micros()
+
+  if entries.size > 1 {
+    lapse_is_left_out(entries[..entries.size - 1], max_gap, from, lapse, until)
+  }
+}
+
+proof fn hole_parts_the_runs(before: [Entry], after: [Entry]) {
+  require after.size > 0, skips_batch(before, after[0])
+  claim last_run(before + after) == last_run(after)
+  claim ended_half_cycles(before + after) == half_cycles(before) + ended_half_cycles(after)
+
+  earlier = after[..after.size - 1]
+  prove (before + after)[..before.size + after.size - 1] == before + earlier
+  if after.size > 1 { hole_parts_the_runs(before, earlier) }
+}

@@ -77,3 +77,59 @@ pub spec fn Figure.has_its_doubts(
     and @doubts.has(:cycles_beyond_table)
       == (timeline.cost_by(entries, limits, :beyond, @until) != 0)
 }
+
+// Whether two readings vouch for each moment that a figure covers.
+pub spec fn was_monitored(
+  entries: [Entry],
+  max_gap: Duration,
+  from: Moment,
+  until: Moment,
+) -> Bool {
+  every time: Moment {
+    not (from < time <= until) or timeline.is_monitored_at(entries, max_gap, time)
+  }
+}
+
+pub proof fn complete_means_monitored(
+  figure: Figure,
+  entries: [Entry],
+  max_gap: Duration,
+  limits: endurance.Table,
+) {
+  require timeline.is_in_order(entries), figure.has_its_doubts(entries, max_gap, limits)
+  claim if figure.doubts.is_empty() { was_monitored(entries, max_gap, figure.from, figure.until) }
+
+  prove every time: Moment {
+    if figure.from < time <= figure.until and not timeline.is_monitored_at(entries, max_gap, time) {
+      figure.unmonitored > 0s
+    }
+  } by {
+    timeline.no_lapse_is_hidden(entries, max_gap, figure.from, time, figure.until)
+  }
+}
+
+// Stages that are in order have no more wear between them than the cable had at the last one's end.
+pub proof fn stages_share_the_wear(
+  stages: [StageWear],
+  entries: [Entry],
+  max_gap: Duration,
+  limits: endurance.Table,
+  until: Moment,
+) {
+  require timeline.is_in_order(entries)
+  require every stage in stages {
+    stage.figure.describes_stage(entries, max_gap, limits)
+      and stage.figure.from <= stage.figure.until
+  }
+
+  require every at in 1..stages.size { stages[at - 1].figure.until <= stages[at].figure.from }
+  require if stages.last() is some(last) { last.figure.until <= until }
+  claim every stage in stages { stage.figure.wear >= 0 }
+  claim stages.sum(stage => stage.figure.wear) <= timeline.cost_by(entries, limits, :wear, until)
+
+  timeline.cost_never_falls(entries, limits, :wear, until, until)
+  last = stages.last() else return
+  stages_share_the_wear(stages[..stages.size - 1], entries, max_gap, limits, last.figure.from)
+  timeline.cost_never_falls(entries, limits, :wear, last.figure.from, last.figure.until)
+  timeline.cost_never_falls(entries, limits, :wear, last.figure.until, until)
+}
