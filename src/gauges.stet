@@ -73,6 +73,13 @@ data SentBatch is Json { readings: List<SentReading> }
 data Receipt is Json { number: Int, readings: Int }
 
 fn SentBatch.checked(self, now: Moment) -> Batch {
+  // What's saved is what was sent.
+  claim if succeeds {
+    result.readings.size == @readings.size and every at, sent in @readings {
+      result.readings[at].at == sent.at and result.readings[at].load == sent.kn.units
+    }
+  }
+
   readings = @readings.map(sent => batch.Reading { at: sent.at, load: sent.kn.units })
   if not is_batch(readings) {
     fail error.bad_request(

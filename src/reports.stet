@@ -1,4 +1,6 @@
 // The routes that report wear.
+part proofs/reports
+
 import format
 import json { Json }
 import server/http { Request, SignedIn }
@@ -94,6 +96,15 @@ data CableWear {
 CableWear is Json { writes_null = true }
 
 fn wear_of(state: State, cable: OpenCable, schedule: Schedule, until: Moment) -> CableWear {
+  // The reply shows its own cable's report, with every figure in its place.
+  claim any history.report(saved, asked, stages, time) returned report {
+    identical(saved, state)
+      and identical(asked, cable)
+      and identical(stages, schedule)
+      and time == until
+      and result.shows(report, cable.settings.endurance)
+  }
+
   report = history.report(state, cable, schedule, until)
   CableWear {
     cable: cable.name,
@@ -112,6 +123,7 @@ fn wear_of(state: State, cable: OpenCable, schedule: Schedule, until: Moment) ->
 fn reply_for(figure: Figure) -> FigureReply {
   claim if figure.unmonitored > 0s { result.status is :incomplete }
   claim (result.status is :complete) == figure.doubts.is_empty()
+  claim result.shows(figure)
 
   FigureReply {
     wear: fraction_of_life(figure.wear),
@@ -126,6 +138,8 @@ fn reply_for(figure: Figure) -> FigureReply {
 
 // There's one count for harmless cycles, one for each row, and one for cycles beyond the table.
 fn counts_by_size(rating: Rating, limits: endurance.Table) -> List<SizeCount> {
+  claim are_counts_of(result, rating, limits)
+
   var above_kn = limits.harmless_up_to_kn
   var counts: List<SizeCount> = [
     SizeCount { above_kn: 0, up_to_kn: above_kn, cycles: cycles(rating.harmless) },

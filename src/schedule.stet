@@ -26,6 +26,7 @@ fn Stage.ends_by(self, time: Moment) -> Bool { @ends_at is some(end) and end <= 
 // Adds the stage, in place of any that has its name.
 pub fn Schedule.put(edit self, stage: Stage) {
   claim if fails { @stages == old @stages } else { @stages.has(stage) }
+  claim every other in old @stages { other.name == stage.name or @stages.has(other) }
 
   if stage.ends_by(stage.starts_at) { fail Refusal.ends_too_soon }
   var others = copy self
@@ -43,6 +44,8 @@ pub fn Schedule.put(edit self, stage: Stage) {
 
 // Returns false if no stage has that name.
 pub fn Schedule.remove(edit self, name: Str) -> Bool {
+  claim every other in old @stages { other.name == name or @stages.has(other) }
+
   at = @stages.find_where(stage => stage.name == name) else return false
   _ = @stages.remove(at)
   true
