@@ -104,6 +104,7 @@ pub fn report(state: State, cable: OpenCable, schedule: Schedule, until: Moment)
       wear.was_monitored(entries, max_gap, stage.figure.from, stage.figure.until)
     }
   } by {
+    // A lapse would show in the stage's unmonitored time.
     wear.complete_means_monitored(stage.figure, entries, max_gap, limits)
   }
 
@@ -134,7 +135,6 @@ fn snapshots(state: State, cable: OpenCable, times: [Moment]) -> List<Snapshot> 
   proof if can_trust(state, cable) { archive.timeline_is_in_order(cable.archive(state)) }
   for at, time in times {
     invariant taken.size == at and every done in 0..at { taken[done].at == times[done] }
-    invariant counter.has_settings(max_gap, limits)
     invariant if can_trust(state, cable) and times.is_sorted() {
       cursor.agrees_with(counter, cable.archive(state))
         and if at == 0 {
@@ -183,7 +183,6 @@ fn Cursor.count_until(
   }
 
   loop {
-    invariant counter.has_settings(cable.settings.max_gap(), cable.settings.endurance)
     invariant if starts_right { @agrees_with(counter, saved) and @is_by(time, saved) }
 
     if @done == 0 and summaries.largest_from(state, cable, @number, time) is some(piece) {
@@ -191,15 +190,10 @@ fn Cursor.count_until(
       proof if starts_right {
         archive.block_has_its_numbers(saved, @number, end, piece.stretch, cable.settings.max_gap())
         archive.entries_join(saved, 1, @number, end)
-        prove @passed(saved) == saved.entries(1, @number)
         prove piece.covers(saved.entries(@number, end), cable.settings.max_gap())
       }
 
       counter.add(piece)
-      prove if starts_right {
-        counter.follows(saved.entries(1, @number) + saved.entries(@number, end))
-      }
-
       @number = piece.batches.last + 1
       prove if starts_right { @passed(saved) == saved.entries(1, end) }
       continue
@@ -217,7 +211,6 @@ fn Cursor.count_until(
       archive.hole_has_no_entries(saved, @number, number)
       archive.timeline_goes_through(saved, number)
       prove saved.entries_of(number) == timeline.numbered(number, cable.open(stored).readings)
-      prove @passed(saved) == saved.entries_before(number, @done)
       prove saved.entries_before(number, @done + due) == @passed(saved) + added
     }
 

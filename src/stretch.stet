@@ -22,20 +22,13 @@ pub fn Stretch.new(readings: [Reading], max_gap: Duration) -> Stretch {
   claim result.counts(readings)
   claim result.first_at == readings[0].at and result.last_at == readings[readings.size - 1].at
   claim result.is_unbroken() == has_no_silence(readings, max_gap)
-  claim every number: Int { result.sums_up(timeline.numbered(number, readings), max_gap) } by {
-    prove timeline.loads(timeline.numbered(number, readings))
-      == readings.map(reading => reading.load)
-  }
+  claim every number: Int { result.sums_up(timeline.numbered(number, readings), max_gap) }
 
   var monitored = 0s
   for at in 1..readings.size {
     invariant 0s <= monitored <= readings[at - 1].at - readings[0].at
     invariant (monitored == readings[at - 1].at - readings[0].at)
       == has_no_silence(readings[..at], max_gap)
-    invariant every number: Int {
-      monitored.micros()
-        == timeline.monitored_micros(timeline.numbered(number, readings)[..at], max_gap)
-    }
 
     monitored += monitored_between(readings[at - 1].at, readings[at].at, max_gap)
   }
@@ -69,8 +62,6 @@ pub fn Stretch.append(edit self, later: Stretch, max_gap: Duration) {
     }
   } by {
     timeline.monitored_time_adds_up(first.all, second.all, max_gap)
-    prove timeline.loads(first.all + second.all)
-      == timeline.loads(first.all) + timeline.loads(second.all)
     rainflow.joined_tally_counts_all(
       @tally,
       old @tally,

@@ -25,7 +25,6 @@ pub fn add_around(edit state: State, cable: OpenCable, number: Int) {
   claim if can_trust(old state, cable) { state.has_true_summaries() }
 
   for span in spans {
-    invariant identical(state, State { ..old state, summaries: state.summaries })
     invariant if can_trust(old state, cable) { state.has_true_summaries() }
 
     first = number - (number - 1) % span
@@ -58,22 +57,11 @@ fn join_parts(state: State, cable: OpenCable, part_span: Int, first: Int) -> Str
       spec saved = cable.archive(state)
       spec end = start + part_span
       spec max_gap = cable.settings.max_gap()
-      prove start == first + at * part_span
       proof if can_trust(state, cable) {
         archive.blocks_follow_on(saved, first, start, end, so_far, next, max_gap)
       }
 
-      prove if can_trust(state, cable) {
-        so_far.sums_up(saved.entries(first, start), max_gap)
-          and next.sums_up(saved.entries(start, end), max_gap)
-      }
-
       so_far.append(next, cable.settings.max_gap())
-      prove if can_trust(state, cable) {
-        so_far.sums_up(saved.entries(first, start) + saved.entries(start, end), max_gap)
-      }
-
-      prove if can_trust(state, cable) { saved.has_block(first, end, so_far, max_gap) }
     } else {
       joined = next
     }

@@ -99,8 +99,6 @@ fn between(start: Snapshot, end: Snapshot) -> Figure {
       result.describes_stage(entries.all, max_gap, limits)
     }
   } by {
-    timeline.monitored_time_is_bounded(entries.all, max_gap, start.at)
-    timeline.monitored_time_is_bounded(entries.all, max_gap, end.at)
     timeline.monitored_time_is_bounded(entries.all, max_gap, end.first_at else end.at)
     prove start.rating.amount(:wear) == timeline.cost_by(entries.all, limits, :wear, start.at)
     prove end.rating.amount(:wear) == timeline.cost_by(entries.all, limits, :wear, end.at)
@@ -133,12 +131,6 @@ fn total(work_began: Moment, end: Snapshot) -> Figure {
     }
   } by {
     timeline.monitored_time_is_bounded(entries.all, max_gap, result.from)
-    timeline.monitored_time_is_bounded(entries.all, max_gap, end.at)
-    timeline.monitored_time_is_bounded(entries.all, max_gap, end.first_at else end.at)
-    prove end.rating.amount(:wear) == timeline.cost_by(entries.all, limits, :wear, end.at)
-    prove end.rating.amount(:half_cycles)
-      == timeline.cost_by(entries.all, limits, :half_cycles, end.at)
-    prove end.rating.amount(:beyond) == timeline.cost_by(entries.all, limits, :beyond, end.at)
   }
 
   from = min(work_began, end.first_at else work_began)

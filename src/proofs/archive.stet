@@ -38,7 +38,6 @@ pub proof fn block_has_its_numbers(
   claim timeline.last_batch(archive.entries(first, end)) == end - 1
 
   entries_join(archive, first, first + 1, end)
-  prove archive.entries(first, first + 1) == archive.entries_of(first)
 }
 
 // One block's last reading is followed by the next block's first.

@@ -117,7 +117,6 @@ pub proof fn each_half_cycle_costs_once(tally: Tally, loads: [Load], cost: fn(In
     all_cycles_are_listed(loads, size)
   }
 
-  prove every size in sizes { keys.has(size) } by { prove tally.closed_of(size) > 0 }
   order_of_adding_is_ignored(keys, sizes, cost)
   entries_add_up_by_size(entries, sizes, cost)
 }

@@ -29,8 +29,6 @@ pub proof fn run_extends(first: [Entry], run: [Entry]) {
   }
 
   earlier = run[..run.size - 1]
-  prove (first + run)[..first.size + run.size - 1] == first + earlier
-  prove loads(run) == loads(earlier) + [run[run.size - 1].load]
   if run.size > 1 { run_extends(first, earlier) }
 }
 
@@ -71,13 +69,10 @@ pub proof fn only_next_matters(entries: [Entry], count: Int, max_gap: Duration, 
         0
       }
 
-  if count == entries.size {
-    all_are_by(entries, max_gap, time)
-  } else {
+  if count < entries.size {
     earlier = entries[..entries.size - 1]
     only_next_matters(earlier, count, max_gap, time)
     prove every at in count..entries.size { entries[at].at > time }
-    prove earlier[..count] == seen
   }
 }
 
@@ -91,8 +86,8 @@ proof fn another_entry_never_costs_less(
   claim limits.cost_of_all(measure, half_cycles(entries + [next]))
     >= limits.cost_of_all(measure, half_cycles(entries))
 
+  // Rainflow's lemma holds for any cost that rises with the size.
   endurance.larger_cycles_never_cost_less(limits, measure)
-  prove (entries + [next])[..entries.size] == entries
   run = if skips_batch(entries, next) { [] } else { last_run(entries) }
   rainflow.another_load_never_costs_less(run, next.load, size => limits.cost(measure, size))
 }
@@ -131,7 +126,6 @@ pub proof fn monitored_time_is_bounded(entries: [Entry], max_gap: Duration, time
 
   if entries.size > 0 {
     monitored_time_is_bounded(entries[..entries.size - 1], max_gap, time)
-    prove every entry in entries { entries[0].at <= entry.at }
   }
 }
 
@@ -176,6 +170,5 @@ proof fn hole_parts_the_runs(before: [Entry], after: [Entry]) {
   claim ended_half_cycles(before + after) == half_cycles(before) + ended_half_cycles(after)
 
   earlier = after[..after.size - 1]
-  prove (before + after)[..before.size + after.size - 1] == before + earlier
   if after.size > 1 { hole_parts_the_runs(before, earlier) }
 }
