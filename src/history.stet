@@ -18,6 +18,9 @@ pub type Refusal = number_reused | out_of_order
 pub fn add(edit state: State, cable: OpenCable, number: BatchNumber, batch: Batch) -> Outcome {
   claim if succeeds { cable.archive(state).batch(number) == batch }
   claim if fails or result is :repeated { identical(state, old state) }
+  claim if succeeds and result is :saved {
+    state.batches.differs_only_at(old state.batches, cable.batch_key(number))
+  }
 
   // A batch is refused only if it contradicts one that's saved.
   claim if cable.archive(old state).batch(number) is some(saved) {
@@ -235,6 +238,7 @@ fn Cursor.count_until(
   }
 }
 
+// Every state that a route can read is valid, and `Viewer.cable` takes a cable from its state.
 spec fn can_trust(state: State, cable: OpenCable) -> Bool {
   state.is_valid() and cable.is_from(state)
 }

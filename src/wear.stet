@@ -86,6 +86,8 @@ pub fn report(schedule: Schedule, until: Moment, snapshots: [Snapshot]) -> Repor
 }
 
 pub fn Report.wear_outside_stages(self) -> i128 {
+  claim result + @stages.sum(stage => stage.figure.wear) == @total.wear
+
   @total.wear - @stages.sum(stage => stage.figure.wear)
 }
 
