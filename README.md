@@ -74,26 +74,55 @@ lists why:
 
 ## What's proved, and what's tested
 
-Proved, for all inputs:
-- Counting readings in parts and joining the counts gives exactly the count of them all, wherever
-  they're split.
-- After a missing batch the count starts afresh, and otherwise it carries on.
-- Given the readings in order, the time from the first one counts as fully monitored only if it has
-  no silence and no missing batch. A figure with any unmonitored time is labeled incomplete.
+src/timeline.stet says what a cable's figures have to be, in terms of one plain list of its saved
+readings. The proofs compare the server with that.
+
+Proved of every report:
+- The wear and cycles of the cable and of each stage, the counts by size, the unmonitored time, the
+  missing batches, the last reading's time and each reason for `incomplete` are just what the saved
+  readings come to. Each reading is counted once and in order, whichever summaries were saved, and
+  wherever a stage cuts a batch.
+- With no batch missing, the same readings give the same cycles however they were split, and
+  whichever batch came first. No cycle spans a missing batch.
+- If a figure is `complete`, every moment that it covers is between two successive readings that are
+  at most `max_gap_ms` apart, with no batch missing between them.
 - Half a cycle never costs less than the table says. Within the table, rounding adds less than
   10⁻¹⁸ of a life to it.
-- A bridge's stages never overlap.
-- No route changes or removes a saved batch. Only a cable's gauge adds one, and only a bridge's
-  engineers change its people, cables, keys and stages. These are also checked on every change.
+- No stage's wear is negative, nor is the wear outside stages, and they add up to the cable's.
+
+Proved of the saved data, for every route:
+- No saved batch or summary is changed or removed. Only a cable's gauge adds one, and only a
+  bridge's engineers change its people, cables, keys and stages.
+- No cable is removed, and its `max_gap_ms` never changes.
+- A cable's batches are numbered in the order of their times.
+- Each summary is of just its block's batches, and none of those is missing.
+- A bridge's stages never overlap, and setting or removing one leaves the others.
 - A bridge's name, cables, stages and readings are opened only for its people, the admin or one of
-  its gauges. This and the last point trust the library's sign-in and store.
+  its gauges, or by a rule on the saved data that answers only yes or no.
+
+It's also proved that a well-formed batch from its gauge is taken with the times and tensions that
+were sent, unless it contradicts a saved one, and that a repeat changes nothing.
+
+Where the proofs stop:
+- They trust the library's sign-in and store, and are about requests that finish. They don't rule
+  out a panic or a timeout.
+- The order of batches and the truth of summaries are proved from an empty server onward, and a
+  report's proof rests on them. Nothing reads the rows of an earlier release, or of a restored
+  backup, to check them again.
+- They end at the record that a reply is made from, before its numbers become decimals and JSON.
+
+Checked at run time, on every change: the first three points about the saved data, and that only
+the admin adds a bridge, which isn't proved.
 
 Only tested:
-- That the counting is rainflow: against the steps and the worked example in ASTM E1049.
-- Finding the right batches and saved summaries for a report, and adding up the wear by stage:
-  against a plain model, with batches in random orders.
-- That acknowledged batches survive crashes, disk faults and races, and that each route keeps
-  bridges and roles apart.
+- That the counting is rainflow: against the steps and the worked example in ASTM E1049. Whole
+  reports are also compared with a plain model that uses those steps, with batches in random orders.
+- That a route passes on the cable, the stages, the batch number and the `until` that were asked
+  for, and reads and writes its JSON rightly. The same goes for paging, `last_batch`, refusing a
+  malformed batch, and accepting a fair change to the cables, stages or people.
+- That acknowledged batches survive crashes, disk faults and races.
+- That each route keeps bridges and roles apart, and that no reply or refusal tells another bridge's
+  engineer of a cable, a stage or a batch.
 
 On four cores, a cable with 20 million readings was reported in 0.15 s with 20 stages, and in 2 s
 with 500. A faulty gauge that sends noise over the whole range of tensions takes about 1 s for each
