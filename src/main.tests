@@ -19,7 +19,7 @@ fn set_up_customer(name: Str) -> Customer {
   _ = site.engineer.put("{cable}/endurance", table_of(name))
   _ = site.put_stage("{name}-stage", 0, 60)
   gauge = site.new_gauge(cable)
-  _ = gauge.send(1, 0, [name.size, 50, 20])
+  for number in [1, 4, 2] { _ = gauge.send(number, 3 * number - 3, [name.size, 50, 20]) }
   session = log_in(name)
   writes = "POST PUT DELETE /bridges/*"
   Customer {
