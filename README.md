@@ -40,7 +40,7 @@ digits, `-` and `_`. Times are RFC 3339. Tensions are in kN, with at most one de
 
 | Route | Who | What |
 |-|-|-|
-| `POST /join`, `POST /login` | anyone | Send `name` and `password`, and get a bearer `token`, which `POST /logout` ends |
+| `POST /join`, `POST /login` | anyone | Send `name` and `password`, and get a bearer `token`, which `POST /logout` ends. The name can't be an email address |
 | `POST /bridges` | the admin | Adds a bridge, with a `name` |
 | `GET /bridges` | anyone signed in | The bridges that they work on |
 | `PUT`, `DELETE B/people/NAME` | engineers | Gives an account a `role`: `engineer`, `contractor` or `owner` |
