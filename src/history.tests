@@ -1,10 +1,11 @@
 import random
+import tasks
 import server/saved_state
 import ./access
 import ./astm
 import ./batch { Reading }
 import ./endurance { Rating, Row, Table, whole_life }
-import ./schedule { Stage }
+import ./schedule { max_stages, Stage }
 import ./state { Cable }
 
 fn second(count: Int) -> Moment { Moment.from_seconds(count) }
@@ -204,6 +205,31 @@ test "a block that's too varied to summarize is still counted" {
 
   expect state.summaries.size() == 8
   expect report(state, cable, Schedule(), second(999_999)).total.half_cycles == 64 * 7000 - 1
+}
+
+test "a gauge that sent noise doesn't hold up a report of the most stages" {
+  set_time_limit(2m)
+  (empty, cable) = new_cable()
+  var state = empty, rng = random.new(7), schedule = Schedule()
+  for number in 1..=200 {
+    readings = List.filled_by(10_000, at => {
+      Reading { at: second(10_000 * number + at), load: rng.below(2_000_001) - 1_000_000 }
+    })
+
+    _ = add(edit state, cable, BatchNumber(number), Batch { readings })
+  }
+
+  // The work begins after the noise, so no stage has any more to count.
+  for at in 0..max_stages {
+    starts_at = second(3_000_000 + 2 * at)
+    schedule.put(Stage { name: "s{at}", starts_at, ends_at: starts_at + 1s })
+  }
+
+  seen = tasks.isolated(limits: tasks.Limits { cpu: :total(3s) }, () => {
+    report(state, cable, schedule, second(4_000_000))
+  })
+
+  expect seen.stages.size == max_stages and seen.wear_outside_stages() == seen.total.wear
 }
 
 // The last two of these are silences.
