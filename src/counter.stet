@@ -1,6 +1,7 @@
 // Follows one cable through time, and breaks the count wherever a batch is missing.
 part proofs/counter
 
+import cost
 import json { Json }
 import ./batch { Reading }
 import ./endurance { Measure, Rating }
@@ -132,6 +133,10 @@ pub fn Counter.snapshot(self, at: Moment, upcoming: Upcoming?) -> Snapshot {
     @is_unbroken()
       and (result.last_at == at or (upcoming is some(next) and @leads_to(next.batch, next.at)))
   }
+
+  // A report takes two of these for each stage, so each may only copy what it shows: a count for
+  // each row of the table, and the holes that are listed. Its work can't grow with the history.
+  claim cost.steps() <= 20 + @earlier_rating.by_row.size + 4 * @missing.size
 
   claim result.at == at
   claim every entries: Entries, seen: Entries {
