@@ -124,6 +124,6 @@ Only tested:
 - That each route keeps bridges and roles apart, and that no reply or refusal tells another bridge's
   engineer of a cable, a stage or a batch.
 
-On four cores, a cable with 20 million readings was reported in 0.15 s with 20 stages, and in 2 s
-with 500. A faulty gauge that sends noise over the whole range of tensions takes about 1 s for each
-20 stages, and a request is cut off at 30 s.
+On four cores, a cable with 20 million readings was reported in 0.5 s with 20 stages, and in 2 s
+with 500. If they were all noise from a faulty gauge, it took 1 s and 3 s. A request is cut off at
+30 s.

@@ -5,6 +5,7 @@ import cost
 import json { Json }
 import ./batch { Reading }
 import ./endurance { Measure, Rating }
+import ./meter { Meter }
 import ./rainflow
 import ./stretch { monitored_between, Stretch }
 import ./timeline { Entries, Entry, Hole }
@@ -35,32 +36,27 @@ const max_listed_holes = 100
 
 pub type Counter {
   max_gap: Duration,
-  limits: endurance.Table,
   first_at: Moment? = none,
+  last_at: Moment? = none,
   last_batch: Int = 0,
   missing: List<Numbers> = [],
-
-  // The readings since the latest missing batch.
-  current: Stretch? = none,
-
-  // What the earlier stretches came to. Their open swings stay half cycles.
-  earlier_rating: Rating,
-  earlier_monitored: Duration = 0s,
+  monitored: Duration = 0s,
+  meter: Meter,
 }
-  claim match (@first_at, @current) {
-    (some(first), some(current)) => 0s <= @earlier_monitored <= current.first_at - first
-    (none, none) => @earlier_monitored == 0s
+  claim match (@first_at, @last_at) {
+    (some(first), some(last)) => 0s <= @monitored <= last - first
+    (none, none) => @monitored == 0s
     else => false
   }
 
 pub fn Counter.new(max_gap: Duration, limits: endurance.Table) -> Counter {
   claim result.has_settings(max_gap, limits) and result.follows([])
 
-  Counter { max_gap, limits, earlier_rating: limits.empty_rating() }
+  Counter { max_gap, meter: Meter(limits) }
 }
 
 pub fn Counter.add(edit self, piece: Piece) {
-  require if @current is some(before) { before.last_at < piece.stretch.first_at }
+  require if @last_at is some(last) { last < piece.stretch.first_at }
 
   // A silence or a missing batch is never forgotten.
   claim if @is_unbroken() {
@@ -70,21 +66,17 @@ pub fn Counter.add(edit self, piece: Piece) {
   }
 
   // After a missing batch, the count starts again and the time in between isn't monitored.
-  claim if piece.batches.first > old @last_batch + 1 {
-    identical(@current, some(piece.stretch)) and not @missing.is_empty()
-  }
-
   // Otherwise, unfinished cycles are carried over.
-  claim every first: List<Reading>, second: List<Reading> {
-    if piece.batches.first <= old @last_batch + 1 and old @current is some(before) {
-      if before.counts(first) and piece.stretch.counts(second) {
-        @current is some(after) and after.counts(first + second)
-      }
-    }
+  claim if piece.batches.first > old @last_batch + 1 {
+    @meter.open == rainflow.open_after_all([], piece.stretch.tally.open)
+      and @monitored == old @monitored + piece.stretch.monitored
+      and not @missing.is_empty()
+  } else {
+    @meter.open == rainflow.open_after_all(old @meter.open, piece.stretch.tally.open)
   }
 
   // Each reading is counted once, in its turn.
-  claim @has_settings(old @max_gap, old @limits)
+  claim @has_settings(old @max_gap, old @meter.limits)
   claim every earlier: Entries, added: Entries {
     if (old self).follows(earlier.all) and piece.covers(added.all, @max_gap) {
       @follows(earlier.all + added.all)
@@ -95,37 +87,43 @@ pub fn Counter.add(edit self, piece: Piece) {
       timeline.monitored_time_adds_up(earlier.all, added.all, @max_gap)
     }
 
-    if old @current is some(before)
-        and @current is some(after)
-        and not timeline.skips_batch(earlier.all, added.all[0]) {
-      rainflow.joined_tally_counts_all(
-        after.tally,
-        before.tally,
+    is_new_run = timeline.skips_batch(earlier.all, added.all[0])
+    carried = if is_new_run { [] } else { timeline.last_run(earlier.all) }
+    loads = timeline.loads(added.all)
+    prove timeline.last_run(earlier.all + added.all) == carried + loads
+
+    // Which peaks stay open is the same whatever they cost.
+    rainflow.each_half_cycle_costs_once(carried, loads, piece.stretch.tally, _ => 0)
+    prove every measure: Measure {
+      @meter.rating.amount(measure)
+        == @meter.limits.cost_of_all(measure, timeline.half_cycles(earlier.all + added.all))
+    } by {
+      rainflow.each_half_cycle_costs_once(
+        carried,
+        loads,
         piece.stretch.tally,
-        timeline.last_run(earlier.all),
-        timeline.loads(added.all),
+        size => @meter.limits.cost(measure, size),
       )
     }
   }
 
   if @hole_before(piece.batches.first) is some(hole) {
-    @earlier_rating = @rating()
     list_hole(edit @missing, hole)
-    @earlier_monitored = @monitored()
-    @current = piece.stretch
-  } else if edit @current is some(current) {
-    current.append(piece.stretch, @max_gap)
-  } else {
-    @current = piece.stretch
+    @meter.restart()
+  } else if @last_at is some(last) {
+    @monitored += monitored_between(last, piece.stretch.first_at, @max_gap)
   }
 
+  @meter.append(piece.stretch.tally)
+  @monitored += piece.stretch.monitored
   @first_at = @first_at else piece.stretch.first_at
+  @last_at = piece.stretch.last_at
   @last_batch = piece.batches.last
 }
 
 // Every reading up to `at` has to have been added, and no later one.
 pub fn Counter.snapshot(self, at: Moment, upcoming: Upcoming?) -> Snapshot {
-  require if @current is some(current) { current.last_at <= at }
+  require if @last_at is some(last) { last <= at }
   require if upcoming is some(next) { at < next.at }
 
   // The whole time counts as monitored only if there was no break up to the reading that ends it.
@@ -136,30 +134,29 @@ pub fn Counter.snapshot(self, at: Moment, upcoming: Upcoming?) -> Snapshot {
 
   // A report takes two of these for each stage, so each may only copy what it shows: a count for
   // each row of the table, and the holes that are listed. Its work can't grow with the history.
-  claim cost.steps() <= 20 + @earlier_rating.by_row.size + 4 * @missing.size
+  claim cost.steps() <= 20 + @meter.rating.by_row.size + 4 * @missing.size
 
   claim result.at == at
   claim every entries: Entries, seen: Entries {
     if @follows(seen.all) and is_cut(entries.all, seen.all, at, upcoming) {
-      result.describes(entries.all, @max_gap, @limits)
+      result.describes(entries.all, @max_gap, @meter.limits)
     }
   } by {
     timeline.only_next_matters(entries.all, seen.all.size, @max_gap, at)
   }
 
-  last_at = @current?.last_at
-  var monitored = @monitored(), missing = copy @missing
+  var monitored = @monitored, missing = copy @missing
 
   // The time since the last reading depends on what comes next.
-  if last_at != at and upcoming is some(next) {
+  if @last_at != at and upcoming is some(next) {
     if @hole_before(next.batch) is some(hole) {
       list_hole(edit missing, hole)
-    } else if last_at is some(last) and monitored_between(last, next.at, @max_gap) > 0s {
+    } else if @last_at is some(last) and monitored_between(last, next.at, @max_gap) > 0s {
       monitored += at - last
     }
   }
 
-  Snapshot { at, first_at: @first_at, last_at, monitored, rating: @rating(), missing }
+  Snapshot { at, first_at: @first_at, last_at: @last_at, monitored, rating: @meter.rating, missing }
 }
 
 fn Counter.hole_before(self, batch: Int) -> Numbers? {
@@ -170,34 +167,10 @@ fn list_hole(edit missing: List<Numbers>, hole: Numbers) {
   if missing.size < max_listed_holes { missing.push(hole) }
 }
 
-fn Counter.monitored(self) -> Duration { @earlier_monitored + (@current?.monitored else 0s) }
-
-fn Counter.rating(self) -> Rating {
-  claim every seen: Entries {
-    if @follows(seen.all) { @limits.rates(result, timeline.half_cycles(seen.all)) }
-  } by {
-    prove every measure: Measure {
-      result.amount(measure) == @limits.cost_of_all(measure, timeline.half_cycles(seen.all))
-    } by {
-      if @current is some(current) {
-        rainflow.each_half_cycle_costs_once(
-          current.tally,
-          timeline.last_run(seen.all),
-          size => @limits.cost(measure, size),
-        )
-      }
-    }
-  }
-
-  var rating = copy @earlier_rating
-  if @current is some(current) { @limits.charge_all(edit rating, current.tally) }
-  rating
-}
-
 // All the time from the first reading to the latest was monitored.
 spec fn Counter.is_unbroken(self) -> Bool {
-  if @first_at is some(first) and @current is some(current) {
-    @earlier_monitored == current.first_at - first and current.is_unbroken()
+  if @first_at is some(first) and @last_at is some(last) {
+    @monitored == last - first
   } else {
     true
   }
@@ -205,6 +178,6 @@ spec fn Counter.is_unbroken(self) -> Bool {
 
 // There's no missing batch and no silence from the latest reading to this one.
 spec fn Counter.leads_to(self, batch: Int, at: Moment) -> Bool {
-  current = @current else return true
-  batch <= @last_batch + 1 and at - current.last_at <= @max_gap
+  last = @last_at else return true
+  batch <= @last_batch + 1 and at - last <= @max_gap
 }

@@ -86,22 +86,19 @@ pub fn Table.empty_rating(self) -> Rating {
   Rating { by_row: List.filled(@rows.size, 0) }
 }
 
-// Adds a tally's cycles to a rating that this table began. Each open swing is half a cycle.
-pub fn Table.charge_all(self, edit rating: Rating, tally: Tally) {
+// Adds a tally's whole cycles to a rating that this table began.
+pub fn Table.charge_closed(self, edit rating: Rating, tally: Tally) {
   claim rating.by_row.size == old rating.by_row.size
   claim every measure: Measure {
     rating.amount(measure)
-      == (old rating).amount(measure) + tally.total(size => @cost(measure, size))
+      == (old rating).amount(measure) + tally.closed_cost(size => @cost(measure, size))
   }
 
   for size, count in tally.closed { @charge(edit rating, size, 2 * count) }
-  for at in 1..tally.open.size {
-    @charge(edit rating, (tally.open[at] - tally.open[at - 1]).abs(), 1)
-  }
 }
 
-// Adds `count` half cycles of this size.
-fn Table.charge(self, edit rating: Rating, size: Int, count: Int) {
+// Adds `count` half cycles of this size. A negative count takes them back.
+pub fn Table.charge(self, edit rating: Rating, size: Int, count: Int) {
   claim rating.wear == old rating.wear + count * @half_cycle_wear(size)
   claim rating.by_row.size == old rating.by_row.size
   claim every measure: Measure {

@@ -31,17 +31,3 @@ test "a table that's empty, out of order or too fine is refused" {
   )
   expect json.try_decode<Table>(text) is none
 }
-
-type Step = Int where 0 <= it <= 8
-
-// A stage's wear is the difference of two totals, so this is why it's never negative.
-test "another reading never lowers the wear" (steps: List<Step>) {
-  var tally = rainflow.count_cycles([]), wear: i128 = 0
-  for step in steps {
-    tally.add(step * step * 5)
-    var rating = sample().empty_rating()
-    sample().charge_all(edit rating, tally)
-    expect rating.wear >= wear
-    wear = rating.wear
-  }
-}

@@ -24,7 +24,7 @@ pub fn Tally.add(edit self, load: Load) {
     @closed_of(size) == (old self).closed_of(size) + closed_by(old @open, load, size)
   }
 
-  while @open.last() is some(tip) {
+  loop {
     invariant open_after(@open, load) == open_after(old @open, load)
     invariant every size: Int {
       @closed_of(size) + closed_by(@open, load, size)
@@ -32,22 +32,39 @@ pub fn Tally.add(edit self, load: Load) {
     }
 
     count = @open.size
-    if load == tip { return }
-    if count >= 2 and is_between(@open[count - 2], tip, load) {
-      // The swing goes on, so the tip wasn't a peak or a valley.
-      @open.truncate(count - 1)
-    } else if count >= 3
-        and is_between(@open[count - 3], @open[count - 2], load)
-        and is_between(@open[count - 3], tip, load) {
-      // The last swing is nested in a larger one, which makes it a whole cycle.
-      @closed.get_or_insert((tip - @open[count - 2]).abs(), 0) += 1
-      @open.truncate(count - 2)
-    } else {
-      break
+    match next_step(@open, load) {
+      :repeats => return
+      :extends_swing => @open.truncate(count - 1)
+      :closes_cycle => {
+        @closed.get_or_insert((@open[count - 1] - @open[count - 2]).abs(), 0) += 1
+        @open.truncate(count - 2)
+      }
+      :turns => break
     }
   }
 
   @open.push(load)
+}
+
+// What a load does to the open peaks and valleys.
+pub type Step = repeats | extends_swing | closes_cycle | turns
+
+pub inline fn next_step(open: [Load], load: Load) -> Step {
+  count = open.size
+  tip = open.last() else return :turns
+  if load == tip { return :repeats }
+
+  // The swing goes on, so the tip wasn't a peak or a valley.
+  if count >= 2 and is_between(open[count - 2], tip, load) { return :extends_swing }
+
+  // The last swing is nested in a larger one, which makes it a whole cycle.
+  if count >= 3
+      and is_between(open[count - 3], open[count - 2], load)
+      and is_between(open[count - 3], tip, load) {
+    return :closes_cycle
+  }
+
+  :turns
 }
 
 // Adds the loads that `later` counted, without needing them. Its whole cycles stay as they are,
@@ -114,10 +131,17 @@ spec fn Tally.closed_of(self, size: Int) -> Int { @closed.get(size) else 0 }
 
 // The size of each half cycle in these loads. A whole cycle is listed twice.
 pub spec fn half_cycles(loads: [Load]) -> [Int] {
-  whole_cycles(loads) + whole_cycles(loads) + swings(open_after_all([], loads))
+  whole_cycles([], loads) + whole_cycles([], loads) + swings(open_after_all([], loads))
 }
 
-// What its half cycles come to, if one of each size costs `cost(size)`.
-pub spec fn Tally.total(self, cost: fn(Int) -> Int) -> Int {
-  @closed.entry_list().sum(entry => 2 * entry.value * cost(entry.key)) + swings(@open).sum(cost)
+// What its whole cycles come to, if half a cycle of each size costs `cost(size)`.
+pub spec fn Tally.closed_cost(self, cost: fn(Int) -> Int) -> Int {
+  @closed.entry_list().sum(entry => 2 * entry.value * cost(entry.key))
+}
+
+// How much more a count with these open peaks and valleys comes to after some more loads.
+pub spec fn added_cost(open: [Int], loads: [Int], cost: fn(Int) -> Int) -> Int {
+  2 * whole_cycles(open, loads).sum(cost)
+    + swings(open_after_all(open, loads)).sum(cost)
+    - swings(open).sum(cost)
 }

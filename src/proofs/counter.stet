@@ -29,23 +29,17 @@ pub spec fn Piece.covers(self, entries: [Entry], max_gap: Duration) -> Bool {
 }
 
 pub spec fn Counter.has_settings(self, max_gap: Duration, limits: endurance.Table) -> Bool {
-  @max_gap == max_gap and identical(@limits, limits)
+  @max_gap == max_gap and identical(@meter.limits, limits)
 }
 
 // Whether it has counted just these readings.
 pub spec fn Counter.follows(self, entries: [Entry]) -> Bool {
   @first_at == entries.first()?.at
-    and @current?.last_at == entries.last()?.at
+    and @last_at == entries.last()?.at
     and @last_batch == timeline.last_batch(entries)
     and lists_holes(@missing, timeline.holes(entries))
-    and @limits.rates(@earlier_rating, timeline.ended_half_cycles(entries))
-    and if @current is some(current) {
-      current.tally.counts(timeline.last_run(entries))
-        and @earlier_monitored.micros() + current.monitored.micros()
-          == timeline.monitored_micros(entries, @max_gap)
-    } else {
-      true
-    }
+    and @monitored.micros() == timeline.monitored_micros(entries, @max_gap)
+    and @meter.counts(timeline.ended_half_cycles(entries), timeline.last_run(entries))
 }
 
 // Whether `upcoming` is the entry that comes after those that were `seen`.

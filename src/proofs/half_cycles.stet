@@ -17,10 +17,10 @@ spec fn cycles_closed(open: [Int], load: Int) -> [Int] {
   cycles_closed(open[..open.size - 2], load) + [distance(open[open.size - 2], open[open.size - 1])]
 }
 
-spec fn whole_cycles(loads: [Int]) -> [Int] {
+spec fn whole_cycles(open: [Int], loads: [Int]) -> [Int] {
   last = loads.last() else return []
   earlier = loads[..loads.size - 1]
-  whole_cycles(earlier) + cycles_closed(open_after_all([], earlier), last)
+  whole_cycles(open, earlier) + cycles_closed(open_after_all(open, earlier), last)
 }
 
 spec fn are_loads(numbers: [Int]) -> Bool {
@@ -39,12 +39,13 @@ proof fn step_stays_in_range(open: [Int], load: Load) {
   if open.size >= 2 { step_stays_in_range(open[..open.size - 2], load) }
 }
 
-proof fn all_stay_in_range(loads: [Load]) {
-  claim are_loads(open_after_all([], loads)) and are_sizes(whole_cycles(loads))
+proof fn all_stay_in_range(open: [Int], loads: [Load]) {
+  require are_loads(open)
+  claim are_loads(open_after_all(open, loads)) and are_sizes(whole_cycles(open, loads))
 
   if loads.last() is some(last) {
-    all_stay_in_range(loads[..loads.size - 1])
-    step_stays_in_range(open_after_all([], loads[..loads.size - 1]), last)
+    all_stay_in_range(open, loads[..loads.size - 1])
+    step_stays_in_range(open_after_all(open, loads[..loads.size - 1]), last)
   }
 }
 
@@ -55,12 +56,12 @@ proof fn step_lists_its_cycles(open: [Int], load: Int, size: Int) {
   if open.size >= 2 { step_lists_its_cycles(open[..open.size - 2], load, size) }
 }
 
-proof fn all_cycles_are_listed(loads: [Int], size: Int) {
-  claim closed_by_all([], loads, size) == whole_cycles(loads).count_of(size)
+proof fn all_cycles_are_listed(open: [Int], loads: [Int], size: Int) {
+  claim closed_by_all(open, loads, size) == whole_cycles(open, loads).count_of(size)
 
   if loads.last() is some(last) {
-    all_cycles_are_listed(loads[..loads.size - 1], size)
-    step_lists_its_cycles(open_after_all([], loads[..loads.size - 1]), last, size)
+    all_cycles_are_listed(open, loads[..loads.size - 1], size)
+    step_lists_its_cycles(open_after_all(open, loads[..loads.size - 1]), last, size)
   }
 }
 
@@ -105,20 +106,54 @@ proof fn entries_add_up_by_size(entries: [MapEntry<Int, Int>], sizes: [Int], cos
   }
 }
 
-pub proof fn each_half_cycle_costs_once(tally: Tally, loads: [Load], cost: fn(Int) -> Int) {
+proof fn each_whole_cycle_costs_once(tally: Tally, loads: [Load], cost: fn(Int) -> Int) {
   require tally.counts(loads)
-  claim tally.total(cost) == half_cycles(loads).sum(cost)
+  claim tally.closed_cost(cost) == 2 * whole_cycles([], loads).sum(cost)
 
-  sizes = whole_cycles(loads)
+  sizes = whole_cycles([], loads)
   entries = tally.closed.entry_list()
   keys = entries.map(entry => entry.key)
-  all_stay_in_range(loads)
+  all_stay_in_range([], loads)
   prove every size: Int { tally.closed_of(size) == sizes.count_of(size) } by {
-    all_cycles_are_listed(loads, size)
+    all_cycles_are_listed([], loads, size)
   }
 
   order_of_adding_is_ignored(keys, sizes, cost)
   entries_add_up_by_size(entries, sizes, cost)
+}
+
+// What a later tally adds to a count is what its loads would have, one at a time.
+pub proof fn each_half_cycle_costs_once(
+  first: [Load],
+  second: [Load],
+  later: Tally,
+  cost: fn(Int) -> Int,
+) {
+  require later.counts(second)
+
+  spec open = open_after_all([], first)
+  claim open_after_all([], first + second) == open_after_all(open, later.open)
+  claim half_cycles(first + second).sum(cost)
+    == half_cycles(first).sum(cost) + added_cost(open, later.open, cost) + later.closed_cost(cost)
+
+  together = whole_cycles([], first + second)
+  apart = whole_cycles([], first) + whole_cycles([], second) + whole_cycles(open, later.open)
+  joining_is_exact(first, second)
+  prove every size: Int { together.count_of(size) == apart.count_of(size) } by {
+    all_cycles_are_listed([], first + second, size)
+    all_cycles_are_listed([], first, size)
+    all_cycles_are_listed([], second, size)
+    all_cycles_are_listed(open, later.open, size)
+  }
+
+  all_stay_in_range([], first)
+  all_stay_in_range([], second)
+  all_stay_in_range([], first + second)
+  all_stay_in_range(open, later.open)
+  prove are_sizes(together + apart)
+  prove is_permutation(together, apart)
+  permutation_sum(together, apart, cost)
+  each_whole_cycle_costs_once(later, second, cost)
 }
 
 // No half cycle is a gain, and none costs less than a smaller one.
@@ -127,7 +162,7 @@ pub spec fn is_rising(cost: fn(Int) -> Int) -> Bool {
 }
 
 // The open swings and the cycles that it closes, after one more load.
-spec fn cost_after(open: [Int], load: Int, cost: fn(Int) -> Int) -> Int {
+pub spec fn cost_after(open: [Int], load: Int, cost: fn(Int) -> Int) -> Int {
   swings(open_after(open, load)).sum(cost) + 2 * cycles_closed(open, load).sum(cost)
 }
 
@@ -171,6 +206,6 @@ pub proof fn another_load_never_costs_less(loads: [Load], load: Load, cost: fn(I
   claim half_cycles(loads + [load]).sum(cost) >= half_cycles(loads).sum(cost)
 
   all_stay_settled([], loads)
-  all_stay_in_range(loads)
+  all_stay_in_range([], loads)
   step_never_costs_less(open_after_all([], loads), load, cost)
 }

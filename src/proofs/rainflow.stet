@@ -21,7 +21,7 @@ spec fn one_if_size(from: Int, to: Int, size: Int) -> Int {
 }
 
 // The open peaks and valleys after one more load.
-spec fn open_after(open: [Int], load: Int) -> [Int] {
+pub spec fn open_after(open: [Int], load: Int) -> [Int] {
   claim result.size >= 1 and result[result.size - 1] == load
 
   if open.size >= 1 and open[open.size - 1] == load { return open }
@@ -39,7 +39,7 @@ spec fn closed_by(open: [Int], load: Int, size: Int) -> Int {
     + closed_by(open[..open.size - 2], load, size)
 }
 
-spec fn open_after_all(open: [Int], loads: [Int]) -> [Int] {
+pub spec fn open_after_all(open: [Int], loads: [Int]) -> [Int] {
   last = loads.last() else return open
   open_after(open_after_all(open, loads[..loads.size - 1]), last)
 }
