@@ -211,7 +211,7 @@ test "a gauge that sent noise doesn't hold up a report of the most stages" {
   set_time_limit(2m)
   (empty, cable) = new_cable()
   var state = empty, rng = random.new(7), schedule = Schedule()
-  for number in 1..=200 {
+  for number in 1..=64 {
     readings = List.filled_by(10_000, at => {
       Reading { at: second(10_000 * number + at), load: rng.below(2_000_001) - 1_000_000 }
     })
@@ -219,13 +219,14 @@ test "a gauge that sent noise doesn't hold up a report of the most stages" {
     _ = add(edit state, cable, BatchNumber(number), Batch { readings })
   }
 
-  // The work begins after the noise, so no stage has any more to count.
+  // The work is all before the noise or all after it, so no stage has anything to count.
+  work_began = each(0, 3_000_000)
   for at in 0..max_stages {
-    starts_at = second(3_000_000 + 2 * at)
+    starts_at = second(work_began + 2 * at)
     schedule.put(Stage { name: "s{at}", starts_at, ends_at: starts_at + 1s })
   }
 
-  seen = tasks.isolated(limits: tasks.Limits { cpu: :total(3s) }, () => {
+  seen = tasks.isolated(limits: tasks.Limits { cpu: :total(1s) }, () => {
     report(state, cable, schedule, second(4_000_000))
   })
 
