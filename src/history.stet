@@ -134,7 +134,7 @@ fn snapshots(state: State, cable: OpenCable, times: [Moment]) -> List<Snapshot> 
   }
 
   var counter = Counter(cable.settings.max_gap(), cable.settings.endurance)
-  var cursor = Cursor {}, taken = List<Snapshot>()
+  var cursor = Cursor {}, upcoming: Upcoming? = none, taken = List<Snapshot>()
   proof if can_trust(state, cable) { archive.timeline_is_in_order(cable.archive(state)) }
   for at, time in times {
     invariant taken.size == at and every done in 0..at { taken[done].at == times[done] }
@@ -144,11 +144,16 @@ fn snapshots(state: State, cable: OpenCable, times: [Moment]) -> List<Snapshot> 
           cursor == Cursor {}
         } else {
           cursor.is_by(times[at - 1], cable.archive(state))
+            and is_next(entries, cursor.passed(cable.archive(state)), upcoming)
         }
         and every snapshot in taken { snapshot.describes(entries, max_gap, limits) }
     }
 
-    upcoming = cursor.count_until(time, state, cable, edit counter)
+    // Many stages may begin and end before the next reading, and they needn't each look it up.
+    if at == 0 or (upcoming is some(next) and next.at <= time) {
+      upcoming = cursor.count_until(time, state, cable, edit counter)
+    }
+
     prove if can_trust(state, cable) and times.is_sorted() {
       is_cut(entries, cursor.passed(cable.archive(state)), time, upcoming)
     }
