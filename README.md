@@ -32,6 +32,11 @@ curl -s -X PUT $bridge/cables/N12/batches/1 -H "Authorization: Bearer $key" --js
 curl -s "$bridge/cables/N12/wear?until=2026-11-02T08:00:03Z" -H "$me"
 ```
 
+`stet test --scripts` runs the tests, apart from one that takes minutes. After `stet build`, run that
+one with an empty folder as its `DATA`:
+
+    DATA=tmp/slow PROGRAM=tmp/main URL=http://127.0.0.1:8080 stet run slow/bridge_report.stet
+
 ## Routes
 
 `B` is `/bridges/ID`, and `C` is `B/cables/NAME`. Cables and stages are named with up to 64 letters,

@@ -1,0 +1,80 @@
+// Starts the built server for a script, and sets it up as its admin.
+import exec
+import json { Json }
+import settings
+import web
+
+data Login is Json { name: Text, password: Text }
+data Session is Json { token: Text }
+data Bridge is Json { id: Text }
+data Key is Json { key: Text }
+pub data Row is Json { range_kn: Int, cycles: Int }
+data Table is Json { rows: List<Row> }
+data Cable is Json { name: Text, max_gap_ms: Int, endurance: Table }
+pub data Reading is Json { at: Moment, kn: Int }
+data Batch is Json { readings: List<Reading> }
+
+pub const batch_size = 10_000
+
+const admin = Login { name: "root", password: "a long password" }
+
+// Starts the server, and waits until it says that it's ready.
+pub fn start() -> exec.Child {
+  program = settings.program("PROGRAM") else panic("PROGRAM isn't set")
+  options = exec.Start {
+    output: :pipe,
+    error: :inherit,
+    env: [
+      exec.Variable { name: "ADMIN_NAME", value: admin.name },
+      exec.Variable { name: "ADMIN_PASSWORD", value: admin.password },
+    ],
+    overrides: exec.any_environment(),
+  }
+
+  :started(server) = exec.start(program, options) else panic("the server didn't start")
+  if Exec.stream(server, :output)?.next() is none { panic("the server didn't start") }
+  server
+}
+
+fn client_with(token: Str) -> web.Client {
+  url = settings.url("URL") else panic("URL isn't set")
+  web.Client { site: web.site(url), auth: web.bearer_from_secret(token, url) }
+}
+
+pub fn log_in() -> web.Client {
+  url = settings.url("URL") else panic("URL isn't set")
+  stranger = web.Client { site: web.site(url) }
+  client_with(stranger.post_json<Session>("/login", json.encode(admin)).token)
+}
+
+// Returns the bridge's path.
+pub fn add_bridge(api: web.Client) -> Url {
+  id = api.post_json<Bridge>("/bridges", `{"name":"Narrows"}`).id
+  "/bridges/{id}"
+}
+
+// A gauge, and the path of its cable.
+pub data Gauge { client: web.Client, cable: Url }
+
+pub fn add_cable(api: web.Client, bridge: Url, name: Str, rows: [Row]) -> Gauge {
+  new = Cable { name, max_gap_ms: 1000, endurance: Table { rows } }
+  _ = api.post("{bridge}/cables", :json(json.encode(new)))
+  cable: Url = "{bridge}/cables/{name}"
+  Gauge { client: client_with(api.post_json<Key>("{cable}/gauge-key", "\{}").key), cable }
+}
+
+// A gauge takes a reading every second.
+pub fn time_of(reading: Int) -> Moment { Moment.from_seconds(1_700_000_000 + reading) }
+
+// The JSON of a batch of the largest size. `tension` is given each reading's place in it.
+pub fn batch(number: Int, tension: fn(Int) -> Int) -> Text {
+  readings = List.filled_by(batch_size, at => {
+    Reading { at: time_of((number - 1) * batch_size + at), kn: tension(at) }
+  })
+
+  json.encode(Batch { readings })
+}
+
+pub fn Gauge.send(self, number: Int, body: Str) {
+  _ = @client.request("{@cable}/batches/{number}", web.Request { method: "PUT", body: :json(body) })
+}
