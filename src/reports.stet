@@ -9,6 +9,7 @@ import ./access { OpenCable }
 import ./counter { Numbers }
 import ./endurance { Kilonewtons, Rating, whole_life }
 import ./history
+import ./paging
 import ./schedule { Schedule }
 import ./state { database, State }
 import ./wear { Doubt, Figure }
@@ -41,7 +42,7 @@ data Wanted is http.Query { until: Moment?, after: Text = "", limit: PageSize = 
 data BridgeWear { cables: List<CableWear>, next: Text? }
 BridgeWear is Json { writes_null = true }
 
-// This pages by name, since a table's own `page` would work out one report too many.
+// Each cable has a read of its own, but they're all given the same stages and the same `until`.
 fn bridge_wear(
   caller: SignedIn<Text>,
   request: Request,
@@ -49,17 +50,17 @@ fn bridge_wear(
   wanted: Wanted,
 ) -> BridgeWear {
   until = not_after_now(wanted.until)
-  database.read(request, state => {
+  (schedule, names) = database.read(request, state => {
     viewer = access.viewer_for(state, caller, bridge)
-    schedule = viewer.schedule(state)
     keys = state.cables.all().under(bridge).after((bridge, wanted.after)).keys()
-    cables = keys.first_items(wanted.limit)
-      .map(key => wear_of(state, viewer.cable(state, key.1), schedule, until))
-    BridgeWear {
-      cables,
-      next: if keys.size > wanted.limit { keys[wanted.limit - 1].1 } else { none },
-    }
+    (viewer.schedule(state), keys.map(key => key.1))
   })
+
+  page = paging.fill(names, wanted.limit, name => database.read(request, state => {
+    wear_of(state, access.viewer_for(state, caller, bridge).cable(state, name), schedule, until)
+  }))
+
+  BridgeWear { cables: page.items, next: page.next }
 }
 
 fn not_after_now(until: Moment?) -> Moment {

@@ -1,0 +1,35 @@
+import tasks
+
+const request_time_limit = 30s
+
+// As a read of the store does, this fails if its deadline passes.
+fn work_for(time: Duration) {
+  if tasks.sleep(time) is not :woke { fail error.unavailable() }
+}
+
+// Any one item can be worked out within a request's time.
+const work_times = [0s, 100ms, 3s, 9s, 29s]
+
+type WorkTime = Int where 0 <= it < work_times.size
+type Limit = Int where 1 <= it <= 50
+
+test "however long each item takes, the pages come in time and have each item once" (
+  times: List<WorkTime>,
+  limit: Limit,
+) {
+  names = List.filled_by(times.size, at => "{at}")
+  var seen = List<Text>()
+  loop {
+    page = tasks.limit_waits(request_time_limit, () => fill(names[seen.size..], limit, name => {
+      work_for(work_times[times[names.find(name) else panic("it was listed")]])
+      Text(name)
+    }))
+
+    expect page.items.size <= limit
+    seen.extend(page.items)
+    if page.next is none { break }
+    expect page.next == page.items.last()
+  }
+
+  expect seen == names
+}
