@@ -56,7 +56,7 @@ digits, `-` and `_`. Times are RFC 3339. Tensions are in kN, with at most one de
 | `PUT C/batches/NUMBER` | the cable's gauge | Saves 1 to 10,000 `readings` |
 | `GET B/people`, `B/stages`, `B/cables`, `C` | the bridge's people | What's set up |
 | `GET C/wear` | the bridge's people | The cable's wear up to `?until=`, or up to now |
-| `GET B/wear` | the bridge's people | The same for each cable, `?limit=` at a time (10, up to 50). Pass `next` as `?after=` |
+| `GET B/wear` | the bridge's people | The same for each cable, `?limit=` at a time (10, up to 50), or fewer if they take over 10 s. Until `next` is null, pass it as `?after=` |
 | `GET /healthz` | anyone | Whether the server is up |
 
 **Batches** are numbered from 1, in the order of their readings' times. A new one gets 201, and an

@@ -33,3 +33,15 @@ test "however long each item takes, the pages come in time and have each item on
 
   expect seen == names
 }
+
+test "a page is cut short only for lack of time" {
+  names: List<Text> = ["a", "b", "c", "d", "e"]
+  (time, listed) = each((2s, 4), (3s, 3), (11s, 1))
+  expect fill(names, 4, _ => work_for(time)).items.size == listed
+
+  broken = each("a", "c")
+  expect fill(names, 4, name => if name == broken { fail error.unavailable() }) fails error.Error {
+    status: 503,
+    ..,
+  }
+}
