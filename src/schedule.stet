@@ -44,6 +44,8 @@ pub fn Schedule.put(edit self, stage: Stage) {
 
 // Returns false if no stage has that name.
 pub fn Schedule.remove(edit self, name: Str) -> Bool {
+  claim result == (old @stages).any(stage => stage.name == name)
+  claim @stages.size == (old @stages).size - if result { 1 } else { 0 }
   claim every other in old @stages { other.name == name or @stages.has(other) }
 
   at = @stages.find_where(stage => stage.name == name) else return false

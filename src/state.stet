@@ -28,7 +28,12 @@ pub type GapMs = Int where 1 <= it <= 86_400_000
 // The time between two readings counts as monitored if it's no more than `max_gap_ms`.
 pub data Cable { max_gap_ms: GapMs, endurance: endurance.Table }
 
-pub fn Cable.max_gap(self) -> Duration { Duration.from_ms(@max_gap_ms) }
+pub fn Cable.max_gap(self) -> Duration {
+  // The claims on reports call this too, so they wouldn't notice a wrong unit.
+  claim result.micros() == 1000 * @max_gap_ms
+
+  Duration.from_ms(@max_gap_ms)
+}
 
 // Every key begins with a bridge's id, which is also the owner of a `Private` row.
 pub type State {
