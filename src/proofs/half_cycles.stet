@@ -140,6 +140,7 @@ pub proof fn each_half_cycle_costs_once(
   apart = whole_cycles([], first) + whole_cycles([], second) + whole_cycles(open, later.open)
   joining_is_exact(first, second)
   prove every size: Int { together.count_of(size) == apart.count_of(size) } by {
+    // Joining is exact for each size's count, and each of the four lists has its count.
     all_cycles_are_listed([], first + second, size)
     all_cycles_are_listed([], first, size)
     all_cycles_are_listed([], second, size)
@@ -150,7 +151,6 @@ pub proof fn each_half_cycle_costs_once(
   all_stay_in_range([], second)
   all_stay_in_range([], first + second)
   all_stay_in_range(open, later.open)
-  prove are_sizes(together + apart)
   prove is_permutation(together, apart)
   permutation_sum(together, apart, cost)
   each_whole_cycle_costs_once(later, second, cost)
