@@ -12,10 +12,25 @@
 - **Does unmonitored time taint other stages?** It taints the cable's total, its own stage and every
   later stage, since those inherit its unfinished cycles. A stage that ended before it stays
   complete. Time before a gauge's first reading taints only the total and the stages that it's in.
+  So if a gauge starts after the work does, its later stages can be `complete`, though their first
+  cycles may have begun unseen. The stricter choice would leave a cable that's fitted during the
+  work with no complete stage.
 - **Is a silent gauge a missing batch?** No. If batch numbers follow on but the readings are far
-  apart, cycles are counted across the silence, and the wear is incomplete.
+  apart, cycles are counted across the silence, and the wear is incomplete. That includes the jump
+  from an old gauge to its replacement, whose numbers also shut out the old one's unsent batches.
 - **Can bad readings be withdrawn?** Not today. A saved batch is evidence between two parties, and
-  the spec doesn't say who could overrule it.
+  the spec doesn't say who could overrule it. So one batch with a wrong, high number makes all the
+  lower numbers that follow it out of order, and at 10¹² the cable can take no more readings. The
+  only way on is a new cable, since a wrong `max_gap_ms` can't be corrected either. Engineers could
+  instead be allowed to void a batch, with a record that they did.
+- **Should a gauge's key end when the engineer who made it leaves?** It doesn't, so that no gauge
+  goes dark. But that engineer saw the key, and can add readings until someone replaces it.
+- **Should earlier tables and stages be kept?** They aren't. An engineer can lower the wear with a
+  new table, or make a total `complete` by removing a stage that came before the first reading, and
+  the contractor and the owner see no sign of the change.
+- **How does someone recover an account?** They can't. No route changes a password or closes an
+  account, and a new `ADMIN_PASSWORD` doesn't replace the admin's old one. Names go to whoever joins
+  first, so an engineer has to ask a person for theirs before giving it a role.
 
 ## Rules that must always hold
 1. My cycle counts are the same however the gauge split its readings, and whichever batch came
@@ -28,12 +43,11 @@
    only a cable's own gauge adds to its readings. The server's admin is an engineer on every bridge.
 
 ## Other rules
-- A gauge's key belongs to its cable, and keeps working after the engineer who made it leaves.
 - A cable's name and `max_gap_ms` never change, and a cable is never removed.
 - A reading that's exactly on a stage's boundary belongs to the time before it, since that's when
   its swing happened.
 - A cable's total covers the time from its first reading or the bridge's first stage, whichever is
   earlier. A cable with no readings is incomplete.
 - An `until` in the future means now.
-- Changing or removing a stage, even a finished one, reassigns the wear. No earlier version of a
-  stage or a table is kept.
+- Changing or removing a stage, even a finished one, reassigns the wear.
+- Times are kept to the microsecond, and finer digits are dropped.

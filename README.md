@@ -101,12 +101,14 @@ Proved of the saved data, for every route:
 - No cable is removed, and its `max_gap_ms` never changes.
 - A cable's batches are numbered in the order of their times.
 - Each summary is of just its block's batches, and none of those is missing.
-- A bridge's stages never overlap, and setting or removing one leaves the others.
-- A bridge's name, cables, stages and readings are opened only for its people, the admin or one of
+- A bridge's stages never overlap.
+- A bridge's name, tables, stages and readings are opened only for its people, the admin or one of
   its gauges, or by a rule on the saved data that answers only yes or no.
 
 It's also proved that a well-formed batch from its gauge is taken with the times and tensions that
-were sent, unless it contradicts a saved one, and that a repeat changes nothing.
+were sent, unless it contradicts a saved one, and that a repeat changes nothing. Setting or removing
+a stage is proved to leave the schedule's others, and the work of rating the wear at a stage's start
+or end is proved not to grow with the cable's history.
 
 Where the proofs stop:
 - They trust the library's sign-in and store, and are about requests that finish. They don't rule
@@ -114,6 +116,8 @@ Where the proofs stop:
 - The order of batches and the truth of summaries are proved from an empty server onward, and a
   report's proof rests on them. Nothing reads the rows of an earlier release, or of a restored
   backup, to check them again.
+- They take who is an engineer, a bridge's person or a gauge from `role_of` and `is_gauge` in
+  src/state.stet, which are only tested.
 - They end at the record that a reply is made from, before its numbers become decimals and JSON.
 
 Checked at run time, on every change: the first three points about the saved data, and that only
@@ -124,11 +128,15 @@ Only tested:
   reports are also compared with a plain model that uses those steps, with batches in random orders.
 - That a route passes on the cable, the stages, the batch number and the `until` that were asked
   for, and reads and writes its JSON rightly. The same goes for paging, `last_batch`, refusing a
-  malformed batch, and accepting a fair change to the cables, stages or people.
+  malformed batch, and accepting and saving a fair change to the cables, stages or people.
 - That acknowledged batches survive crashes, disk faults and races.
 - That each route keeps bridges and roles apart, and that no reply or refusal tells another bridge's
-  engineer of a cable, a stage or a batch.
+  engineer of a cable, a stage or a batch. Only these tests keep a bridge's list of people, its
+  cables' names and their `last_batch` private.
+- That whoever can join can be given a role.
+- How long a whole report takes, and that a bridge's pages come in time if each cable's report does.
 
 On four cores, a cable with 20 million readings was reported in 0.5 s with 20 stages, and in 2 s
-with 500. If they were all noise from a faulty gauge, it took 1 s and 3 s. A request is cut off at
-30 s.
+with 500. If they were all noise from a faulty gauge, it took 1 s and 3 s. With every eighth batch
+missing, it took 2 s even with no stages. Noise and missing batches cost time in proportion to the
+length of the history that has them, and a cable's report is cut off at 30 s.
