@@ -107,8 +107,7 @@ Proved of the saved data, for every route:
 
 It's also proved that a well-formed batch from its gauge is taken with the times and tensions that
 were sent, unless it contradicts a saved one, and that a repeat changes nothing. Setting or removing
-a stage is proved to leave the schedule's others, and the work of rating the wear at a stage's start
-or end is proved not to grow with the cable's history.
+a stage is proved to leave the schedule's others.
 
 Where the proofs stop:
 - They trust the library's sign-in and store, and are about requests that finish. They don't rule
@@ -134,7 +133,7 @@ Only tested:
   engineer of a cable, a stage or a batch. Only these tests keep a bridge's list of people, its
   cables' names and their `last_batch` private.
 - That whoever can join can be given a role.
-- How long a whole report takes, and that a bridge's pages come in time if each cable's report does.
+- How long a report takes, and that a bridge's pages come in time if each cable's report does.
 
 On four cores, a cable with 20 million readings was reported in 0.5 s with 20 stages, and in 2 s
 with 500. If they were all noise from a faulty gauge, it took 1 s and 3 s. With every eighth batch

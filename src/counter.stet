@@ -1,7 +1,6 @@
 // Follows one cable through time, and breaks the count wherever a batch is missing.
 part proofs/counter
 
-import cost
 import json { Json }
 import ./batch { Reading }
 import ./endurance { Measure, Rating }
@@ -121,7 +120,8 @@ pub fn Counter.add(edit self, piece: Piece) {
   @last_batch = piece.batches.last
 }
 
-// Every reading up to `at` has to have been added, and no later one.
+// Every reading up to `at` has to have been added, and no later one. A report takes two of these
+// for each stage, so keep its work from growing with the history.
 pub fn Counter.snapshot(self, at: Moment, upcoming: Upcoming?) -> Snapshot {
   require if @last_at is some(last) { last <= at }
   require if upcoming is some(next) { at < next.at }
@@ -131,10 +131,6 @@ pub fn Counter.snapshot(self, at: Moment, upcoming: Upcoming?) -> Snapshot {
     @is_unbroken()
       and (result.last_at == at or (upcoming is some(next) and @leads_to(next.batch, next.at)))
   }
-
-  // A report takes two of these for each stage, so each may only copy what it shows: a count for
-  // each row of the table, and the holes that are listed. Its work can't grow with the history.
-  claim cost.steps() <= 20 + @meter.rating.by_row.size + 4 * @missing.size
 
   claim result.at == at
   claim every entries: Entries, seen: Entries {

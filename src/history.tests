@@ -207,19 +207,33 @@ test "a block that's too varied to summarize is still counted" {
   expect report(state, cable, Schedule(), second(999_999)).total.half_cycles == 64 * 7000 - 1
 }
 
-test "a gauge that sent noise doesn't hold up a report of the most stages" {
+// Noise closes cycles of many sizes, and the other two leave every swing open.
+type Fault = noise | growing_swings | shrinking_swings
+
+fn faulty_load(fault: Fault, place: Int, edit rng: random.Rng) -> Int {
+  side = if place % 2 == 0 { 1 } else { -1 }
+  match fault {
+    :noise => rng.below(2_000_001) - 1_000_000
+    :growing_swings => side * place
+    :shrinking_swings => side * (1_000_000 - place)
+  }
+}
+
+test "a faulty gauge doesn't hold up a report of the most stages" {
   set_time_limit(2m)
+  fault = each(Fault.all)
   (empty, cable) = new_cable()
   var state = empty, rng = random.new(7), schedule = Schedule()
   for number in 1..=64 {
     readings = List.filled_by(10_000, at => {
-      Reading { at: second(10_000 * number + at), load: rng.below(2_000_001) - 1_000_000 }
+      place = 10_000 * number + at
+      Reading { at: second(place), load: faulty_load(fault, place, edit rng) }
     })
 
     _ = add(edit state, cable, BatchNumber(number), Batch { readings })
   }
 
-  // The work is all before the noise or all after it, so no stage has anything to count.
+  // The work is all before the readings or all after them, so no stage has anything to count.
   work_began = each(0, 3_000_000)
   for at in 0..max_stages {
     starts_at = second(work_began + 2 * at)
