@@ -65,3 +65,65 @@ test "a gauge goes on once an engineer has withdrawn its mislabeled batch" with 
     site.expect_recovery(site.mislabel_second_batch())
   })
 }
+
+// How far above its true number a batch is labeled.
+type Lead = Int where 1 <= it <= 999_999_999_900
+
+// A gauge sends its next batch, holds it back, mislabels it, or sends all that it still owes.
+type Step = send | delay | mislabel(Lead) | catch_up
+
+// Sends the readings that belong to batch `number` as batch `label`, and returns the status.
+fn Gauge.send_as(self, number: Int, label: Int) -> Int {
+  @send(label, june + 2 * number - 2, [3000 - 7 * (number % 5), 3000 + 30 * (number % 4)]).status()
+}
+
+// Both cables have the same readings, but only the first ever had a stray.
+fn Site.expect_alike(self, gauge: Gauge, twin: Gauge, withdrawn: Int) {
+  expect @owner.get(gauge.cable).json_at("last_batch")
+    == @owner.get(twin.cable).json_at("last_batch")
+  path = "wear?until={second(june + 60)}"
+  expected = @owner.get("{twin.cable}/{path}").body
+    .replace(`"cable":"twin"`, `"cable":"N1"`)
+    .replace(`"withdrawn_batches":0`, "\"withdrawn_batches\":{withdrawn}")
+  expect @owner.get("{gauge.cable}/{path}").body == expected
+}
+
+test "whichever batches are mislabeled, a cable ends up like one whose gauge never slipped" (
+  steps: [Step; 20],
+) with scenarios {
+  set_time_limit(2m)
+  with_server(() => {
+    site = new_site("ann")
+    (gauge, twin) = (site.gauge_on_new_cable("N1"), site.gauge_on_new_cable("twin"))
+    _ = (site.put_stage("unload", june + 3, june + 10), site.put_stage("lift", june + 15, none))
+
+    var count = 0, owed = List<Int>(), withdrawn = 0
+    for step in steps[..] + [Step.send, Step.catch_up] {
+      if step is not :catch_up {
+        count += 1
+        owed.push(count)
+      }
+
+      if step is :mislabel(lead) {
+        expect gauge.send_as(count, count + lead) == 201
+        expect site.withdraw(gauge, count + lead).status() == 201
+        withdrawn += 1
+      }
+
+      due = match step {
+        :send => owed.split_off(owed.size - 1)
+        :catch_up => owed.split_off(0)
+        :delay | :mislabel(_) => []
+      }
+
+      for number in due {
+        expect gauge.send_as(number, number) == 201 and twin.send_as(number, number) == 201
+      }
+
+      site.expect_alike(gauge, twin, withdrawn)
+    }
+
+    whole = site.owner.get("{gauge.cable}/wear?until={second(june + 2 * count - 1)}")
+    expect whole.text_at("status") == "complete"
+  })
+}
