@@ -18,11 +18,6 @@
 - **Is a silent gauge a missing batch?** No. If batch numbers follow on but the readings are far
   apart, cycles are counted across the silence, and the wear is incomplete. That includes the jump
   from an old gauge to its replacement, whose numbers also shut out the old one's unsent batches.
-- **Can bad readings be withdrawn?** Not today. A saved batch is evidence between two parties, and
-  the spec doesn't say who could overrule it. So one batch with a wrong, high number makes all the
-  lower numbers that follow it out of order, and at 10¹² the cable can take no more readings. The
-  only way on is a new cable, since a wrong `max_gap_ms` can't be corrected either. Engineers could
-  instead be allowed to void a batch, with a record that they did.
 - **Should a gauge's key end when the engineer who made it leaves?** It doesn't, so that no gauge
   goes dark. But that engineer saw the key, and can add readings until someone replaces it.
 - **Should earlier tables and stages be kept?** They aren't. An engineer can lower the wear with a
@@ -37,10 +32,14 @@
    first.
 2. No cycle is counted across a batch that hasn't arrived.
 3. If a cable went unmonitored, I'm never told that its wear is complete.
-4. A batch that was acknowledged is never lost, changed or counted twice.
+4. A batch that was acknowledged is never changed. It's always either counted once or kept whole in
+   a record that the bridge's people can read, even after a crash. Only a stray is ever withdrawn,
+   and no record is changed or removed.
 5. Wear is never less than the engineers' table says, and none is lost or charged to two stages.
-6. Only a bridge's own people read its data, only its engineers change its tables and stages, and
-   only a cable's own gauge adds to its readings. The server's admin is an engineer on every bridge.
+6. Only a bridge's own people read its data, only its engineers change its tables and stages or
+   withdraw a batch, and only a cable's own gauge adds to its readings. The server's admin is an
+   engineer on every bridge.
+7. After a withdrawal, a cable's figures are just those of a cable that never received that batch.
 
 ## Other rules
 - A cable's name and `max_gap_ms` never change, and a cable is never removed.

@@ -78,6 +78,8 @@ pub fn OpenCable.summary_key(self, span: Int, first: Int) -> (Text, Text, Int, I
   (@bridge(), @name, span, first)
 }
 
+pub fn OpenCable.withdrawal_key(self, id: Int) -> (Text, Text, Int) { (@bridge(), @name, id) }
+
 pub fn OpenCable.open<T>(self, stored: Private<T>) -> read T { open_with(@reader, stored) }
 
 pub spec fn OpenCable.archive(self, state: State) -> Archive { state.archive(@reader.owner, @name) }

@@ -1,11 +1,11 @@
-// Saves a cable's batches, and reads them back for a report.
+// Saves and withdraws a cable's batches, and reads them back for a report.
 import server/private_rows { Private }
 import ./access { OpenCable }
 import ./archive { Archive }
 import ./batch { Batch, BatchNumber }
 import ./counter { Counter, is_cut, is_next, Numbers, Piece, Snapshot, Upcoming }
 import ./schedule { Schedule }
-import ./state { State }
+import ./state { Note, State, Withdrawal }
 import ./stretch { Stretch }
 import ./summaries
 import ./timeline { Entry }
@@ -81,7 +81,22 @@ fn fits_between_neighbors(state: State, cable: OpenCable, number: Int, batch: Ba
   true
 }
 
-// The highest number that has arrived, which a replacement gauge has to go on from.
+pub type WithdrawalRefusal = not_saved | not_stray
+
+// Moves a stray into a new record, and returns the record's id. No summary has to go, since any
+// block that has the stray also has one of its neighbors, and both are missing.
+pub fn withdraw(edit state: State, cable: OpenCable, number: Int, note: Note) -> Int {
+  stored = state.batches.get(cable.batch_key(number)) else fail WithdrawalRefusal.not_saved
+  if not state.is_stray(cable.bridge(), cable.name, number) { fail WithdrawalRefusal.not_stray }
+
+  id = state.withdrawal_count(cable.bridge(), cable.name) + 1
+  record = Withdrawal { number, batch: cable.open(stored), note }
+  state.withdrawals.insert(cable.withdrawal_key(id), Private(cable.bridge(), record))
+  state.batches.remove(cable.batch_key(number))
+  id
+}
+
+// The highest number that's saved, which a replacement gauge has to go on from.
 pub fn last_number(state: State, cable: OpenCable) -> Int? {
   state.batches.all().under(cable.key()).reversed().limit(1).keys().first()?.2
 }

@@ -19,6 +19,7 @@ import ./gauges
 import ./reports
 import ./stages
 import ./state { admin_role, database }
+import ./withdrawals
 
 // A bridge's rows can only be read through access.stet, whose claims say for whom. The rules
 // on the stored data look inside them too, but only to say yes or no.
@@ -27,6 +28,7 @@ claim never uses private_rows.read_as except [
   access.engineer_for,
   access.gauged_cable,
   state.keeps_max_gap,
+  state.is_record_of,
   state.ends_before,
 ]
 
@@ -36,6 +38,7 @@ fn add_routes(edit router: http.Router<Text>) {
   cables.add_routes(edit router)
   stages.add_routes(edit router)
   gauges.add_routes(edit router)
+  withdrawals.add_routes(edit router)
   reports.add_routes(edit router)
   router.health("/healthz", () => true)
 }

@@ -20,6 +20,12 @@ fn set_up_customer(name: Str) -> Customer {
   _ = site.put_stage("{name}-stage", 0, 60)
   gauge = site.new_gauge(cable)
   for number in [1, 4, 2] { _ = gauge.send(number, 3 * number - 3, [name.size, 50, 20]) }
+
+  // The stray is sent again, so that there's still one to withdraw.
+  _ = gauge.send(9, 24, [name.size])
+  _ = site.engineer.post("{cable}/withdrawals", "\{\"batch\":9,\"reason\":\"{name} glitch\"}")
+  _ = gauge.send(9, 24, [name.size])
+
   session = log_in(name)
   writes = "POST PUT DELETE /bridges/*"
   Customer {
@@ -72,5 +78,6 @@ test "another bridge's engineer can't tell that a bridge has a cable, a stage or
 
     _ = outsider.post("{path}/cables", cable_json("bo"))
     _ = outsider.put("{path}/cables/bo/endurance", table_of("bo"))
+    _ = outsider.post("{path}/cables/bo/withdrawals", `{"batch":2,"reason":"bo"}`)
   })
 }

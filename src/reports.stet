@@ -92,6 +92,7 @@ data CableWear {
   cycles_by_size: List<SizeCount>,
   last_reading_at: Moment?,
   missing_batches: List<Numbers>,
+  withdrawn_batches: Int,
 }
 
 CableWear is Json { writes_null = true }
@@ -118,6 +119,7 @@ fn wear_of(state: State, cable: OpenCable, schedule: Schedule, until: Moment) ->
     cycles_by_size: counts_by_size(report.latest.rating, cable.settings.endurance),
     last_reading_at: report.latest.last_at,
     missing_batches: report.latest.missing,
+    withdrawn_batches: state.withdrawal_count(cable.bridge(), cable.name),
   }
 }
 

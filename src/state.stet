@@ -35,6 +35,16 @@ pub fn Cable.max_gap(self) -> Duration {
   Duration.from_ms(@max_gap_ms)
 }
 
+pub type Reason = Text
+  where not it.is_blank() and it.char_count() <= 500,
+    "must have 1 to 500 characters, and can't be blank"
+
+// Why a batch was withdrawn, the name of the engineer who did it, and when.
+pub data Note { reason: Reason, by: Text, at: Moment }
+
+// The record of a batch that's no longer counted.
+pub data Withdrawal { number: Int, batch: Batch, note: Note }
+
 // Every key begins with a bridge's id, which is also the owner of a `Private` row.
 pub type State {
   pub bridges: store.Table<Text, Private<Bridge>> = store.Table(),
@@ -54,6 +64,10 @@ pub type State {
 
   // Blocks of batches, by bridge, cable, how many batches and the first one's number.
   pub summaries: store.Table<(Text, Text, Int, Int), Private<Stretch>, store.OnDisk> =
+    store.Table(),
+
+  // By bridge, cable and id. Each cable's ids are 1, 2, 3 and so on.
+  pub withdrawals: store.Table<(Text, Text, Int), Private<Withdrawal>, store.OnDisk> =
     store.Table(),
 }
 
@@ -75,12 +89,24 @@ pub fn State.is_gauge(self, tx: Tx, bridge: Str, cable: Str) -> Bool {
   @gauge_keys.get((bridge, cable)) is some(id) and tx.user_id == "key:{id}"
 }
 
+// A stray is a cable's highest batch, if the one just below it is missing.
+pub fn State.is_stray(self, bridge: Str, cable: Str, number: Int) -> Bool {
+  number > 1
+    and @batches.has((bridge, cable, number))
+    and not @batches.has((bridge, cable, number - 1))
+    and archive.first_from(@batches, bridge, cable, number + 1) is none
+}
+
+pub fn State.withdrawal_count(self, bridge: Str, cable: Str) -> Int {
+  @withdrawals.count_under((bridge, cable))
+}
+
 pub State is saved_state.Stored {
   keeps_members = true
 
   fn rules(before: State, after: State, edit tx: Tx) {
     // A new table won't compile until it's listed here.
-    State { bridges, schedules, roles, cables, gauge_keys, batches, summaries } = after
+    State { bridges, schedules, roles, cables, gauge_keys, batches, summaries, withdrawals } = after
 
     by_admin = bridges.all_changes(before.bridges, (_, _, _) => tx.role >= admin_role)
     tx.guard_rule("only an admin adds a bridge", by_admin)
@@ -95,12 +121,16 @@ pub State is saved_state.Stored {
         before.gauge_keys,
         ((bridge, _), _, _) => before.is_engineer(tx, bridge),
       )
+      and withdrawals.all_changes(
+        before.withdrawals,
+        ((bridge, _, _), _, _) => before.is_engineer(tx, bridge),
+      )
     kept_by_engineer = tx.keeps_rule("only its engineers change a bridge", by_engineer)
     proved require kept_by_engineer
 
     by_gauge = batches.all_changes(
       before.batches,
-      ((bridge, cable, _), _, _) => before.is_gauge(tx, bridge, cable),
+      ((bridge, cable, _), _, now) => now is none or before.is_gauge(tx, bridge, cable),
     )
       and summaries.all_changes(
         before.summaries,
@@ -109,10 +139,32 @@ pub State is saved_state.Stored {
     kept_by_gauge = tx.keeps_rule("only its gauge adds to a cable's readings", by_gauge)
     proved require kept_by_gauge
 
-    is_final = batches.all_old_rows(before.batches, _ => false)
-      and summaries.all_old_rows(before.summaries, _ => false)
-    kept_is_final = tx.keeps_rule("a saved batch or summary is never changed or removed", is_final)
+    is_final = summaries.all_old_rows(before.summaries, _ => false)
+      and withdrawals.all_old_rows(before.withdrawals, _ => false)
+    kept_is_final = tx.keeps_rule("a summary or a withdrawal is never changed or removed", is_final)
     proved require kept_is_final
+
+    is_kept = batches.all_changes(before.batches, ((bridge, cable, number), was, now) => {
+      stored = was else return true
+      id = before.withdrawal_count(bridge, cable) + 1
+      now is none
+        and before.is_stray(bridge, cable, number)
+        and withdrawals.get((bridge, cable, id)) is some(record)
+        and is_record_of(record, bridge, number, stored)
+    })
+
+    kept_is_kept =
+      tx.keeps_rule("a batch never changes, and only a stray is removed, into a record", is_kept)
+    proved require kept_is_kept
+
+    // By the rule above, the record is then of the batch that was removed.
+    is_moved = withdrawals.all_changes(before.withdrawals, ((bridge, cable, id), _, _) => {
+      id == before.withdrawal_count(bridge, cable) + 1
+        and batches.count_under((bridge, cable)) < before.batches.count_under((bridge, cable))
+    })
+
+    kept_is_moved = tx.keeps_rule("a withdrawal has the next id, and removes a batch", is_moved)
+    proved require kept_is_moved
 
     // Saved summaries were made with the cable's `max_gap_ms`.
     is_lasting =
@@ -135,6 +187,18 @@ fn keeps_max_gap(bridge: Str, was: Private<Cable>?, now: Private<Cable>?) -> Boo
   reader = private_rows.read_as(bridge)
   earlier = was else return true
   now is some(later) and later.read(reader)?.max_gap_ms == earlier.read(reader)?.max_gap_ms
+}
+
+// Whether the bridge's people can read the whole batch in this record.
+fn is_record_of(
+  record: Private<Withdrawal>,
+  bridge: Str,
+  number: Int,
+  stored: Private<Batch>,
+) -> Bool {
+  record.read(private_rows.read_as(bridge)) is some(kept)
+    and kept.number == number
+    and stored == Private(bridge, kept.batch)
 }
 
 fn State.is_between_neighbors(self, key: BatchKey) -> Bool {

@@ -2,7 +2,8 @@
 // would notice if a rule were weakened or removed.
 
 // Returns whether the rules let `user_id` make this edit to the bridge "b", where Ann is the
-// engineer and Bo is the contractor. Cable N1 has the key g1, batches 1 and 4, and a summary.
+// engineer and Bo is the contractor. Cable N1 has the key g1, batches 1 and 4, a summary and a
+// withdrawal.
 fn is_allowed(user_id: Str, make_edit: fn(edit State)) -> Bool {
   var before = State {}
   before.bridges.put("b", Private("b", Bridge { name: "Narrows" }))
@@ -13,6 +14,7 @@ fn is_allowed(user_id: Str, make_edit: fn(edit State)) -> Bool {
   before.batches.put(("b", "N1", 1), batch_at(10))
   before.batches.put(("b", "N1", 4), batch_at(20))
   before.summaries.put(("b", "N1", 8, 1), summary())
+  before.withdrawals.put(("b", "N1", 1), record_of(9, 30))
 
   var after = copy before, tx = saved_state.fake_tx(user_id, Moment.epoch())
   make_edit(edit after)
@@ -26,10 +28,23 @@ fn cable_of(max_gap_ms: GapMs, cycles: endurance.CycleLimit) -> Private<Cable> {
 }
 
 // Its readings are at `second`, and a second later.
-fn batch_at(second: Int) -> Private<Batch> {
+fn open_batch_at(second: Int) -> Batch {
   readings =
     List.filled_by(2, at => batch.Reading { at: Moment.from_seconds(second + at), load: 0 })
-  Private("b", Batch { readings })
+  Batch { readings }
+}
+
+fn batch_at(second: Int) -> Private<Batch> { Private("b", open_batch_at(second)) }
+
+fn record_of(number: Int, second: Int, owner: Str = "b") -> Private<Withdrawal> {
+  note = Note { reason: "glitch", by: "ann", at: Moment.epoch() }
+  Private(owner, Withdrawal { number, batch: open_batch_at(second), note })
+}
+
+// Removes N1's batch `number`, and saves the record under `id`.
+fn State.move_to(edit self, id: Int, number: Int, record: Private<Withdrawal>) {
+  @batches.remove(("b", "N1", number))
+  @withdrawals.put(("b", "N1", id), record)
 }
 
 fn summary() -> Private<Stretch> {
@@ -50,6 +65,8 @@ test "only its engineers change a bridge" {
   expect is_only_for_engineers(state => state.gauge_keys.remove(("b", "N1")))
   expect is_only_for_engineers(state => state.cables.put(("b", "N1"), cable_of(1000, cycles: 2)))
   expect is_only_for_engineers(state => state.cables.put(("b", "N2"), cable_of(5, cycles: 2)))
+  expect is_only_for_engineers(state => state.move_to(2, 4, record_of(4, 20)))
+  expect not is_allowed("key:g1", state => state.move_to(2, 4, record_of(4, 20)))
 }
 
 test "only its gauge adds to a cable's readings" {
@@ -62,10 +79,28 @@ test "only its gauge adds to a cable's readings" {
   )
 }
 
-test "a saved batch or summary is never changed or removed" {
+test "a summary or a withdrawal is never changed or removed" {
   expect not is_allowed("key:g1", state => state.summaries.remove(("b", "N1", 8, 1)))
-  expect not is_allowed("key:g1", state => state.batches.put(("b", "N1", 1), batch_at(9)))
-  expect not is_allowed("key:g1", state => state.batches.remove(("b", "N1", 1)))
+  expect not is_allowed("ann", state => state.withdrawals.remove(("b", "N1", 1)))
+  expect not is_allowed("ann", state => state.withdrawals.put(("b", "N1", 1), record_of(9, 31)))
+}
+
+test "a batch never changes, and only a stray is removed, into a record" {
+  user_id = each("key:g1", "ann")
+  expect not is_allowed(user_id, state => state.batches.put(("b", "N1", 1), batch_at(9)))
+  expect not is_allowed(user_id, state => state.batches.remove(("b", "N1", each(1, 4))))
+  expect not is_allowed(user_id, state => state.move_to(2, 1, record_of(1, 10)))
+  expect not is_allowed(user_id, state => state.move_to(2, 4, record_of(4, 21)))
+  expect not is_allowed(user_id, state => state.move_to(2, 4, record_of(5, 20)))
+  expect not is_allowed(user_id, state => state.move_to(2, 4, record_of(4, 20, owner: "c")))
+}
+
+test "a withdrawal has the next id, and removes a batch" {
+  expect not is_allowed("ann", state => state.withdrawals.put(("b", "N1", 2), record_of(4, 20)))
+  expect not is_allowed("ann", state => {
+    state.move_to(2, 4, record_of(4, 20))
+    state.withdrawals.put(("b", "N1", 3), record_of(4, 20))
+  })
 }
 
 test "a cable is never removed, and keeps its max_gap_ms" {

@@ -1,10 +1,10 @@
 import server/scenarios { Reply }
-import ./scenes { Gauge, new_site, second, Site, with_server }
+import ./scenes { Gauge, log_in, new_site, second, Site, with_server }
 
 // The readings here begin at `second(june)`, which is 2026-06-01T00:00:00Z.
 const june = -273 * 86_400
 
-expect "{second(june)}" == "2026-06-01T00:00:00Z"
+expect "{second(june)}" == "2026-06-01T00:00:00.000Z"
 
 const stray = 4_294_967_295
 
@@ -16,8 +16,12 @@ fn Site.gauge_on_new_cable(self, name: Str) -> Gauge {
   @new_gauge(cable)
 }
 
+fn request_for(number: Int, reason: Str) -> Text {
+  json.object().put("batch", number).put("reason", reason).finish()
+}
+
 fn Site.withdraw(self, gauge: Gauge, number: Int) -> Reply {
-  @engineer.post("{gauge.cable}/withdrawals", "\{\"batch\":{number},\"reason\":\"counter glitch\"}")
+  @engineer.post("{gauge.cable}/withdrawals", request_for(number, "counter glitch"))
 }
 
 fn Site.report(self, gauge: Gauge) -> Reply {
@@ -47,7 +51,7 @@ fn Site.expect_recovery(self, gauge: Gauge) {
   freed = @report(gauge)
   expect wear_in(freed) == 0.0000005 and freed.json_at("cycles") == "0.5"
   expect freed.json_at("missing_batches") == "[]" and freed.int_at("withdrawn_batches") == 1
-  expect freed.text_at("last_reading_at") == "2026-06-01T00:00:01Z"
+  expect freed.text_at("last_reading_at") == "2026-06-01T00:00:01.000Z"
   expect freed.json_at("unmonitored_seconds") == "4"
   expect freed.json_at("incomplete_because") == `["unmonitored_time"]`
 
@@ -63,6 +67,85 @@ test "a gauge goes on once an engineer has withdrawn its mislabeled batch" with 
   with_server(() => {
     site = new_site("ann")
     site.expect_recovery(site.mislabel_second_batch())
+  })
+}
+
+test "only a stray can be withdrawn" with scenarios {
+  with_server(() => {
+    site = new_site("ann")
+    gauge = site.mislabel_second_batch()
+    site.expect_recovery(gauge)
+    for number in [3, 1] { expect_not_stray(site.withdraw(gauge, number)) }
+    for number in [7, stray, 0, -1, Int.min_value(), Int.max_value()] {
+      expect site.withdraw(gauge, number).status() == 404
+    }
+
+    run = site.gauge_on_new_cable("N14")
+    _ = run.send(1, june, [3000])
+    expect_not_stray(site.withdraw(run, 1))
+    _ = (run.send(8, june + 1, [3000]), run.send(9, june + 2, [3040]))
+    for number in [8, 9] { expect_not_stray(site.withdraw(run, number)) }
+    expect site.report(run).int_at("withdrawn_batches") == 0
+  })
+}
+
+fn expect_not_stray(reply: Reply) {
+  expect reply.status() == 409 and reply.text_at("error") == "not_stray"
+}
+
+test "a withdrawal needs one of the bridge's engineers, and a reason" with scenarios {
+  with_server(() => {
+    (site, other) = (new_site("ann"), new_site("bo"))
+    gauge = site.mislabel_second_batch()
+    path = "{gauge.cable}/withdrawals"
+    for number in [stray, 1, 7] {
+      expect site.engineer.post(path, "\{\"batch\":{number}}").status() == 400
+      for reason in ["", " ", "\t\u{a0}\n", "a".repeat(501)] {
+        expect site.engineer.post(path, request_for(number, reason)).status() == 400
+      }
+
+      sent = request_for(number, "counter glitch")
+      expect site.contractor.post(path, sent).status() == 403
+      expect site.owner.post(path, sent).status() == 403
+      expect other.engineer.post(path, sent).status() == 404
+      expect gauge.client.post(path, sent).status() == 401
+    }
+
+    longest = "é".repeat(500)
+    record = log_in("root").post(path, request_for(stray, longest))
+    expect record.int_at("id") == 1 and record.text_at("reason") == longest
+    expect record.text_at("by") == "root" and record.is_time_near("at", 0s)
+  })
+}
+
+// N13's only two batches are both strays, one after the other. The first is then sent again.
+fn Site.withdraw_every_batch(self) -> Gauge {
+  gauge = @gauge_on_new_cable("N13")
+  _ = (gauge.send(20, june, [3000, 3040]), gauge.send(900, june + 2, [3000]))
+  expect_not_stray(@withdraw(gauge, 20))
+  expect @withdraw(gauge, 900).int_at("id") == 1
+  expect @owner.get(gauge.cable).int_at("last_batch") == 20
+  expect @withdraw(gauge, 20).int_at("id") == 2
+  expect @owner.get(gauge.cable).json_at("last_batch") == "null"
+
+  empty = @report(gauge)
+  expect wear_in(empty) == 0.0 and empty.json_at("missing_batches") == "[]"
+  expect empty.json_at("last_reading_at") == "null" and empty.text_at("status") == "incomplete"
+
+  for status in [201, 200] { expect gauge.send(20, june, [3000, 3040]).status() == status }
+  again = @report(gauge)
+  expect wear_in(again) == 0.0000005 and again.int_at("withdrawn_batches") == 2
+  expect again.json_at("missing_batches") == `[{"first":1,"last":19}]`
+  gauge
+}
+
+test "each cable counts its own withdrawals, in the bridge's report too" with scenarios {
+  with_server(() => {
+    site = new_site("ann")
+    site.expect_recovery(site.mislabel_second_batch())
+    _ = (site.withdraw_every_batch(), site.add_cable("N1"))
+    early = site.contractor.get("{site.path}/wear?until={second(june - 1)}")
+    for at in 0..3 { expect early.int_at("cables.{at}.withdrawn_batches") == at }
   })
 }
 

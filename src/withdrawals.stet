@@ -1,0 +1,49 @@
+// The routes that withdraw a stray batch, in view of the bridge's people.
+import error
+import json { Json }
+import server/http { Request, Response, SignedIn }
+import server/verbs { Verbs }
+import ./access
+import ./history
+import ./state { database, Note, Reason }
+
+pub fn add_routes(edit router: http.Router<Text>) {
+  router.write("POST /bridges/:bridge/cables/:cable/withdrawals", create)
+}
+
+// A number that no batch could have gets 404, like any other that isn't saved.
+data NewWithdrawal is Json { batch: Int, reason: Reason }
+data RecordReply is Json { id: Int, batch: Int, reason: Text, by: Text, at: Moment }
+
+fn reply_for(id: Int, number: Int, note: Note) -> RecordReply {
+  RecordReply { id, batch: number, reason: note.reason, by: note.by, at: note.at }
+}
+
+fn create(
+  caller: SignedIn<Text>,
+  request: Request,
+  bridge: Str,
+  cable: Str,
+  new: NewWithdrawal,
+) -> Response {
+  database.write(request, caller, (state, tx) => {
+    opened = access.engineer_for(state, tx, bridge).cable(state, cable)
+    engineer = tx.members.get(tx.user_id) else panic("accounts are never removed")
+    note = Note { reason: new.reason, by: engineer.name, at: tx.now }
+    id = history.withdraw(edit state, opened, new.batch, note) catch refusal {
+      fail error_for(refusal)
+    }
+
+    http.json_of(201, reply_for(id, new.batch, note))
+  })
+}
+
+fn error_for(refusal: history.WithdrawalRefusal) -> error.Error {
+  match refusal {
+    :not_saved => error.not_found()
+    :not_stray => error.conflict(
+      "only the highest batch can be withdrawn, and only if the one just below it is missing",
+      code: "not_stray",
+    )
+  }
+}
