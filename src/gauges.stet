@@ -68,9 +68,14 @@ fn revoke_key(edit state: State, edit tx: Tx, bridge: Str, cable: Str) {
 }
 
 type Tension = Kilonewtons where -100_000 <= it <= 100_000
-data SentReading is Json { at: Moment, kn: Tension }
+pub data SentReading is Json { at: Moment, kn: Tension }
 data SentBatch is Json { readings: List<SentReading> }
 data Receipt is Json { number: Int, readings: Int }
+
+// A saved reading, in the form that its gauge sent.
+pub fn as_sent(reading: batch.Reading) -> SentReading {
+  SentReading { at: reading.at, kn: Kilonewtons.units(reading.load) }
+}
 
 fn SentBatch.checked(self, now: Moment) -> Batch {
   // What's saved is what was sent.

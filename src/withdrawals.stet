@@ -1,19 +1,23 @@
-// The routes that withdraw a stray batch, in view of the bridge's people.
+// The routes that withdraw a stray batch, and show its record to the bridge's people.
 import error
+import format
 import json { Json }
 import server/http { Request, Response, SignedIn }
 import server/verbs { Verbs }
-import ./access
+import ./access { OpenCable }
+import ./gauges { SentReading }
 import ./history
-import ./state { database, Note, Reason }
+import ./state { database, Note, Reason, State }
 
 pub fn add_routes(edit router: http.Router<Text>) {
   router.write("POST /bridges/:bridge/cables/:cable/withdrawals", create)
+  router.read("GET /bridges/:bridge/cables/:cable/withdrawals/:id", show)
 }
 
 // A number that no batch could have gets 404, like any other that isn't saved.
 data NewWithdrawal is Json { batch: Int, reason: Reason }
 data RecordReply is Json { id: Int, batch: Int, reason: Text, by: Text, at: Moment }
+data WholeRecord is Json { record: format.Flat<RecordReply>, readings: List<SentReading> }
 
 fn reply_for(id: Int, number: Int, note: Note) -> RecordReply {
   RecordReply { id, batch: number, reason: note.reason, by: note.by, at: note.at }
@@ -45,5 +49,20 @@ fn error_for(refusal: history.WithdrawalRefusal) -> error.Error {
       "only the highest batch can be withdrawn, and only if the one just below it is missing",
       code: "not_stray",
     )
+  }
+}
+
+fn show(caller: SignedIn<Text>, request: Request, bridge: Str, cable: Str, id: Int) -> WholeRecord {
+  database.read(request, state => {
+    whole_record(state, access.viewer_for(state, caller, bridge).cable(state, cable), id)
+  })
+}
+
+fn whole_record(state: State, cable: OpenCable, id: Int) -> WholeRecord {
+  stored = error.found(state.withdrawals.get(cable.withdrawal_key(id)))
+  kept = cable.open(stored)
+  WholeRecord {
+    record: format.Flat(reply_for(id, kept.number, kept.note)),
+    readings: kept.batch.readings.map(gauges.as_sent),
   }
 }

@@ -118,6 +118,37 @@ test "a withdrawal needs one of the bridge's engineers, and a reason" with scena
   })
 }
 
+test "the bridge's people read a record with its readings, just as they were sent" with scenarios {
+  with_server(() => {
+    (site, other) = (new_site("ann"), new_site("bo"))
+    gauge = site.mislabel_second_batch()
+    site.expect_recovery(gauge)
+    first = site.contractor.get("{gauge.cable}/withdrawals/1")
+    expect first.int_at("id") == 1 and first.int_at("batch") == stray
+    expect first.text_at("reason") == "counter glitch" and first.text_at("by") == "ann"
+    expect first.json_at("readings")
+      == `[{"at":"2026-06-01T00:00:02.000Z","kn":3000.0},{"at":"2026-06-01T00:00:03.000Z","kn":3100.0}]`
+    expect other.engineer.get("{gauge.cable}/withdrawals/1").status() == 404
+    expect gauge.client.get("{gauge.cable}/withdrawals/1").status() == 401
+    for client in [site.contractor, other.engineer] {
+      for id in ["2", "0", "-1", "x"] {
+        expect client.get("{gauge.cable}/withdrawals/{id}").status() == 404
+      }
+    }
+
+    odd = `{"readings":[{"at":"2026-06-01T00:01:00.000001Z","kn":-0.1},{"at":"2026-06-01T00:01:01.500Z","kn":100000.0}]}`
+    expect gauge.client.put("{gauge.cable}/batches/9", odd).status() == 201
+    made = site.withdraw(gauge, 9)
+    kept = site.owner.get("{gauge.cable}/withdrawals/2")
+    expect kept.text_at("at") == made.text_at("at")
+    expect "\{\"readings\":{kept.json_at("readings")}}" == odd
+
+    // A record outlasts its engineer's role.
+    expect log_in("root").delete("{site.path}/people/ann").status() == 204
+    expect site.owner.get("{gauge.cable}/withdrawals/1").body == first.body
+  })
+}
+
 // N13's only two batches are both strays, one after the other. The first is then sent again.
 fn Site.withdraw_every_batch(self) -> Gauge {
   gauge = @gauge_on_new_cable("N13")
