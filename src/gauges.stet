@@ -5,6 +5,7 @@ import server/account
 import server/api_keys
 import server/http { Request, Response, SignedIn }
 import server/members
+import server/rules
 import server/saved_state { Tx }
 import server/verbs { Verbs }
 import ./access
@@ -109,7 +110,11 @@ fn put_batch(
   sent: SentBatch,
 ) -> Response {
   new = sent.checked(Clock.now())
-  database.write(request, caller, (state, tx) => {
+
+  // The number already makes a repeat safe. A stored reply would go on acknowledging a batch that
+  // has been withdrawn, without saving it again.
+  sender = rules.caller(caller).ignore_idempotency_key()
+  database.write(request, sender, (state, tx) => {
     gauged = access.gauged_cable(state, tx, bridge, cable)
     outcome = history.add(edit state, gauged, number, new) catch refusal { fail error_for(refusal) }
     status: u16 = if outcome is :saved { 201 } else { 200 }

@@ -241,3 +241,17 @@ test "whichever batches are mislabeled, a cable ends up like one whose gauge nev
     expect whole.text_at("status") == "complete"
   })
 }
+
+test "a gauge's idempotency key doesn't remember a withdrawn batch" with scenarios {
+  with_server(() => {
+    site = new_site("ann")
+    plain = site.gauge_on_new_cable("N1")
+    gauge = Gauge { ..plain, client: plain.client.with_header("idempotency-key", "batch-20") }
+    for tensions in [[3000, 3040], [3000, 3040], [3000, 3100]] {
+      expect gauge.send(20, june, tensions).status() == 201
+      expect site.report(gauge).json_at("cycles") == "0.5"
+      expect gauge.send(20, june, tensions).status() == 200
+      expect site.withdraw(gauge, 20).status() == 201
+    }
+  })
+}
