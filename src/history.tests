@@ -132,8 +132,22 @@ fn Model.expect_report(self, seen: wear.Report, stages: [Stage], until: Moment) 
   expect seen.latest.last_at == @readings.last_where(reading => reading.at <= until)?.at
 }
 
-// Sends up to 40 batches in a random order, with holes, silences and repeats, and compares a report
-// with the model's after each few.
+// Tries to withdraw a batch, and forgets it if it's a stray.
+fn Model.expect_withdrawal(edit self, edit state: State, cable: OpenCable, number: Int) {
+  note = Note { reason: "glitch", by: "ann", at: second(0) }
+  numbers = @readings.map(reading => reading.batch)
+  if not numbers.has(number) {
+    expect withdraw(edit state, cable, number, note) fails :not_saved
+  } else if numbers.max() == number and number > 1 and not numbers.has(number - 1) {
+    _ = withdraw(edit state, cable, number, note)
+    @readings.retain(reading => reading.batch != number)
+  } else {
+    expect withdraw(edit state, cable, number, note) fails :not_stray
+  }
+}
+
+// Sends up to 40 batches in a random order, with holes, silences, repeats and withdrawals, and
+// compares a report with the model's after each few.
 test "reports agree with a plain model as batches arrive" (seed: u32) {
   var rng = random.new(seed)
   batches = random_batches(edit rng)
@@ -151,8 +165,15 @@ test "reports agree with a plain model as batches arrive" (seed: u32) {
       model.readings.push(Arrived { batch: number, at: reading.at, load: reading.load })
     }
 
-    if step < order.size - 2 and rng.below(8) > 0 { continue }
     model.readings.sort_by(reading => reading.at)
+    chosen = if rng.below(2) == 0 { number } else { rng.below(batches.size + 2) }
+
+    // The model needs at least one reading.
+    if model.readings.any(reading => reading.batch != chosen) and rng.below(3) == 0 {
+      model.expect_withdrawal(edit state, cable, chosen)
+    }
+
+    if step < order.size - 2 and rng.below(8) > 0 { continue }
     until = random_time(edit rng, batches)
     model.expect_report(report(state, cable, schedule, until), schedule.stages, until)
     expect last_number(state, cable) == model.readings.last()?.batch

@@ -1,4 +1,5 @@
-import server/scenarios { Reply }
+import tasks
+import server/scenarios { Reply, kill, start }
 import ./scenes { Gauge, log_in, new_site, second, Site, with_server }
 
 // The readings here begin at `second(june)`, which is 2026-06-01T00:00:00Z.
@@ -7,6 +8,9 @@ const june = -273 * 86_400
 expect "{second(june)}" == "2026-06-01T00:00:00.000Z"
 
 const stray = 4_294_967_295
+
+const stray_readings =
+  `[{"at":"2026-06-01T00:00:02.000Z","kn":3000.0},{"at":"2026-06-01T00:00:03.000Z","kn":3100.0}]`
 
 const steel = `{"harmless_up_to_kn":5,"rows":[{"range_kn":50,"cycles":1000000},{"range_kn":200,"cycles":10000}]}`
 
@@ -126,8 +130,7 @@ test "the bridge's people read a record with its readings, just as they were sen
     first = site.contractor.get("{gauge.cable}/withdrawals/1")
     expect first.int_at("id") == 1 and first.int_at("batch") == stray
     expect first.text_at("reason") == "counter glitch" and first.text_at("by") == "ann"
-    expect first.json_at("readings")
-      == `[{"at":"2026-06-01T00:00:02.000Z","kn":3000.0},{"at":"2026-06-01T00:00:03.000Z","kn":3100.0}]`
+    expect first.json_at("readings") == stray_readings
     expect other.engineer.get("{gauge.cable}/withdrawals/1").status() == 404
     expect gauge.client.get("{gauge.cable}/withdrawals/1").status() == 401
     for client in [site.contractor, other.engineer] {
@@ -253,5 +256,54 @@ test "a gauge's idempotency key doesn't remember a withdrawn batch" with scenari
       expect gauge.send(20, june, tensions).status() == 200
       expect site.withdraw(gauge, 20).status() == 201
     }
+  })
+}
+
+test "whatever fails, a stray is either still counted or whole in one record" with scenarios {
+  set_time_limit(5m)
+  with_server(() => {
+    site = new_site("ann")
+    gauge = site.mislabel_second_batch()
+    admin = Site { ..site, engineer: log_in("root") }
+
+    // Two engineers race each other, and the batch that would make it no longer a stray.
+    replies = simulate(() => tasks.map_index(3, i => match i {
+      0 => site.withdraw(gauge, stray)
+      1 => admin.withdraw(gauge, stray)
+      else => gauge.send(stray + 1, june + 4, [3000])
+    }))
+
+    acknowledged = replies[..2].count(reply => reply.end is :status(201))
+    seen = site.owner.get("{gauge.cable}/wear?until={second(june + 3)}")
+    record = site.owner.get("{gauge.cable}/withdrawals/1")
+    if seen.int_at("withdrawn_batches") == 0 {
+      expect acknowledged == 0 and record.status() == 404
+      expect wear_in(seen) == 0.0000505
+    } else {
+      expect acknowledged <= 1 and seen.int_at("withdrawn_batches") == 1
+      expect wear_in(seen) == 0.0000005 and record.json_at("readings") == stray_readings
+    }
+
+    if replies[2].end is :status(201) {
+      expect site.owner.get(gauge.cable).int_at("last_batch") == stray + 1
+    }
+  })
+}
+
+test "reports and records outlast a kill" with scenarios {
+  with_server(() => {
+    site = new_site("ann")
+    n12 = site.mislabel_second_batch()
+    site.expect_recovery(n12)
+    n13 = site.withdraw_every_batch()
+    paths = [n12.cable, n13.cable].map(cable => "{cable}/wear?until={second(june + 5)}")
+      + ["{n12.cable}/withdrawals/1", "{n13.cable}/withdrawals/1", "{n13.cable}/withdrawals/2"]
+    earlier = paths.map(path => site.owner.get(path))
+    expect earlier.all(reply => reply.status() == 200)
+
+    kill()
+    start([])
+    for at, path in paths { expect site.owner.get(path).body == earlier[at].body }
+    expect site.withdraw(n13, 20).int_at("id") == 3
   })
 }
