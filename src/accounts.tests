@@ -1,6 +1,6 @@
 import json
-import server/scenarios { anonymous, as_user }
-import ./scenes { add_bridge, with_server }
+import server/scenarios { anonymous, as_user, kill, Reply, start, TestClient }
+import ./scenes { add_bridge, new_site, with_server }
 
 test "an email address is refused as a name, and no account is left behind" with scenarios {
   with_server(() => {
@@ -34,5 +34,59 @@ test "whoever can join can be given a role, use it and lose it" (parts: [NamePar
     expect person.get("{bridge}/wear").status() == 200
     expect admin.delete(path).status() == 204
     expect person.get("{bridge}/wear").status() == 404
+  })
+}
+
+fn change(client: TestClient, from: Str, to: Str) -> Reply {
+  client.post("/password", json.object().put("password", from).put("new_password", to).finish())
+}
+
+fn try_login(name: Str, password: Str) -> Reply {
+  anonymous().post("/login", json.object().put("name", name).put("password", password).finish())
+}
+
+fn is_signed_in(client: TestClient) -> Bool {
+  status = client.get("/bridges").status()
+  expect status is 200 | 401
+  status == 200
+}
+
+test "a new password ends the old one and its tokens, and leaves roles and keys" with scenarios {
+  with_server(() => {
+    site = new_site("ann")
+    gauge = site.new_gauge(site.add_cable("N12"))
+    _ = gauge.send(1, 0, [3000, 3040])
+    sessions = [site.engineer, scenes.log_in("ann")]
+
+    expect change(site.engineer, "a wrong guess", "a fresh secret").status() == 403
+    expect change(site.engineer, "ann password", "abc").status() == 400
+    expect site.engineer.post("/password", `{"new_password":"a fresh secret"}`).status() == 400
+    expect sessions.all(is_signed_in) and try_login("ann", "ann password").status() == 200
+    expect try_login("ann", "a fresh secret").status() == 401
+
+    changed = change(site.engineer, "ann password", "a fresh secret")
+    expect changed.status() == 200
+    expect not sessions.any(is_signed_in) and try_login("ann", "ann password").status() == 401
+    ann = as_user("ann").with_login(changed, token_at: "token")
+    expect ann.get("/bridges").text_at("bridges.0.role") == "engineer"
+    expect try_login("ann", "a fresh secret").status() == 200
+    expect is_signed_in(site.owner) and gauge.send(1, 0, [3000, 3040]).status() == 200
+
+    for stranger in [gauge.client, anonymous()] {
+      expect change(stranger, "a fresh secret", "another secret").status() == 401
+    }
+  })
+}
+
+test "a restart doesn't bring back the admin's first password" with scenarios {
+  with_server(() => {
+    first = scenes.log_in("root")
+    expect change(first, "root password", "a fresh secret").status() == 200
+
+    kill()
+    start([])
+    expect try_login("root", "root password").status() == 401 and not is_signed_in(first)
+    admin = as_user("root").with_login(try_login("root", "a fresh secret"))
+    expect admin.post("/bridges", `{"name":"Narrows"}`).status() == 201
   })
 }
