@@ -23,7 +23,7 @@
 - **Should earlier tables and stages be kept?** They aren't. An engineer can lower the wear with a
   new table, or make a total `complete` by removing a stage that came before the first reading, and
   the contractor and the owner see no sign of the change.
-- **How does someone recover an account?** They can't. No route changes a password or closes an
+- **How does someone recover an account?** They can't. No route resets a password or closes an
   account, and a new `ADMIN_PASSWORD` doesn't replace the admin's old one. Names go to whoever joins
   first, so an engineer has to ask a person for theirs before giving it a role.
 
@@ -40,6 +40,7 @@
    withdraw a batch, and only a cable's own gauge adds to its readings. The server's admin is an
    engineer on every bridge.
 7. After a withdrawal, a cable's figures are just those of a cable that never received that batch.
+8. Once I've changed my password, neither the old one nor an old token gets in.
 
 ## Other rules
 - A cable's name and `max_gap_ms` never change, and a cable is never removed.

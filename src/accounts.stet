@@ -1,5 +1,6 @@
-// Signing up, and logging in and out.
+// Signing up, logging in and out, and changing a password.
 import error
+import server/account
 import server/http { Anyone, NoLimit, Request, Response, SignedIn }
 import server/members
 import server/verbs { Verbs }
@@ -12,6 +13,7 @@ pub fn add_routes(edit router: http.Router<Text>) {
   router.with(members.slow, group => {
     group.write("POST /join", join)
     group.write("POST /login", log_in)
+    group.write("POST /password", change_password)
   })
 }
 
@@ -34,4 +36,12 @@ fn log_in(_: Anyone<NoLimit>, request: Request) -> Response {
 
 fn log_out(caller: SignedIn<Text>, request: Request) -> Response {
   members.log_out(request, caller, database)
+}
+
+// The library ends the caller's sessions, and adds a new token to the reply. A gauge's key belongs
+// to its cable, so it stays.
+fn change_password(caller: SignedIn<Text>, request: Request) -> Response {
+  current = account.password_in(request)
+  new = account.password_in(request, "new_password")
+  members.new_password(request, caller, current, new, database, (_, member) => member.to_response())
 }

@@ -1,5 +1,6 @@
 import json
-import server/scenarios { anonymous, as_user, kill, Reply, start, TestClient }
+import tasks
+import server/scenarios { anonymous, as_user, day, kill, move_clock, Reply, start, TestClient }
 import ./scenes { add_bridge, new_site, with_server }
 
 test "an email address is refused as a name, and no account is left behind" with scenarios {
@@ -88,5 +89,69 @@ test "a restart doesn't bring back the admin's first password" with scenarios {
     expect try_login("root", "root password").status() == 401 and not is_signed_in(first)
     admin = as_user("root").with_login(try_login("root", "a fresh secret"))
     expect admin.post("/bridges", `{"name":"Narrows"}`).status() == 201
+  })
+}
+
+test "a new password is refused just when it would be at joining" with scenarios {
+  password = each("", "7 chars", "8 chars!", "password123", "é".repeat(7), "z9".repeat(2049))
+  with_server(() => {
+    login = json.object().put("name", "bo").put("password", password).finish()
+    joined = anonymous().post("/join", login)
+    expect change(scenes.sign_up("ann"), "ann password", password).status() == joined.status()
+  })
+}
+
+// Makes 20 wrong guesses on a new server, the first `by_key` of them by asking for a gauge's key.
+// Returns each one's status, and how many whole seconds it took.
+fn guess(by_key: Int) -> List<(Int, Int)> {
+  var answers = List<(Int, Int)>()
+  with_server(() => {
+    site = new_site("ann")
+    cable = site.add_cable("N1")
+    move_clock(day)
+    for at in 0..20 {
+      began = scenarios.now()
+      refusal = if at < by_key {
+        site.engineer.post("{cable}/gauge-key", "\{\"password\":\"wrong guess {at}\"}")
+      } else {
+        change(site.engineer, "wrong guess {at}", "a fresh secret")
+      }
+
+      answers.push((refusal.status(), (scenarios.now() - began) / 1000))
+    }
+  })
+
+  answers
+}
+
+test "guesses are slowed as when making a gauge key, and by the same count" with scenarios {
+  answers = guess(by_key: each(0, 5))
+  expect answers == guess(by_key: 20)
+  expect answers[0] == (403, 0) and answers[5] == (403, 1) and answers[19].0 == 429
+}
+
+test "whatever fails or races, one password works, and a change shuts out the old" with scenarios {
+  set_time_limit(5m)
+  with_server(() => {
+    sessions = [scenes.sign_up("ann"), scenes.log_in("ann")]
+    passwords = ["a fresh secret", "another secret", "ann password"]
+
+    // Both sessions change the password, while someone logs in with the old one.
+    replies = simulate(() => tasks.map_index(3, i => {
+      if i < 2 {
+        change(sessions[i], passwords[2], passwords[i])
+      } else {
+        try_login("ann", passwords[2])
+      }
+    }))
+
+    works = passwords.map(password => try_login("ann", password).status() == 200)
+    expect works.count(it => it) == 1
+    for session in sessions { expect is_signed_in(session) == works[2] }
+    for i, reply in replies {
+      if reply.end is not :status(200) { continue }
+      expect i == 2 or works[i]
+      expect is_signed_in(as_user("ann").with_login(reply)) == works[i]
+    }
   })
 }

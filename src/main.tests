@@ -4,12 +4,16 @@ import server/access_test { Customer }
 import server/request_search
 import server/scenarios
 import server/two_worlds
-import ./scenes { add_bridge, cable_json, enlist, log_in, new_site, Site, with_server }
+import ./scenes { add_bridge, cable_json, enlist, log_in, new_site, sign_up, Site, with_server }
 
 // A cable's only text is the name that's in its path, so a number has to show whose it is.
 fn table_of(name: Str) -> Text {
   cycles = 700_000_000_000_000 + name.bytes.sum()
   "\{\"rows\":[\{\"range_kn\":100,\"cycles\":{cycles}}]}"
+}
+
+fn new_password(from: Str, to: Str) -> Text {
+  "\{\"password\":\"{from} password\",\"new_password\":\"{to} password\"}"
 }
 
 fn set_up_customer(name: Str) -> Customer {
@@ -26,6 +30,9 @@ fn set_up_customer(name: Str) -> Customer {
   _ = site.engineer.post("{cable}/withdrawals", "\{\"batch\":9,\"reason\":\"{name} glitch\"}")
   _ = gauge.send(9, 24, [name.size])
 
+  thief = enlist(site.engineer, site.path, "{name}-robbed", "engineer")
+  _ = sign_up("{name}-careful").post("/password", new_password("{name}-careful", "{name}-new"))
+  robbed = log_in("{name}-robbed")
   session = log_in(name)
   writes = "POST PUT DELETE /bridges/*"
   Customer {
@@ -36,6 +43,7 @@ fn set_up_customer(name: Str) -> Customer {
     leavers: [
       (spare, site.engineer.new_request("DELETE", "{site.path}/people/{name}-spare", "")),
       (session, session.new_request("POST", "/logout", "")),
+      (thief, robbed.new_request("POST", "/password", new_password("{name}-robbed", "{name}-new"))),
     ],
   }
 }
@@ -79,5 +87,6 @@ test "another bridge's engineer can't tell that a bridge has a cable, a stage or
     _ = outsider.post("{path}/cables", cable_json("bo"))
     _ = outsider.put("{path}/cables/bo/endurance", table_of("bo"))
     _ = outsider.post("{path}/cables/bo/withdrawals", `{"batch":2,"reason":"bo"}`)
+    _ = outsider.post("/password", new_password("bo", "bo"))
   })
 }
