@@ -42,22 +42,7 @@ pub fn add(edit state: State, cable: OpenCable, number: BatchNumber, batch: Batc
 
   if not fits_between_neighbors(state, cable, number, batch) { fail Refusal.out_of_order }
   state.batches.insert(cable.batch_key(number), Private(cable.bridge(), batch))
-  prove if (old state).has_true_summaries() { state.has_true_summaries() } by {
-    prove every bridge: Text, name: Text, span: Int, first: Int {
-      if (old state).summary(bridge, name, span, first) is not none {
-        (old state).archive(bridge, name).entries(first, first + span)
-          == state.archive(bridge, name).entries(first, first + span)
-      }
-    } by {
-      archive.same_batches_have_same_entries(
-        (old state).archive(bridge, name),
-        state.archive(bridge, name),
-        first,
-        first + span,
-      )
-    }
-  }
-
+  proof if (old state).has_true_summaries() { summaries_stay_true(old state, state) }
   summaries.add_around(edit state, cable, number)
   :saved
 }
@@ -83,16 +68,57 @@ fn fits_between_neighbors(state: State, cable: OpenCable, number: Int, batch: Ba
 
 pub type WithdrawalRefusal = not_saved | not_stray
 
-// Moves a stray into a new record, and returns the record's id. No summary has to go, since any
-// block that has the stray also has one of its neighbors, and both are missing.
+// Moves a stray into a new record, and returns the record's id.
 pub fn withdraw(edit state: State, cable: OpenCable, number: Int, note: Note) -> Int {
+  spec saved = cable.archive(old state)
+  spec is_highest = every other: Int { other <= number or saved.row(other) is none }
+  claim if saved.row(number) is none {
+    fails :not_saved
+  } else if is_highest and number > 1 and saved.row(number - 1) is none {
+    succeeds
+  } else {
+    fails :not_stray
+  }
+
+  claim if fails { identical(state, old state) }
+
+  // The record has the whole batch.
+  claim if succeeds {
+    saved.batch(number) is some(batch)
+      and state.withdrawal(cable.bridge(), cable.name, result) == Withdrawal { number, batch, note }
+  }
+
+  // Apart from the record, all that has changed is that the batch is gone.
+  claim if succeeds {
+    identical(state, State { ..old state, batches: state.batches, withdrawals: state.withdrawals })
+      and state.batches.differs_only_at(old state.batches, cable.batch_key(number))
+      and cable.archive(state).row(number) is none
+  }
+
+  // So a report is of just the readings before it, whichever summaries were saved.
+  claim if succeeds { cable.archive(state).timeline() == saved.entries(1, number) } by {
+    archive.timeline_ends(cable.archive(state), number)
+    archive.same_batches_have_same_entries(saved, cable.archive(state), 1, number)
+  }
+
+  claim if (old state).is_valid() { state.is_valid() }
+
   stored = state.batches.get(cable.batch_key(number)) else fail WithdrawalRefusal.not_saved
   if not state.is_stray(cable.bridge(), cable.name, number) { fail WithdrawalRefusal.not_stray }
+
+  // No summary has to go, since a block that had the stray would have one of its neighbors too.
+  prove saved.batch(number - 1) is none and saved.batch(number + 1) is none
+  prove every span: Int, first: Int {
+    if state.has_true_summaries() and first <= number < first + span {
+      state.summary(cable.bridge(), cable.name, span, first) is none
+    }
+  }
 
   id = state.withdrawal_count(cable.bridge(), cable.name) + 1
   record = Withdrawal { number, batch: cable.open(stored), note }
   state.withdrawals.insert(cable.withdrawal_key(id), Private(cable.bridge(), record))
   state.batches.remove(cable.batch_key(number))
+  proof if (old state).has_true_summaries() { summaries_stay_true(old state, state) }
   id
 }
 
@@ -255,6 +281,33 @@ fn Cursor.count_until(
     }
 
     self = Cursor { number: number + 1 }
+  }
+}
+
+// Summaries stay true through a change that leaves the batches in their blocks alone.
+proof fn summaries_stay_true(before: State, after: State) {
+  require before.has_true_summaries()
+  require identical(after.summaries, before.summaries), identical(after.cables, before.cables)
+  require every bridge: Text, name: Text, span: Int, first: Int, number: Int {
+    if before.summary(bridge, name, span, first) is not none and first <= number < first + span {
+      after.archive(bridge, name).batch(number) == before.archive(bridge, name).batch(number)
+    }
+  }
+
+  claim after.has_true_summaries()
+
+  prove every bridge: Text, name: Text, span: Int, first: Int {
+    if before.summary(bridge, name, span, first) is not none {
+      before.archive(bridge, name).entries(first, first + span)
+        == after.archive(bridge, name).entries(first, first + span)
+    }
+  } by {
+    archive.same_batches_have_same_entries(
+      before.archive(bridge, name),
+      after.archive(bridge, name),
+      first,
+      first + span,
+    )
   }
 }
 

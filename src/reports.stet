@@ -107,6 +107,8 @@ fn wear_of(state: State, cable: OpenCable, schedule: Schedule, until: Moment) ->
       and result.shows(report, cable.settings.endurance)
   }
 
+  claim result.withdrawn_batches == state.withdrawals.count_in(:under(cable.key()))
+
   report = history.report(state, cable, schedule, until)
   CableWear {
     cable: cable.name,

@@ -235,17 +235,23 @@ pub spec fn State.summary(self, bridge: Str, cable: Str, span: Int, first: Int) 
   stored.read(private_rows.read_as(bridge))
 }
 
+pub spec fn State.withdrawal(self, bridge: Str, cable: Str, id: Int) -> Withdrawal? {
+  stored = try @withdrawals.row((bridge, cable, id))
+  stored.read(private_rows.read_as(bridge))
+}
+
 // This is true of a new server, and no change makes it false. It's proved, and never runs.
 pub spec fn State.is_valid(self) -> Bool {
   (every bridge: Text, cable: Text { @archive(bridge, cable).is_in_order() })
     and @has_true_summaries()
 }
 
-// Each summary is of just its block's batches, and they have all arrived.
+// Each summary is of just its block's batches. There are several, and they have all arrived.
 pub spec fn State.has_true_summaries(self) -> Bool {
   every bridge: Text, cable: Text, span: Int, first: Int {
     if @summary(bridge, cable, span, first) is some(stretch) {
-      @max_gap_of(bridge, cable) is some(max_gap)
+      span > 1
+        and @max_gap_of(bridge, cable) is some(max_gap)
         and @archive(bridge, cable).has_block(first, first + span, stretch, max_gap)
     }
   }

@@ -59,6 +59,16 @@ fn show(caller: SignedIn<Text>, request: Request, bridge: Str, cable: Str, id: I
 }
 
 fn whole_record(state: State, cable: OpenCable, id: Int) -> WholeRecord {
+  // Any record that's saved is shown, with all of its readings.
+  claim if state.withdrawal(cable.bridge(), cable.name, id) is some(saved) {
+    succeeds
+      and result.record.value.batch == saved.number
+      and result.readings.size == saved.batch.readings.size
+      and every at, reading in saved.batch.readings {
+        result.readings[at].at == reading.at and result.readings[at].kn.units == reading.load
+      }
+  }
+
   stored = error.found(state.withdrawals.get(cable.withdrawal_key(id)))
   kept = cable.open(stored)
   WholeRecord {
