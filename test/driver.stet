@@ -12,7 +12,7 @@ pub data Row is Json { range_kn: Int, cycles: Int }
 data Table is Json { rows: List<Row> }
 data Cable is Json { name: Text, max_gap_ms: Int, endurance: Table }
 pub data Reading is Json { at: Moment, kn: Int }
-data Batch is Json { readings: List<Reading> }
+pub data Batch is Json { readings: List<Reading> }
 
 pub const batch_size = 10_000
 
@@ -59,7 +59,10 @@ pub data Gauge { client: web.Client, cable: Url }
 pub fn add_cable(api: web.Client, bridge: Url, name: Str, rows: [Row]) -> Gauge {
   new = Cable { name, max_gap_ms: 1000, endurance: Table { rows } }
   _ = api.post("{bridge}/cables", :json(json.encode(new)))
-  cable: Url = "{bridge}/cables/{name}"
+  new_gauge(api, "{bridge}/cables/{name}")
+}
+
+pub fn new_gauge(api: web.Client, cable: Url) -> Gauge {
   Gauge { client: client_with(api.post_json<Key>("{cable}/gauge-key", "\{}").key), cable }
 }
 
@@ -77,4 +80,10 @@ pub fn batch(number: Int, tension: fn(Int) -> Int) -> Text {
 
 pub fn Gauge.send(self, number: Int, body: Str) {
   _ = @client.request("{@cable}/batches/{number}", web.Request { method: "PUT", body: :json(body) })
+}
+
+// Gives the longest reason that's allowed.
+pub fn withdraw(api: web.Client, cable: Url, number: Int) {
+  body = json.object().put("batch", number).put("reason", "𝄞".repeat(500)).finish()
+  _ = api.post("{cable}/withdrawals", :json(body))
 }

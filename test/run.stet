@@ -1,9 +1,9 @@
-// Sends the built server its largest table and largest batches, one of them late, and checks the
-// wear before and after a kill.
+// Sends the built server its largest table and largest batches, one of them late and one a stray
+// that's withdrawn, and checks the wear before and after a kill.
 import exec
 import json { Json }
 import web
-import ./driver { batch_size, Gauge, Row, time_of }
+import ./driver { Batch, batch_size, Gauge, Row, time_of }
 
 data Wear is Json { wear: F64, cycles: F64, status: Text }
 
@@ -33,8 +33,14 @@ fn main() {
   expect_wear(api, gauge.cable, Wear { wear: 0.079998, cycles: 39_999.0, status: "incomplete" })
   send(gauge, 4)
 
+  stray = driver.batch(batch_count + 1, at => 20 * at - 100_000)
+  gauge.send(1_000_000_000_000, stray)
+  driver.withdraw(api, gauge.cable, 1_000_000_000_000)
+
   _ = exec.stop(server, :kill, 0s)
   server = driver.start()
   expect_wear(api, gauge.cable, Wear { wear: 0.089999, cycles: 44_999.5, status: "complete" })
+  kept = api.get_json<Batch>("{gauge.cable}/withdrawals/1")
+  if kept != json.decode<Batch>(stray) { panic("the record doesn't have the stray's readings") }
   if exec.stop(server, :term, 10s) is not :exited(0) { panic("the server didn't stop cleanly") }
 }

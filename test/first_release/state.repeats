@@ -1,0 +1,1 @@
+h»ºT¸¤;Ìu‹,ƒ²þƒQ²JÒŒÞýÿ_ÔBû{üÏë”’+
