@@ -1,31 +1,8 @@
 # Notes
 
 ## Open questions about the spec
-- **Which stage pays for a cycle that spans several?** Each pays for what its own readings added: a
-  stage's wear is the cable's wear at the stage's end, less its wear at the stage's start. So later
-  readings never move wear into or out of an earlier stage.
-- **What does an unfinished cycle cost?** Each swing that isn't paired yet costs half a cycle, as in
-  ASTM E1049. Leaving those out would hide the largest swings.
-- **How is the table read between its rows?** A cycle is charged at the next size up, with no
-  interpolation, and with no correction for the mean tension. A cycle that's larger than the last
-  row is charged at that row, and makes the wear incomplete.
-- **Does unmonitored time taint other stages?** It taints the cable's total, its own stage and every
-  later stage, since those inherit its unfinished cycles. A stage that ended before it stays
-  complete. Time before a gauge's first reading taints only the total and the stages that it's in.
-  So if a gauge starts after the work does, its later stages can be `complete`, though their first
-  cycles may have begun unseen. The stricter choice would leave a cable that's fitted during the
-  work with no complete stage.
-- **Is a silent gauge a missing batch?** No. If batch numbers follow on but the readings are far
-  apart, cycles are counted across the silence, and the wear is incomplete. That includes the jump
-  from an old gauge to its replacement, whose numbers also shut out the old one's unsent batches.
-- **Should a gauge's key end when the engineer who made it leaves?** It doesn't, so that no gauge
-  goes dark. But that engineer saw the key, and can add readings until someone replaces it.
-- **Should earlier tables and stages be kept?** They aren't. An engineer can lower the wear with a
-  new table, or make a total `complete` by removing a stage that came before the first reading, and
-  the contractor and the owner see no sign of the change.
-- **How does someone recover an account?** They can't. No route resets a password or closes an
-  account, and a new `ADMIN_PASSWORD` doesn't replace the admin's old one. Names go to whoever joins
-  first, so an engineer has to ask a person for theirs before giving it a role.
+- **May a new password be the same as the old one?** It may, since joining has no rule against it.
+  That ends the person's tokens, but their password hasn't changed, so it still gets in.
 
 ## Rules that must always hold
 1. My cycle counts are the same however the gauge split its readings, and whichever batch came
@@ -43,11 +20,40 @@
 8. Once I've changed my password, neither the old one nor an old token gets in.
 
 ## Other rules
-- A cable's name and `max_gap_ms` never change, and a cable is never removed.
+### Counting
+- Each stage pays for what its own readings added: its wear is the cable's wear at its end, less
+  the cable's wear at its start. So later readings never move wear into or out of an earlier stage.
+- Each swing that isn't paired yet costs half a cycle, as in ASTM E1049.
+- A cycle is charged at the table's next size up, with no interpolation, and with no correction for
+  the mean tension. One that's larger than the last row is charged at that row, and makes the wear
+  incomplete.
 - A reading that's exactly on a stage's boundary belongs to the time before it, since that's when
   its swing happened.
+- Times are kept to the microsecond, and finer digits are dropped.
+
+### Unmonitored time
+- It taints the cable's total, its own stage and every later stage, since those inherit its
+  unfinished cycles. A stage that ended before it stays complete.
+- A gauge that starts after the work does leaves its cable's total incomplete, along with the stages
+  that began before it. Later stages can be complete, since gauges are fitted as the work moves
+  along a bridge.
+- A silent gauge isn't a missing batch. If batch numbers follow on but the readings are far apart,
+  cycles are counted across the silence, and the wear is incomplete. That includes the jump from an
+  old gauge to its replacement, whose numbers also shut out the old one's unsent batches.
 - A cable's total covers the time from its first reading or the bridge's first stage, whichever is
   earlier. A cable with no readings is incomplete.
 - An `until` in the future means now.
-- Changing or removing a stage, even a finished one, reassigns the wear.
-- Times are kept to the microsecond, and finer digits are dropped.
+- Lost batches add time to a report, in proportion to the history, and that's acceptable.
+
+### Changes
+- For now, no readings but a stray's can be withdrawn.
+- A batch's `idempotency-key` header is ignored, since its number says whether it's a repeat.
+- For now, earlier tables and stages aren't kept, so the contractor and the owner see no sign that
+  one has changed. Changing or removing a stage, even a finished one, reassigns the wear.
+- A cable's name and `max_gap_ms` never change, and a cable is never removed.
+
+### Accounts and keys
+- A gauge's key outlasts the engineer who made it, so that no gauge goes dark.
+- For now, a forgotten password means joining under a new name. No account is ever closed.
+- Names go to whoever joins first, so an engineer has to ask a person for theirs before giving it a
+  role.

@@ -3,7 +3,7 @@
 An HTTP service that counts load cycles in bridge cables by the rainflow method, and totals the wear
 caused during each stage of replacement work. Gauges send numbered batches of tension readings, in
 any order. Engineers supply the endurance tables and the stages. The contractor and the owner read
-the wear. NOTES.md has the choices made where the spec is silent, which an engineer should review.
+the wear. NOTES.md has the rules that hold where the spec is silent.
 
 ## Running it
 
@@ -11,6 +11,9 @@ the wear. NOTES.md has the choices made where the spec is silent, which an engin
     ADMIN_NAME=root ADMIN_PASSWORD='a long password' tmp/main
 
 It listens on `HOST` and `PORT` (127.0.0.1:8080), and saves its data in the folder `DATA` (data/).
+`ADMIN_PASSWORD` is only the admin's first password, and a restart never brings it back. But a new
+`ADMIN_NAME` adds another admin, so give that one a password of its own.
+
 This adds a cable, sends it a batch and reads its wear:
 
 ```sh
@@ -46,6 +49,7 @@ digits, `-` and `_`. Times are RFC 3339. Tensions are in kN, with at most one de
 | Route | Who | What |
 |-|-|-|
 | `POST /join`, `POST /login` | anyone | Send `name` and `password`, and get a bearer `token`, which `POST /logout` ends. The name can't be an email address |
+| `POST /password` | anyone signed in | Send `password` and `new_password`, and get a new `token`. All earlier tokens end |
 | `POST /bridges` | the admin | Adds a bridge, with a `name` |
 | `GET /bridges` | anyone signed in | The bridges that they work on |
 | `PUT`, `DELETE B/people/NAME` | engineers | Gives an account a `role`: `engineer`, `contractor` or `owner` |
@@ -54,6 +58,8 @@ digits, `-` and `_`. Times are RFC 3339. Tensions are in kN, with at most one de
 | `PUT`, `DELETE B/stages/NAME` | engineers | Sets `starts_at`, and `ends_at` once it's known. Up to 500 stages, which can't overlap |
 | `POST`, `DELETE C/gauge-key` | engineers | Replaces or revokes the gauge's `key`. Ten minutes after login, `POST` needs `password` |
 | `PUT C/batches/NUMBER` | the cable's gauge | Saves 1 to 10,000 `readings` |
+| `POST C/withdrawals` | engineers | Withdraws the stray `batch`, for a `reason` of up to 500 characters |
+| `GET C/withdrawals/ID` | the bridge's people | A withdrawal's record, with the batch's `readings` |
 | `GET B/people`, `B/stages`, `B/cables`, `C` | the bridge's people | What's set up |
 | `GET C/wear` | the bridge's people | The cable's wear up to `?until=`, or up to now |
 | `GET B/wear` | the bridge's people | The same for each cable, `?limit=` at a time (10, up to 50), or fewer if they take over 10 s. Until `next` is null, pass it as `?after=` |
@@ -63,6 +69,21 @@ digits, `-` and `_`. Times are RFC 3339. Tensions are in kN, with at most one de
 exact repeat gets 200. One that reuses a number, or is out of order with its neighbors, gets 409. A
 reading over five minutes in the future gets 400. A replacement gauge goes on from the cable's
 `last_batch`.
+
+**A stray** is a cable's highest batch, if its number is above 1 and the number just below it is
+missing. A mislabeled one makes the gauge's later batches out of order, until an engineer withdraws
+it. The cable is then as if it had never arrived: its number is free, and the gauge can send its
+readings under the right one, along with the batches that were refused. Any other saved batch gets
+409 `not_stray`. So **a run of consecutive wrong numbers can't be withdrawn**, and nor can a
+mislabeled batch once the next number up is saved.
+
+A withdrawal leaves a record that never changes, with its `id`, `batch`, `reason`, `by` and `at`. A
+report's `withdrawn_batches` counts the cable's records, whatever `until` is, and their ids go from 1
+to that number. They don't make the wear incomplete.
+
+**When someone leaves, engineers have to replace each gauge key that the person knew.** A key goes on
+working when whoever made it loses their role or changes their password. So do the same after an
+engineer's password has leaked, and check the bridge's people.
 
 **`wear`** is the fraction of the cable's life that's used, by Miner's rule: a cycle that can be
 endured n times costs 1/n, and an unfinished one costs half that. A report has it for the cable, for
@@ -96,18 +117,26 @@ Proved of every report:
 - No stage's wear is negative, nor is the wear outside stages, and they add up to the cable's.
 
 Proved of the saved data, for every route:
-- No saved batch or summary is changed or removed. Only a cable's gauge adds one, and only a
-  bridge's engineers change its people, cables, keys and stages.
+- No saved batch is changed. One is removed only if it's a stray, and the same change then saves
+  all of it in the cable's next record. No record is added otherwise.
+- No record or summary is changed or removed.
+- Only a cable's gauge adds a batch or a summary. Only a bridge's engineers withdraw a batch, or
+  change its people, cables, keys and stages.
 - No cable is removed, and its `max_gap_ms` never changes.
 - A cable's batches are numbered in the order of their times.
 - Each summary is of just its block's batches, and none of those is missing.
 - A bridge's stages never overlap.
-- A bridge's name, tables, stages and readings are opened only for its people, the admin or one of
-  its gauges, or by a rule on the saved data that answers only yes or no.
+- A bridge's name, tables, stages, readings and records are opened only for its people, the admin
+  or one of its gauges, or by a rule on the saved data that answers only yes or no.
 
 It's also proved that a well-formed batch from its gauge is taken with the times and tensions that
 were sent, unless it contradicts a saved one, and that a repeat changes nothing. Setting or removing
 a stage is proved to leave the schedule's others.
+
+A withdrawal with a good reason, by an engineer, is proved to succeed just when the batch is a stray,
+and otherwise to change nothing. It leaves the cable exactly the readings of its other batches, and
+every report is then proved of those. A record is shown with each of its readings' times and
+tensions, and `withdrawn_batches` is the number of the cable's records.
 
 Where the proofs stop:
 - They trust the library's sign-in and store, and are about requests that finish. They don't rule
@@ -119,7 +148,7 @@ Where the proofs stop:
   src/state.stet, which are only tested.
 - They end at the record that a reply is made from, before its numbers become decimals and JSON.
 
-Checked at run time, on every change: the first three points about the saved data, and that only
+Checked at run time, on every change: the first five points about the saved data, and that only
 the admin adds a bridge, which isn't proved.
 
 Only tested:
@@ -128,7 +157,11 @@ Only tested:
 - That a route passes on the cable, the stages, the batch number and the `until` that were asked
   for, and reads and writes its JSON rightly. The same goes for paging, `last_batch`, refusing a
   malformed batch, and accepting and saving a fair change to the cables, stages or people.
-- That acknowledged batches survive crashes, disk faults and races.
+- That a bad reason is refused, and that a record has the right reason, engineer and time.
+- That acknowledged batches and withdrawals survive crashes, disk faults and races, and that data
+  from the release before withdrawals still opens.
+- Everything about changing a password: that the old one and its tokens end, even after a race or
+  a restart, that roles and gauge keys stay, and that guesses are slowed.
 - That each route keeps bridges and roles apart, and that no reply or refusal tells another bridge's
   engineer of a cable, a stage or a batch. Only these tests keep a bridge's list of people, its
   cables' names and their `last_batch` private.
