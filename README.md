@@ -78,11 +78,11 @@ readings under the right one, along with the batches that were refused. Any othe
 mislabeled batch once the next number up is saved.
 
 A withdrawal leaves a record that never changes, with its `id`, `batch`, `reason`, `by` and `at`. A
-report's `withdrawn_batches` counts the cable's records, whatever `until` is, and their ids go from 1
-to that number. They don't make the wear incomplete.
+report's `withdrawn_batches` counts the cable's records, whatever `until` is, and their ids go from
+1 to that number. They don't make the wear incomplete.
 
-**When someone leaves, engineers have to replace each gauge key that the person knew.** A key goes on
-working when whoever made it loses their role or changes their password. So do the same after an
+**When someone leaves, engineers have to replace each gauge key that the person knew.** A key goes
+on working when whoever made it loses their role or changes their password. So do the same after an
 engineer's password has leaked, and check the bridge's people.
 
 **`wear`** is the fraction of the cable's life that's used, by Miner's rule: a cycle that can be
@@ -133,10 +133,10 @@ It's also proved that a well-formed batch from its gauge is taken with the times
 were sent, unless it contradicts a saved one, and that a repeat changes nothing. Setting or removing
 a stage is proved to leave the schedule's others.
 
-A withdrawal with a good reason, by an engineer, is proved to succeed just when the batch is a stray,
-and otherwise to change nothing. It leaves the cable exactly the readings of its other batches, and
-every report is then proved of those. A record is shown with each of its readings' times and
-tensions, and `withdrawn_batches` is the number of the cable's records.
+Withdrawing a batch is proved to succeed just when it's a stray, and otherwise to change nothing. It
+leaves the cable exactly the readings of its other batches, and every report is then proved of
+those. A record is shown with each of its readings' times and tensions, and `withdrawn_batches` is
+the number of the cable's records.
 
 Where the proofs stop:
 - They trust the library's sign-in and store, and are about requests that finish. They don't rule
@@ -157,7 +157,8 @@ Only tested:
 - That a route passes on the cable, the stages, the batch number and the `until` that were asked
   for, and reads and writes its JSON rightly. The same goes for paging, `last_batch`, refusing a
   malformed batch, and accepting and saving a fair change to the cables, stages or people.
-- That a bad reason is refused, and that a record has the right reason, engineer and time.
+- That an engineer's request to withdraw is passed on unless its reason is bad, and that a record
+  has the right reason, engineer and time.
 - That acknowledged batches and withdrawals survive crashes, disk faults and races, and that data
   from the release before withdrawals still opens.
 - Everything about changing a password: that the old one and its tokens end, even after a race or
