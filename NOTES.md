@@ -1,23 +1,32 @@
 # Notes
 
 ## Open questions about the spec
-- **May a new password be the same as the old one?** It may, since joining has no rule against it.
-  That ends the person's tokens, but their password hasn't changed, so it still gets in.
+- **May excluding a cable's first readings make it complete?** It may, since the total starts at the
+  first counted reading. If a silence followed the excluded ones, and no stage had begun, the total
+  then starts after the silence, as if the gauge had been fitted then. That time is never called
+  monitored, and `from`, `excluded_readings` and `as_received` show what happened.
 
 ## Rules that must always hold
 1. My cycle counts are the same however the gauge split its readings, and whichever batch came
    first.
 2. No cycle is counted across a batch that hasn't arrived.
 3. If a cable went unmonitored, I'm never told that its wear is complete.
-4. A batch that was acknowledged is never changed. It's always either counted once or kept whole in
-   a record that the bridge's people can read, even after a crash. Only a stray is ever withdrawn,
-   and no record is changed or removed.
+4. A batch that was acknowledged is never changed. Each of its readings is always counted once,
+   excluded, or kept in a withdrawal's record that the bridge's people can read, even after a crash.
+   Only a stray is ever withdrawn. No record is removed, and the only change to one is that an
+   exclusion is lifted, once.
 5. Wear is never less than the engineers' table says, and none is lost or charged to two stages.
-6. Only a bridge's own people read its data, only its engineers change its tables and stages or
-   withdraw a batch, and only a cable's own gauge adds to its readings. The server's admin is an
-   engineer on every bridge.
+6. Only a bridge's own people read its data, only its engineers change its tables and stages,
+   withdraw a batch or make or lift an exclusion, and only a cable's own gauge adds to its readings.
+   The server's admin is an engineer on every bridge.
 7. After a withdrawal, a cable's figures are just those of a cable that never received that batch.
 8. Once I've changed my password, neither the old one nor an old token gets in.
+9. A cable's wear is just that of its readings that aren't excluded, however they were split, and
+   whether they arrived before or after the exclusion.
+10. An exclusion hides nothing. Even after a crash, I can see the readings, who excluded them and
+    why, and the report without it.
+11. Excluding readings never turns unmonitored time into monitored time, or lets a cycle span a
+    missing batch.
 
 ## Other rules
 ### Counting
@@ -46,13 +55,17 @@
 - Lost batches add time to a report, in proportion to the history, and that's acceptable.
 
 ### Changes
-- For now, no readings but a stray's can be withdrawn.
+- Exclusions never change which batches are missing, `last_batch`, or the answers to batches and
+  withdrawals. A withdrawn batch's readings are no longer among the saved or the excluded ones.
+- A lifted exclusion still counts toward a cable's 500 records.
+- A request to exclude or lift is checked for its reason, then its caller, and then its times or id.
 - A batch's `idempotency-key` header is ignored, since its number says whether it's a repeat.
 - For now, earlier tables and stages aren't kept, so the contractor and the owner see no sign that
   one has changed. Changing or removing a stage, even a finished one, reassigns the wear.
 - A cable's name and `max_gap_ms` never change, and a cable is never removed.
 
 ### Accounts and keys
+- A new password that's the same as the `password` sent with it gets 400, even if that one is wrong.
 - A gauge's key outlasts the engineer who made it, so that no gauge goes dark.
 - For now, a forgotten password means joining under a new name. No account is ever closed.
 - Names go to whoever joins first, so an engineer has to ask a person for theirs before giving it a
