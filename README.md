@@ -49,7 +49,7 @@ digits, `-` and `_`. Times are RFC 3339. Tensions are in kN, with at most one de
 | Route | Who | What |
 |-|-|-|
 | `POST /join`, `POST /login` | anyone | Send `name` and `password`, and get a bearer `token`, which `POST /logout` ends. The name can't be an email address |
-| `POST /password` | anyone signed in | Send `password` and `new_password`, and get a new `token`. All earlier tokens end |
+| `POST /password` | anyone signed in | Send `password` and a different `new_password`, and get a new `token`. All earlier tokens end |
 | `POST /bridges` | the admin | Adds a bridge, with a `name` |
 | `GET /bridges` | anyone signed in | The bridges that they work on |
 | `PUT`, `DELETE B/people/NAME` | engineers | Gives an account a `role`: `engineer`, `contractor` or `owner` |

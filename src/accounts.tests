@@ -79,6 +79,31 @@ test "a new password ends the old one and its tokens, and leaves roles and keys"
   })
 }
 
+test "a new password that's the same as the old one is refused, and changes nothing"
+    with scenarios {
+  with_server(() => {
+    ann = scenes.sign_up("ann")
+    expect change(ann, "ann password", "ann password").status() == 400
+    expect change(ann, "a wrong guess", "a wrong guess").status() == 400
+    same = "password=ann+password&new_password=ann%20password"
+    expect ann.post("/password", same, :form).status() == 400
+    parts = ["password", "new_password"].map(name => {
+      "--x\r\ncontent-disposition: form-data; name=\"{name}\"\r\n\r\nann password\r\n"
+    })
+
+    multipart = ann.with_header("content-type", "multipart/form-data; boundary=x")
+    refusal = multipart.post("/password", "{parts.join("")}--x--\r\n")
+    expect refusal.status() == 400 and refusal.contains("has to differ")
+    expect is_signed_in(ann) and try_login("ann", "ann password").status() == 200
+
+    // However its accents are written, it's the same password. It may have a NUL, too.
+    changed = ann.post("/password", "password=ann+password&new_password=caf%C3%A9%00secret", :form)
+    again = as_user("ann").with_login(changed)
+    expect change(again, "caf\u{e9}\u{0}secret", "cafe\u{301}\u{0}secret").status() == 400
+    expect change(again, "caf\u{e9}\u{0}secret", "Caf\u{e9}\u{0}secret").status() == 200
+  })
+}
+
 test "a restart doesn't bring back the admin's first password" with scenarios {
   with_server(() => {
     first = scenes.log_in("root")

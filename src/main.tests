@@ -87,6 +87,6 @@ test "another bridge's engineer can't tell that a bridge has a cable, a stage or
     _ = outsider.post("{path}/cables", cable_json("bo"))
     _ = outsider.put("{path}/cables/bo/endurance", table_of("bo"))
     _ = outsider.post("{path}/cables/bo/withdrawals", `{"batch":2,"reason":"bo"}`)
-    _ = outsider.post("/password", new_password("bo", "bo"))
+    _ = outsider.post("/password", new_password("bo", "bo-new"))
   })
 }
