@@ -16,6 +16,7 @@ import ./accounts
 import ./bridges
 import ./cables
 import ./gauges
+import ./readings
 import ./reports
 import ./stages
 import ./state { admin_role, database }
@@ -39,6 +40,7 @@ fn add_routes(edit router: http.Router<Text>) {
   stages.add_routes(edit router)
   gauges.add_routes(edit router)
   withdrawals.add_routes(edit router)
+  readings.add_routes(edit router)
   reports.add_routes(edit router)
   router.health("/healthz", () => true)
 }

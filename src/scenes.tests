@@ -76,3 +76,26 @@ pub fn Gauge.send(self, number: Int, from: Int, tensions: [Int]) -> Reply {
     List.filled_by(tensions.size, at => "\{\"at\":\"{second(from + at)}\",\"kn\":{tensions[at]}}")
   @client.put("{@cable}/batches/{number}", "\{\"readings\":[{readings.join(",")}]}")
 }
+
+// The tickets' cases begin at `second(june)`.
+pub const june = -273 * 86_400
+
+expect "{second(june)}" == "2026-06-01T00:00:00.000Z"
+
+pub const steel = `{"harmless_up_to_kn":5,"rows":[{"range_kn":50,"cycles":1000000},{"range_kn":200,"cycles":10000}]}`
+
+// The cable's readings may be 2 s apart.
+pub fn Site.new_steel_cable(self, name: Str) -> Gauge {
+  new = "\{\"name\":\"{name}\",\"max_gap_ms\":2000,\"endurance\":{steel}}"
+  expect @engineer.post("{@path}/cables", new).status() == 201
+  @new_gauge("{@path}/cables/{name}")
+}
+
+// Sets up the stages A and B, and the cable N12, whose reading at 2 s is false.
+pub fn Site.new_n12(self) -> Gauge {
+  _ = (@put_stage("A", june, june + 3), @put_stage("B", june + 3, june + 6))
+  gauge = @new_steel_cable("N12")
+  expect gauge.send(1, june, [3000, 3040, 0, 3000]).status() == 201
+  expect gauge.send(2, june + 4, [3100, 3000, 3040]).status() == 201
+  gauge
+}

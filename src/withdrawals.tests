@@ -1,18 +1,11 @@
 import tasks
 import server/scenarios { Reply, kill, start }
-import ./scenes { Gauge, log_in, new_site, second, Site, with_server }
-
-// The readings here begin at `second(june)`, which is 2026-06-01T00:00:00Z.
-const june = -273 * 86_400
-
-expect "{second(june)}" == "2026-06-01T00:00:00.000Z"
+import ./scenes { Gauge, june, log_in, new_site, second, Site, steel, with_server }
 
 const stray = 4_294_967_295
 
 const stray_readings =
   `[{"at":"2026-06-01T00:00:02.000Z","kn":3000.0},{"at":"2026-06-01T00:00:03.000Z","kn":3100.0}]`
-
-const steel = `{"harmless_up_to_kn":5,"rows":[{"range_kn":50,"cycles":1000000},{"range_kn":200,"cycles":10000}]}`
 
 fn Site.gauge_on_new_cable(self, name: Str) -> Gauge {
   cable = @add_cable(name)
