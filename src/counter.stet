@@ -5,6 +5,7 @@ import json { Json }
 import ./batch { Reading }
 import ./endurance { Measure, Rating }
 import ./meter { Meter }
+import ./outline { Outline }
 import ./rainflow
 import ./stretch { monitored_between, Stretch }
 import ./timeline { Entries, Entry, Hole }
@@ -13,7 +14,7 @@ import ./timeline { Entries, Entry, Hole }
 pub data Numbers is Json { first: Int, last: Int }
 
 // Readings from batches that follow on from each other. It may begin or end partway through one.
-pub data Piece { batches: Numbers, stretch: Stretch }
+pub data Piece { batches: Numbers, stretch: Stretch, outline: Outline }
 
 // The earliest reading that has arrived and isn't counted yet.
 pub data Upcoming { batch: Int, at: Moment }
@@ -25,6 +26,7 @@ pub data Snapshot {
   last_at: Moment?,
   monitored: Duration,
   rating: Rating,
+  outline: Outline?,
 
   // The batches that haven't arrived, and may hold readings up to `at`.
   missing: List<Numbers>,
@@ -41,6 +43,7 @@ pub type Counter {
   missing: List<Numbers> = [],
   monitored: Duration = 0s,
   meter: Meter,
+  outline: Outline? = none,
 }
   claim match (@first_at, @last_at) {
     (some(first), some(last)) => 0s <= @monitored <= last - first
@@ -115,6 +118,7 @@ pub fn Counter.add(edit self, piece: Piece) {
 
   @meter.append(piece.stretch.tally)
   @monitored += piece.stretch.monitored
+  @outline = outline.join(@outline, piece.outline)
   @first_at = @first_at else piece.stretch.first_at
   @last_at = piece.stretch.last_at
   @last_batch = piece.batches.last
@@ -152,7 +156,15 @@ pub fn Counter.snapshot(self, at: Moment, upcoming: Upcoming?) -> Snapshot {
     }
   }
 
-  Snapshot { at, first_at: @first_at, last_at: @last_at, monitored, rating: @meter.rating, missing }
+  Snapshot {
+    at,
+    first_at: @first_at,
+    last_at: @last_at,
+    monitored,
+    rating: @meter.rating,
+    outline: @outline,
+    missing,
+  }
 }
 
 fn Counter.hole_before(self, batch: Int) -> Numbers? {

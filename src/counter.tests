@@ -15,6 +15,7 @@ fn counter_of(batches: [(Int, List<(Int, Load)>)]) -> Counter {
     counter.add(Piece {
       batches: Numbers { first: number, last: number },
       stretch: Stretch(readings, 2s),
+      outline: Outline(readings),
     })
   }
 

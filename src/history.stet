@@ -4,6 +4,7 @@ import ./access { OpenCable }
 import ./archive { Archive }
 import ./batch { Batch, BatchNumber }
 import ./counter { Counter, is_cut, is_next, Numbers, Piece, Snapshot, Upcoming }
+import ./outline { Outline }
 import ./schedule { Schedule }
 import ./state { Note, State, Withdrawal }
 import ./stretch { Stretch }
@@ -265,7 +266,12 @@ fn Cursor.count_until(
 
     if due > 0 {
       stretch = Stretch(rest[..due], cable.settings.max_gap())
-      piece = Piece { batches: Numbers { first: number, last: number }, stretch }
+      piece = Piece {
+        batches: Numbers { first: number, last: number },
+        stretch,
+        outline: Outline(rest[..due]),
+      }
+
       prove piece.covers(added, cable.settings.max_gap())
       counter.add(piece)
     }

@@ -5,6 +5,7 @@ import ./access
 import ./astm
 import ./batch { Reading }
 import ./endurance { Rating, Row, Table, whole_life }
+import ./rainflow { Load }
 import ./schedule { max_stages, Stage }
 import ./state { Cable }
 
@@ -51,6 +52,14 @@ fn Model.rating(self, until: Moment) -> Rating {
     by_row: [sizes.count(size => size is 2 | 3), sizes.count(size => size is 4 | 5)],
     beyond: sizes.count(size => size > 5),
   }
+}
+
+// The readings are in order, and a sort keeps the earliest of a tie first.
+fn Model.outline(self, until: Moment) -> Outline? {
+  seen =
+    @readings.filter(it => it.at <= until).map(it => Reading { at: it.at, load: Load(it.load) })
+  lowest = try seen.sorted_by(reading => reading.load).first()
+  Outline { count: seen.size, lowest, highest: seen.sorted_by(reading => -reading.load)[0] }
 }
 
 // Cuts the time at each reading, and asks of each part whether two readings vouch for it.
@@ -130,6 +139,7 @@ fn Model.expect_report(self, seen: wear.Report, stages: [Stage], until: Moment) 
   expect seen.latest.rating == @rating(until)
   expect seen.latest.missing == @missing(until)
   expect seen.latest.last_at == @readings.last_where(reading => reading.at <= until)?.at
+  expect seen.latest.outline == @outline(until)
 }
 
 // Tries to withdraw a batch, and forgets it if it's a stray.
@@ -208,6 +218,7 @@ test "summaries of every level leave a report as it was" {
   }
 
   expect state.summaries.has(cable.summary_key(32_768, 1))
+  expect state.outlines.all().keys() == state.summaries.all().keys()
 }
 
 test "a block that's too varied to summarize is still counted" {

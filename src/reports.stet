@@ -8,6 +8,7 @@ import server/verbs { Verbs }
 import ./access { OpenCable }
 import ./counter { Numbers }
 import ./endurance { Kilonewtons, Rating, whole_life }
+import ./gauges { as_sent, SentReading }
 import ./history
 import ./paging
 import ./schedule { Schedule }
@@ -91,6 +92,8 @@ data CableWear {
   stages: List<StageReply>,
   cycles_by_size: List<SizeCount>,
   last_reading_at: Moment?,
+  lowest_reading: SentReading?,
+  highest_reading: SentReading?,
   missing_batches: List<Numbers>,
   withdrawn_batches: Int,
 }
@@ -120,6 +123,8 @@ fn wear_of(state: State, cable: OpenCable, schedule: Schedule, until: Moment) ->
     }),
     cycles_by_size: counts_by_size(report.latest.rating, cable.settings.endurance),
     last_reading_at: report.latest.last_at,
+    lowest_reading: report.latest.outline.map(found => as_sent(found.lowest)),
+    highest_reading: report.latest.outline.map(found => as_sent(found.highest)),
     missing_batches: report.latest.missing,
     withdrawn_batches: state.withdrawal_count(cable.bridge(), cable.name),
   }

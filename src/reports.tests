@@ -1,6 +1,6 @@
 import tasks
 import server/scenarios { Reply }
-import ./scenes { Gauge, new_site, second, Site, with_server }
+import ./scenes { Gauge, june, new_site, second, Site, with_server }
 
 fn Site.wear(self, cable: Str, until: Int) -> Reply {
   @owner.get("{cable}/wear?until={second(until)}")
@@ -83,6 +83,25 @@ test "a cycle beyond the table is flagged, until a new table rates it" with scen
     _ = site.engineer.put("{gauge.cable}/endurance", `{"rows":[{"range_kn":500,"cycles":2}]}`)
     expect site.wear(gauge.cable, 1).text_at("status") == "complete"
     expect site.wear(gauge.cable, 1).json_at("wear") == "0.25"
+  })
+}
+
+test "a report has the lowest and highest readings so far, and the earliest of a tie"
+    with scenarios {
+  with_server(() => {
+    site = new_site("ann")
+    gauge = site.new_n12()
+    whole = site.wear(gauge.cable, june + 6)
+    expect whole.json_at("lowest_reading") == `{"at":"2026-06-01T00:00:02.000Z","kn":0.0}`
+    expect whole.json_at("highest_reading") == `{"at":"2026-06-01T00:00:04.000Z","kn":3100.0}`
+    early = site.wear(gauge.cable, june + 3)
+    expect early.json_at("highest_reading") == `{"at":"2026-06-01T00:00:01.000Z","kn":3040.0}`
+
+    _ = gauge.send(4, june + 9, [3100, 0])
+    (tied, none_yet) = (site.wear(gauge.cable, june + 10), site.wear(gauge.cable, june - 1))
+    for field in ["lowest_reading", "highest_reading"] {
+      expect tied.json_at(field) == whole.json_at(field) and none_yet.json_at(field) == "null"
+    }
   })
 }
 

@@ -6,6 +6,7 @@ import server/store
 import ./archive { Archive, BatchKey }
 import ./batch { Batch }
 import ./endurance
+import ./outline { Outline }
 import ./schedule { Schedule }
 import ./stretch { Stretch }
 
@@ -66,6 +67,9 @@ pub type State {
   pub summaries: store.Table<(Text, Text, Int, Int), Private<Stretch>, store.OnDisk> =
     store.Table(),
 
+  // The same blocks, by the same keys.
+  pub outlines: store.Table<(Text, Text, Int, Int), Private<Outline>, store.OnDisk> = store.Table(),
+
   // By bridge, cable and id. Each cable's ids are 1, 2, 3 and so on.
   pub withdrawals: store.Table<(Text, Text, Int), Private<Withdrawal>, store.OnDisk> =
     store.Table(),
@@ -106,7 +110,17 @@ pub State is saved_state.Stored {
 
   fn rules(before: State, after: State, edit tx: Tx) {
     // A new table won't compile until it's listed here.
-    State { bridges, schedules, roles, cables, gauge_keys, batches, summaries, withdrawals } = after
+    State {
+      bridges,
+      schedules,
+      roles,
+      cables,
+      gauge_keys,
+      batches,
+      summaries,
+      outlines,
+      withdrawals,
+    } = after
 
     by_admin = bridges.all_changes(before.bridges, (_, _, _) => tx.role >= admin_role)
     tx.guard_rule("only an admin adds a bridge", by_admin)
@@ -143,6 +157,13 @@ pub State is saved_state.Stored {
       and withdrawals.all_old_rows(before.withdrawals, _ => false)
     kept_is_final = tx.keeps_rule("a summary or a withdrawal is never changed or removed", is_final)
     proved require kept_is_final
+
+    is_beside_summary =
+      outlines.all_changes(before.outlines, (key, was, _) => { was is none and summaries.has(key) })
+
+    kept_is_beside_summary =
+      tx.keeps_rule("an outline is of a summarized block, and never changes", is_beside_summary)
+    proved require kept_is_beside_summary
 
     is_kept = batches.all_changes(before.batches, ((bridge, cable, number), was, now) => {
       stored = was else return true
@@ -235,6 +256,11 @@ pub spec fn State.summary(self, bridge: Str, cable: Str, span: Int, first: Int) 
   stored.read(private_rows.read_as(bridge))
 }
 
+pub spec fn State.outline(self, bridge: Str, cable: Str, span: Int, first: Int) -> Outline? {
+  stored = try @outlines.row((bridge, cable, span, first))
+  stored.read(private_rows.read_as(bridge))
+}
+
 pub spec fn State.withdrawal(self, bridge: Str, cable: Str, id: Int) -> Withdrawal? {
   stored = try @withdrawals.row((bridge, cable, id))
   stored.read(private_rows.read_as(bridge))
@@ -244,6 +270,7 @@ pub spec fn State.withdrawal(self, bridge: Str, cable: Str, id: Int) -> Withdraw
 pub spec fn State.is_valid(self) -> Bool {
   (every bridge: Text, cable: Text { @archive(bridge, cable).is_in_order() })
     and @has_true_summaries()
+    and @has_true_outlines()
 }
 
 // Each summary is of just its block's batches. There are several, and they have all arrived.
@@ -253,6 +280,16 @@ pub spec fn State.has_true_summaries(self) -> Bool {
       span > 1
         and @max_gap_of(bridge, cable) is some(max_gap)
         and @archive(bridge, cable).has_block(first, first + span, stretch, max_gap)
+    }
+  }
+}
+
+// So is each outline, whose block has a summary too.
+pub spec fn State.has_true_outlines(self) -> Bool {
+  every bridge: Text, cable: Text, span: Int, first: Int {
+    if @outline(bridge, cable, span, first) is some(found) {
+      @summary(bridge, cable, span, first) is not none
+        and found.describes(@archive(bridge, cable).entries(first, first + span))
     }
   }
 }

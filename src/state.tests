@@ -2,8 +2,8 @@
 // would notice if a rule were weakened or removed.
 
 // Returns whether the rules let `user_id` make this edit to the bridge "b", where Ann is the
-// engineer and Bo is the contractor. Cable N1 has the key g1, batches 1 and 4, a summary and a
-// withdrawal.
+// engineer and Bo is the contractor. Cable N1 has the key g1, batches 1 and 4, two summaries, an
+// outline and a withdrawal.
 fn is_allowed(user_id: Str, make_edit: fn(edit State)) -> Bool {
   var before = State {}
   before.bridges.put("b", Private("b", Bridge { name: "Narrows" }))
@@ -14,6 +14,8 @@ fn is_allowed(user_id: Str, make_edit: fn(edit State)) -> Bool {
   before.batches.put(("b", "N1", 1), batch_at(10))
   before.batches.put(("b", "N1", 4), batch_at(20))
   before.summaries.put(("b", "N1", 8, 1), summary())
+  before.summaries.put(("b", "N1", 8, 17), summary())
+  before.outlines.put(("b", "N1", 8, 17), Private("b", Outline(open_batch_at(40).readings)))
   before.withdrawals.put(("b", "N1", 1), record_of(9, 30))
 
   var after = copy before, tx = saved_state.fake_tx(user_id, Moment.epoch())
@@ -83,6 +85,14 @@ test "a summary or a withdrawal is never changed or removed" {
   expect not is_allowed("key:g1", state => state.summaries.remove(("b", "N1", 8, 1)))
   expect not is_allowed("ann", state => state.withdrawals.remove(("b", "N1", 1)))
   expect not is_allowed("ann", state => state.withdrawals.put(("b", "N1", 1), record_of(9, 31)))
+}
+
+test "an outline is of a summarized block, and never changes" {
+  saved = Private("b", Outline(open_batch_at(10).readings))
+  expect is_allowed("key:g1", state => state.outlines.put(("b", "N1", 8, 1), saved))
+  expect not is_allowed("key:g1", state => state.outlines.put(("b", "N1", 8, 9), saved))
+  expect not is_allowed("key:g1", state => state.outlines.put(("b", "N1", 8, 17), saved))
+  expect not is_allowed("key:g1", state => state.outlines.remove(("b", "N1", 8, 17)))
 }
 
 test "a batch never changes, and only a stray is removed, into a record" {

@@ -1,12 +1,14 @@
-// Saves a summary of each full block of batches, so that a report needn't count a whole history.
+// Saves a summary and an outline of each full block of batches, so that a report needn't count a
+// whole history.
 //
 // A block is 8 batches, or 8 smaller blocks, so the first two are batches 1 to 8 and 9 to 16. Its
-// summary depends on neither the stages nor the endurance table, so it never goes out of date. If
-// there's none, a report reads the block's parts instead.
+// summary and outline depend on neither the stages nor the endurance table, so they never go out of
+// date. If it lacks either, a report reads the block's parts instead.
 import server/private_rows { Private }
 import ./access { OpenCable }
 import ./archive
 import ./counter { Numbers, Piece }
+import ./outline { Outline }
 import ./state { State }
 import ./stretch { Stretch }
 
@@ -21,16 +23,64 @@ const max_entries = 400_000
 
 // Summarizes the blocks that this batch has completed.
 pub fn add_around(edit state: State, cable: OpenCable, number: Int) {
-  claim identical(state, State { ..old state, summaries: state.summaries })
-  claim if can_trust(old state, cable) { state.has_true_summaries() }
+  claim identical(state, State {
+    ..old state,
+    summaries: state.summaries,
+    outlines: state.outlines,
+  })
+
+  claim if can_trust(old state, cable) { can_trust(state, cable) }
 
   for span in spans {
-    invariant if can_trust(old state, cable) { state.has_true_summaries() }
+    invariant if can_trust(old state, cable) { can_trust(state, cable) }
 
     first = number - (number - 1) % span
     summary = join_parts(state, cable, span / parts_per_block, first) else return
     state.summaries.insert(cable.summary_key(span, first), Private(cable.bridge(), summary))
+    add_outline(edit state, cable, span, first)
   }
+}
+
+fn add_outline(edit state: State, cable: OpenCable, span: Int, first: Int) {
+  claim identical(state, State { ..old state, outlines: state.outlines })
+  claim if can_trust(old state, cable)
+      and (old state).summary(cable.bridge(), cable.name, span, first) is not none {
+    can_trust(state, cable)
+  }
+
+  joined = join_outlines(state, cable, span, first) else return
+  key = cable.summary_key(span, first)
+  state.outlines.insert(key, Private(cable.bridge(), joined))
+}
+
+fn join_outlines(state: State, cable: OpenCable, span: Int, first: Int) -> Outline? {
+  require span % parts_per_block == 0
+  claim if can_trust(state, cable) and result is some(joined) {
+    joined.describes(cable.archive(state).entries(first, first + span))
+  }
+
+  part_span = span / parts_per_block
+  var joined: Outline? = none
+  for at in 0..parts_per_block {
+    next = try read_outline(state, cable, part_span, first + at * part_span)
+    joined = outline.join(joined, next)
+  }
+
+  joined
+}
+
+fn read_outline(state: State, cable: OpenCable, span: Int, first: Int) -> Outline? {
+  claim if can_trust(state, cable) and result is some(found) {
+    found.describes(cable.archive(state).entries(first, first + span))
+  }
+
+  if span == 1 {
+    stored = try state.batches.get(cable.batch_key(first))
+    return Outline(cable.open(stored).readings)
+  }
+
+  stored = try state.outlines.get(cable.summary_key(span, first))
+  cable.open(stored)
 }
 
 fn join_parts(state: State, cable: OpenCable, part_span: Int, first: Int) -> Stretch? {
@@ -100,13 +150,14 @@ pub fn largest_from(state: State, cable: OpenCable, first: Int, until: Moment) -
 
   claim if can_trust(state, cable) and result is some(piece) {
     is_block(state, cable, first, piece.batches.last + 1, piece.stretch)
+      and piece.outline.describes(cable.archive(state).entries(first, piece.batches.last + 1))
   }
 
   for _, span in reverse spans {
     if (first - 1) % span != 0 { continue }
     stretch = read_part(state, cable, span, first) else continue
-    if stretch.last_at <= until {
-      return Piece { batches: Numbers { first, last: first + span - 1 }, stretch }
+    if stretch.last_at <= until and read_outline(state, cable, span, first) is some(found) {
+      return Piece { batches: Numbers { first, last: first + span - 1 }, stretch, outline: found }
     }
   }
 
@@ -114,7 +165,7 @@ pub fn largest_from(state: State, cable: OpenCable, first: Int, until: Moment) -
 }
 
 spec fn can_trust(state: State, cable: OpenCable) -> Bool {
-  state.has_true_summaries() and cable.is_from(state)
+  state.has_true_summaries() and state.has_true_outlines() and cable.is_from(state)
 }
 
 spec fn is_block(state: State, cable: OpenCable, first: Int, end: Int, stretch: Stretch) -> Bool {

@@ -13,6 +13,7 @@ pub spec fn Snapshot.describes(
     and @last_at == seen.last()?.at
     and @monitored.micros() == timeline.monitored_micros_by(entries, max_gap, @at)
     and limits.rates(@rating, timeline.half_cycles(seen))
+    and outline.is_outline_of(@outline, seen)
     and lists_holes(@missing, timeline.holes_by(entries, @at))
 }
 
@@ -24,6 +25,7 @@ pub spec fn lists_holes(missing: [Numbers], holes: [Hole]) -> Bool {
 
 pub spec fn Piece.covers(self, entries: [Entry], max_gap: Duration) -> Bool {
   @stretch.sums_up(entries, max_gap)
+    and @outline.describes(entries)
     and @batches.first == entries[0].batch
     and @batches.last == timeline.last_batch(entries)
 }
@@ -40,6 +42,7 @@ pub spec fn Counter.follows(self, entries: [Entry]) -> Bool {
     and lists_holes(@missing, timeline.holes(entries))
     and @monitored.micros() == timeline.monitored_micros(entries, @max_gap)
     and @meter.counts(timeline.ended_half_cycles(entries), timeline.last_run(entries))
+    and outline.is_outline_of(@outline, entries)
 }
 
 // Whether `upcoming` is the entry that comes after those that were `seen`.

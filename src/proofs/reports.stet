@@ -1,6 +1,8 @@
 // What it means for a reply to show a report.
 part of reports
 
+import ../batch
+
 spec fn CableWear.shows(self, report: wear.Report, limits: endurance.Table) -> Bool {
   @total.value.shows(report.total)
     and identical(@wear_outside_stages, fraction_of_life(report.wear_outside_stages()))
@@ -10,7 +12,13 @@ spec fn CableWear.shows(self, report: wear.Report, limits: endurance.Table) -> B
     })
     and are_counts_of(@cycles_by_size, report.latest.rating, limits)
     and @last_reading_at == report.latest.last_at
+    and is_shown_as(report.latest.outline?.lowest, @lowest_reading)
+    and is_shown_as(report.latest.outline?.highest, @highest_reading)
     and @missing_batches == report.latest.missing
+}
+
+spec fn is_shown_as(saved: batch.Reading?, shown: SentReading?) -> Bool {
+  saved?.at == shown?.at and saved?.load == shown?.kn.units
 }
 
 spec fn FigureReply.shows(self, figure: Figure) -> Bool {
