@@ -68,6 +68,15 @@ pub fn gauged_cable(state: State, tx: Tx, bridge: Str, name: Str) -> OpenCable {
   OpenCable { reader, name, settings: open_with(reader, stored) }
 }
 
+// This is for the server's own work as it starts. A claim in main.stet keeps routes from using it.
+pub fn cable_to_upgrade(state: State, bridge: Str, name: Str) -> OpenCable {
+  claim result.reader.owner == bridge and result.name == name and result.is_from(state)
+
+  reader = private_rows.read_as(bridge)
+  stored = state.cables.get((bridge, name)) else panic("cables are never removed")
+  OpenCable { reader, name, settings: open_with(reader, stored) }
+}
+
 pub fn OpenCable.bridge(self) -> Str { @reader.owner }
 
 pub fn OpenCable.key(self) -> (Text, Text) { (@bridge(), @name) }

@@ -20,6 +20,7 @@ import ./readings
 import ./reports
 import ./stages
 import ./state { admin_role, database }
+import ./upgrade
 import ./withdrawals
 
 // A bridge's rows can only be read through access.stet, whose claims say for whom. The rules
@@ -28,12 +29,15 @@ claim never uses private_rows.read_as except [
   access.viewer_for,
   access.engineer_for,
   access.gauged_cable,
+  access.cable_to_upgrade,
   state.keeps_max_gap,
   state.is_record_of,
   state.ends_before,
 ]
 
 fn add_routes(edit router: http.Router<Text>) {
+  claim never uses access.cable_to_upgrade
+
   accounts.add_routes(edit router)
   bridges.add_routes(edit router)
   cables.add_routes(edit router)
@@ -63,6 +67,7 @@ pub fn main() {
   http_config.validate(host)
   with saved_state.Store = saved_state_disk.open(database) {
     members.add_admin_from_env("ADMIN_NAME", "ADMIN_PASSWORD", database, role: admin_role)
+    upgrade.add_missing_outlines()
     cores.each(config.core_count(port), _ => {
       http.serve(
         host,

@@ -41,15 +41,14 @@ pub fn add_around(edit state: State, cable: OpenCable, number: Int) {
   }
 }
 
-fn add_outline(edit state: State, cable: OpenCable, span: Int, first: Int) {
+// Outlines a summarized block that has no outline yet, if its parts have theirs.
+pub fn add_outline(edit state: State, cable: OpenCable, span: Int, first: Int) {
   claim identical(state, State { ..old state, outlines: state.outlines })
-  claim if can_trust(old state, cable)
-      and (old state).summary(cable.bridge(), cable.name, span, first) is not none {
-    can_trust(state, cable)
-  }
+  claim if can_trust(old state, cable) { can_trust(state, cable) }
 
-  joined = join_outlines(state, cable, span, first) else return
   key = cable.summary_key(span, first)
+  if not state.summaries.has(key) { return }
+  joined = join_outlines(state, cable, span, first) else return
   state.outlines.insert(key, Private(cable.bridge(), joined))
 }
 

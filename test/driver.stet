@@ -1,5 +1,6 @@
 // Starts the built server for a script, and sets it up as its admin.
 import exec
+import io
 import json { Json }
 import settings
 import web
@@ -17,6 +18,13 @@ pub data Batch is Json { readings: List<Reading> }
 pub const batch_size = 10_000
 
 const admin = Login { name: "root", password: "a long password" }
+
+// Puts one of an earlier release's files in the data folder.
+pub fn restore(name: Str, bytes: [u8]) {
+  io.make_folders("data/store")
+  path: Path = if name == "store/begun" { "data/store/begun" } else { "data/{name}" }
+  io.save(path, bytes)
+}
 
 // Starts the server, and waits until it says that it's ready.
 pub fn start() -> exec.Child {
@@ -50,6 +58,11 @@ pub fn log_in() -> web.Client {
 // Returns the bridge's path.
 pub fn add_bridge(api: web.Client) -> Url {
   id = api.post_json<Bridge>("/bridges", `{"name":"Narrows"}`).id
+  "/bridges/{id}"
+}
+
+pub fn first_bridge(api: web.Client) -> Url {
+  id = api.get_json<json.Tree>("/bridges").at("bridges").item(0).at("id").text()
   "/bridges/{id}"
 }
 

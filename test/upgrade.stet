@@ -1,7 +1,6 @@
 // Starts the built server on data that the release before withdrawals left when it was killed.
 // Cable N12 has batch 1 and the stray 4294967295, with two readings each.
 import exec
-import io
 import json { Json }
 import web
 import ./driver { Batch, Gauge, Reading }
@@ -27,16 +26,10 @@ fn send(gauge: Gauge, number: Int, from: Int, peak: Int) {
 }
 
 fn main() {
-  io.make_folders("data/store")
-  for (name, bytes) in saved_files {
-    path: Path = if name == "store/begun" { "data/store/begun" } else { "data/{name}" }
-    io.save(path, bytes)
-  }
-
+  for (name, bytes) in saved_files { driver.restore(name, bytes) }
   server = driver.start()
   api = driver.log_in()
-  bridge = api.get_json<json.Tree>("/bridges").at("bridges").item(0).at("id").text()
-  cable: Url = "/bridges/{bridge}/cables/N12"
+  cable: Url = "{driver.first_bridge(api)}/cables/N12"
   stuck = Wear { wear: 0.0000505, cycles: 1.0, status: "incomplete", withdrawn_batches: 0 }
   expect_wear(api, cable, stuck)
 

@@ -1,0 +1,49 @@
+// Starts the built server on data from the release before exclusions, which has summaries but no
+// outlines. Cable N12 has 100 batches of one reading each, a second apart. They're 3000 and 3040 kN
+// by turns, but batch 30 has 0.
+import exec
+import json { Json }
+import web
+import ./driver
+
+const saved_files = embed "second_release/"
+
+data Extreme is Json { at: Moment, kn: F64 }
+
+data Wear is Json {
+  wear: F64,
+  cycles: F64,
+  status: Text,
+  lowest_reading: Extreme,
+  highest_reading: Extreme,
+}
+
+fn second(count: Int) -> Moment { Moment.from_seconds(1_780_272_000 + count) }
+
+fn expect_wear(api: web.Client, cable: Url, expected: Wear) {
+  until: Text = "{second(99)}"
+  seen = api.get_json<Wear>("{cable}/wear?until={until}")
+  if seen != expected { panic("the report is {seen}, and not {expected}") }
+}
+
+fn main() {
+  for (name, bytes) in saved_files { driver.restore(name, bytes) }
+
+  // The first start adds the outlines, and the second reads them back.
+  var server = driver.start()
+  api = driver.log_in()
+  cable: Url = "{driver.first_bridge(api)}/cables/N12"
+  received = Wear {
+    wear: 0.0001475,
+    cycles: 48.5,
+    status: "incomplete",
+    lowest_reading: Extreme { at: second(29), kn: 0.0 },
+    highest_reading: Extreme { at: second(1), kn: 3040.0 },
+  }
+
+  expect_wear(api, cable, received)
+  _ = exec.stop(server, :kill, 0s)
+  server = driver.start()
+  expect_wear(api, cable, received)
+  if exec.stop(server, :term, 10s) is not :exited(0) { panic("the server didn't stop cleanly") }
+}
