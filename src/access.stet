@@ -87,7 +87,7 @@ pub fn OpenCable.summary_key(self, span: Int, first: Int) -> (Text, Text, Int, I
   (@bridge(), @name, span, first)
 }
 
-pub fn OpenCable.withdrawal_key(self, id: Int) -> (Text, Text, Int) { (@bridge(), @name, id) }
+pub fn OpenCable.record_key(self, id: Int) -> (Text, Text, Int) { (@bridge(), @name, id) }
 
 pub fn OpenCable.open<T>(self, stored: Private<T>) -> read T { open_with(@reader, stored) }
 

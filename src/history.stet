@@ -117,7 +117,7 @@ pub fn withdraw(edit state: State, cable: OpenCable, number: Int, note: Note) ->
 
   id = state.withdrawal_count(cable.bridge(), cable.name) + 1
   record = Withdrawal { number, batch: cable.open(stored), note }
-  state.withdrawals.insert(cable.withdrawal_key(id), Private(cable.bridge(), record))
+  state.withdrawals.insert(cable.record_key(id), Private(cable.bridge(), record))
   state.batches.remove(cable.batch_key(number))
   proof if (old state).has_true_summaries() { summaries_stay_true(old state, state) }
   id

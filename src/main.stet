@@ -15,6 +15,7 @@ import ./access
 import ./accounts
 import ./bridges
 import ./cables
+import ./exclusions
 import ./gauges
 import ./readings
 import ./reports
@@ -44,6 +45,7 @@ fn add_routes(edit router: http.Router<Text>) {
   stages.add_routes(edit router)
   gauges.add_routes(edit router)
   withdrawals.add_routes(edit router)
+  exclusions.add_routes(edit router)
   readings.add_routes(edit router)
   reports.add_routes(edit router)
   router.health("/healthz", () => true)

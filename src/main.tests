@@ -4,7 +4,9 @@ import server/access_test { Customer }
 import server/request_search
 import server/scenarios
 import server/two_worlds
-import ./scenes { add_bridge, cable_json, enlist, log_in, new_site, sign_up, Site, with_server }
+import ./scenes {
+  add_bridge, cable_json, enlist, exclusion_json, log_in, new_site, sign_up, Site, with_server,
+}
 
 // A cable's only text is the name that's in its path, so a number has to show whose it is.
 fn table_of(name: Str) -> Text {
@@ -29,6 +31,13 @@ fn set_up_customer(name: Str) -> Customer {
   _ = gauge.send(9, 24, [name.size])
   _ = site.engineer.post("{cable}/withdrawals", "\{\"batch\":9,\"reason\":\"{name} glitch\"}")
   _ = gauge.send(9, 24, [name.size])
+
+  // One exclusion is left to lift.
+  for at in [1, 4] {
+    _ = site.engineer.post("{cable}/exclusions", exclusion_json(at, at, "{name} noise"))
+  }
+
+  _ = site.engineer.post("{cable}/exclusions/1/lift", "\{\"reason\":\"{name} was wrong\"}")
 
   thief = enlist(site.engineer, site.path, "{name}-robbed", "engineer")
   _ = sign_up("{name}-careful").post("/password", new_password("{name}-careful", "{name}-new"))

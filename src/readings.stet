@@ -6,7 +6,9 @@ import ./access { OpenCable }
 import ./archive
 import ./batch { Reading }
 import ./endurance { Kilonewtons }
+import ./exclusions
 import ./history
+import ./span
 import ./state { database, State }
 
 pub fn add_routes(edit router: http.Router<Text>) {
@@ -15,7 +17,7 @@ pub fn add_routes(edit router: http.Router<Text>) {
 
 type PageSize = Int where 1 <= it <= 1000
 data Wanted is http.Query { from: Moment?, limit: PageSize = 100 }
-data Listed is Json { batch: Int, at: Moment, kn: Kilonewtons }
+data Listed is Json { batch: Int, at: Moment, kn: Kilonewtons, excluded: Bool }
 data Page { readings: List<Listed>, next: Moment? }
 Page is Json { writes_null = true }
 
@@ -27,10 +29,12 @@ fn list(caller: SignedIn<Text>, request: Request, bridge: Str, cable: Str, wante
 
 fn page_of(state: State, cable: OpenCable, wanted: Wanted) -> Page {
   found = readings_from(state, cable, wanted.from, wanted.limit + 1)
+  spans = exclusions.in_force(state, cable)
   readings = found.first_items(wanted.limit).map(saved => Listed {
     batch: saved.batch,
     at: saved.reading.at,
     kn: Kilonewtons.units(saved.reading.load),
+    excluded: span.is_excluded(spans, saved.reading.at),
   })
 
   Page { readings, next: found.get(wanted.limit)?.reading.at }

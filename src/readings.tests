@@ -11,9 +11,12 @@ test "the bridge's people page through the readings from any time" with scenario
     gauge = site.new_n12()
     first = site.readings(gauge, "from=2026-06-01T00:00:01.5Z&limit=3")
     expect first.int_at("readings.size") == 3
-    expect first.json_at("readings.0") == `{"batch":1,"at":"2026-06-01T00:00:02.000Z","kn":0.0}`
-    expect first.json_at("readings.1") == `{"batch":1,"at":"2026-06-01T00:00:03.000Z","kn":3000.0}`
-    expect first.json_at("readings.2") == `{"batch":2,"at":"2026-06-01T00:00:04.000Z","kn":3100.0}`
+    expect first.json_at("readings.0")
+      == `{"batch":1,"at":"2026-06-01T00:00:02.000Z","kn":0.0,"excluded":false}`
+    expect first.json_at("readings.1")
+      == `{"batch":1,"at":"2026-06-01T00:00:03.000Z","kn":3000.0,"excluded":false}`
+    expect first.json_at("readings.2")
+      == `{"batch":2,"at":"2026-06-01T00:00:04.000Z","kn":3100.0,"excluded":false}`
     expect first.text_at("next") == "2026-06-01T00:00:05.000Z"
 
     last = site.readings(gauge, "from={first.text_at("next")}&limit={each(2, 1000)}")

@@ -1,4 +1,5 @@
 // Helpers for tests that run the real server on a simulated network, disk and clock.
+import json
 import server/scenarios { Reply, TestClient, anonymous, as_user }
 import ./main
 
@@ -98,4 +99,16 @@ pub fn Site.new_n12(self) -> Gauge {
   expect gauge.send(1, june, [3000, 3040, 0, 3000]).status() == 201
   expect gauge.send(2, june + 4, [3100, 3000, 3040]).status() == 201
   gauge
+}
+
+pub fn exclusion_json(from: Int, until: Int, reason: Str) -> Text {
+  json.object().put("from", second(from)).put("until", second(until)).put("reason", reason).finish()
+}
+
+pub fn Site.exclude(self, gauge: Gauge, from: Int, until: Int) -> Reply {
+  @engineer.post("{gauge.cable}/exclusions", exclusion_json(from, until, "loose connector"))
+}
+
+pub fn Site.lift(self, gauge: Gauge, id: Int) -> Reply {
+  @engineer.post("{gauge.cable}/exclusions/{id}/lift", `{"reason":"that one was real"}`)
 }

@@ -8,6 +8,7 @@ import ./batch { Batch }
 import ./endurance
 import ./outline { Outline }
 import ./schedule { Schedule }
+import ./span { Span }
 import ./stretch { Stretch }
 
 pub const admin_role = 1
@@ -40,11 +41,19 @@ pub type Reason = Text
   where not it.is_blank() and it.char_count() <= 500,
     "must have 1 to 500 characters, and can't be blank"
 
-// Why a batch was withdrawn, the name of the engineer who did it, and when.
+// Why something was withdrawn, excluded or lifted, the name of the engineer who did it, and when.
 pub data Note { reason: Reason, by: Text, at: Moment }
+
+pub fn Note.new(tx: Tx, reason: Reason) -> Note {
+  engineer = tx.members.get(tx.user_id) else panic("accounts are never removed")
+  Note { reason, by: engineer.name, at: tx.now }
+}
 
 // The record of a batch that's no longer counted.
 pub data Withdrawal { number: Int, batch: Batch, note: Note }
+
+// The record of a span whose readings aren't counted, unless it has been lifted.
+pub data Exclusion { span: Span, note: Note }
 
 // Every key begins with a bridge's id, which is also the owner of a `Private` row.
 pub type State {
@@ -73,6 +82,10 @@ pub type State {
   // By bridge, cable and id. Each cable's ids are 1, 2, 3 and so on.
   pub withdrawals: store.Table<(Text, Text, Int), Private<Withdrawal>, store.OnDisk> =
     store.Table(),
+
+  // These are numbered in the same way, and a lift has the key of its exclusion.
+  pub exclusions: store.Table<(Text, Text, Int), Private<Exclusion>, store.OnDisk> = store.Table(),
+  pub lifts: store.Table<(Text, Text, Int), Private<Note>, store.OnDisk> = store.Table(),
 }
 
 pub State is store.Tables
@@ -105,6 +118,10 @@ pub fn State.withdrawal_count(self, bridge: Str, cable: Str) -> Int {
   @withdrawals.count_under((bridge, cable))
 }
 
+pub fn State.exclusion_count(self, bridge: Str, cable: Str) -> Int {
+  @exclusions.count_under((bridge, cable))
+}
+
 pub State is saved_state.Stored {
   keeps_members = true
 
@@ -120,6 +137,8 @@ pub State is saved_state.Stored {
       summaries,
       outlines,
       withdrawals,
+      exclusions,
+      lifts,
     } = after
 
     by_admin = bridges.all_changes(before.bridges, (_, _, _) => tx.role >= admin_role)
@@ -139,6 +158,11 @@ pub State is saved_state.Stored {
         before.withdrawals,
         ((bridge, _, _), _, _) => before.is_engineer(tx, bridge),
       )
+      and exclusions.all_changes(
+        before.exclusions,
+        ((bridge, _, _), _, _) => before.is_engineer(tx, bridge),
+      )
+      and lifts.all_changes(before.lifts, ((bridge, _, _), _, _) => before.is_engineer(tx, bridge))
     kept_by_engineer = tx.keeps_rule("only its engineers change a bridge", by_engineer)
     proved require kept_by_engineer
 
@@ -186,6 +210,19 @@ pub State is saved_state.Stored {
 
     kept_is_moved = tx.keeps_rule("a withdrawal has the next id, and removes a batch", is_moved)
     proved require kept_is_moved
+
+    is_next = exclusions.all_changes(before.exclusions, ((bridge, cable, id), was, _) => {
+      was is none and id == before.exclusion_count(bridge, cable) + 1
+    })
+
+    kept_is_next = tx.keeps_rule("an exclusion has the next id, and never changes", is_next)
+    proved require kept_is_next
+
+    is_lifted_once =
+      lifts.all_changes(before.lifts, (key, was, _) => was is none and exclusions.has(key))
+    kept_is_lifted_once =
+      tx.keeps_rule("a lift is of an exclusion, and never changes", is_lifted_once)
+    proved require kept_is_lifted_once
 
     // Saved summaries were made with the cable's `max_gap_ms`.
     is_lasting =

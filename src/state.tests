@@ -3,7 +3,7 @@
 
 // Returns whether the rules let `user_id` make this edit to the bridge "b", where Ann is the
 // engineer and Bo is the contractor. Cable N1 has the key g1, batches 1 and 4, two summaries, an
-// outline and a withdrawal.
+// outline, a withdrawal and two exclusions, of which the first is lifted.
 fn is_allowed(user_id: Str, make_edit: fn(edit State)) -> Bool {
   var before = State {}
   before.bridges.put("b", Private("b", Bridge { name: "Narrows" }))
@@ -17,6 +17,8 @@ fn is_allowed(user_id: Str, make_edit: fn(edit State)) -> Bool {
   before.summaries.put(("b", "N1", 8, 17), summary())
   before.outlines.put(("b", "N1", 8, 17), Private("b", Outline(open_batch_at(40).readings)))
   before.withdrawals.put(("b", "N1", 1), record_of(9, 30))
+  for id in [1, 2] { before.exclusions.put(("b", "N1", id), exclusion_at(id)) }
+  before.lifts.put(("b", "N1", 1), Private("b", note_of("real")))
 
   var after = copy before, tx = saved_state.fake_tx(user_id, Moment.epoch())
   make_edit(edit after)
@@ -38,8 +40,15 @@ fn open_batch_at(second: Int) -> Batch {
 
 fn batch_at(second: Int) -> Private<Batch> { Private("b", open_batch_at(second)) }
 
+fn note_of(reason: Reason) -> Note { Note { reason, by: "ann", at: Moment.epoch() } }
+
+fn exclusion_at(second: Int) -> Private<Exclusion> {
+  at = Moment.from_seconds(second)
+  Private("b", Exclusion { span: Span { from: at, until: at }, note: note_of("noise") })
+}
+
 fn record_of(number: Int, second: Int, owner: Str = "b") -> Private<Withdrawal> {
-  note = Note { reason: "glitch", by: "ann", at: Moment.epoch() }
+  note = note_of("glitch")
   Private(owner, Withdrawal { number, batch: open_batch_at(second), note })
 }
 
@@ -68,6 +77,10 @@ test "only its engineers change a bridge" {
   expect is_only_for_engineers(state => state.cables.put(("b", "N1"), cable_of(1000, cycles: 2)))
   expect is_only_for_engineers(state => state.cables.put(("b", "N2"), cable_of(5, cycles: 2)))
   expect is_only_for_engineers(state => state.move_to(2, 4, record_of(4, 20)))
+  expect is_only_for_engineers(state => state.exclusions.put(("b", "N1", 3), exclusion_at(3)))
+  expect is_only_for_engineers(
+    state => state.lifts.put(("b", "N1", 2), Private("b", note_of("real")))
+  )
   expect not is_allowed("key:g1", state => state.move_to(2, 4, record_of(4, 20)))
 }
 
@@ -111,6 +124,20 @@ test "a withdrawal has the next id, and removes a batch" {
     state.move_to(2, 4, record_of(4, 20))
     state.withdrawals.put(("b", "N1", 3), record_of(4, 20))
   })
+}
+
+test "an exclusion has the next id, and never changes" {
+  expect not is_allowed(
+    "ann",
+    state => state.exclusions.put(("b", "N1", each(0, 2, 4)), exclusion_at(3)),
+  )
+  expect not is_allowed("ann", state => state.exclusions.remove(("b", "N1", 2)))
+}
+
+test "a lift is of an exclusion, and never changes" {
+  lift = Private("b", note_of("another reason"))
+  expect not is_allowed("ann", state => state.lifts.put(("b", "N1", each(1, 3)), lift))
+  expect not is_allowed("ann", state => state.lifts.remove(("b", "N1", 1)))
 }
 
 test "a cable is never removed, and keeps its max_gap_ms" {

@@ -32,8 +32,7 @@ fn create(
 ) -> Response {
   database.write(request, caller, (state, tx) => {
     opened = access.engineer_for(state, tx, bridge).cable(state, cable)
-    engineer = tx.members.get(tx.user_id) else panic("accounts are never removed")
-    note = Note { reason: new.reason, by: engineer.name, at: tx.now }
+    note = Note(tx, new.reason)
     id = history.withdraw(edit state, opened, new.batch, note) catch refusal {
       fail error_for(refusal)
     }
@@ -69,7 +68,7 @@ fn whole_record(state: State, cable: OpenCable, id: Int) -> WholeRecord {
       }
   }
 
-  stored = error.found(state.withdrawals.get(cable.withdrawal_key(id)))
+  stored = error.found(state.withdrawals.get(cable.record_key(id)))
   kept = cable.open(stored)
   WholeRecord {
     record: format.Flat(reply_for(id, kept.number, kept.note)),
