@@ -1,23 +1,18 @@
-// Follows one cable through time, and breaks the count wherever a batch is missing.
+// Follows one cable's counted readings through time, and breaks the count wherever a batch is
+// missing.
 part proofs/counter
 
-import json { Json }
+import ./arrivals { Intake, Numbers }
 import ./batch { Reading }
 import ./endurance { Measure, Rating }
 import ./meter { Meter }
 import ./outline { Outline }
 import ./rainflow
 import ./stretch { monitored_between, Stretch }
-import ./timeline { Entries, Entry, Hole }
+import ./timeline { Entries, Entry, History }
 
-// The batches `first` to `last`, including both.
-pub data Numbers is Json { first: Int, last: Int }
-
-// Readings from batches that follow on from each other. It may begin or end partway through one.
-pub data Piece { batches: Numbers, stretch: Stretch, outline: Outline }
-
-// The earliest reading that has arrived and isn't counted yet.
-pub data Upcoming { batch: Int, at: Moment }
+// The earliest reading that will be counted and isn't yet. `Arrivals.run_of` gives its run.
+pub data NextCounted { run: Int, at: Moment }
 
 // A cable's totals, from its first reading up to and including the time `at`.
 pub data Snapshot {
@@ -28,19 +23,16 @@ pub data Snapshot {
   rating: Rating,
   outline: Outline?,
 
-  // The batches that haven't arrived, and may hold readings up to `at`.
+  // These are from the `Intake` at that time.
   missing: List<Numbers>,
+  excluded: Int,
 }
-
-// A cable may have any number of holes, so only the first are listed.
-const max_listed_holes = 100
 
 pub type Counter {
   max_gap: Duration,
   first_at: Moment? = none,
-  last_at: Moment? = none,
-  last_batch: Int = 0,
-  missing: List<Numbers> = [],
+  pub readonly last_at: Moment? = none,
+  run: Int = 0,
   monitored: Duration = 0s,
   meter: Meter,
   outline: Outline? = none,
@@ -57,30 +49,32 @@ pub fn Counter.new(max_gap: Duration, limits: endurance.Table) -> Counter {
   Counter { max_gap, meter: Meter(limits) }
 }
 
-pub fn Counter.add(edit self, piece: Piece) {
-  require if @last_at is some(last) { last < piece.stretch.first_at }
+pub fn Counter.add(edit self, run: Int, stretch: Stretch, later: Outline) {
+  require if @last_at is some(last) { last < stretch.first_at }
 
   // A silence or a missing batch is never forgotten.
   claim if @is_unbroken() {
     (old self).is_unbroken()
-      and piece.stretch.is_unbroken()
-      and (old self).leads_to(piece.batches.first, piece.stretch.first_at)
+      and stretch.is_unbroken()
+      and (old self).leads_to(run, stretch.first_at)
   }
 
   // After a missing batch, the count starts again and the time in between isn't monitored.
   // Otherwise, unfinished cycles are carried over.
-  claim if piece.batches.first > old @last_batch + 1 {
-    @meter.open == rainflow.open_after_all([], piece.stretch.tally.open)
-      and @monitored == old @monitored + piece.stretch.monitored
-      and not @missing.is_empty()
+  claim if run > old @run {
+    @meter.open == rainflow.open_after_all([], stretch.tally.open)
+      and @monitored == old @monitored + stretch.monitored
   } else {
-    @meter.open == rainflow.open_after_all(old @meter.open, piece.stretch.tally.open)
+    @meter.open == rainflow.open_after_all(old @meter.open, stretch.tally.open)
   }
 
   // Each reading is counted once, in its turn.
   claim @has_settings(old @max_gap, old @meter.limits)
   claim every earlier: Entries, added: Entries {
-    if (old self).follows(earlier.all) and piece.covers(added.all, @max_gap) {
+    if (old self).follows(earlier.all)
+        and stretch.sums_up(added.all, @max_gap)
+        and later.describes(added.all)
+        and every entry in added.all { entry.batch == 2 * run } {
       @follows(earlier.all + added.all)
     }
   } by {
@@ -95,7 +89,7 @@ pub fn Counter.add(edit self, piece: Piece) {
     prove timeline.last_run(earlier.all + added.all) == carried + loads
 
     // Which peaks stay open is the same whatever they cost.
-    rainflow.each_half_cycle_costs_once(carried, loads, piece.stretch.tally, _ => 0)
+    rainflow.each_half_cycle_costs_once(carried, loads, stretch.tally, _ => 0)
     prove every measure: Measure {
       @meter.rating.amount(measure)
         == @meter.limits.cost_of_all(measure, timeline.half_cycles(earlier.all + added.all))
@@ -103,76 +97,68 @@ pub fn Counter.add(edit self, piece: Piece) {
       rainflow.each_half_cycle_costs_once(
         carried,
         loads,
-        piece.stretch.tally,
+        stretch.tally,
         size => @meter.limits.cost(measure, size),
       )
     }
   }
 
-  if @hole_before(piece.batches.first) is some(hole) {
-    list_hole(edit @missing, hole)
+  if run > @run {
     @meter.restart()
   } else if @last_at is some(last) {
-    @monitored += monitored_between(last, piece.stretch.first_at, @max_gap)
+    @monitored += monitored_between(last, stretch.first_at, @max_gap)
   }
 
-  @meter.append(piece.stretch.tally)
-  @monitored += piece.stretch.monitored
-  @outline = outline.join(@outline, piece.outline)
-  @first_at = @first_at else piece.stretch.first_at
-  @last_at = piece.stretch.last_at
-  @last_batch = piece.batches.last
+  @meter.append(stretch.tally)
+  @monitored += stretch.monitored
+  @outline = outline.join(@outline, later)
+  @first_at = @first_at else stretch.first_at
+  @last_at = stretch.last_at
+  @run = run
 }
 
-// Every reading up to `at` has to have been added, and no later one. A report takes two of these
-// for each stage, so keep its work from growing with the history.
-pub fn Counter.snapshot(self, at: Moment, upcoming: Upcoming?) -> Snapshot {
-  require if @last_at is some(last) { last <= at }
-  require if upcoming is some(next) { at < next.at }
+// Every counted reading up to the intake's time has to have been added, and no later one. A report
+// takes two of these for each stage, so keep its work from growing with the history.
+pub fn Counter.snapshot(self, intake: Intake, upcoming: NextCounted?) -> Snapshot {
+  require if @last_at is some(last) { last <= intake.at }
+  require if upcoming is some(next) { intake.at < next.at }
 
   // The whole time counts as monitored only if there was no break up to the reading that ends it.
-  claim if result.first_at is some(first) and result.monitored >= at - first {
+  claim if result.first_at is some(first) and result.monitored >= intake.at - first {
     @is_unbroken()
-      and (result.last_at == at or (upcoming is some(next) and @leads_to(next.batch, next.at)))
+      and (result.last_at == intake.at or (upcoming is some(next) and @leads_to(next.run, next.at)))
   }
 
-  claim result.at == at
-  claim every entries: Entries, seen: Entries {
-    if @follows(seen.all) and is_cut(entries.all, seen.all, at, upcoming) {
-      result.describes(entries.all, @max_gap, @meter.limits)
+  claim result.at == intake.at
+  claim every history: History, seen: Entries {
+    if @follows(seen.all)
+        and intake.describes(history)
+        and is_cut(history.counted, seen.all, intake.at, upcoming) {
+      result.describes(history, @max_gap, @meter.limits)
     }
   } by {
-    timeline.only_next_matters(entries.all, seen.all.size, @max_gap, at)
+    timeline.only_next_matters(history.counted, seen.all.size, @max_gap, intake.at)
   }
 
-  var monitored = @monitored, missing = copy @missing
-
   // The time since the last reading depends on what comes next.
-  if @last_at != at and upcoming is some(next) {
-    if @hole_before(next.batch) is some(hole) {
-      list_hole(edit missing, hole)
-    } else if @last_at is some(last) and monitored_between(last, next.at, @max_gap) > 0s {
-      monitored += at - last
-    }
+  var monitored = @monitored
+  if @last_at is some(last)
+      and upcoming is some(next)
+      and next.run <= @run
+      and monitored_between(last, next.at, @max_gap) > 0s {
+    monitored += intake.at - last
   }
 
   Snapshot {
-    at,
+    at: intake.at,
     first_at: @first_at,
     last_at: @last_at,
     monitored,
     rating: @meter.rating,
     outline: @outline,
-    missing,
+    missing: intake.missing,
+    excluded: intake.excluded,
   }
-}
-
-fn Counter.hole_before(self, batch: Int) -> Numbers? {
-  if batch > @last_batch + 1 { Numbers { first: @last_batch + 1, last: batch - 1 } } else { none }
-}
-
-fn list_hole(edit missing: List<Numbers>, hole: Numbers) {
-  if missing.size < max_listed_holes { missing.push(hole) }
 }
 
 // All the time from the first reading to the latest was monitored.
@@ -185,7 +171,7 @@ spec fn Counter.is_unbroken(self) -> Bool {
 }
 
 // There's no missing batch and no silence from the latest reading to this one.
-spec fn Counter.leads_to(self, batch: Int, at: Moment) -> Bool {
+spec fn Counter.leads_to(self, run: Int, at: Moment) -> Bool {
   last = @last_at else return true
-  batch <= @last_batch + 1 and at - last <= @max_gap
+  run <= @run and at - last <= @max_gap
 }

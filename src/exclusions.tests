@@ -121,3 +121,125 @@ test "excluding or lifting needs one of the bridge's engineers, and a reason" wi
     expect site.records(gauge).body == before
   })
 }
+
+fn Site.report(self, gauge: Gauge, query: Str = "") -> Reply {
+  @owner.get("{gauge.cable}/wear?until={second(june + 6)}{query}")
+}
+
+// The JSON of a field for the total, stage A and stage B.
+fn figures(report: Reply, field: Str) -> List<Text> {
+  ["", "stages.0.", "stages.1."].map(figure => report.json_at("{figure}{field}"))
+}
+
+fn wear_in(report: Reply) -> List<F64> { figures(report, "wear").filter_map(it => it.to_float()) }
+
+fn has_doubts(report: Reply, doubts: Str) -> Bool {
+  status = if doubts == "[]" { `"complete"` } else { `"incomplete"` }
+  figures(report, "incomplete_because").all(it => it == doubts)
+    and figures(report, "status").all(it => it == status)
+}
+
+// The report of N12's readings, less the false one.
+fn expect_corrected(report: Reply) {
+  expect wear_in(report) == [0.0001015, 0.000001, 0.0001005] and report.json_at("cycles") == "2.5"
+  expect has_doubts(report, "[]") and figures(report, "excluded_readings") == ["1", "1", "0"]
+  expect report.json_at("lowest_reading") == `{"at":"2026-06-01T00:00:00.000Z","kn":3000.0}`
+  expect report.json_at("missing_batches") == "[]" and report.json_at("as_received") == "false"
+}
+
+test "a report leaves out a false reading, unless it's asked for as received" with scenarios {
+  with_server(() => {
+    site = new_site("ann")
+    gauge = site.new_n12()
+    first = site.report(gauge)
+    expect wear_in(first) == [0.000151, 0.0001005, 0.0000505]
+    expect has_doubts(first, `["cycles_beyond_table"]`)
+    expect figures(first, "excluded_readings") == ["0", "0", "0"]
+
+    _ = site.exclude(gauge, june + 2, june + 2)
+    expect_corrected(site.report(gauge))
+    expect_corrected(site.report(gauge, "&as_received=false"))
+    expect site.report(gauge, "&as_received=perhaps").status() == 400
+    received = site.report(gauge, "&as_received=true").body
+    expect received != first.body
+    expect received == first.body.replace(`"as_received":false`, `"as_received":true`)
+
+    bridge = "{site.path}/wear?until={second(june + 6)}"
+    expect site.contractor.get("{bridge}&as_received=true").json_at("cables.0") == received
+    expect site.contractor.get(bridge).json_at("cables.0") == site.report(gauge).body
+    expect gauge.send(1, june, [3000, 3040, 0, 3000]).status() == 200
+    expect gauge.send(1, june, [3000, 3040, 3020, 3000]).text_at("error") == "number_reused"
+  })
+}
+
+test "too wide a gap is unmonitored, until its exclusion is lifted" with scenarios {
+  with_server(() => {
+    site = new_site("ann")
+    gauge = site.new_n12()
+    _ = site.exclude(gauge, june + 2, june + 2)
+    corrected = site.report(gauge).body
+    for id in [2, 3] {
+      expect site.exclude(gauge, june + 3, june + 3).int_at("id") == id
+      wide = site.report(gauge)
+      expect wear_in(wide) == [0.0001005, 0.0000005, 0.0001]
+      expect has_doubts(wide, `["unmonitored_time"]`)
+      expect figures(wide, "unmonitored_seconds") == ["3", "2", "1"]
+      expect figures(wide, "excluded_readings") == ["2", "2", "0"]
+      expect site.lift(gauge, id).status() == 200 and site.report(gauge).body == corrected
+    }
+  })
+}
+
+// N13's false reading is a batch by itself, which arrives last.
+fn Site.exclude_before_arrival(self) -> Gauge {
+  gauge = @new_steel_cable("N13")
+  expect @exclude(gauge, june + 2, june + 2).int_at("id") == 1
+  _ = (gauge.send(3, june + 3, [3000, 3100, 3000, 3040]), gauge.send(1, june, [3000, 3040]))
+  early = @report(gauge)
+  expect wear_in(early)[0] == 0.000101 and early.int_at("excluded_readings") == 0
+  expect early.json_at("missing_batches") == `[{"first":2,"last":2}]`
+
+  expect gauge.send(2, june + 2, [0]).status() == 201
+  expect_corrected(@report(gauge))
+  gauge
+}
+
+test "a late reading is excluded too, and its batch has still arrived" with scenarios {
+  with_server(() => {
+    site = new_site("ann")
+    _ = (site.new_n12(), site.exclude_before_arrival())
+  })
+}
+
+// N14 lacks batch 2, and its batch 3 is just a false reading.
+fn Site.exclude_beside_hole(self) -> Gauge {
+  gauge = @new_steel_cable("N14")
+  _ = (gauge.send(1, june, [3000, 3040]), gauge.send(3, june + 3, [0]))
+  _ = (gauge.send(4, june + 4, [3100, 3000, 3040]), @exclude(gauge, june + 2, june + 3))
+  some_of = @report(gauge)
+  expect wear_in(some_of)[0] == 0.000051 and some_of.json_at("cycles") == "1.5"
+  expect some_of.json_at("unmonitored_seconds") == "3" and some_of.int_at("excluded_readings") == 1
+
+  _ = (@lift(gauge, 1), @exclude(gauge, june, june + 6))
+  all_of = @report(gauge)
+  expect wear_in(all_of)[0] == 0.0 and all_of.text_at("status") == "incomplete"
+  expect all_of.json_at("unmonitored_seconds") == "6"
+  expect figures(all_of, "excluded_readings") == ["6", "2", "3"]
+  for field in ["lowest_reading", "highest_reading", "last_reading_at"] {
+    expect all_of.json_at(field) == "null"
+  }
+
+  for seen in [some_of, all_of] {
+    expect seen.json_at("missing_batches") == `[{"first":2,"last":2}]`
+  }
+
+  expect @owner.get(gauge.cable).int_at("last_batch") == 4
+  gauge
+}
+
+test "an exclusion neither hides a missing batch nor lets a cycle span it" with scenarios {
+  with_server(() => {
+    site = new_site("ann")
+    _ = (site.new_n12(), site.exclude_beside_hole())
+  })
+}

@@ -2,14 +2,17 @@
 import server/private_rows { Private }
 import ./access { OpenCable }
 import ./archive { Archive }
+import ./arrivals { Intake, is_next, Numbers, Upcoming }
 import ./batch { Batch, BatchNumber }
-import ./counter { Counter, is_cut, is_next, Numbers, Piece, Snapshot, Upcoming }
+import ./counter { Snapshot }
 import ./outline { Outline }
 import ./schedule { Schedule }
+import ./span { Span }
 import ./state { Note, State, Withdrawal }
 import ./stretch { Stretch }
 import ./summaries
 import ./timeline { Entry }
+import ./tracker { Piece, Tracker }
 import ./wear
 
 pub type Outcome = saved | repeated
@@ -128,29 +131,36 @@ pub fn last_number(state: State, cable: OpenCable) -> Int? {
   state.batches.all().under(cable.key()).reversed().limit(1).keys().first()?.2
 }
 
-pub fn report(state: State, cable: OpenCable, schedule: Schedule, until: Moment) -> wear.Report {
-  spec entries = cable.archive(state).timeline()
+// Leaves out the readings in `spans`.
+pub fn report(
+  state: State,
+  cable: OpenCable,
+  spans: [Span],
+  schedule: Schedule,
+  until: Moment,
+) -> wear.Report {
+  spec history = timeline.history(cable.archive(state).timeline(), spans)
   spec max_gap = cable.settings.max_gap()
   spec limits = cable.settings.endurance
   claim result.has_periods(schedule, until)
 
   // Every figure is what the saved readings come to, taken one at a time.
-  claim if can_trust(state, cable) { result.describes(entries, max_gap, limits) }
+  claim if can_trust(state, cable) { result.describes(history, max_gap, limits) }
 
   // A figure that has no doubts was monitored at every moment.
   claim if can_trust(state, cable) and result.total.doubts.is_empty() {
-    wear.was_monitored(entries, max_gap, result.total.from, until)
+    wear.was_monitored(history.counted, max_gap, result.total.from, until)
   } by {
-    wear.complete_means_monitored(result.total, entries, max_gap, limits)
+    wear.complete_means_monitored(result.total, history, max_gap, limits)
   }
 
   claim every stage in result.stages {
     if can_trust(state, cable) and stage.figure.doubts.is_empty() {
-      wear.was_monitored(entries, max_gap, stage.figure.from, stage.figure.until)
+      wear.was_monitored(history.counted, max_gap, stage.figure.from, stage.figure.until)
     }
   } by {
     // A lapse would show in the stage's unmonitored time.
-    wear.complete_means_monitored(stage.figure, entries, max_gap, limits)
+    wear.complete_means_monitored(stage.figure, history, max_gap, limits)
   }
 
   // No stage gives wear back, and together they never have more than the cable.
@@ -158,82 +168,83 @@ pub fn report(state: State, cable: OpenCable, schedule: Schedule, until: Moment)
     (every stage in result.stages { stage.figure.wear >= 0 })
       and result.stages.sum(stage => stage.figure.wear) <= result.total.wear
   } by {
-    wear.stages_share_the_wear(result.stages, entries, max_gap, limits, until)
+    wear.stages_share_the_wear(result.stages, history, max_gap, limits, until)
   }
 
   proof if can_trust(state, cable) { archive.timeline_is_in_order(cable.archive(state)) }
-  wear.report(schedule, until, snapshots(state, cable, wear.boundaries(schedule, until)))
+  wear.report(schedule, until, snapshots(state, cable, spans, wear.boundaries(schedule, until)))
 }
 
-// Goes through the cable's history once. The times have to be in order.
-fn snapshots(state: State, cable: OpenCable, times: [Moment]) -> List<Snapshot> {
-  spec entries = cable.archive(state).timeline()
+// Goes through the cable's history once, and stops at each of the times and at each end of a span.
+// The times have to be in order.
+fn snapshots(state: State, cable: OpenCable, spans: [Span], times: [Moment]) -> List<Snapshot> {
+  spec history = timeline.history(cable.archive(state).timeline(), spans)
   spec max_gap = cable.settings.max_gap()
   spec limits = cable.settings.endurance
   claim result.map(snapshot => snapshot.at) == times
   claim if can_trust(state, cable) and times.is_sorted() {
-    every snapshot in result { snapshot.describes(entries, max_gap, limits) }
+    every snapshot in result { snapshot.describes(history, max_gap, limits) }
   }
 
-  var counter = Counter(cable.settings.max_gap(), cable.settings.endurance)
-  var cursor = Cursor {}, upcoming: Upcoming? = none, taken = List<Snapshot>()
-  proof if can_trust(state, cable) { archive.timeline_is_in_order(cable.archive(state)) }
-  for at, time in times {
-    invariant taken.size == at and every done in 0..at { taken[done].at == times[done] }
-    invariant if can_trust(state, cable) and times.is_sorted() {
-      cursor.agrees_with(counter, cable.archive(state))
-        and if at == 0 {
-          cursor == Cursor {}
-        } else {
-          cursor.is_by(times[at - 1], cable.archive(state))
-            and is_next(entries, cursor.passed(cable.archive(state)), upcoming)
-        }
-        and every snapshot in taken { snapshot.describes(entries, max_gap, limits) }
+  var tracker = Tracker(cable.settings.max_gap(), cable.settings.endurance)
+  var cursor = Cursor {}, upcoming = first_reading(state, cable)
+  var intakes = List<Intake>(), taken = List<Snapshot>()
+  while taken.size < times.size {
+    time = times.get(intakes.size)
+    excluding = if upcoming is some(next) { span.containing(spans, next.at) } else { none }
+    if time is some(due) and (upcoming is none or (upcoming is some(next) and due < next.at)) {
+      intakes.push(tracker.arrivals.intake(due, upcoming))
+    } else if excluding is some(gap) {
+      // A snapshot waits for the next counted reading, which says whether its time was monitored.
+      end = min(time else gap.until, gap.until)
+      upcoming = cursor.pass_until(end, is_excluded: true, state, cable, edit tracker)
+    } else if taken.size < intakes.size {
+      taken.push(tracker.snapshot(intakes[taken.size], upcoming))
+    } else {
+      next = upcoming else panic("with no more readings, every time has its intake")
+      end = span.before_next(spans, next.at, times[intakes.size])
+      upcoming = cursor.pass_until(end, is_excluded: false, state, cable, edit tracker)
     }
-
-    // Many stages may begin and end before the next reading, and they needn't each look it up.
-    if at == 0 or (upcoming is some(next) and next.at <= time) {
-      upcoming = cursor.count_until(time, state, cable, edit counter)
-    }
-
-    prove if can_trust(state, cable) and times.is_sorted() {
-      is_cut(entries, cursor.passed(cable.archive(state)), time, upcoming)
-    }
-
-    taken.push(counter.snapshot(time, upcoming))
   }
 
   taken
 }
 
-// Everything before batch `number` has been counted, along with the first `done` of its readings.
+fn first_reading(state: State, cable: OpenCable) -> Upcoming? {
+  (number, stored) = try archive.first_from(state.batches, cable.bridge(), cable.name, 1)
+  Upcoming { batch: number, at: cable.open(stored).first_at() }
+}
+
+// Everything before batch `number` has been passed, along with the first `done` of its readings.
 type Cursor { number: Int = 1, done: Size = 0 }
 
-// Returns the first reading after `time`, if one has arrived.
-fn Cursor.count_until(
+// Adds the readings up to `time`, which are all excluded or all counted. Returns the first reading
+// after that, if one has arrived.
+fn Cursor.pass_until(
   edit self,
   time: Moment,
+  is_excluded: Bool,
   state: State,
   cable: OpenCable,
-  edit counter: Counter,
+  edit tracker: Tracker,
 ) -> Upcoming? {
   spec saved = cable.archive(state)
   spec starts_right = can_trust(state, cable)
-    and (old self).agrees_with(old counter, saved)
+    and (old self).agrees_with(old tracker, saved)
     and (old self).is_by(time, saved)
-  proved require counter.has_settings(cable.settings.max_gap(), cable.settings.endurance)
-  claim counter.has_settings(cable.settings.max_gap(), cable.settings.endurance)
+  proved require tracker.counter.has_settings(cable.settings.max_gap(), cable.settings.endurance)
+  claim tracker.counter.has_settings(cable.settings.max_gap(), cable.settings.endurance)
 
   // It counts each reading up to `time` once and in order, and stops there.
   claim if starts_right {
-    @agrees_with(counter, saved)
+    @agrees_with(tracker, saved)
       and @is_by(time, saved)
       and is_next(saved.timeline(), @passed(saved), result)
       and (result is none or (result is some(next) and next.at > time))
   }
 
   loop {
-    invariant if starts_right { @agrees_with(counter, saved) and @is_by(time, saved) }
+    invariant if starts_right { @agrees_with(tracker, saved) and @is_by(time, saved) }
 
     if @done == 0 and summaries.largest_from(state, cable, @number, time) is some(piece) {
       spec end = piece.batches.last + 1
@@ -243,7 +254,7 @@ fn Cursor.count_until(
         prove piece.covers(saved.entries(@number, end), cable.settings.max_gap())
       }
 
-      counter.add(piece)
+      tracker.add(piece, is_excluded)
       @number = piece.batches.last + 1
       prove if starts_right { @passed(saved) == saved.entries(1, end) }
       continue
@@ -273,10 +284,10 @@ fn Cursor.count_until(
       }
 
       prove piece.covers(added, cable.settings.max_gap())
-      counter.add(piece)
+      tracker.add(piece, is_excluded)
     }
 
-    prove if starts_right { counter.follows(@passed(saved) + added) }
+    prove if starts_right { tracker.follows(@passed(saved) + added, []) }
     if due < rest.size {
       self = Cursor { number, done: @done + due }
       return Upcoming { batch: number, at: rest[due].at }
@@ -324,11 +335,11 @@ spec fn can_trust(state: State, cable: OpenCable) -> Bool {
 
 spec fn Cursor.passed(self, saved: Archive) -> [Entry] { saved.entries_before(@number, @done) }
 
-// Whether the counter has had just the readings that this has passed.
-spec fn Cursor.agrees_with(self, counter: Counter, saved: Archive) -> Bool {
+// Whether the tracker has had just the readings that this has passed.
+spec fn Cursor.agrees_with(self, tracker: Tracker, saved: Archive) -> Bool {
   @number >= 1
     and (@done == 0 or @done < saved.entries_of(@number).size)
-    and counter.follows(@passed(saved))
+    and tracker.follows(@passed(saved), [])
 }
 
 // Whether it has passed no reading that's later than `time`.

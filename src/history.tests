@@ -185,7 +185,7 @@ test "reports agree with a plain model as batches arrive" (seed: u32) {
 
     if step < order.size - 2 and rng.below(8) > 0 { continue }
     until = random_time(edit rng, batches)
-    model.expect_report(report(state, cable, schedule, until), schedule.stages, until)
+    model.expect_report(report(state, cable, [], schedule, until), schedule.stages, until)
     expect last_number(state, cable) == model.readings.last()?.batch
   }
 }
@@ -193,7 +193,7 @@ test "reports agree with a plain model as batches arrive" (seed: u32) {
 fn expect_same_without_summaries(state: State, cable: OpenCable, times: [Moment]) {
   var plain = copy state
   plain.summaries.clear()
-  expect snapshots(state, cable, times) == snapshots(plain, cable, times)
+  expect snapshots(state, cable, [], times) == snapshots(plain, cable, [], times)
 }
 
 test "summaries of every level leave a report as it was" {
@@ -236,7 +236,7 @@ test "a block that's too varied to summarize is still counted" {
   }
 
   expect state.summaries.size() == 8
-  expect report(state, cable, Schedule(), second(999_999)).total.half_cycles == 64 * 7000 - 1
+  expect report(state, cable, [], Schedule(), second(999_999)).total.half_cycles == 64 * 7000 - 1
 }
 
 // Noise closes cycles of many sizes, and the other two leave every swing open.
@@ -273,7 +273,7 @@ test "a faulty gauge doesn't hold up a report of the most stages" {
   }
 
   seen = tasks.isolated(limits: tasks.Limits { cpu: :total(1s) }, () => {
-    report(state, cable, schedule, second(4_000_000))
+    report(state, cable, [], schedule, second(4_000_000))
   })
 
   expect seen.stages.size == max_stages and seen.wear_outside_stages() == seen.total.wear

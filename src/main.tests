@@ -5,7 +5,8 @@ import server/request_search
 import server/scenarios
 import server/two_worlds
 import ./scenes {
-  add_bridge, cable_json, enlist, exclusion_json, log_in, new_site, sign_up, Site, with_server,
+  add_bridge, cable_json, enlist, exclusion_json, Gauge, log_in, new_site, sign_up, Site,
+  with_server,
 }
 
 // A cable's only text is the name that's in its path, so a number has to show whose it is.
@@ -75,8 +76,16 @@ type Secret = cable | stage | batch
 // Every id and word in the scene is tried in every input, so it has as few of them as it can.
 test "another bridge's engineer can't tell that a bridge has a cable, a stage or a batch"
     with scenarios {
-  set_time_limit(5m)
+  set_time_limit(10m)
   secret = each(Secret.all)
+
+  // Making up batches for this scene records more than stet allows, so it sends its own.
+  sent_by_hand: List<Str> = if secret is :batch {
+    ["PUT /bridges/:bridge/cables/:cable/batches/:number"]
+  } else {
+    []
+  }
+
   two_worlds.run(with_server, worlds => {
     admin = log_in("root")
     (path, other) = (add_bridge(admin, "bo"), add_bridge(admin, "bo"))
@@ -96,6 +105,15 @@ test "another bridge's engineer can't tell that a bridge has a cable, a stage or
     _ = outsider.post("{path}/cables", cable_json("bo"))
     _ = outsider.put("{path}/cables/bo/endurance", table_of("bo"))
     _ = outsider.post("{path}/cables/bo/withdrawals", `{"batch":2,"reason":"bo"}`)
-    _ = outsider.post("/password", new_password("bo", "bo-new"))
-  })
+    _ = outsider.post("{path}/cables/bo/exclusions", exclusion_json(0, 0, "bo"))
+    if gauge is some(ready) {
+      impostor = Gauge { ..ready, client: outsider }
+      for number in [1, 2] {
+        for from in [0, 1] { _ = impostor.send(number, from, [1]) }
+      }
+    }
+
+    // This is refused. A real change would end the token that the outsider goes on to read with.
+    _ = outsider.post("/password", new_password("bo", "bo"))
+  }, except: sent_by_hand)
 }

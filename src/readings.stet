@@ -34,7 +34,7 @@ fn page_of(state: State, cable: OpenCable, wanted: Wanted) -> Page {
     batch: saved.batch,
     at: saved.reading.at,
     kn: Kilonewtons.units(saved.reading.load),
-    excluded: span.is_excluded(spans, saved.reading.at),
+    excluded: span.containing(spans, saved.reading.at) is not none,
   })
 
   Page { readings, next: found.get(wanted.limit)?.reading.at }

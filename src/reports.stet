@@ -6,8 +6,9 @@ import json { Json }
 import server/http { Request, SignedIn }
 import server/verbs { Verbs }
 import ./access { OpenCable }
-import ./counter { Numbers }
+import ./arrivals { Numbers }
 import ./endurance { Kilonewtons, Rating, whole_life }
+import ./exclusions
 import ./gauges { as_sent, SentReading }
 import ./history
 import ./paging
@@ -22,7 +23,7 @@ pub fn add_routes(edit router: http.Router<Text>) {
   })
 }
 
-data Until is http.Query { until: Moment? }
+data Until is http.Query { until: Moment?, as_received: Bool = false }
 
 fn cable_wear(
   caller: SignedIn<Text>,
@@ -34,12 +35,19 @@ fn cable_wear(
   until = not_after_now(wanted.until)
   database.read(request, state => {
     viewer = access.viewer_for(state, caller, bridge)
-    wear_of(state, viewer.cable(state, cable), viewer.schedule(state), until)
+    wear_of(state, viewer.cable(state, cable), viewer.schedule(state), until, wanted.as_received)
   })
 }
 
 type PageSize = Int where 1 <= it <= 50
-data Wanted is http.Query { until: Moment?, after: Text = "", limit: PageSize = 10 }
+
+data Wanted is http.Query {
+  until: Moment?,
+  as_received: Bool = false,
+  after: Text = "",
+  limit: PageSize = 10,
+}
+
 data BridgeWear { cables: List<CableWear>, next: Text? }
 BridgeWear is Json { writes_null = true }
 
@@ -58,7 +66,8 @@ fn bridge_wear(
   })
 
   page = paging.fill(names, wanted.limit, name => database.read(request, state => {
-    wear_of(state, access.viewer_for(state, caller, bridge).cable(state, name), schedule, until)
+    cable = access.viewer_for(state, caller, bridge).cable(state, name)
+    wear_of(state, cable, schedule, until, wanted.as_received)
   }))
 
   BridgeWear { cables: page.items, next: page.next }
@@ -80,6 +89,7 @@ data FigureReply is Json {
   from: Moment,
   until: Moment,
   unmonitored_seconds: F64,
+  excluded_readings: Int,
 }
 
 data StageReply is Json { stage: Text, figure: format.Flat<FigureReply> }
@@ -96,13 +106,20 @@ data CableWear {
   highest_reading: SentReading?,
   missing_batches: List<Numbers>,
   withdrawn_batches: Int,
+  as_received: Bool,
 }
 
 CableWear is Json { writes_null = true }
 
-fn wear_of(state: State, cable: OpenCable, schedule: Schedule, until: Moment) -> CableWear {
+fn wear_of(
+  state: State,
+  cable: OpenCable,
+  schedule: Schedule,
+  until: Moment,
+  as_received: Bool,
+) -> CableWear {
   // The reply shows its own cable's report, with every figure in its place.
-  claim any history.report(saved, asked, stages, time) returned report {
+  claim any history.report(saved, asked, _, stages, time) returned report {
     identical(saved, state)
       and identical(asked, cable)
       and identical(stages, schedule)
@@ -112,7 +129,8 @@ fn wear_of(state: State, cable: OpenCable, schedule: Schedule, until: Moment) ->
 
   claim result.withdrawn_batches == state.withdrawals.count_in(:under(cable.key()))
 
-  report = history.report(state, cable, schedule, until)
+  spans = if as_received { [] } else { exclusions.in_force(state, cable) }
+  report = history.report(state, cable, spans, schedule, until)
   CableWear {
     cable: cable.name,
     total: format.Flat(reply_for(report.total)),
@@ -127,6 +145,7 @@ fn wear_of(state: State, cable: OpenCable, schedule: Schedule, until: Moment) ->
     highest_reading: report.latest.outline.map(found => as_sent(found.highest)),
     missing_batches: report.latest.missing,
     withdrawn_batches: state.withdrawal_count(cable.bridge(), cable.name),
+    as_received,
   }
 }
 
@@ -143,6 +162,7 @@ fn reply_for(figure: Figure) -> FigureReply {
     from: figure.from,
     until: figure.until,
     unmonitored_seconds: figure.unmonitored.float_seconds(),
+    excluded_readings: figure.excluded,
   }
 }
 

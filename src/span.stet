@@ -5,6 +5,16 @@ pub data Span { from: Moment, until: Moment } where from <= until
 
 pub fn Span.overlaps(self, other: Span) -> Bool { @from <= other.until and other.from <= @until }
 
-pub fn is_excluded(spans: [Span], time: Moment) -> Bool {
-  spans.any(span => span.from <= time <= span.until)
+pub fn containing(spans: [Span], time: Moment) -> Span? {
+  spans.first_where(span => span.from <= time <= span.until)
+}
+
+// Returns `limit`, or the last moment before any span that begins after `from` and by then.
+pub fn before_next(spans: [Span], from: Moment, limit: Moment) -> Moment {
+  var end = limit
+  for span in spans {
+    if from < span.from <= end { end = span.from - 1us }
+  }
+
+  end
 }

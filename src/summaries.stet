@@ -7,10 +7,11 @@
 import server/private_rows { Private }
 import ./access { OpenCable }
 import ./archive
-import ./counter { Numbers, Piece }
+import ./arrivals { Numbers }
 import ./outline { Outline }
 import ./state { State }
 import ./stretch { Stretch }
+import ./tracker { Piece }
 
 const parts_per_block = 8
 

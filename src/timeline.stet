@@ -5,6 +5,7 @@ part proofs/timeline
 import ./batch { Reading }
 import ./endurance { Measure }
 import ./rainflow { Load }
+import ./span { Span }
 
 // A reading, and the number of the batch that it came in.
 pub spec data Entry { batch: Int, at: Moment, load: Load }
@@ -84,6 +85,34 @@ pub spec fn holes_before(earlier: [Entry], next: Entry) -> [Hole] {
 pub spec fn holes(entries: [Entry]) -> [Hole] {
   last = entries.last() else return []
   holes(entries[..entries.size - 1]) + holes_before(entries[..entries.size - 1], last)
+}
+
+pub spec fn is_covered(spans: [Span], time: Moment) -> Bool {
+  any span in spans { span.from <= time <= span.until }
+}
+
+pub spec fn excluded(entries: [Entry], spans: [Span]) -> [Entry] {
+  entries.filter(entry => is_covered(spans, entry.at))
+}
+
+// What a gauge would have sent if it had never taken the excluded readings. A batch has arrived
+// even if all of it is excluded, so the batches are numbered anew: each run with none missing
+// becomes one even-numbered batch, and each hole becomes the odd one between.
+pub spec fn counted(entries: [Entry], spans: [Span]) -> [Entry] {
+  last = entries.last() else return []
+  counted(entries[..entries.size - 1], spans)
+    + if is_covered(spans, last.at) {
+      []
+    } else {
+      [Entry { ..last, batch: 2 * holes(entries).size }]
+    }
+}
+
+// All of a cable's readings, and the two kinds that they're made of.
+pub spec data History { saved: List<Entry>, counted: List<Entry>, excluded: List<Entry> }
+
+pub spec fn history(entries: [Entry], spans: [Span]) -> History {
+  History { saved: entries, counted: counted(entries, spans), excluded: excluded(entries, spans) }
 }
 
 // The holes that may hide a reading at or before `time`.

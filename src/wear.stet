@@ -5,7 +5,7 @@ import json { Json }
 import ./counter { Snapshot }
 import ./endurance
 import ./schedule { Schedule }
-import ./timeline { Entries, Entry }
+import ./timeline { Entry, History }
 
 pub type Doubt = unmonitored_time | missing_batch | cycles_beyond_table
 pub Doubt is Json
@@ -18,6 +18,7 @@ pub type Figure {
   pub readonly wear: i128,
   pub readonly half_cycles: Int,
   pub readonly unmonitored: Duration,
+  pub readonly excluded: Int,
   pub readonly doubts: List<Doubt>,
 }
   claim if @unmonitored > 0s { not @doubts.is_empty() }
@@ -69,10 +70,10 @@ pub fn report(schedule: Schedule, until: Moment, snapshots: [Snapshot]) -> Repor
     result.stages[at - 1].figure.until <= result.stages[at].figure.from
   }
 
-  claim every entries: Entries, max_gap: Duration, limits: endurance.Table {
-    if timeline.is_in_order(entries.all)
-        and every snapshot in snapshots { snapshot.describes(entries.all, max_gap, limits) } {
-      result.describes(entries.all, max_gap, limits)
+  claim every history: History, max_gap: Duration, limits: endurance.Table {
+    if timeline.is_in_order(history.counted)
+        and every snapshot in snapshots { snapshot.describes(history, max_gap, limits) } {
+      result.describes(history, max_gap, limits)
     }
   }
 
@@ -94,21 +95,21 @@ pub fn Report.wear_outside_stages(self) -> i128 {
 fn between(start: Snapshot, end: Snapshot) -> Figure {
   claim result.wear == end.rating.wear - start.rating.wear
   claim result.from == start.at and result.until == end.at
-  claim every entries: Entries, max_gap: Duration, limits: endurance.Table {
-    if timeline.is_in_order(entries.all)
-        and start.describes(entries.all, max_gap, limits)
-        and end.describes(entries.all, max_gap, limits) {
-      result.describes_stage(entries.all, max_gap, limits)
+  claim every history: History, max_gap: Duration, limits: endurance.Table {
+    if timeline.is_in_order(history.counted)
+        and start.describes(history, max_gap, limits)
+        and end.describes(history, max_gap, limits) {
+      result.describes_stage(history, max_gap, limits)
     }
   } by {
-    timeline.monitored_time_is_bounded(entries.all, max_gap, end.first_at else end.at)
-    prove start.rating.amount(:wear) == timeline.cost_by(entries.all, limits, :wear, start.at)
-    prove end.rating.amount(:wear) == timeline.cost_by(entries.all, limits, :wear, end.at)
+    timeline.monitored_time_is_bounded(history.counted, max_gap, end.first_at else end.at)
+    prove start.rating.amount(:wear) == timeline.cost_by(history.counted, limits, :wear, start.at)
+    prove end.rating.amount(:wear) == timeline.cost_by(history.counted, limits, :wear, end.at)
     prove start.rating.amount(:half_cycles)
-      == timeline.cost_by(entries.all, limits, :half_cycles, start.at)
+      == timeline.cost_by(history.counted, limits, :half_cycles, start.at)
     prove end.rating.amount(:half_cycles)
-      == timeline.cost_by(entries.all, limits, :half_cycles, end.at)
-    prove end.rating.amount(:beyond) == timeline.cost_by(entries.all, limits, :beyond, end.at)
+      == timeline.cost_by(history.counted, limits, :half_cycles, end.at)
+    prove end.rating.amount(:beyond) == timeline.cost_by(history.counted, limits, :beyond, end.at)
   }
 
   unmonitored = (end.at - start.at) - (end.monitored - start.monitored)
@@ -118,21 +119,22 @@ fn between(start: Snapshot, end: Snapshot) -> Figure {
     wear: end.rating.wear - start.rating.wear,
     half_cycles: end.rating.half_cycles() - start.rating.half_cycles(),
     unmonitored,
+    excluded: end.excluded - start.excluded,
     doubts: doubts(unmonitored, end),
   }
 }
 
-// The total begins with the work or with the readings, whichever came first.
+// The total begins with the work or with the counted readings, whichever came first.
 fn total(work_began: Moment, end: Snapshot) -> Figure {
   claim result.from == min(work_began, end.first_at else work_began) and result.until == end.at
-  claim every entries: Entries, max_gap: Duration, limits: endurance.Table {
-    if timeline.is_in_order(entries.all)
+  claim every history: History, max_gap: Duration, limits: endurance.Table {
+    if timeline.is_in_order(history.counted)
         and work_began <= end.at
-        and end.describes(entries.all, max_gap, limits) {
-      result.describes_total(entries.all, max_gap, limits)
+        and end.describes(history, max_gap, limits) {
+      result.describes_total(history, max_gap, limits)
     }
   } by {
-    timeline.monitored_time_is_bounded(entries.all, max_gap, result.from)
+    timeline.monitored_time_is_bounded(history.counted, max_gap, result.from)
   }
 
   from = min(work_began, end.first_at else work_began)
@@ -143,6 +145,7 @@ fn total(work_began: Moment, end: Snapshot) -> Figure {
     wear: end.rating.wear,
     half_cycles: end.rating.half_cycles(),
     unmonitored,
+    excluded: end.excluded,
     doubts: doubts(unmonitored, end),
   }
 }

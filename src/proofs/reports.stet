@@ -28,6 +28,7 @@ spec fn FigureReply.shows(self, figure: Figure) -> Bool {
     and identical(@cycles, cycles(figure.half_cycles))
     and @from == figure.from
     and @until == figure.until
+    and @excluded_readings == figure.excluded
     and identical(@unmonitored_seconds, figure.unmonitored.float_seconds())
 }
 

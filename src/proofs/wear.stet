@@ -27,55 +27,59 @@ pub spec fn Report.has_periods(self, schedule: Schedule, until: Moment) -> Bool 
 // Whether all its figures are what these readings come to.
 pub spec fn Report.describes(
   self,
-  entries: [Entry],
+  history: History,
   max_gap: Duration,
   limits: endurance.Table,
 ) -> Bool {
-  @latest.describes(entries, max_gap, limits)
-    and @total.describes_total(entries, max_gap, limits)
-    and every stage in @stages { stage.figure.describes_stage(entries, max_gap, limits) }
+  @latest.describes(history, max_gap, limits)
+    and @total.describes_total(history, max_gap, limits)
+    and every stage in @stages { stage.figure.describes_stage(history, max_gap, limits) }
 }
 
 pub spec fn Figure.describes_total(
   self,
-  entries: [Entry],
+  history: History,
   max_gap: Duration,
   limits: endurance.Table,
 ) -> Bool {
-  @wear == timeline.cost_by(entries, limits, :wear, @until)
-    and @half_cycles == timeline.cost_by(entries, limits, :half_cycles, @until)
-    and @has_its_doubts(entries, max_gap, limits)
+  @wear == timeline.cost_by(history.counted, limits, :wear, @until)
+    and @half_cycles == timeline.cost_by(history.counted, limits, :half_cycles, @until)
+    and @excluded == timeline.up_to(history.excluded, @until).size
+    and @has_its_doubts(history, max_gap, limits)
 }
 
 pub spec fn Figure.describes_stage(
   self,
-  entries: [Entry],
+  history: History,
   max_gap: Duration,
   limits: endurance.Table,
 ) -> Bool {
   @wear
-      == timeline.cost_by(entries, limits, :wear, @until)
-        - timeline.cost_by(entries, limits, :wear, @from)
+      == timeline.cost_by(history.counted, limits, :wear, @until)
+        - timeline.cost_by(history.counted, limits, :wear, @from)
     and @half_cycles
-      == timeline.cost_by(entries, limits, :half_cycles, @until)
-        - timeline.cost_by(entries, limits, :half_cycles, @from)
-    and @has_its_doubts(entries, max_gap, limits)
+      == timeline.cost_by(history.counted, limits, :half_cycles, @until)
+        - timeline.cost_by(history.counted, limits, :half_cycles, @from)
+    and @excluded
+      == timeline.up_to(history.excluded, @until).size
+        - timeline.up_to(history.excluded, @from).size
+    and @has_its_doubts(history, max_gap, limits)
 }
 
 pub spec fn Figure.has_its_doubts(
   self,
-  entries: [Entry],
+  history: History,
   max_gap: Duration,
   limits: endurance.Table,
 ) -> Bool {
-  is_unbroken = entries.first() is some(first)
+  is_unbroken = history.counted.first() is some(first)
     and first.at <= @until
-    and timeline.unmonitored_micros(entries, max_gap, first.at, @until) <= 0
-  @unmonitored.micros() == timeline.unmonitored_micros(entries, max_gap, @from, @until)
+    and timeline.unmonitored_micros(history.counted, max_gap, first.at, @until) <= 0
+  @unmonitored.micros() == timeline.unmonitored_micros(history.counted, max_gap, @from, @until)
     and @doubts.has(:unmonitored_time) == (@unmonitored > 0s or not is_unbroken)
-    and @doubts.has(:missing_batch) == not timeline.holes_by(entries, @until).is_empty()
+    and @doubts.has(:missing_batch) == not timeline.holes_by(history.saved, @until).is_empty()
     and @doubts.has(:cycles_beyond_table)
-      == (timeline.cost_by(entries, limits, :beyond, @until) != 0)
+      == (timeline.cost_by(history.counted, limits, :beyond, @until) != 0)
 }
 
 // Whether two readings vouch for each moment that a figure covers.
@@ -92,44 +96,48 @@ pub spec fn was_monitored(
 
 pub proof fn complete_means_monitored(
   figure: Figure,
-  entries: [Entry],
+  history: History,
   max_gap: Duration,
   limits: endurance.Table,
 ) {
-  require timeline.is_in_order(entries), figure.has_its_doubts(entries, max_gap, limits)
-  claim if figure.doubts.is_empty() { was_monitored(entries, max_gap, figure.from, figure.until) }
+  require timeline.is_in_order(history.counted), figure.has_its_doubts(history, max_gap, limits)
+  claim if figure.doubts.is_empty() {
+    was_monitored(history.counted, max_gap, figure.from, figure.until)
+  }
 
   prove every time: Moment {
-    if figure.from < time <= figure.until and not timeline.is_monitored_at(entries, max_gap, time) {
+    if figure.from < time <= figure.until
+        and not timeline.is_monitored_at(history.counted, max_gap, time) {
       figure.unmonitored > 0s
     }
   } by {
-    timeline.no_lapse_is_hidden(entries, max_gap, figure.from, time, figure.until)
+    timeline.no_lapse_is_hidden(history.counted, max_gap, figure.from, time, figure.until)
   }
 }
 
 // Stages that are in order have no more wear between them than the cable had at the last one's end.
 pub proof fn stages_share_the_wear(
   stages: [StageWear],
-  entries: [Entry],
+  history: History,
   max_gap: Duration,
   limits: endurance.Table,
   until: Moment,
 ) {
-  require timeline.is_in_order(entries)
+  require timeline.is_in_order(history.counted)
   require every stage in stages {
-    stage.figure.describes_stage(entries, max_gap, limits)
+    stage.figure.describes_stage(history, max_gap, limits)
       and stage.figure.from <= stage.figure.until
   }
 
   require every at in 1..stages.size { stages[at - 1].figure.until <= stages[at].figure.from }
   require if stages.last() is some(last) { last.figure.until <= until }
   claim every stage in stages { stage.figure.wear >= 0 }
-  claim stages.sum(stage => stage.figure.wear) <= timeline.cost_by(entries, limits, :wear, until)
+  claim stages.sum(stage => stage.figure.wear)
+    <= timeline.cost_by(history.counted, limits, :wear, until)
 
-  timeline.cost_never_falls(entries, limits, :wear, until, until)
+  timeline.cost_never_falls(history.counted, limits, :wear, until, until)
   last = stages.last() else return
-  stages_share_the_wear(stages[..stages.size - 1], entries, max_gap, limits, last.figure.from)
-  timeline.cost_never_falls(entries, limits, :wear, last.figure.from, last.figure.until)
-  timeline.cost_never_falls(entries, limits, :wear, last.figure.until, until)
+  stages_share_the_wear(stages[..stages.size - 1], history, max_gap, limits, last.figure.from)
+  timeline.cost_never_falls(history.counted, limits, :wear, last.figure.from, last.figure.until)
+  timeline.cost_never_falls(history.counted, limits, :wear, last.figure.until, until)
 }
