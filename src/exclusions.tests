@@ -1,4 +1,5 @@
-import server/scenarios { Reply }
+import tasks
+import server/scenarios { kill, Reply, start }
 import ./scenes { exclusion_json, Gauge, june, log_in, new_site, second, Site, with_server }
 
 fn Site.records(self, gauge: Gauge) -> Reply { @contractor.get("{gauge.cable}/exclusions") }
@@ -241,5 +242,88 @@ test "an exclusion neither hides a missing batch nor lets a cycle span it" with 
   with_server(() => {
     site = new_site("ann")
     _ = (site.new_n12(), site.exclude_beside_hole())
+  })
+}
+
+test "an exclusion changes no answer to a batch or a withdrawal" with scenarios {
+  with_server(() => {
+    site = new_site("ann")
+    gauge = site.new_n12()
+    _ = (gauge.send(9, june + 7, [0]), site.exclude(gauge, june + 4, june + 9))
+    expect_conflict(gauge.send(3, june + 5, [3000]), "out_of_order")
+    expect_conflict(gauge.send(3, june + 8, [3000]), "out_of_order")
+    path = "{gauge.cable}/withdrawals"
+    expect_conflict(site.engineer.post(path, `{"batch":2,"reason":"glitch"}`), "not_stray")
+
+    expect site.owner.get("{gauge.cable}/wear").int_at("excluded_readings") == 4
+    expect site.engineer.post(path, `{"batch":9,"reason":"glitch"}`).status() == 201
+    expect site.owner.get("{gauge.cable}/wear").int_at("excluded_readings") == 3
+  })
+}
+
+test "whatever fails or races, a reading is left out just when one record says so" with scenarios {
+  set_time_limit(5m)
+  with_server(() => {
+    site = new_site("ann")
+    gauge = site.new_steel_cable("N13")
+    _ = (gauge.send(1, june, [3000, 3040]), gauge.send(3, june + 3, [3000, 3100, 3000, 3040]))
+    admin = Site { ..site, engineer: log_in("root") }
+
+    // Two engineers exclude the same moment, while its reading arrives and one of them lifts it.
+    replies = simulate(() => tasks.map_index(4, i => match i {
+      0 => site.exclude(gauge, june + 2, june + 2)
+      1 => admin.exclude(gauge, june + 2, june + 2)
+      2 => site.lift(gauge, 1)
+      else => gauge.send(2, june + 2, [0])
+    }))
+
+    _ = gauge.send(2, june + 2, [0])
+    records = site.records(gauge)
+    count = records.int_at("exclusions.size")
+    for i, name in ["ann", "root"] {
+      if replies[i].end is :status(201) {
+        expect records.text_at("exclusions.{replies[i].int_at("id") - 1}.by") == name
+      }
+    }
+
+    if replies[2].end is :status(200) { expect records.json_at("exclusions.0") == replies[2].body }
+    in_force = List
+      .filled_by(count, at => records.json_at("exclusions.{at}.lifted"))
+      .count(it => it == "null")
+    expect in_force <= 1
+
+    seen = site.report(gauge)
+    expect seen.int_at("excluded_readings") == in_force
+    expect seen.json_at("wear").to_float() == if in_force == 1 { 0.0001015 } else { 0.000151 }
+    expect site.report(gauge, "&as_received=true").json_at("wear").to_float() == 0.000151
+    listed = site.owner.get("{gauge.cable}/readings")
+    expect listed.json_at("readings.2.excluded") == "{in_force == 1}"
+  })
+}
+
+test "records, readings and both kinds of report outlast a kill" with scenarios {
+  with_server(() => {
+    site = new_site("ann")
+    n12 = site.new_n12()
+    _ = site.exclude(n12, june + 2, june + 2)
+    for id in [2, 3] {
+      _ = (site.exclude(n12, june + 3, june + 3), site.lift(n12, id))
+    }
+
+    report = "wear?until={second(june + 6)}"
+    var paths = List<Text>()
+    for gauge in [n12, site.exclude_before_arrival(), site.exclude_beside_hole()] {
+      for path in ["exclusions", "readings", report, "{report}&as_received=true"] {
+        paths.push("{gauge.cable}/{path}")
+      }
+    }
+
+    earlier = paths.map(path => site.owner.get(path))
+    expect earlier.all(reply => reply.status() == 200)
+    kill()
+    start([])
+    for at, path in paths { expect site.owner.get(path).body == earlier[at].body }
+    expect_corrected(site.report(n12))
+    expect site.exclude(n12, june + 3, june + 3).int_at("id") == 4
   })
 }

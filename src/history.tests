@@ -25,13 +25,24 @@ fn new_cable() -> (State, OpenCable) {
 
 // A plain model of README.md's rules, which starts afresh for each question.
 data Arrived { batch: Int, at: Moment, load: Int }
-data Model { readings: List<Arrived> }
+data Model { readings: List<Arrived>, spans: List<Span> = [] }
+
+fn Model.is_excluded(self, reading: Arrived) -> Bool {
+  @spans.any(span => span.from <= reading.at and reading.at <= span.until)
+}
+
+fn Model.counted(self) -> List<Arrived> { @readings.filter(reading => not @is_excluded(reading)) }
+
+fn Model.has_hole_between(self, earlier: Arrived, later: Arrived) -> Bool {
+  any number in earlier.batch + 1..later.batch { not @readings.any(it => it.batch == number) }
+}
 
 fn Model.half_cycles(self, until: Moment) -> List<Int> {
+  counted = @counted()
   var runs = List<List<Int>>()
-  for place, reading in @readings {
+  for place, reading in counted {
     if reading.at > until { break }
-    if place == 0 or reading.batch > @readings[place - 1].batch + 1 { runs.push([]) }
+    if place == 0 or @has_hole_between(counted[place - 1], reading) { runs.push([]) }
     runs[runs.size - 1].push(reading.load)
   }
 
@@ -57,23 +68,24 @@ fn Model.rating(self, until: Moment) -> Rating {
 // The readings are in order, and a sort keeps the earliest of a tie first.
 fn Model.outline(self, until: Moment) -> Outline? {
   seen =
-    @readings.filter(it => it.at <= until).map(it => Reading { at: it.at, load: Load(it.load) })
+    @counted().filter(it => it.at <= until).map(it => Reading { at: it.at, load: Load(it.load) })
   lowest = try seen.sorted_by(reading => reading.load).first()
   Outline { count: seen.size, lowest, highest: seen.sorted_by(reading => -reading.load)[0] }
 }
 
 // Cuts the time at each reading, and asks of each part whether two readings vouch for it.
 fn Model.unmonitored(self, from: Moment, until: Moment) -> Duration {
-  var cuts = @readings.map(reading => reading.at).filter(at => from < at < until)
+  counted = @counted()
+  var cuts = counted.map(reading => reading.at).filter(at => from < at < until)
   cuts.push(until)
 
   var start = from, total = 0s
   for end in cuts {
-    is_monitored = any next in 1..@readings.size {
-      @readings[next - 1].at <= start
-        and end <= @readings[next].at
-        and @readings[next].at - @readings[next - 1].at <= 2s
-        and @readings[next].batch - @readings[next - 1].batch <= 1
+    is_monitored = any next in 1..counted.size {
+      counted[next - 1].at <= start
+        and end <= counted[next].at
+        and counted[next].at - counted[next - 1].at <= 2s
+        and not @has_hole_between(counted[next - 1], counted[next])
     }
 
     if not is_monitored { total += end - start }
@@ -103,8 +115,9 @@ fn Model.missing(self, until: Moment) -> List<Numbers> {
 
 fn Model.doubts(self, from: Moment, until: Moment) -> List<wear.Doubt> {
   var doubts = List<wear.Doubt>()
-  first = @readings[0].at
-  if first > from or @unmonitored(first, until) > 0s { doubts.push(:unmonitored_time) }
+  is_unbroken =
+    @counted().first() is some(first) and first.at <= from and @unmonitored(first.at, until) == 0s
+  if not is_unbroken { doubts.push(:unmonitored_time) }
   if not @missing(until).is_empty() { doubts.push(:missing_batch) }
   if @half_cycles(until).any(size => size > 5) { doubts.push(:cycles_beyond_table) }
   doubts
@@ -122,6 +135,8 @@ fn Model.expect_figure(
   expect figure.wear == @rating(until).wear - @rating(counted_after).wear
   expect figure.half_cycles == @half_cycles(until).size - @half_cycles(counted_after).size
   expect figure.unmonitored == @unmonitored(from, until)
+  expect figure.excluded
+    == @readings.count(it => counted_after < it.at <= until and @is_excluded(it))
   expect figure.doubts == @doubts(from, until)
 }
 
@@ -133,12 +148,12 @@ fn Model.expect_report(self, seen: wear.Report, stages: [Stage], until: Moment) 
     @expect_figure(seen.stages[place].figure, stage.starts_at, stage.starts_at, end)
   }
 
-  began = min(min(@readings[0].at, begun.first()?.starts_at else until), until)
+  began = min(min(@counted().first()?.at else until, begun.first()?.starts_at else until), until)
   @expect_figure(seen.total, @readings[0].at - 1s, began, until)
   expect seen.wear_outside_stages() >= 0
   expect seen.latest.rating == @rating(until)
   expect seen.latest.missing == @missing(until)
-  expect seen.latest.last_at == @readings.last_where(reading => reading.at <= until)?.at
+  expect seen.latest.last_at == @counted().last_where(reading => reading.at <= until)?.at
   expect seen.latest.outline == @outline(until)
 }
 
@@ -157,7 +172,7 @@ fn Model.expect_withdrawal(edit self, edit state: State, cable: OpenCable, numbe
 }
 
 // Sends up to 40 batches in a random order, with holes, silences, repeats and withdrawals, and
-// compares a report with the model's after each few.
+// compares reports with the model's after each few, as received and with exclusions.
 test "reports agree with a plain model as batches arrive" (seed: u32) {
   var rng = random.new(seed)
   batches = random_batches(edit rng)
@@ -185,15 +200,25 @@ test "reports agree with a plain model as batches arrive" (seed: u32) {
 
     if step < order.size - 2 and rng.below(8) > 0 { continue }
     until = random_time(edit rng, batches)
-    model.expect_report(report(state, cable, [], schedule, until), schedule.stages, until)
+    received = report(state, cable, [], schedule, until)
+    model.expect_report(received, schedule.stages, until)
+
+    spans = random_spans(edit rng, batches)
+    seen = report(state, cable, spans, schedule, until)
+    Model { ..model, spans }.expect_report(seen, schedule.stages, until)
+    expect seen.latest.missing == received.latest.missing
+    for place, stage in seen.stages {
+      expect stage.figure.unmonitored >= received.stages[place].figure.unmonitored
+    }
+
     expect last_number(state, cable) == model.readings.last()?.batch
   }
 }
 
-fn expect_same_without_summaries(state: State, cable: OpenCable, times: [Moment]) {
+fn expect_same_without_summaries(state: State, cable: OpenCable, spans: [Span], times: [Moment]) {
   var plain = copy state
   plain.summaries.clear()
-  expect snapshots(state, cable, [], times) == snapshots(plain, cable, [], times)
+  expect snapshots(state, cable, spans, times) == snapshots(plain, cable, spans, times)
 }
 
 test "summaries of every level leave a report as it was" {
@@ -213,8 +238,11 @@ test "summaries of every level leave a report as it was" {
     _ = add(edit state, cable, BatchNumber(number), Batch { readings })
     if step != count - 20 and step != count - 1 { continue }
     times = List.filled_by(30, _ => second(rng.below(4 * count))).sorted()
-    expect_same_without_summaries(state, cable, times)
-    expect_same_without_summaries(state, cable, [second(5 * count)])
+    ends = List.filled_by(10, _ => second(rng.below(4 * count))).sorted()
+    spans = List.filled_by(5, at => Span { from: ends[2 * at], until: ends[2 * at + 1] })
+    expect_same_without_summaries(state, cable, [], times)
+    expect_same_without_summaries(state, cable, [], [second(5 * count)])
+    expect_same_without_summaries(state, cable, spans, times)
   }
 
   expect state.summaries.has(cable.summary_key(32_768, 1))
@@ -279,6 +307,25 @@ test "a faulty gauge doesn't hold up a report of the most stages" {
   expect seen.stages.size == max_stages and seen.wear_outside_stages() == seen.total.wear
 }
 
+test "an exclusion of nearly all of a history reads only the batches near its ends" {
+  (empty, cable) = new_cable()
+  var state = empty
+  for number in 1..=1024 {
+    readings = List.filled_by(3, at => Reading { at: second(3 * number + at), load: at })
+    _ = add(edit state, cable, BatchNumber(number), Batch { readings })
+  }
+
+  // Reading one of these would panic.
+  for number in 10..=1016 {
+    stored = state.batches.get(cable.batch_key(number)) else panic("it was just added")
+    state.batches.put(cable.batch_key(number), Private("another bridge", cable.open(stored)))
+  }
+
+  spans = [Span { from: second(4), until: second(3073) }]
+  seen = report(state, cable, spans, Schedule(), second(9999))
+  expect seen.total.excluded == 3070 and seen.total.half_cycles == 1
+}
+
 // The last two of these are silences.
 const steps = [1us, 999us, 1500ms, 2s, 2_000_001us, 3s]
 
@@ -318,4 +365,22 @@ fn random_schedule(edit rng: random.Rng, batches: [Batch]) -> Schedule {
   }
 
   schedule
+}
+
+// Spans may be one moment long, touch each other or cover whole blocks, and are in no order.
+fn random_spans(edit rng: random.Rng, batches: [Batch]) -> List<Span> {
+  var spans = List<Span>()
+  for _ in 0..=rng.below(8) {
+    from = if rng.below(4) == 0 and spans.last() is some(last) {
+      last.until + 1us
+    } else {
+      random_time(edit rng, batches)
+    }
+
+    lengths = [0s, 0s, 0s, 1us, 1s, 2s, 5s, 40s]
+    new = Span { from, until: from + lengths[rng.below(lengths.size)] }
+    if not spans.any(other => other.overlaps(new)) { spans.push(new) }
+  }
+
+  spans
 }

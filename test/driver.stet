@@ -95,8 +95,19 @@ pub fn Gauge.send(self, number: Int, body: Str) {
   _ = @client.request("{@cable}/batches/{number}", web.Request { method: "PUT", body: :json(body) })
 }
 
-// Gives the longest reason that's allowed.
+const longest_reason: Text = "𝄞".repeat(500)
+
 pub fn withdraw(api: web.Client, cable: Url, number: Int) {
-  body = json.object().put("batch", number).put("reason", "𝄞".repeat(500)).finish()
+  body = json.object().put("batch", number).put("reason", longest_reason).finish()
   _ = api.post("{cable}/withdrawals", :json(body))
+}
+
+pub fn exclude(api: web.Client, cable: Url, from: Moment, until: Moment) {
+  body = json.object().put("from", from).put("until", until).put("reason", longest_reason).finish()
+  _ = api.post("{cable}/exclusions", :json(body))
+}
+
+pub fn lift(api: web.Client, cable: Url, id: Int) {
+  body = json.object().put("reason", longest_reason).finish()
+  _ = api.post("{cable}/exclusions/{id}/lift", :json(body))
 }

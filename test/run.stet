@@ -1,5 +1,5 @@
 // Sends the built server its largest table and largest batches, one of them late and one a stray
-// that's withdrawn, and checks the wear before and after a kill.
+// that's withdrawn, and checks the wear before and after a kill. Then it makes the most exclusions.
 import exec
 import json { Json }
 import web
@@ -18,6 +18,32 @@ fn expect_wear(api: web.Client, cable: Url, expected: Wear) {
   until: Text = "{time_of(batch_count * batch_size - 1)}"
   seen = api.get_json<Wear>("{cable}/wear?until={until}")
   if seen != expected { panic("the report is {seen}, and not {expected}") }
+}
+
+data Excluded is Json { cycles: F64, excluded_readings: Int }
+data Listed is Json { excluded: Bool }
+data Page is Json { readings: List<Listed> }
+
+// Each one takes out 50 cycles.
+fn expect_most_exclusions(api: web.Client, cable: Url) {
+  for at in 0..500 {
+    driver.exclude(api, cable, time_of(170 * at + 1), time_of(170 * at + 100))
+  }
+
+  seen = api.get_json<Excluded>("{cable}/wear")
+  if seen != Excluded { cycles: 19_999.5, excluded_readings: 50_000 } {
+    panic("the report is {seen}")
+  }
+
+  from: Text = "{time_of(170 * 58)}"
+  page = api.get_json<Page>("{cable}/readings?from={from}&limit=1000").readings
+  if page != List.filled_by(1000, at => Listed { excluded: 1 <= at % 170 <= 100 }) {
+    panic("the page has the wrong readings")
+  }
+
+  for id in 1..=500 { driver.lift(api, cable, id) }
+  records = api.get_json<json.Tree>("{cable}/exclusions")
+  if records.at("exclusions").item(499).at("id").int() != 500 { panic("a record is missing") }
 }
 
 fn main() {
@@ -42,5 +68,8 @@ fn main() {
   expect_wear(api, gauge.cable, Wear { wear: 0.089999, cycles: 44_999.5, status: "complete" })
   kept = api.get_json<Batch>("{gauge.cable}/withdrawals/1")
   if kept != json.decode<Batch>(stray) { panic("the record doesn't have the stray's readings") }
+
+  expect_most_exclusions(api, gauge.cable)
+  expect_wear(api, gauge.cable, Wear { wear: 0.089999, cycles: 44_999.5, status: "complete" })
   if exec.stop(server, :term, 10s) is not :exited(0) { panic("the server didn't stop cleanly") }
 }

@@ -42,8 +42,19 @@ fn main() {
   }
 
   expect_wear(api, cable, received)
+  driver.exclude(api, cable, second(29), second(29))
+  corrected = Wear {
+    ..received,
+    wear: 0.0000485,
+    status: "complete",
+    lowest_reading: Extreme { at: second(0), kn: 3000.0 },
+  }
+
+  expect_wear(api, cable, corrected)
   _ = exec.stop(server, :kill, 0s)
   server = driver.start()
+  expect_wear(api, cable, corrected)
+  driver.lift(api, cable, 1)
   expect_wear(api, cable, received)
   if exec.stop(server, :term, 10s) is not :exited(0) { panic("the server didn't stop cleanly") }
 }
