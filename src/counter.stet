@@ -29,12 +29,12 @@ pub data Snapshot {
 }
 
 pub type Counter {
-  max_gap: Duration,
+  pub readonly max_gap: Duration,
   first_at: Moment? = none,
-  pub readonly last_at: Moment? = none,
+  last_at: Moment? = none,
   run: Int = 0,
   monitored: Duration = 0s,
-  meter: Meter,
+  pub readonly meter: Meter,
   outline: Outline? = none,
 }
   claim match (@first_at, @last_at) {

@@ -171,7 +171,11 @@ pub fn report(
     wear.stages_share_the_wear(result.stages, history, max_gap, limits, until)
   }
 
-  proof if can_trust(state, cable) { archive.timeline_is_in_order(cable.archive(state)) }
+  proof if can_trust(state, cable) {
+    archive.timeline_is_in_order(cable.archive(state))
+    timeline.counted_is_in_order(history.saved, spans)
+  }
+
   wear.report(schedule, until, snapshots(state, cable, spans, wear.boundaries(schedule, until)))
 }
 
@@ -186,23 +190,64 @@ fn snapshots(state: State, cable: OpenCable, spans: [Span], times: [Moment]) -> 
     every snapshot in result { snapshot.describes(history, max_gap, limits) }
   }
 
-  var tracker = Tracker(cable.settings.max_gap(), cable.settings.endurance)
+  var tracker = Tracker(cable.settings.max_gap(), cable.settings.endurance, spans)
   var cursor = Cursor {}, upcoming = first_reading(state, cable)
   var intakes = List<Intake>(), taken = List<Snapshot>()
+  spec saved = cable.archive(state)
+  proof if can_trust(state, cable) { archive.timeline_is_in_order(saved) }
   while taken.size < times.size {
+    invariant tracker.has_settings(max_gap, limits) and tracker.spans == spans
+    invariant taken.size <= intakes.size <= times.size
+    invariant every at in 0..intakes.size { intakes[at].at == times[at] }
+    invariant every at in 0..taken.size { taken[at].at == times[at] }
+    invariant if can_trust(state, cable) {
+      cursor.agrees_with(tracker, saved)
+        and is_next(saved.timeline(), cursor.passed(saved), upcoming)
+    }
+
+    invariant if can_trust(state, cable) {
+      every intake in intakes { intake.describes(history) }
+    }
+
+    invariant if can_trust(state, cable) {
+      every snapshot in taken { snapshot.describes(history, max_gap, limits) }
+    }
+
     time = times.get(intakes.size)
     excluding = if upcoming is some(next) { span.containing(spans, next.at) } else { none }
     if time is some(due) and (upcoming is none or (upcoming is some(next) and due < next.at)) {
-      intakes.push(tracker.arrivals.intake(due, upcoming))
+      intakes.push(tracker.intake(due, upcoming))
     } else if excluding is some(gap) {
       // A snapshot waits for the next counted reading, which says whether its time was monitored.
       end = min(time else gap.until, gap.until)
+      proof if can_trust(state, cable) {
+        timeline.alike_times_have_alike_entries(
+          saved.timeline(),
+          cursor.passed(saved).size,
+          end,
+          spans,
+          true,
+        )
+        prove cursor.is_by(end, saved)
+      }
+
       upcoming = cursor.pass_until(end, is_excluded: true, state, cable, edit tracker)
     } else if taken.size < intakes.size {
       taken.push(tracker.snapshot(intakes[taken.size], upcoming))
     } else {
       next = upcoming else panic("with no more readings, every time has its intake")
       end = span.before_next(spans, next.at, times[intakes.size])
+      proof if can_trust(state, cable) {
+        timeline.alike_times_have_alike_entries(
+          saved.timeline(),
+          cursor.passed(saved).size,
+          end,
+          spans,
+          false,
+        )
+        prove cursor.is_by(end, saved)
+      }
+
       upcoming = cursor.pass_until(end, is_excluded: false, state, cable, edit tracker)
     }
   }
@@ -211,7 +256,16 @@ fn snapshots(state: State, cable: OpenCable, spans: [Span], times: [Moment]) -> 
 }
 
 fn first_reading(state: State, cable: OpenCable) -> Upcoming? {
-  (number, stored) = try archive.first_from(state.batches, cable.bridge(), cable.name, 1)
+  spec saved = cable.archive(state)
+  claim is_next(saved.timeline(), [], result)
+
+  (number, stored) = archive.first_from(state.batches, cable.bridge(), cable.name, 1) else {
+    proof archive.timeline_ends(saved, 1)
+    return none
+  }
+
+  proof archive.hole_has_no_entries(saved, 1, number)
+  proof archive.timeline_goes_through(saved, number)
   Upcoming { batch: number, at: cable.open(stored).first_at() }
 }
 
@@ -232,10 +286,12 @@ fn Cursor.pass_until(
   spec starts_right = can_trust(state, cable)
     and (old self).agrees_with(old tracker, saved)
     and (old self).is_by(time, saved)
-  proved require tracker.counter.has_settings(cable.settings.max_gap(), cable.settings.endurance)
-  claim tracker.counter.has_settings(cable.settings.max_gap(), cable.settings.endurance)
+    and (old self).is_alike_until(time, is_excluded, saved, old tracker.spans)
+  proved require tracker.has_settings(cable.settings.max_gap(), cable.settings.endurance)
+  claim tracker.has_settings(cable.settings.max_gap(), cable.settings.endurance)
+  claim tracker.spans == old tracker.spans
 
-  // It counts each reading up to `time` once and in order, and stops there.
+  // It adds each reading up to `time` once and in order, and stops there.
   claim if starts_right {
     @agrees_with(tracker, saved)
       and @is_by(time, saved)
@@ -243,8 +299,11 @@ fn Cursor.pass_until(
       and (result is none or (result is some(next) and next.at > time))
   }
 
+  proof if starts_right { archive.timeline_is_in_order(saved) }
   loop {
+    invariant tracker.spans == old tracker.spans
     invariant if starts_right { @agrees_with(tracker, saved) and @is_by(time, saved) }
+    invariant if starts_right { @is_alike_until(time, is_excluded, saved, tracker.spans) }
 
     if @done == 0 and summaries.largest_from(state, cable, @number, time) is some(piece) {
       spec end = piece.batches.last + 1
@@ -252,6 +311,16 @@ fn Cursor.pass_until(
         archive.block_has_its_numbers(saved, @number, end, piece.stretch, cable.settings.max_gap())
         archive.entries_join(saved, 1, @number, end)
         prove piece.covers(saved.entries(@number, end), cable.settings.max_gap())
+        archive.timeline_goes_through(saved, end - 1)
+        prove @passed(saved) + saved.entries(@number, end) == saved.entries(1, end)
+        timeline.next_run_is_alike(
+          saved.timeline(),
+          @passed(saved),
+          saved.entries(@number, end),
+          time,
+          tracker.spans,
+          is_excluded,
+        )
       }
 
       tracker.add(piece, is_excluded)
@@ -273,6 +342,15 @@ fn Cursor.pass_until(
       archive.timeline_goes_through(saved, number)
       prove saved.entries_of(number) == timeline.numbered(number, cable.open(stored).readings)
       prove saved.entries_before(number, @done + due) == @passed(saved) + added
+      prove (@passed(saved) + added).is_prefix_of(saved.timeline())
+      timeline.next_run_is_alike(
+        saved.timeline(),
+        @passed(saved),
+        added,
+        time,
+        tracker.spans,
+        is_excluded,
+      )
     }
 
     if due > 0 {
@@ -287,7 +365,7 @@ fn Cursor.pass_until(
       tracker.add(piece, is_excluded)
     }
 
-    prove if starts_right { tracker.follows(@passed(saved) + added, []) }
+    prove if starts_right { tracker.follows(@passed(saved) + added) }
     if due < rest.size {
       self = Cursor { number, done: @done + due }
       return Upcoming { batch: number, at: rest[due].at }
@@ -301,7 +379,7 @@ fn Cursor.pass_until(
   }
 }
 
-// Summaries stay true through a change that leaves the batches in their blocks alone.
+// Summaries and outlines stay true through a change that leaves the batches in their blocks alone.
 proof fn summaries_stay_true(before: State, after: State) {
   require before.has_true_summaries()
   require identical(after.summaries, before.summaries), identical(after.cables, before.cables)
@@ -312,6 +390,9 @@ proof fn summaries_stay_true(before: State, after: State) {
   }
 
   claim after.has_true_summaries()
+  claim if before.has_true_outlines() and identical(after.outlines, before.outlines) {
+    after.has_true_outlines()
+  }
 
   prove every bridge: Text, name: Text, span: Int, first: Int {
     if before.summary(bridge, name, span, first) is not none {
@@ -339,11 +420,21 @@ spec fn Cursor.passed(self, saved: Archive) -> [Entry] { saved.entries_before(@n
 spec fn Cursor.agrees_with(self, tracker: Tracker, saved: Archive) -> Bool {
   @number >= 1
     and (@done == 0 or @done < saved.entries_of(@number).size)
-    and tracker.follows(@passed(saved), [])
+    and tracker.follows(@passed(saved))
 }
 
 // Whether it has passed no reading that's later than `time`.
 spec fn Cursor.is_by(self, time: Moment, saved: Archive) -> Bool {
   last = @passed(saved).last() else return true
   last.at <= time
+}
+
+spec fn Cursor.is_alike_until(
+  self,
+  time: Moment,
+  is_excluded: Bool,
+  saved: Archive,
+  spans: [Span],
+) -> Bool {
+  timeline.are_alike(saved.timeline(), @passed(saved).size, time, spans, is_excluded)
 }

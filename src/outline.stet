@@ -43,6 +43,7 @@ fn is_higher(one: Reading, other: Reading) -> Bool {
 }
 
 pub spec fn Outline.describes(self, entries: [Entry]) -> Bool {
+  opaque
   @count == entries.size
     and entries.any(entry => entry.at == @lowest.at and entry.load == @lowest.load)
     and entries.any(entry => entry.at == @highest.at and entry.load == @highest.load)

@@ -38,6 +38,8 @@ pub fn add_around(edit state: State, cable: OpenCable, number: Int) {
     first = number - (number - 1) % span
     summary = join_parts(state, cable, span / parts_per_block, first) else return
     state.summaries.insert(cable.summary_key(span, first), Private(cable.bridge(), summary))
+    prove if can_trust(old state, cable) { state.has_true_summaries() }
+    prove if can_trust(old state, cable) { state.has_true_outlines() }
     add_outline(edit state, cable, span, first)
   }
 }
@@ -47,14 +49,15 @@ pub fn add_outline(edit state: State, cable: OpenCable, span: Int, first: Int) {
   claim identical(state, State { ..old state, outlines: state.outlines })
   claim if can_trust(old state, cable) { can_trust(state, cable) }
 
-  key = cable.summary_key(span, first)
-  if not state.summaries.has(key) { return }
+  if read_part(state, cable, span, first) is none { return }
   joined = join_outlines(state, cable, span, first) else return
-  state.outlines.insert(key, Private(cable.bridge(), joined))
+  state.outlines.insert(cable.summary_key(span, first), Private(cable.bridge(), joined))
+  prove state.outline(cable.bridge(), cable.name, span, first) == joined
+  prove state.summary(cable.bridge(), cable.name, span, first) is not none
 }
 
 fn join_outlines(state: State, cable: OpenCable, span: Int, first: Int) -> Outline? {
-  require span % parts_per_block == 0
+  require span > 0, span % parts_per_block == 0
   claim if can_trust(state, cable) and result is some(joined) {
     joined.describes(cable.archive(state).entries(first, first + span))
   }
@@ -62,6 +65,12 @@ fn join_outlines(state: State, cable: OpenCable, span: Int, first: Int) -> Outli
   part_span = span / parts_per_block
   var joined: Outline? = none
   for at in 0..parts_per_block {
+    invariant if can_trust(state, cable) {
+      outline.is_outline_of(joined, cable.archive(state).entries(first, first + at * part_span))
+    }
+
+    spec start = first + at * part_span
+    proof archive.entries_join(cable.archive(state), first, start, start + part_span)
     next = try read_outline(state, cable, part_span, first + at * part_span)
     joined = outline.join(joined, next)
   }

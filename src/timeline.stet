@@ -1,6 +1,6 @@
 // What a cable's figures have to be, in terms of one plain list of all its readings. Claims compare
 // the code with this, and none of it runs.
-part proofs/timeline
+part proofs/timeline, proofs/counted
 
 import ./batch { Reading }
 import ./endurance { Measure }

@@ -6,19 +6,45 @@ import ./endurance
 import ./outline { Outline }
 import ./span { Span }
 import ./stretch { Stretch }
-import ./timeline { Entries, Entry }
+import ./timeline { Entries, Entry, is_covered, is_in_order }
 
 // Readings from batches that follow on from each other. It may begin or end partway through one.
 pub data Piece { batches: Numbers, stretch: Stretch, outline: Outline }
 
-pub type Tracker { pub readonly arrivals: Arrivals, pub readonly counter: Counter }
+pub type Tracker { pub readonly spans: List<Span>, arrivals: Arrivals, counter: Counter }
 
-pub fn Tracker.new(max_gap: Duration, limits: endurance.Table) -> Tracker {
-  Tracker { arrivals: Arrivals(), counter: Counter(max_gap, limits) }
+pub fn Tracker.new(max_gap: Duration, limits: endurance.Table, spans: [Span]) -> Tracker {
+  claim result.has_settings(max_gap, limits) and result.spans == spans and result.follows([])
+
+  Tracker { spans, arrivals: Arrivals(), counter: Counter(max_gap, limits) }
 }
 
 // Either all of a piece is excluded, or none of it is.
 pub fn Tracker.add(edit self, piece: Piece, is_excluded: Bool) {
+  spec max_gap = (old self).counter.max_gap
+  claim @spans == old @spans and @has_settings(max_gap, old @counter.meter.limits)
+  claim every earlier: Entries, added: Entries {
+    if (old self).follows(earlier.all)
+        and piece.covers(added.all, max_gap)
+        and every entry in added.all { is_covered(@spans, entry.at) == is_excluded } {
+      @follows(earlier.all + added.all)
+    }
+  } by {
+    if is_excluded {
+      timeline.excluded_run_adds_nothing(earlier.all, added.all, @spans)
+    } else {
+      batch = 2 * (old @arrivals).run_of(piece.batches.first)
+      run = timeline.as_batch(added.all, batch)
+      prove batch == 2 * timeline.holes(earlier.all + [added.all[0]]).size
+      timeline.counted_run_is_one_batch(earlier.all, added.all, @spans)
+      timeline.one_batch_is_as_monitored(added.all, batch, max_gap)
+      prove timeline.loads(run) == timeline.loads(added.all)
+      prove piece.stretch.sums_up(run, max_gap)
+      prove piece.outline.describes(run)
+      prove @counter.follows(timeline.counted(earlier.all, @spans) + run)
+    }
+  }
+
   if not is_excluded {
     @counter.add(@arrivals.run_of(piece.batches.first), piece.stretch, piece.outline)
   }
@@ -27,10 +53,58 @@ pub fn Tracker.add(edit self, piece: Piece, is_excluded: Bool) {
   @arrivals.add(piece.batches, piece.stretch.last_at, excluded)
 }
 
+// Every reading up to `at` has to have been added, and no later one.
+pub fn Tracker.intake(self, at: Moment, upcoming: Upcoming?) -> Intake {
+  claim result.at == at
+  claim every entries: Entries, seen: Entries {
+    if @follows(seen.all)
+        and is_in_order(entries.all)
+        and is_next(entries.all, seen.all, upcoming) {
+      result.describes(timeline.history(entries.all, @spans))
+    }
+  } by {
+    prove entries.all[..seen.all.size] == seen.all
+    timeline.excluded_so_far(entries.all, seen.all.size, @spans, at)
+  }
+
+  @arrivals.intake(at, upcoming)
+}
+
 // Any readings that were added after the intake have to be excluded, and `upcoming` can't be.
 pub fn Tracker.snapshot(self, intake: Intake, upcoming: Upcoming?) -> Snapshot {
+  claim result.at == intake.at
+  claim every entries: Entries, seen: Entries {
+    if @follows(seen.all)
+        and is_in_order(entries.all)
+        and is_next(entries.all, seen.all, upcoming)
+        and not (upcoming is some(reading) and is_covered(@spans, reading.at))
+        and intake.describes(timeline.history(entries.all, @spans)) {
+      result.describes(
+        timeline.history(entries.all, @spans),
+        @counter.max_gap,
+        @counter.meter.limits,
+      )
+    }
+  } by {
+    counted = timeline.counted(entries.all, @spans)
+    so_far = timeline.counted(seen.all, @spans)
+    timeline.counted_is_in_order(entries.all, @spans)
+    prove entries.all[..seen.all.size] == seen.all
+    timeline.counting_goes_on(entries.all, seen.all.size, @spans)
+    if upcoming is some(reading) {
+      prove entries.all[..seen.all.size + 1] == seen.all + [entries.all[seen.all.size]]
+      timeline.counting_goes_on(entries.all, seen.all.size + 1, @spans)
+      prove so_far.size < counted.size and counted[so_far.size].at == reading.at
+      prove counted[so_far.size].batch == 2 * @arrivals.run_of(reading.batch)
+    }
+  }
+
   next = upcoming.map(it => NextCounted { run: @arrivals.run_of(it.batch), at: it.at })
   @counter.snapshot(intake, next)
+}
+
+pub spec fn Tracker.has_settings(self, max_gap: Duration, limits: endurance.Table) -> Bool {
+  @counter.has_settings(max_gap, limits)
 }
 
 pub spec fn Piece.covers(self, entries: [Entry], max_gap: Duration) -> Bool {
@@ -39,8 +113,9 @@ pub spec fn Piece.covers(self, entries: [Entry], max_gap: Duration) -> Bool {
     and arrivals.are_numbers_of(@batches, entries)
 }
 
-// Whether it has had just these readings, and counted those that the spans don't cover.
-pub spec fn Tracker.follows(self, entries: [Entry], spans: [Span]) -> Bool {
-  @arrivals.follows(entries, timeline.excluded(entries, spans).size)
-    and @counter.follows(timeline.counted(entries, spans))
+// Whether it has had just these readings, and counted those that its spans don't cover.
+pub spec fn Tracker.follows(self, entries: [Entry]) -> Bool {
+  opaque
+  @arrivals.follows(entries, timeline.excluded(entries, @spans).size)
+    and @counter.follows(timeline.counted(entries, @spans))
 }

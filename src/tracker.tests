@@ -10,7 +10,7 @@ fn second(count: Int) -> Moment { Moment.from_seconds(count) }
 
 // Each batch is its number, and its readings as a second and a load. They may be 2 s apart.
 fn tracker_of(batches: [(Int, List<(Int, Load)>)]) -> Tracker {
-  var tracker = Tracker(2s, limits())
+  var tracker = Tracker(2s, limits(), [])
   for (number, sent) in batches {
     readings = sent.map(((at, load)) => Reading { at: second(at), load })
     piece = Piece {
@@ -26,7 +26,7 @@ fn tracker_of(batches: [(Int, List<(Int, Load)>)]) -> Tracker {
 }
 
 fn Tracker.at(self, time: Moment, upcoming: Upcoming?) -> Snapshot {
-  @snapshot(@arrivals.intake(time, upcoming), upcoming)
+  @snapshot(@intake(time, upcoming), upcoming)
 }
 
 test "a swing from one batch to the next is counted" {

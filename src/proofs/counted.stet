@@ -1,0 +1,126 @@
+// How the counted readings follow from the saved ones.
+part of timeline
+
+pub spec fn as_batch(entries: [Entry], batch: Int) -> [Entry] {
+  entries.map(entry => Entry { ..entry, batch })
+}
+
+pub proof fn one_batch_is_as_monitored(entries: [Entry], batch: Int, max_gap: Duration) {
+  require has_no_hole(entries)
+  claim monitored_micros(as_batch(entries, batch), max_gap) == monitored_micros(entries, max_gap)
+
+  if entries.size > 1 {
+    earlier = entries[..entries.size - 1]
+    one_batch_is_as_monitored(earlier, batch, max_gap)
+    prove as_batch(entries, batch)[..entries.size - 1] == as_batch(earlier, batch)
+  }
+}
+
+pub proof fn excluded_run_adds_nothing(first: [Entry], run: [Entry], spans: [Span]) {
+  require every entry in run { is_covered(spans, entry.at) }
+  claim counted(first + run, spans) == counted(first, spans)
+  claim excluded(first + run, spans).size == excluded(first, spans).size + run.size
+
+  if run.size > 0 { excluded_run_adds_nothing(first, run[..run.size - 1], spans) }
+}
+
+pub proof fn counted_run_is_one_batch(first: [Entry], run: [Entry], spans: [Span]) {
+  require run.size > 0, has_no_hole(run), every entry in run { not is_covered(spans, entry.at) }
+  claim counted(first + run, spans)
+    == counted(first, spans) + as_batch(run, 2 * holes(first + [run[0]]).size)
+  claim excluded(first + run, spans).size == excluded(first, spans).size
+
+  run_extends(first, run)
+  earlier = run[..run.size - 1]
+  prove (first + run)[..first.size + run.size - 1] == first + earlier
+  if run.size > 1 { counted_run_is_one_batch(first, earlier, spans) }
+}
+
+pub proof fn counted_is_in_order(entries: [Entry], spans: [Span]) {
+  require is_in_order(entries)
+  claim is_in_order(counted(entries, spans))
+  claim if counted(entries, spans).last() is some(last) {
+    entries.size > 0 and last.at <= entries[entries.size - 1].at
+  }
+
+  if entries.size > 0 { counted_is_in_order(entries[..entries.size - 1], spans) }
+}
+
+pub proof fn counting_goes_on(entries: [Entry], count: Int, spans: [Span]) {
+  require 0 <= count <= entries.size
+  claim counted(entries[..count], spans).is_prefix_of(counted(entries, spans))
+
+  if count < entries.size { counting_goes_on(entries[..entries.size - 1], count, spans) }
+}
+
+pub proof fn excluded_so_far(entries: [Entry], count: Int, spans: [Span], time: Moment) {
+  require is_in_order(entries), splits_at(entries, count, time)
+  claim up_to(excluded(entries, spans), time).size == excluded(entries[..count], spans).size
+
+  if entries.size > 0 {
+    earlier = entries[..entries.size - 1]
+    excluded_so_far(earlier, min(count, earlier.size), spans, time)
+    prove entries == earlier + [entries[earlier.size]]
+    if count < entries.size { times_rise(entries, count, earlier.size) }
+  }
+}
+
+pub proof fn times_rise(entries: [Entry], early: Int, late: Int) {
+  require is_in_order(entries), 0 <= early <= late < entries.size
+  claim entries[early].at <= entries[late].at
+  decreases late - early
+
+  if early < late { times_rise(entries, early, late - 1) }
+}
+
+// Whether the entries after the first `done`, up to `time`, are all excluded or else all counted.
+pub spec fn are_alike(
+  entries: [Entry],
+  done: Int,
+  time: Moment,
+  spans: [Span],
+  is_excluded: Bool,
+) -> Bool {
+  opaque
+  every at in max(done, 0)..entries.size {
+    entries[at].at > time or is_covered(spans, entries[at].at) == is_excluded
+  }
+}
+
+pub proof fn alike_times_have_alike_entries(
+  entries: [Entry],
+  done: Int,
+  until: Moment,
+  spans: [Span],
+  is_excluded: Bool,
+) {
+  require is_in_order(entries), 0 <= done < entries.size
+  require every time: Moment {
+    if entries[done].at <= time <= until { is_covered(spans, time) == is_excluded }
+  }
+
+  claim are_alike(entries, done, until, spans, is_excluded)
+
+  prove every at in done..entries.size { entries[done].at <= entries[at].at } by {
+    times_rise(entries, done, at)
+  }
+}
+
+pub proof fn next_run_is_alike(
+  entries: [Entry],
+  seen: [Entry],
+  run: [Entry],
+  time: Moment,
+  spans: [Span],
+  is_excluded: Bool,
+) {
+  require is_in_order(entries), (seen + run).is_prefix_of(entries)
+  require are_alike(entries, seen.size, time, spans, is_excluded)
+  require if run.last() is some(last) { last.at <= time }
+  claim every entry in run { is_covered(spans, entry.at) == is_excluded }
+  claim are_alike(entries, (seen + run).size, time, spans, is_excluded)
+
+  prove every at in 0..run.size { run[at] == entries[seen.size + at] and run[at].at <= time } by {
+    times_rise(entries, seen.size + at, seen.size + run.size - 1)
+  }
+}
