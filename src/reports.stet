@@ -119,18 +119,20 @@ fn wear_of(
   as_received: Bool,
 ) -> CableWear {
   // The reply shows its own cable's report, with every figure in its place.
-  claim any history.report(saved, asked, _, stages, time) returned report {
+  claim any history.report(saved, asked, spans, stages, time) returned report {
     identical(saved, state)
       and identical(asked, cable)
       and identical(stages, schedule)
       and time == until
+      and (if as_received { spans.is_empty() } else { are_in_force(spans, state, cable) })
       and result.shows(report, cable.settings.endurance)
   }
 
+  claim result.as_received == as_received
   claim result.withdrawn_batches == state.withdrawals.count_in(:under(cable.key()))
 
-  spans = if as_received { [] } else { exclusions.in_force(state, cable) }
-  report = history.report(state, cable, spans, schedule, until)
+  left_out = if as_received { [] } else { exclusions.in_force(state, cable) }
+  report = history.report(state, cable, left_out, schedule, until)
   CableWear {
     cable: cable.name,
     total: format.Flat(reply_for(report.total)),

@@ -303,6 +303,25 @@ pub spec fn State.withdrawal(self, bridge: Str, cable: Str, id: Int) -> Withdraw
   stored.read(private_rows.read_as(bridge))
 }
 
+pub spec fn State.exclusion(self, bridge: Str, cable: Str, id: Int) -> Exclusion? {
+  stored = try @exclusions.row((bridge, cable, id))
+  stored.read(private_rows.read_as(bridge))
+}
+
+pub spec fn State.lift(self, bridge: Str, cable: Str, id: Int) -> Note? {
+  stored = try @lifts.row((bridge, cable, id))
+  stored.read(private_rows.read_as(bridge))
+}
+
+// Whether one of the cable's records covers this time, and hasn't been lifted.
+pub spec fn State.excludes(self, bridge: Str, cable: Str, time: Moment) -> Bool {
+  any id: Int {
+    @exclusion(bridge, cable, id) is some(record)
+      and @lifts.row((bridge, cable, id)) is none
+      and record.span.from <= time <= record.span.until
+  }
+}
+
 // This is true of a new server, and no change makes it false. It's proved, and never runs.
 pub spec fn State.is_valid(self) -> Bool {
   (every bridge: Text, cable: Text { @archive(bridge, cable).is_in_order() })

@@ -187,3 +187,69 @@ pub proof fn no_cycle_spans_a_hole(before: [Entry], after: [Entry]) {
 
   hole_parts_the_runs(before, after)
 }
+
+// With no batch missing, the counts are those of a gauge that never took the excluded readings,
+// however either of them split its batches.
+pub proof fn excluded_readings_make_no_difference(
+  entries: [Entry],
+  spans: [Span],
+  other: [Entry],
+  time: Moment,
+) {
+  spec kept = entries.filter(entry => not is_covered(spans, entry.at))
+
+  require is_in_order(entries), has_no_hole(entries), has_no_hole(other), other.size == kept.size
+  require every at, entry in kept { entry.at == other[at].at and entry.load == other[at].load }
+
+  claim half_cycles(up_to(counted(entries, spans), time)) == half_cycles(up_to(other, time))
+
+  counted_is_in_order(entries, spans)
+  one_run_is_one_batch(entries, spans)
+  splitting_makes_no_difference(counted(entries, spans), other, time)
+}
+
+// With no exclusions, numbering the batches anew changes no figure.
+pub proof fn as_received_is_as_saved(entries: [Entry], max_gap: Duration, time: Moment) {
+  require is_in_order(entries)
+  claim half_cycles(up_to(counted(entries, []), time)) == half_cycles(up_to(entries, time))
+  claim monitored_micros_by(counted(entries, []), max_gap, time)
+    == monitored_micros_by(entries, max_gap, time)
+
+  numbering_keeps_the_runs(entries, max_gap, time)
+  last = entries.last() else return
+  if last.at > time {
+    as_received_is_as_saved(entries[..entries.size - 1], max_gap, time)
+  } else {
+    counted_is_in_order(entries, [])
+    all_are_by(entries, 0s, time)
+    all_are_by(counted(entries, []), 0s, time)
+  }
+}
+
+pub proof fn excluding_never_adds_monitored_time(
+  entries: [Entry],
+  spans: [Span],
+  max_gap: Duration,
+  time: Moment,
+) {
+  require is_in_order(entries), is_monitored_at(counted(entries, spans), max_gap, time)
+  claim is_monitored_at(entries, max_gap, time)
+
+  gaps_only_widen(entries, spans, max_gap, time)
+}
+
+// Whatever is excluded, the readings on each side of a missing batch are still counted apart.
+pub proof fn excluding_never_closes_a_hole(before: [Entry], after: [Entry], spans: [Span]) {
+  spec all = counted(before + after, spans)
+  spec earlier = counted(before, spans)
+
+  require after.size > 0, skips_batch(before, after[0])
+
+  claim earlier.is_prefix_of(all)
+    and half_cycles(all) == half_cycles(earlier) + half_cycles(all[earlier.size..])
+
+  hole_keeps_its_place(before, after, spans)
+  numbers_follow_the_holes(before, spans)
+  if all.size > earlier.size { no_cycle_spans_a_hole(earlier, all[earlier.size..]) }
+  prove all == earlier + all[earlier.size..]
+}

@@ -74,6 +74,19 @@ proof fn entries_are_in_order(archive: Archive, end: Int) {
   if end > 1 { entries_are_in_order(archive, end - 1) }
 }
 
+pub proof fn entries_end_with_batch(archive: Archive, number: Int) {
+  require archive.is_in_order(), 1 <= number <= Int.max_value()
+  claim if archive.batch(number) is some(saved) {
+    every entry in archive.entries(1, number + 1) { entry.at <= saved.last_at() }
+  }
+
+  entries = archive.entries(1, number + 1)
+  entries_are_in_order(archive, number + 1)
+  prove every at in 0..entries.size { entries[at].at <= entries[entries.size - 1].at } by {
+    timeline.times_rise(entries, at, entries.size - 1)
+  }
+}
+
 pub proof fn timeline_is_in_order(archive: Archive) {
   require archive.is_in_order()
   claim timeline.is_in_order(archive.timeline())

@@ -124,3 +124,93 @@ pub proof fn next_run_is_alike(
     times_rise(entries, seen.size + at, seen.size + run.size - 1)
   }
 }
+
+proof fn one_run_is_one_batch(entries: [Entry], spans: [Span]) {
+  require has_no_hole(entries)
+  claim counted(entries, spans)
+    == as_batch(entries.filter(entry => not is_covered(spans, entry.at)), 2 * holes(entries).size)
+
+  if entries.size > 0 {
+    earlier = entries[..entries.size - 1]
+    one_run_is_one_batch(earlier, spans)
+    prove entries == earlier + [entries[earlier.size]]
+  }
+}
+
+proof fn numbering_keeps_the_runs(entries: [Entry], max_gap: Duration, time: Moment) {
+  spec all = counted(entries, [])
+  claim all.size == entries.size and all.last()?.at == entries.last()?.at
+  claim last_batch(all) == 2 * holes(entries).size
+  claim last_run(all) == last_run(entries) and ended_half_cycles(all) == ended_half_cycles(entries)
+  claim monitored_micros_by(all, max_gap, time) == monitored_micros_by(entries, max_gap, time)
+
+  if entries.size > 0 {
+    earlier = entries[..entries.size - 1]
+    numbering_keeps_the_runs(earlier, max_gap, time)
+    prove all[..earlier.size] == counted(earlier, [])
+    prove skips_batch(counted(earlier, []), all[earlier.size])
+      == skips_batch(earlier, entries[earlier.size])
+  }
+}
+
+proof fn numbers_follow_the_holes(entries: [Entry], spans: [Span]) {
+  claim last_batch(counted(entries, spans)) <= 2 * holes(entries).size
+
+  if entries.size > 0 { numbers_follow_the_holes(entries[..entries.size - 1], spans) }
+}
+
+proof fn hole_keeps_its_place(before: [Entry], after: [Entry], spans: [Span]) {
+  spec all = counted(before + after, spans)
+  spec earlier = counted(before, spans)
+
+  require after.size > 0, skips_batch(before, after[0])
+
+  claim holes(before + after).size > holes(before).size and earlier.is_prefix_of(all)
+  claim if all.size > earlier.size { all[earlier.size].batch >= 2 * holes(before).size + 2 }
+
+  prove (before + after)[..before.size + after.size - 1] == before + after[..after.size - 1]
+  if after.size > 1 { hole_keeps_its_place(before, after[..after.size - 1], spans) }
+}
+
+proof fn gaps_only_widen(entries: [Entry], spans: [Span], max_gap: Duration, time: Moment) {
+  spec all = counted(entries, spans)
+
+  require is_in_order(entries)
+
+  claim if is_monitored_at(all, max_gap, time) { is_monitored_at(entries, max_gap, time) }
+
+  // The same goes for the time since the last counted reading, if the next could still vouch for
+  // it.
+  claim if all.last() is some(from) and entries.last() is some(last) {
+    if from.at < time <= last.at
+        and last.at - from.at <= max_gap
+        and 2 * holes(entries).size <= from.batch + 1 {
+      is_monitored_at(entries, max_gap, time)
+    }
+  }
+
+  last = entries.last() else return
+  earlier = entries[..entries.size - 1]
+  gaps_only_widen(earlier, spans, max_gap, time)
+  counted_is_in_order(earlier, spans)
+  numbers_follow_the_holes(earlier, spans)
+  prove entries == earlier + [last]
+  one_more_may_vouch(earlier, last, max_gap, time)
+  one_more_may_vouch(
+    counted(earlier, spans),
+    Entry { ..last, batch: 2 * holes(entries).size },
+    max_gap,
+    time,
+  )
+}
+
+proof fn one_more_may_vouch(entries: [Entry], next: Entry, max_gap: Duration, time: Moment) {
+  claim is_monitored_at(entries + [next], max_gap, time)
+    == (is_monitored_at(entries, max_gap, time)
+      or (entries.last() is some(last)
+        and last.at < time <= next.at
+        and is_watched(last, next, max_gap)))
+
+  prove every at in 0..entries.size { (entries + [next])[at] == entries[at] }
+  prove (entries + [next])[entries.size] == next
+}

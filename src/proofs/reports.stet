@@ -2,6 +2,8 @@
 part of reports
 
 import ../batch
+import ../span
+import ../timeline
 
 spec fn CableWear.shows(self, report: wear.Report, limits: endurance.Table) -> Bool {
   @total.value.shows(report.total)
@@ -15,6 +17,13 @@ spec fn CableWear.shows(self, report: wear.Report, limits: endurance.Table) -> B
     and is_shown_as(report.latest.outline?.lowest, @lowest_reading)
     and is_shown_as(report.latest.outline?.highest, @highest_reading)
     and @missing_batches == report.latest.missing
+}
+
+// Whether they cover just the times that the cable's unlifted exclusions do.
+spec fn are_in_force(spans: [span.Span], state: State, cable: OpenCable) -> Bool {
+  every time: Moment {
+    timeline.is_covered(spans, time) == state.excludes(cable.bridge(), cable.name, time)
+  }
 }
 
 spec fn is_shown_as(saved: batch.Reading?, shown: SentReading?) -> Bool {
