@@ -196,8 +196,6 @@ fn snapshots(state: State, cable: OpenCable, spans: [Span], times: [Moment]) -> 
   spec saved = cable.archive(state)
   proof if can_trust(state, cable) { archive.timeline_is_in_order(saved) }
   while taken.size < times.size {
-    invariant tracker.has_settings(max_gap, limits) and tracker.spans == spans
-    invariant taken.size <= intakes.size <= times.size
     invariant every at in 0..intakes.size { intakes[at].at == times[at] }
     invariant every at in 0..taken.size { taken[at].at == times[at] }
     invariant if can_trust(state, cable) {
@@ -228,7 +226,6 @@ fn snapshots(state: State, cable: OpenCable, spans: [Span], times: [Moment]) -> 
           spans,
           true,
         )
-        prove cursor.is_by(end, saved)
       }
 
       upcoming = cursor.pass_until(end, is_excluded: true, state, cable, edit tracker)
@@ -245,7 +242,6 @@ fn snapshots(state: State, cable: OpenCable, spans: [Span], times: [Moment]) -> 
           spans,
           false,
         )
-        prove cursor.is_by(end, saved)
       }
 
       upcoming = cursor.pass_until(end, is_excluded: false, state, cable, edit tracker)
@@ -301,7 +297,6 @@ fn Cursor.pass_until(
 
   proof if starts_right { archive.timeline_is_in_order(saved) }
   loop {
-    invariant tracker.spans == old tracker.spans
     invariant if starts_right { @agrees_with(tracker, saved) and @is_by(time, saved) }
     invariant if starts_right { @is_alike_until(time, is_excluded, saved, tracker.spans) }
 
@@ -311,7 +306,6 @@ fn Cursor.pass_until(
         archive.block_has_its_numbers(saved, @number, end, piece.stretch, cable.settings.max_gap())
         archive.entries_join(saved, 1, @number, end)
         prove piece.covers(saved.entries(@number, end), cable.settings.max_gap())
-        archive.timeline_goes_through(saved, end - 1)
         prove @passed(saved) + saved.entries(@number, end) == saved.entries(1, end)
         timeline.next_run_is_alike(
           saved.timeline(),
@@ -342,7 +336,6 @@ fn Cursor.pass_until(
       archive.timeline_goes_through(saved, number)
       prove saved.entries_of(number) == timeline.numbered(number, cable.open(stored).readings)
       prove saved.entries_before(number, @done + due) == @passed(saved) + added
-      prove (@passed(saved) + added).is_prefix_of(saved.timeline())
       timeline.next_run_is_alike(
         saved.timeline(),
         @passed(saved),

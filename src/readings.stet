@@ -70,7 +70,6 @@ fn readings_from(state: State, cable: OpenCable, from: Moment?, count: Int) -> L
   var found = List<Saved>()
   var next = if from is some(time) { first_batch_to_reach(state, cable, time) } else { 1 }
   while found.size < count {
-    invariant next >= 1
     invariant if state.is_valid() {
       as_entries(found) == starting_at(saved.entries(1, next), from)
     }
@@ -83,11 +82,7 @@ fn readings_from(state: State, cable: OpenCable, from: Moment?, count: Int) -> L
     due = cable.open(stored).readings.filter(reading => reading.at >= (from else reading.at))
     proof archive.hole_has_no_entries(saved, next, number)
     proof filtering_commutes(number, cable.open(stored).readings, from)
-    prove saved.entries(1, number + 1)
-      == saved.entries(1, next) + timeline.numbered(number, cable.open(stored).readings)
-    spec earlier = as_entries(found)
     found.append(due.map(reading => Saved { batch: number, reading }))
-    prove as_entries(found) == earlier + timeline.numbered(number, due)
     next = number + 1
   }
 
@@ -104,7 +99,6 @@ fn first_batch_to_reach(state: State, cable: OpenCable, time: Moment) -> Int {
 
   var low = 1, high = (history.last_number(state, cable) else 0) + 1
   while low < high {
-    invariant low >= 1
     invariant if state.is_valid() { starting_at(saved.entries(1, low), time).is_empty() }
 
     middle = low + (high - low) / 2
@@ -141,6 +135,4 @@ proof fn filtering_commutes(number: Int, readings: [Reading], from: Moment?) {
 proof fn later_part_adds_on(part: [Entry], whole: [Entry], from: Moment?) {
   require part.is_prefix_of(whole)
   claim starting_at(part, from).is_prefix_of(starting_at(whole, from))
-
-  prove whole == part + whole[part.size..]
 }

@@ -52,7 +52,6 @@ pub fn add_outline(edit state: State, cable: OpenCable, span: Int, first: Int) {
   if read_part(state, cable, span, first) is none { return }
   joined = join_outlines(state, cable, span, first) else return
   state.outlines.insert(cable.summary_key(span, first), Private(cable.bridge(), joined))
-  prove state.outline(cable.bridge(), cable.name, span, first) == joined
   prove state.summary(cable.bridge(), cable.name, span, first) is not none
 }
 

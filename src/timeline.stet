@@ -203,7 +203,6 @@ pub proof fn excluded_readings_make_no_difference(
 
   claim half_cycles(up_to(counted(entries, spans), time)) == half_cycles(up_to(other, time))
 
-  counted_is_in_order(entries, spans)
   one_run_is_one_batch(entries, spans)
   splitting_makes_no_difference(counted(entries, spans), other, time)
 }
@@ -251,5 +250,4 @@ pub proof fn excluding_never_closes_a_hole(before: [Entry], after: [Entry], span
   hole_keeps_its_place(before, after, spans)
   numbers_follow_the_holes(before, spans)
   if all.size > earlier.size { no_cycle_spans_a_hole(earlier, all[earlier.size..]) }
-  prove all == earlier + all[earlier.size..]
 }

@@ -37,7 +37,6 @@ pub fn Tracker.add(edit self, piece: Piece, is_excluded: Bool) {
       run = timeline.as_batch(added.all, batch)
       prove batch == 2 * timeline.holes(earlier.all + [added.all[0]]).size
       timeline.counted_run_is_one_batch(earlier.all, added.all, @spans)
-      timeline.one_batch_is_as_monitored(added.all, batch, max_gap)
       prove timeline.loads(run) == timeline.loads(added.all)
       prove piece.stretch.sums_up(run, max_gap)
       prove piece.outline.describes(run)
@@ -63,7 +62,6 @@ pub fn Tracker.intake(self, at: Moment, upcoming: Upcoming?) -> Intake {
       result.describes(timeline.history(entries.all, @spans))
     }
   } by {
-    prove entries.all[..seen.all.size] == seen.all
     timeline.excluded_so_far(entries.all, seen.all.size, @spans, at)
   }
 
@@ -89,12 +87,10 @@ pub fn Tracker.snapshot(self, intake: Intake, upcoming: Upcoming?) -> Snapshot {
     counted = timeline.counted(entries.all, @spans)
     so_far = timeline.counted(seen.all, @spans)
     timeline.counted_is_in_order(entries.all, @spans)
-    prove entries.all[..seen.all.size] == seen.all
     timeline.counting_goes_on(entries.all, seen.all.size, @spans)
     if upcoming is some(reading) {
       prove entries.all[..seen.all.size + 1] == seen.all + [entries.all[seen.all.size]]
       timeline.counting_goes_on(entries.all, seen.all.size + 1, @spans)
-      prove so_far.size < counted.size and counted[so_far.size].at == reading.at
       prove counted[so_far.size].batch == 2 * @arrivals.run_of(reading.batch)
     }
   }

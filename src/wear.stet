@@ -103,13 +103,6 @@ fn between(start: Snapshot, end: Snapshot) -> Figure {
     }
   } by {
     timeline.monitored_time_is_bounded(history.counted, max_gap, end.first_at else end.at)
-    prove start.rating.amount(:wear) == timeline.cost_by(history.counted, limits, :wear, start.at)
-    prove end.rating.amount(:wear) == timeline.cost_by(history.counted, limits, :wear, end.at)
-    prove start.rating.amount(:half_cycles)
-      == timeline.cost_by(history.counted, limits, :half_cycles, start.at)
-    prove end.rating.amount(:half_cycles)
-      == timeline.cost_by(history.counted, limits, :half_cycles, end.at)
-    prove end.rating.amount(:beyond) == timeline.cost_by(history.counted, limits, :beyond, end.at)
   }
 
   unmonitored = (end.at - start.at) - (end.monitored - start.monitored)

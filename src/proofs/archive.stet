@@ -80,11 +80,7 @@ pub proof fn entries_end_with_batch(archive: Archive, number: Int) {
     every entry in archive.entries(1, number + 1) { entry.at <= saved.last_at() }
   }
 
-  entries = archive.entries(1, number + 1)
   entries_are_in_order(archive, number + 1)
-  prove every at in 0..entries.size { entries[at].at <= entries[entries.size - 1].at } by {
-    timeline.times_rise(entries, at, entries.size - 1)
-  }
 }
 
 pub proof fn timeline_is_in_order(archive: Archive) {

@@ -5,17 +5,6 @@ pub spec fn as_batch(entries: [Entry], batch: Int) -> [Entry] {
   entries.map(entry => Entry { ..entry, batch })
 }
 
-pub proof fn one_batch_is_as_monitored(entries: [Entry], batch: Int, max_gap: Duration) {
-  require has_no_hole(entries)
-  claim monitored_micros(as_batch(entries, batch), max_gap) == monitored_micros(entries, max_gap)
-
-  if entries.size > 1 {
-    earlier = entries[..entries.size - 1]
-    one_batch_is_as_monitored(earlier, batch, max_gap)
-    prove as_batch(entries, batch)[..entries.size - 1] == as_batch(earlier, batch)
-  }
-}
-
 pub proof fn excluded_run_adds_nothing(first: [Entry], run: [Entry], spans: [Span]) {
   require every entry in run { is_covered(spans, entry.at) }
   claim counted(first + run, spans) == counted(first, spans)
@@ -30,9 +19,7 @@ pub proof fn counted_run_is_one_batch(first: [Entry], run: [Entry], spans: [Span
     == counted(first, spans) + as_batch(run, 2 * holes(first + [run[0]]).size)
   claim excluded(first + run, spans).size == excluded(first, spans).size
 
-  run_extends(first, run)
   earlier = run[..run.size - 1]
-  prove (first + run)[..first.size + run.size - 1] == first + earlier
   if run.size > 1 { counted_run_is_one_batch(first, earlier, spans) }
 }
 
@@ -60,17 +47,7 @@ pub proof fn excluded_so_far(entries: [Entry], count: Int, spans: [Span], time: 
   if entries.size > 0 {
     earlier = entries[..entries.size - 1]
     excluded_so_far(earlier, min(count, earlier.size), spans, time)
-    prove entries == earlier + [entries[earlier.size]]
-    if count < entries.size { times_rise(entries, count, earlier.size) }
   }
-}
-
-pub proof fn times_rise(entries: [Entry], early: Int, late: Int) {
-  require is_in_order(entries), 0 <= early <= late < entries.size
-  claim entries[early].at <= entries[late].at
-  decreases late - early
-
-  if early < late { times_rise(entries, early, late - 1) }
 }
 
 // Whether the entries after the first `done`, up to `time`, are all excluded or else all counted.
@@ -100,10 +77,6 @@ pub proof fn alike_times_have_alike_entries(
   }
 
   claim are_alike(entries, done, until, spans, is_excluded)
-
-  prove every at in done..entries.size { entries[done].at <= entries[at].at } by {
-    times_rise(entries, done, at)
-  }
 }
 
 pub proof fn next_run_is_alike(
@@ -119,10 +92,6 @@ pub proof fn next_run_is_alike(
   require if run.last() is some(last) { last.at <= time }
   claim every entry in run { is_covered(spans, entry.at) == is_excluded }
   claim are_alike(entries, (seen + run).size, time, spans, is_excluded)
-
-  prove every at in 0..run.size { run[at] == entries[seen.size + at] and run[at].at <= time } by {
-    times_rise(entries, seen.size + at, seen.size + run.size - 1)
-  }
 }
 
 proof fn one_run_is_one_batch(entries: [Entry], spans: [Span]) {
@@ -133,7 +102,6 @@ proof fn one_run_is_one_batch(entries: [Entry], spans: [Span]) {
   if entries.size > 0 {
     earlier = entries[..entries.size - 1]
     one_run_is_one_batch(earlier, spans)
-    prove entries == earlier + [entries[earlier.size]]
   }
 }
 
@@ -147,9 +115,6 @@ proof fn numbering_keeps_the_runs(entries: [Entry], max_gap: Duration, time: Mom
   if entries.size > 0 {
     earlier = entries[..entries.size - 1]
     numbering_keeps_the_runs(earlier, max_gap, time)
-    prove all[..earlier.size] == counted(earlier, [])
-    prove skips_batch(counted(earlier, []), all[earlier.size])
-      == skips_batch(earlier, entries[earlier.size])
   }
 }
 
@@ -168,7 +133,6 @@ proof fn hole_keeps_its_place(before: [Entry], after: [Entry], spans: [Span]) {
   claim holes(before + after).size > holes(before).size and earlier.is_prefix_of(all)
   claim if all.size > earlier.size { all[earlier.size].batch >= 2 * holes(before).size + 2 }
 
-  prove (before + after)[..before.size + after.size - 1] == before + after[..after.size - 1]
   if after.size > 1 { hole_keeps_its_place(before, after[..after.size - 1], spans) }
 }
 
@@ -210,7 +174,4 @@ proof fn one_more_may_vouch(entries: [Entry], next: Entry, max_gap: Duration, ti
       or (entries.last() is some(last)
         and last.at < time <= next.at
         and is_watched(last, next, max_gap)))
-
-  prove every at in 0..entries.size { (entries + [next])[at] == entries[at] }
-  prove (entries + [next])[entries.size] == next
 }
