@@ -2,8 +2,8 @@
 
 An HTTP service that counts load cycles in bridge cables by the rainflow method, and totals the wear
 caused during each stage of replacement work. Gauges send numbered batches of tension readings, in
-any order. Engineers supply the endurance tables and the stages. The contractor and the owner read
-the wear. NOTES.md has the rules that hold where the spec is silent.
+any order. Engineers supply the endurance tables and the stages, and exclude false readings. The
+contractor and the owner read the wear. NOTES.md has the rules that hold where the spec is silent.
 
 ## Running it
 
@@ -14,6 +14,9 @@ It listens on `HOST` and `PORT` (127.0.0.1:8080), and saves its data in the fold
 `ADMIN_PASSWORD` is only the admin's first password, and a restart never brings it back. But a new
 `ADMIN_NAME` adds another admin, so give that one a password of its own.
 
+The first start on data from a release before exclusions reads the saved readings once, before it
+listens. That took 1 s for 40 million. From then on, going back to that release needs a backup.
+
 This adds a cable, sends it a batch and reads its wear:
 
 ```sh
@@ -23,7 +26,7 @@ token=$(curl -s $api/login --json '{"name": "root", "password": "a long password
 me="Authorization: Bearer $token"
 bridge=$api/bridges/$(curl -s $api/bridges -H "$me" --json '{"name": "Narrows"}' | field id)
 
-curl -s $bridge/cables -H "$me" --json '{"name": "N12", "max_gap_ms": 1000, "endurance": {
+curl -s $bridge/cables -H "$me" --json '{"name": "N12", "max_gap_ms": 2000, "endurance": {
   "harmless_up_to_kn": 5,
   "rows": [{"range_kn": 50, "cycles": 1000000}, {"range_kn": 200, "cycles": 10000}]}}'
 curl -s -X PUT $bridge/stages/unload-N11 -H "$me" --json '{"starts_at": "2026-11-02T08:00:01Z"}'
@@ -39,6 +42,47 @@ curl -s "$bridge/cables/N12/wear?until=2026-11-02T08:00:03Z" -H "$me"
 one with an empty folder as its `DATA`:
 
     DATA=tmp/slow PROGRAM=tmp/main URL=http://127.0.0.1:8080 stet run slow/bridge_report.stet
+
+## Finding and excluding a false reading
+
+This goes on from the example above. The gauge's connector comes loose for a moment, and it reads 0:
+
+```sh
+cable=$bridge/cables/N12
+curl -s -X PUT $cable/batches/2 -H "Authorization: Bearer $key" --json '{"readings": [
+  {"at": "2026-11-02T08:00:04Z", "kn": 0}, {"at": "2026-11-02T08:00:05Z", "kn": 3120}]}'
+report="$cable/wear?until=2026-11-02T08:00:05Z"
+```
+
+1. **Notice it.** The wear is `incomplete`, for `cycles_beyond_table`, and `lowest_reading` is 0 kN
+   at 08:00:04. Check `highest_reading` too.
+   ```sh
+   curl -s "$report" -H "$me"
+   ```
+2. **Look at the readings around it,** to see which are false.
+   ```sh
+   curl -s "$cable/readings?from=2026-11-02T08:00:02Z&limit=10" -H "$me"
+   ```
+3. **Exclude them,** and say why. For one reading, give its time as both ends.
+   ```sh
+   curl -s $cable/exclusions -H "$me" --json '{"reason": "loose connector",
+     "from": "2026-11-02T08:00:04Z", "until": "2026-11-02T08:00:04Z"}'
+   ```
+4. **Read the report again.** It's `complete`, and `excluded_readings` is 1. If its lowest or
+   highest reading is still false, go back to step 2. If the readings that are left on either side
+   are more than `max_gap_ms` apart, it's incomplete for `unmonitored_time`.
+   ```sh
+   curl -s "$report" -H "$me"
+   ```
+5. **The contractor and the owner can check your work,** by the records and the report without them.
+   ```sh
+   curl -s $cable/exclusions -H "$me"
+   curl -s "$report&as_received=true" -H "$me"
+   ```
+6. **If it was a mistake, lift it** by its `id`. The readings count again, and the record stays.
+   ```sh
+   curl -s $cable/exclusions/1/lift -H "$me" --json '{"reason": "that one was real"}'
+   ```
 
 ## Routes
 
@@ -60,8 +104,12 @@ digits, `-` and `_`. Times are RFC 3339. Tensions are in kN, with at most one de
 | `PUT C/batches/NUMBER` | the cable's gauge | Saves 1 to 10,000 `readings` |
 | `POST C/withdrawals` | engineers | Withdraws the stray `batch`, for a `reason` of up to 500 characters |
 | `GET C/withdrawals/ID` | the bridge's people | A withdrawal's record, with the batch's `readings` |
+| `GET C/readings` | the bridge's people | The saved `readings` in time order, each with `batch`, `at`, `kn` and `excluded`. It starts at or after `?from=`, and gives `?limit=` (100, up to 1,000). Until `next` is null, pass it as `?from=` |
+| `POST C/exclusions` | engineers | Excludes the readings from `from` to `until`, both included, for a `reason` of up to 500 characters |
+| `POST C/exclusions/ID/lift` | engineers | Makes them count again, for a `reason` |
+| `GET C/exclusions` | the bridge's people | All the cable's `exclusions`, by `id` |
 | `GET B/people`, `B/stages`, `B/cables`, `C` | the bridge's people | What's set up |
-| `GET C/wear` | the bridge's people | The cable's wear up to `?until=`, or up to now |
+| `GET C/wear` | the bridge's people | The cable's wear up to `?until=`, or up to now. With `?as_received=true`, it's as if there were no exclusions |
 | `GET B/wear` | the bridge's people | The same for each cable, `?limit=` at a time (10, up to 50), or fewer if they take over 10 s. Until `next` is null, pass it as `?after=` |
 | `GET /healthz` | anyone | Whether the server is up |
 
@@ -81,6 +129,17 @@ A withdrawal leaves a record that never changes, with its `id`, `batch`, `reason
 report's `withdrawn_batches` counts the cable's records, whatever `until` is, and their ids go from
 1 to that number. They don't make the wear incomplete.
 
+**An exclusion** covers any reading in its span, even one that arrives later. The readings stay
+saved. Its record has `id`, `from`, `until`, `reason`, `by`, `at` and `lifted`, which is null, or
+else the lift's `reason`, `by` and `at`. An `until` that's before `from` or in the future gets 400.
+Sharing a moment with an unlifted exclusion gets 409 `exclusions_overlap`, a cable's 501st record
+gets 409 `too_many_exclusions`, and a second lift gets 409 `already_lifted`.
+
+A report's figures are as if the gauge had never taken the excluded readings, so cycles are counted
+across the gap, unless a batch is missing there. A batch has arrived even if all of it is excluded.
+The total and each stage say how many of their saved readings are excluded, as `excluded_readings`,
+which alone makes nothing incomplete. Each cable's report says whether it's `as_received`.
+
 **When someone leaves, engineers have to replace each gauge key that the person knew.** A key goes
 on working when whoever made it loses their role or changes their password. So do the same after an
 engineer's password has leaked, and check the bridge's people.
@@ -88,13 +147,14 @@ engineer's password has leaked, and check the bridge's people.
 **`wear`** is the fraction of the cable's life that's used, by Miner's rule: a cycle that can be
 endured n times costs 1/n, and an unfinished one costs half that. A report has it for the cable, for
 each of the `stages` that has begun, and as `wear_outside_stages`. It also has `cycles_by_size`, and
-the first 100 ranges of `missing_batches`.
+the first 100 ranges of `missing_batches`. Its `lowest_reading` and `highest_reading` have the `at`
+and `kn` of a counted reading, or are null if there's none. The earliest wins a tie.
 
 **`status`** is `complete` or `incomplete`, for the cable and for each stage. `incomplete_because`
 lists why:
-- `unmonitored_time`: some time isn't between two successive readings that are at most `max_gap_ms`
-  apart. That includes the time since the latest reading, so a cable's total up to now is nearly
-  always incomplete. To leave that time out, pass its `last_reading_at` as `until`.
+- `unmonitored_time`: some time isn't between two successive counted readings that are at most
+  `max_gap_ms` apart. That includes the time since the latest, so a cable's total up to now is
+  nearly always incomplete. To leave that time out, pass its `last_reading_at` as `until`.
 - `missing_batch`: an earlier batch hasn't arrived.
 - `cycles_beyond_table`: a cycle was larger than the table's last row.
 
@@ -105,29 +165,37 @@ readings. The proofs compare the server with that.
 
 Proved of every report:
 - The wear and cycles of the cable and of each stage, the counts by size, the unmonitored time, the
-  missing batches, the last reading's time and each reason for `incomplete` are just what the saved
-  readings come to. Each reading is counted once and in order, whichever summaries were saved, and
-  wherever a stage cuts a batch.
-- With no batch missing, the same readings give the same cycles however they were split, and
-  whichever batch came first. No cycle spans a missing batch.
-- If a figure is `complete`, every moment that it covers is between two successive readings that are
-  at most `max_gap_ms` apart, with no batch missing between them.
+  lowest and highest readings, the last reading's time and each reason for `incomplete` are just
+  what the counted readings come to. Those are the saved ones that no unlifted exclusion covers, or
+  all of them if it's `as_received`. Each is counted once and in order, whichever summaries were
+  saved, and wherever a stage or an exclusion cuts a batch.
+- The missing batches, and so the reason `missing_batch`, go by all the saved readings, whatever is
+  excluded. Each `excluded_readings` is the number of saved readings that were left out.
+- With no batch missing, the same counted readings give the same cycles however they were split,
+  whichever batch came first, and whatever was excluded among them. No cycle spans a missing batch,
+  even if the readings beside it are excluded.
+- If a figure is `complete`, every moment that it covers is between two successive counted readings
+  that are at most `max_gap_ms` apart, with no batch missing between them. A moment that's monitored
+  with exclusions is monitored without them.
 - Half a cycle never costs less than the table says. Within the table, rounding adds less than
   10⁻¹⁸ of a life to it.
 - No stage's wear is negative, nor is the wear outside stages, and they add up to the cable's.
 
 Proved of the saved data, for every route:
 - No saved batch is changed. One is removed only if it's a stray, and the same change then saves
-  all of it in the cable's next record. No record is added otherwise.
-- No record or summary is changed or removed.
-- Only a cable's gauge adds a batch or a summary. Only a bridge's engineers withdraw a batch, or
-  change its people, cables, keys and stages.
+  all of it in the cable's next withdrawal. No withdrawal is added otherwise.
+- No withdrawal, exclusion, lift, summary or outline is changed or removed. A lift is saved beside
+  its exclusion, which has at most one.
+- Only a cable's gauge adds a batch or a summary. Only a bridge's engineers withdraw a batch, make
+  or lift an exclusion, or change its people, cables, keys and stages.
 - No cable is removed, and its `max_gap_ms` never changes.
 - A cable's batches are numbered in the order of their times.
-- Each summary is of just its block's batches, and none of those is missing.
+- Each summary is of just its block's batches, and none of those is missing. So is each outline,
+  which has a block's count of readings and its lowest and highest.
 - A bridge's stages never overlap.
 - A bridge's name, tables, stages, readings and records are opened only for its people, the admin
-  or one of its gauges, or by a rule on the saved data that answers only yes or no.
+  or one of its gauges, by a rule on the saved data that answers only yes or no, or to add outlines
+  as the server starts.
 
 It's also proved that a well-formed batch from its gauge is taken with the times and tensions that
 were sent, unless it contradicts a saved one, and that a repeat changes nothing. Setting or removing
@@ -136,7 +204,11 @@ a stage is proved to leave the schedule's others.
 Withdrawing a batch is proved to succeed just when it's a stray, and otherwise to change nothing. It
 leaves the cable exactly the readings of its other batches, and every report is then proved of
 those. A record is shown with each of its readings' times and tensions, and `withdrawn_batches` is
-the number of the cable's records.
+the number of the cable's withdrawals.
+
+Excluding and lifting are proved to be refused just as described above, and then to change nothing.
+Otherwise, they only save the record or its lift. A record is shown as it was saved. A page of
+readings is proved to have the next saved ones in turn, with the right `excluded` and `next`.
 
 Where the proofs stop:
 - They trust the library's sign-in and store, and are about requests that finish. They don't rule
@@ -154,15 +226,17 @@ the admin adds a bridge, which isn't proved.
 Only tested:
 - That the counting is rainflow: against the steps and the worked example in ASTM E1049. Whole
   reports are also compared with a plain model that uses those steps, with batches in random orders.
-- That a route passes on the cable, the stages, the batch number and the `until` that were asked
-  for, and reads and writes its JSON rightly. The same goes for paging, `last_batch`, refusing a
-  malformed batch, and accepting and saving a fair change to the cables, stages or people.
-- That an engineer's request to withdraw is passed on unless its reason is bad, and that a record
-  has the right reason, engineer and time.
-- That acknowledged batches and withdrawals survive crashes, disk faults and races, and that data
-  from the release before withdrawals still opens.
-- Everything about changing a password: that the old one and its tokens end, even after a race or
-  a restart, that roles and gauge keys stay, and that guesses are slowed.
+- That a route passes on the cable, the stages, the numbers, the times and the `as_received` that
+  were asked for, and reads and writes its JSON rightly. The same goes for paging a bridge's report,
+  `last_batch`, listing every exclusion, refusing a malformed batch, and accepting and saving a fair
+  change to the cables, stages or people.
+- That an engineer's request to withdraw, exclude or lift is passed on unless its reason is bad, and
+  that a record has the right reason, engineer and time.
+- That acknowledged batches, withdrawals, exclusions and lifts survive crashes, disk faults and
+  races, that data from each earlier release still opens, and that all its blocks get outlines.
+- Everything about changing a password: that the same one is refused, that the old one and its
+  tokens end, even after a race or a restart, that roles and gauge keys stay, and that guesses are
+  slowed.
 - That each route keeps bridges and roles apart, and that no reply or refusal tells another bridge's
   engineer of a cable, a stage or a batch. Only these tests keep a bridge's list of people, its
   cables' names and their `last_batch` private.
@@ -172,4 +246,6 @@ Only tested:
 On four cores, a cable with 20 million readings was reported in 0.5 s with 20 stages, and in 2 s
 with 500. If they were all noise from a faulty gauge, it took 1 s and 3 s. With every eighth batch
 missing, it took 2 s even with no stages. Noise and missing batches cost time in proportion to the
-length of the history that has them, and a cable's report is cut off at 30 s.
+length of the history that has them, and a cable's report is cut off at 30 s. An exclusion costs
+about as much as a stage, however much it covers: 499 of them took 2.3 s where 500 stages took 2.5
+s, and one that covered nearly all the readings took 0.02 s.
