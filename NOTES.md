@@ -58,7 +58,8 @@
 - Exclusions never change which batches are missing, `last_batch`, or the answers to batches and
   withdrawals. A withdrawn batch's readings are no longer among the saved or the excluded ones.
 - A lifted exclusion still counts toward a cable's 500 records.
-- A request to exclude or lift is checked for its reason, then its caller, and then its times or id.
+- A request to exclude or lift is checked for its reason, then its caller's role, and then its times
+  or id.
 - A batch's `idempotency-key` header is ignored, since its number says whether it's a repeat.
 - For now, earlier tables and stages aren't kept, so the contractor and the owner see no sign that
   one has changed. Changing or removing a stage, even a finished one, reassigns the wear.

@@ -247,5 +247,5 @@ On four cores, a cable with 20 million readings was reported in 0.5 s with 20 st
 with 500. If they were all noise from a faulty gauge, it took 1 s and 3 s. With every eighth batch
 missing, it took 2 s even with no stages. Noise and missing batches cost time in proportion to the
 length of the history that has them, and a cable's report is cut off at 30 s. An exclusion costs
-about as much as a stage, however much it covers: 499 of them took 2.3 s where 500 stages took 2.5
-s, and one that covered nearly all the readings took 0.02 s.
+about as much as a stage, however much it covers: 499 of them took 2.3 s where 500 stages took
+2.5 s, and one that covered nearly all the readings took 0.02 s.
