@@ -1,10 +1,11 @@
 # Notes
 
 ## Open questions about the spec
-- **May excluding a cable's first readings make it complete?** It may, since the total starts at the
-  first counted reading. If a silence followed the excluded ones, and no stage had begun, the total
-  then starts after the silence, as if the gauge had been fitted then. That time is never called
-  monitored, and `from`, `excluded_readings` and `as_received` show what happened.
+- **What should become of a mistaken cable that already has readings or records?** The ticket on
+  removing a cable makes no exception for one, but rules 4 and 10 say that they're never lost. So a
+  cable with a saved batch, a withdrawal or an exclusion, even a lifted one, gets 409
+  `cable_has_history`, and keeps its name and `max_gap_ms`. To free its name, we'd need somewhere
+  else for the bridge's people to read that history.
 
 ## Rules that must always hold
 1. My cycle counts are the same however the gauge split its readings, and whichever batch came
@@ -17,8 +18,8 @@
    exclusion is lifted, once.
 5. Wear is never less than the engineers' table says, and none is lost or charged to two stages.
 6. Only a bridge's own people read its data, only its engineers change its tables and stages,
-   withdraw a batch or make or lift an exclusion, and only a cable's own gauge adds to its readings.
-   The server's admin is an engineer on every bridge.
+   remove a cable, withdraw a batch or make or lift an exclusion, and only a cable's own gauge adds
+   to its readings. The server's admin is an engineer on every bridge.
 7. After a withdrawal, a cable's figures are just those of a cable that never received that batch.
 8. Once I've changed my password, neither the old one nor an old token gets in.
 9. A cable's wear is just that of its readings that aren't excluded, however they were split, and
@@ -27,6 +28,10 @@
     why, and the report without it.
 11. Excluding readings never turns unmonitored time into monitored time, or lets a cycle span a
     missing batch.
+12. Removing a cable changes nothing about any other cable, and never makes the bridge's report
+    fail.
+13. Once I'm told that a cable is removed, it stays removed and its key never works again, even
+    after a crash.
 
 ## Other rules
 ### Counting
@@ -51,6 +56,10 @@
   old gauge to its replacement, whose numbers also shut out the old one's unsent batches.
 - A cable's total covers the time from its first reading or the bridge's first stage, whichever is
   earlier. A cable with no readings is incomplete.
+- Excluding a cable's first readings may make its total complete, since the total starts at the
+  first counted reading. If a silence followed the excluded ones, and no stage had begun, the total
+  then starts after the silence, as if the gauge had been fitted then. That time is never called
+  monitored, and `from`, `excluded_readings` and `as_received` show what happened.
 - An `until` in the future means now.
 - Lost batches add time to a report, in proportion to the history, and that's acceptable.
 
@@ -63,7 +72,9 @@
 - A batch's `idempotency-key` header is ignored, since its number says whether it's a repeat.
 - For now, earlier tables and stages aren't kept, so the contractor and the owner see no sign that
   one has changed. Changing or removing a stage, even a finished one, reassigns the wear.
-- A cable's name and `max_gap_ms` never change, and a cable is never removed.
+- A cable's name and `max_gap_ms` never change. Removing it frees its name, and leaves no record.
+- A cable that's removed while a page of the bridge's report is being made may be left out of it. So
+  the page that `next` leads to can be empty.
 
 ### Accounts and keys
 - A new password that's the same as the `password` sent with it gets 400, even if that one is wrong.
