@@ -66,8 +66,11 @@ fn bridge_wear(
   })
 
   page = paging.fill(names, wanted.limit, name => database.read(request, state => {
-    cable = access.viewer_for(state, caller, bridge).cable(state, name)
-    wear_of(state, cable, schedule, until, wanted.as_received)
+    viewer = access.viewer_for(state, caller, bridge)
+
+    // It may have been removed since the names were read.
+    if not state.cables.has((bridge, name)) { return none }
+    some(wear_of(state, viewer.cable(state, name), schedule, until, wanted.as_received))
   }))
 
   BridgeWear { cables: page.items, next: page.next }
