@@ -64,7 +64,7 @@ pub fn gauged_cable(state: State, tx: Tx, bridge: Str, name: Str) -> OpenCable {
 
   if not state.is_gauge(tx, bridge, name) { fail error.not_found() }
   reader = private_rows.read_as(bridge)
-  stored = state.cables.get((bridge, name)) else panic("cables are never removed")
+  stored = state.cables.get((bridge, name)) else panic("a key goes when its cable does")
   OpenCable { reader, name, settings: open_with(reader, stored) }
 }
 
@@ -73,7 +73,7 @@ pub fn cable_to_upgrade(state: State, bridge: Str, name: Str) -> OpenCable {
   claim result.reader.owner == bridge and result.name == name and result.is_from(state)
 
   reader = private_rows.read_as(bridge)
-  stored = state.cables.get((bridge, name)) else panic("cables are never removed")
+  stored = state.cables.get((bridge, name)) else panic("no cable is removed during an upgrade")
   OpenCable { reader, name, settings: open_with(reader, stored) }
 }
 

@@ -3,9 +3,11 @@ import error
 import json { Json }
 import server/http { Created, Reply, Request, Response, SignedIn }
 import server/private_rows { Private }
+import server/saved_state { Tx }
 import server/verbs { Verbs }
 import ./access { OpenCable }
 import ./endurance
+import ./gauges
 import ./history
 import ./name { Name }
 import ./state { Cable, database, GapMs, State }
@@ -16,6 +18,7 @@ pub fn add_routes(edit router: http.Router<Text>) {
   router.write("POST /bridges/:bridge/cables", create)
   router.read("GET /bridges/:bridge/cables", list)
   router.read("GET /bridges/:bridge/cables/:cable", show)
+  router.write("DELETE /bridges/:bridge/cables/:cable", delete)
   router.write("PUT /bridges/:bridge/cables/:cable/endurance", set_endurance)
 }
 
@@ -61,6 +64,26 @@ fn show(caller: SignedIn<Text>, request: Request, bridge: Str, cable: Str) -> Ca
   database.read(request, state => {
     reply_for(state, access.viewer_for(state, caller, bridge).cable(state, cable))
   })
+}
+
+fn delete(caller: SignedIn<Text>, request: Request, bridge: Str, cable: Str) -> Response {
+  database.write(request, caller, (state, tx) => {
+    remove(edit state, edit tx, bridge, cable)
+    http.empty(204)
+  })
+}
+
+fn remove(edit state: State, edit tx: Tx, bridge: Str, name: Str) {
+  _ = access.engineer_for(state, tx, bridge).cable(state, name)
+  if state.has_history(bridge, name) {
+    fail error.conflict(
+      "a cable that has a batch, a withdrawal or an exclusion can't be removed",
+      code: "cable_has_history",
+    )
+  }
+
+  gauges.revoke_key(edit state, edit tx, bridge, name)
+  state.cables.remove((bridge, name))
 }
 
 fn set_endurance(

@@ -1,5 +1,5 @@
-import server/scenarios
-import ./scenes { cable_json, new_site, with_server }
+import server/scenarios { anonymous, kill, start }
+import ./scenes { cable_json, Gauge, june, log_in, new_site, second, Site, steel, with_server }
 
 test "an engineer adds a cable and replaces its table" with scenarios {
   with_server(() => {
@@ -17,5 +17,184 @@ test "an engineer adds a cable and replaces its table" with scenarios {
     expect site.engineer.put("{cable}/endurance", revised).status() == 200
     expect site.owner.get(cable).int_at("endurance.rows.0.cycles") == 7
     expect site.owner.get(cable).int_at("max_gap_ms") == 1000
+  })
+}
+
+fn Site.cable(self, name: Str) -> Text { "{@path}/cables/{name}" }
+
+fn Site.add(self, name: Str, max_gap_ms: Int = 2000) -> scenarios.Reply {
+  new = "\{\"name\":\"{name}\",\"max_gap_ms\":{max_gap_ms},\"endurance\":{steel}}"
+  @engineer.post("{@path}/cables", new)
+}
+
+fn Site.remove(self, name: Str) -> scenarios.Reply { @engineer.delete(@cable(name)) }
+
+fn Site.names(self) -> Text { @owner.get("{@path}/cables").json_at("cables") }
+
+fn Site.report(self, query: Str = "") -> scenarios.Reply {
+  @owner.get("{@path}/wear?until={second(june + 2)}{query}")
+}
+
+fn Site.wear(self, name: Str) -> scenarios.Reply {
+  @owner.get("{@cable(name)}/wear?until={second(june + 2)}")
+}
+
+fn cables_in(report: scenarios.Reply) -> List<Text> {
+  List.filled_by(report.int_at("cables.size"), at => report.text_at("cables.{at}.cable"))
+}
+
+fn expect_one_cycle(report: scenarios.Reply, wear: F64) {
+  expect report.json_at("wear").to_float() == wear and report.json_at("cycles") == "1"
+  expect report.text_at("status") == "complete"
+}
+
+// Returns N11's gauge.
+fn Site.remove_wrong_name(self) -> Gauge {
+  n11 = @new_steel_cable("N11")
+  expect @add("N21").status() == 201
+  expect n11.send(1, june, [3000, 3040, 3000]).status() == 201
+  expect @remove("N21").status() == 204
+  expect @names() == `["N11"]` and cables_in(@report()) == ["N11"]
+  expect_one_cycle(@wear("N11"), 0.000001)
+  expect @owner.get(@cable("N21")).status() == 404 and @wear("N21").status() == 404
+  expect @remove("N21").status() == 404 and @remove("N99").status() == 404
+  n11
+}
+
+// Returns N12's first gauge, whose key has ended.
+fn Site.correct_max_gap(self) -> Gauge {
+  expect @add("N12", max_gap_ms: 2).status() == 201
+  ended = @new_gauge(@cable("N12"))
+  expect @remove("N12").status() == 204
+  expect @add("N12").status() == 201
+  shown = @owner.get(@cable("N12"))
+  expect shown.int_at("max_gap_ms") == 2000 and shown.json_at("last_batch") == "null"
+  expect ended.send(1, june, [3000, 3100, 3000]).status() == 401
+  expect @new_gauge(@cable("N12")).send(1, june, [3000, 3100, 3000]).status() == 201
+  expect_one_cycle(@wear("N12"), 0.0001)
+  ended
+}
+
+// Returns N13's gauge.
+fn Site.refuse_other_callers(self, other: Site) -> Gauge {
+  n13 = @new_steel_cable("N13")
+  expect @add("N14").status() == 201
+  callers = [@contractor, @owner, other.engineer, n13.client, anonymous()]
+  expect callers.map(caller => caller.delete(n13.cable).status()) == [403, 403, 404, 401, 401]
+  expect @names() == `["N11","N12","N13","N14"]`
+  n13
+}
+
+fn Site.page_past_removed_cable(self) {
+  expect cables_in(@report("&limit=3")) == ["N11", "N12", "N13"]
+  expect @remove("N13").status() == 204
+  rest = @report("&after=N13")
+  expect cables_in(rest) == ["N14"] and rest.json_at("next") == "null"
+}
+
+fn Site.make_room_on_full_bridge(self) {
+  for number in 1..=1000 { expect @add("N{number}").status() == 201 }
+  refused = @add("S1")
+  expect refused.status() == 409 and refused.text_at("error") == "too_many_cables"
+  expect @remove("N11").status() == 204
+  expect @add("S1").status() == 201
+  expect @add("S2").text_at("error") == "too_many_cables"
+}
+
+test "an engineer removes mistaken cables for good, and the others are untouched" with scenarios {
+  set_time_limit(2m)
+  with_server(() => {
+    (site, other) = (new_site("ann"), new_site("bo"))
+    n11 = site.remove_wrong_name()
+    old_n12 = site.correct_max_gap()
+    n13 = site.refuse_other_callers(other)
+    site.page_past_removed_cable()
+
+    earlier = site.report()
+    other.make_room_on_full_bridge()
+    expect site.report().body == earlier.body
+    expect n11.send(1, june, [3000, 3040, 3000]).status() == 200
+
+    kill()
+    start([])
+    expect site.names() == `["N11","N12","N14"]` and site.report().body == earlier.body
+    for ended in [n13, old_n12] {
+      expect Gauge { ..ended, cable: site.cable("N12") }.send(2, june + 3, [3000]).status() == 401
+    }
+  })
+}
+
+type History = batch | late_batch | excluded_batch | withdrawal | exclusion | lifted_exclusion
+
+test "a cable that has a batch or a record stays, and so does its key" with scenarios {
+  history = each(History.all)
+  with_server(() => {
+    (site, other) = (new_site("ann"), new_site("bo"))
+    gauge = site.new_steel_cable("N12")
+    if history is :batch | :excluded_batch { _ = gauge.send(1, june, [3000, 3040]) }
+    if history is :late_batch | :withdrawal { _ = gauge.send(9, june, [3000, 3040]) }
+    if history is :withdrawal {
+      expect site.engineer.post("{gauge.cable}/withdrawals", `{"batch":9,"reason":"glitch"}`)
+          .status()
+        == 201
+    }
+
+    if history is :excluded_batch | :exclusion | :lifted_exclusion {
+      _ = site.exclude(gauge, june, june + 1)
+    }
+
+    if history is :lifted_exclusion { expect site.lift(gauge, 1).status() == 200 }
+
+    paths = ["", "/wear?until={second(june + 2)}", "/readings", "/exclusions", "/withdrawals/1"]
+    earlier = paths.map(path => site.owner.get("{gauge.cable}{path}").body)
+    for engineer in [site.engineer, log_in("root")] {
+      refused = engineer.delete(gauge.cable)
+      expect refused.status() == 409 and refused.text_at("error") == "cable_has_history"
+    }
+
+    expect site.contractor.delete(gauge.cable).status() == 403
+    expect other.engineer.delete(gauge.cable).status() == 404
+    expect paths.map(path => site.owner.get("{gauge.cable}{path}").body) == earlier
+    expect gauge.send(10, june + 2, [3000]).status() == 201
+
+    // Its history doesn't hold back a cable whose name begins the same, or another bridge's.
+    for name in ["N1", "N120"] {
+      expect site.add(name).status() == 201 and site.remove(name).status() == 204
+    }
+
+    expect other.add("N12").status() == 201 and other.remove("N12").status() == 204
+  })
+}
+
+test "a removed cable has no routes, and its name starts afresh" with scenarios {
+  with_server(() => {
+    site = new_site("ann")
+    name = "N".repeat(64)
+    gauge = site.new_gauge(site.add_cable(name))
+    expect site.remove("N".repeat(4000)).status() == 404
+    expect log_in("root").delete(gauge.cable).status() == 204
+
+    expect site.owner.get("{gauge.cable}/readings").status() == 404
+    expect site.engineer.put("{gauge.cable}/endurance", steel).status() == 404
+    expect site.engineer.post("{gauge.cable}/gauge-key", "\{}").status() == 404
+    expect site.exclude(gauge, june, june).status() == 404
+    expect gauge.send(1, june, [3000]).status() == 401
+    expect site.names() == "[]" and site.report().body == `{"cables":[],"next":null}`
+
+    expect site.add(name).body == site.add("twin").body.replace("twin", name)
+    expect site.wear(name).body == site.wear("twin").body.replace("twin", name)
+  })
+}
+
+test "a removal that's repeated with its idempotency key spares the name's new cable"
+    with scenarios {
+  with_server(() => {
+    site = new_site("ann")
+    retrying = Site { ..site, engineer: site.engineer.with_header("idempotency-key", "slip") }
+    expect site.add("N12", max_gap_ms: 2).status() == 201
+    expect retrying.remove("N12").status() == 204
+    expect site.add("N12").status() == 201
+    expect retrying.remove("N12").status() == 204
+    expect site.names() == `["N12"]`
   })
 }

@@ -61,7 +61,7 @@ fn delete_key(caller: SignedIn<Text>, request: Request, bridge: Str, cable: Str)
 }
 
 // Fails unless the change is by an engineer, and the cable exists.
-fn revoke_key(edit state: State, edit tx: Tx, bridge: Str, cable: Str) {
+pub fn revoke_key(edit state: State, edit tx: Tx, bridge: Str, cable: Str) {
   _ = access.engineer_for(state, tx, bridge).cable(state, cable)
   id = state.gauge_keys.get((bridge, cable)) else return
   api_keys.revoke(edit tx, :team(team_of(bridge, cable)), id)

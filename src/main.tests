@@ -40,6 +40,10 @@ fn set_up_customer(name: Str) -> Customer {
 
   _ = site.engineer.post("{cable}/exclusions/1/lift", "\{\"reason\":\"{name} was wrong\"}")
 
+  // One cable is left that can be removed.
+  for slip in ["slip", "typo"] { _ = site.add_cable("{name}-{slip}") }
+  _ = site.engineer.delete("{site.path}/cables/{name}-slip")
+
   thief = enlist(site.engineer, site.path, "{name}-robbed", "engineer")
   _ = sign_up("{name}-careful").post("/password", new_password("{name}-careful", "{name}-new"))
   robbed = log_in("{name}-robbed")
@@ -106,6 +110,7 @@ test "another bridge's engineer can't tell that a bridge has a cable, a stage or
     _ = outsider.put("{path}/cables/bo/endurance", table_of("bo"))
     _ = outsider.post("{path}/cables/bo/withdrawals", `{"batch":2,"reason":"bo"}`)
     _ = outsider.post("{path}/cables/bo/exclusions", exclusion_json(0, 0, "bo"))
+    _ = outsider.delete("{path}/cables/bo")
     if gauge is some(ready) {
       impostor = Gauge { ..ready, client: outsider }
       for number in [1, 2] {

@@ -122,6 +122,13 @@ pub fn State.exclusion_count(self, bridge: Str, cable: Str) -> Int {
   @exclusions.count_under((bridge, cable))
 }
 
+// Whether the cable has a batch or a record, which the bridge's people must always be able to read.
+pub fn State.has_history(self, bridge: Str, cable: Str) -> Bool {
+  @batches.count_under((bridge, cable)) > 0
+    or @withdrawal_count(bridge, cable) > 0
+    or @exclusion_count(bridge, cable) > 0
+}
+
 pub State is saved_state.Stored {
   keeps_members = true
 
@@ -227,9 +234,28 @@ pub State is saved_state.Stored {
     // Saved summaries were made with the cable's `max_gap_ms`.
     is_lasting =
       cables.all_changes(before.cables, ((bridge, _), was, now) => keeps_max_gap(bridge, was, now))
-    kept_is_lasting =
-      tx.keeps_rule("a cable is never removed, and keeps its max_gap_ms", is_lasting)
+    kept_is_lasting = tx.keeps_rule("a cable keeps its max_gap_ms", is_lasting)
     proved require kept_is_lasting
+
+    // By these two, a cable that takes a removed one's name inherits nothing.
+    leaves_nothing = cables.all_changes(before.cables, ((bridge, cable), _, now) => {
+      now is not none or not (after.has_history(bridge, cable) or gauge_keys.has((bridge, cable)))
+    })
+
+    kept_leaves_nothing =
+      tx.keeps_rule("a removed cable leaves no batch, record or key behind", leaves_nothing)
+    proved require kept_leaves_nothing
+
+    has_cable = gauge_keys.all_changes(
+      before.gauge_keys,
+      (key, _, now) => now is none or cables.has(key),
+    )
+      and exclusions.all_changes(
+        before.exclusions,
+        ((bridge, cable, _), _, _) => cables.has((bridge, cable)),
+      )
+    kept_has_cable = tx.keeps_rule("a key or an exclusion is of a cable that exists", has_cable)
+    proved require kept_has_cable
 
     in_order = batches.all_changes(before.batches, (key, _, _) => after.is_between_neighbors(key))
     tx.guard_rule("a cable's batches are numbered in the order of their times", in_order)
@@ -244,7 +270,8 @@ pub State is saved_state.Stored {
 fn keeps_max_gap(bridge: Str, was: Private<Cable>?, now: Private<Cable>?) -> Bool {
   reader = private_rows.read_as(bridge)
   earlier = was else return true
-  now is some(later) and later.read(reader)?.max_gap_ms == earlier.read(reader)?.max_gap_ms
+  later = now else return true
+  later.read(reader)?.max_gap_ms == earlier.read(reader)?.max_gap_ms
 }
 
 // Whether the bridge's people can read the whole batch in this record.

@@ -3,7 +3,8 @@
 
 // Returns whether the rules let `user_id` make this edit to the bridge "b", where Ann is the
 // engineer and Bo is the contractor. Cable N1 has the key g1, batches 1 and 4, two summaries, an
-// outline, a withdrawal and two exclusions, of which the first is lifted.
+// outline, a withdrawal and two exclusions, of which the first is lifted. Cable N3 has only the
+// key g3, and N4 has nothing.
 fn is_allowed(user_id: Str, make_edit: fn(edit State)) -> Bool {
   var before = State {}
   before.bridges.put("b", Private("b", Bridge { name: "Narrows" }))
@@ -19,6 +20,8 @@ fn is_allowed(user_id: Str, make_edit: fn(edit State)) -> Bool {
   before.withdrawals.put(("b", "N1", 1), record_of(9, 30))
   for id in [1, 2] { before.exclusions.put(("b", "N1", id), exclusion_at(id)) }
   before.lifts.put(("b", "N1", 1), Private("b", note_of("real")))
+  for name in ["N3", "N4"] { before.cables.put(("b", name), cable_of(1000, cycles: 1)) }
+  before.gauge_keys.put(("b", "N3"), "g3")
 
   var after = copy before, tx = saved_state.fake_tx(user_id, Moment.epoch())
   make_edit(edit after)
@@ -76,6 +79,7 @@ test "only its engineers change a bridge" {
   expect is_only_for_engineers(state => state.gauge_keys.remove(("b", "N1")))
   expect is_only_for_engineers(state => state.cables.put(("b", "N1"), cable_of(1000, cycles: 2)))
   expect is_only_for_engineers(state => state.cables.put(("b", "N2"), cable_of(5, cycles: 2)))
+  expect is_only_for_engineers(state => state.cables.remove(("b", "N4")))
   expect is_only_for_engineers(state => state.move_to(2, 4, record_of(4, 20)))
   expect is_only_for_engineers(state => state.exclusions.put(("b", "N1", 3), exclusion_at(3)))
   expect is_only_for_engineers(
@@ -140,10 +144,27 @@ test "a lift is of an exclusion, and never changes" {
   expect not is_allowed("ann", state => state.lifts.remove(("b", "N1", 1)))
 }
 
-test "a cable is never removed, and keeps its max_gap_ms" {
-  expect not is_allowed("ann", state => state.cables.remove(("b", "N1")))
+test "a cable keeps its max_gap_ms" {
   changed = cable_of(each(999, 1001), cycles: 1)
   expect not is_allowed("ann", state => state.cables.put(("b", "N1"), changed))
+}
+
+fn State.remove_with_key(edit self, cable: Str) {
+  @cables.remove(("b", cable))
+  @gauge_keys.remove(("b", cable))
+}
+
+test "a removed cable leaves no batch, record or key behind" {
+  expect not is_allowed("ann", state => state.cables.remove(("b", each("N1", "N3"))))
+  expect not is_allowed("ann", state => state.remove_with_key("N1"))
+  expect is_allowed("ann", state => state.remove_with_key("N3"))
+}
+
+test "a key or an exclusion is of a cable that exists" {
+  (cable, exists) = each(("N4", true), ("N5", false))
+  expect is_allowed("ann", state => state.gauge_keys.put(("b", cable), "g4")) == exists
+  expect is_allowed("ann", state => state.exclusions.put(("b", cable, 1), exclusion_at(1)))
+    == exists
 }
 
 test "a cable's batches are numbered in the order of their times" {
