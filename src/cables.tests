@@ -1,4 +1,5 @@
-import server/scenarios { anonymous, kill, start }
+import tasks
+import server/scenarios { anonymous, kill, power_loss, start }
 import ./scenes { cable_json, Gauge, june, log_in, new_site, second, Site, steel, with_server }
 
 test "an engineer adds a cable and replaces its table" with scenarios {
@@ -196,5 +197,72 @@ test "a removal that's repeated with its idempotency key spares the name's new c
     expect site.add("N12").status() == 201
     expect retrying.remove("N12").status() == 204
     expect site.names() == `["N12"]`
+  })
+}
+
+test "whatever fails, a cable is either gone with its key or still there with it" with scenarios {
+  set_time_limit(5m)
+  with_server(() => {
+    site = new_site("ann")
+    gauge = site.new_steel_cable("N12")
+    reply = simulate(() => site.remove("N12"))
+    power_loss()
+    start([])
+
+    if site.names() == "[]" {
+      expect site.add("N12").status() == 201
+      expect gauge.send(1, june, [3000]).status() == 401
+    } else {
+      expect reply.end is not :status(204)
+      expect gauge.send(1, june, [3000]).status() == 201
+    }
+  })
+}
+
+type Rival = batch | exclusion | removal
+
+test "of a removal and a batch, an exclusion or a second removal, just one succeeds"
+    with scenarios {
+  set_time_limit(5m)
+  rival = each(Rival.all)
+  with_server(() => {
+    site = new_site("ann")
+    gauge = site.new_steel_cable("N12")
+    admin = Site { ..site, engineer: log_in("root") }
+    statuses = simulate(only: [], () => tasks.map_index(2, i => {
+      if i == 0 { return site.remove("N12").status() }
+      match rival {
+        :batch => gauge.send(1, june, [3000]).status()
+        :exclusion => admin.exclude(gauge, june, june).status()
+        :removal => admin.remove("N12").status()
+      }
+    }))
+
+    if rival is :removal {
+      expect statuses.sorted() == [204, 404] and site.names() == "[]"
+    } else if statuses[0] == 204 {
+      expect statuses[1] == if rival is :batch { 401 } else { 404 }
+      expect site.add("N12").json_at("last_batch") == "null"
+      expect site.owner.get("{gauge.cable}/exclusions").json_at("exclusions") == "[]"
+    } else {
+      expect statuses == [409, 201] and site.names() == `["N12"]`
+    }
+  })
+}
+
+test "a key that's made as its cable is removed never works" with scenarios {
+  set_time_limit(5m)
+  with_server(() => {
+    site = new_site("ann")
+    cable = site.add_cable("N12")
+    replies = simulate(only: [], () => tasks.map_index(2, i => {
+      if i == 0 { site.remove("N12") } else { site.engineer.post("{cable}/gauge-key", "\{}") }
+    }))
+
+    expect replies[0].status() == 204 and site.add("N12").status() == 201
+    if replies[1].status() != 404 {
+      client = anonymous().with_login(replies[1], token_at: "key")
+      expect Gauge { client, cable }.send(1, june, [3000]).status() == 401
+    }
   })
 }

@@ -70,9 +70,17 @@ pub fn first_bridge(api: web.Client) -> Url {
 pub data Gauge { client: web.Client, cable: Url }
 
 pub fn add_cable(api: web.Client, bridge: Url, name: Str, rows: [Row]) -> Gauge {
+  add_ungauged_cable(api, bridge, name, rows)
+  new_gauge(api, "{bridge}/cables/{name}")
+}
+
+pub fn add_ungauged_cable(api: web.Client, bridge: Url, name: Str, rows: [Row]) {
   new = Cable { name, max_gap_ms: 1000, endurance: Table { rows } }
   _ = api.post("{bridge}/cables", :json(json.encode(new)))
-  new_gauge(api, "{bridge}/cables/{name}")
+}
+
+pub fn remove_cable(api: web.Client, cable: Url) {
+  _ = api.request(cable, web.Request { method: "DELETE" })
 }
 
 pub fn new_gauge(api: web.Client, cable: Url) -> Gauge {
