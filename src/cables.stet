@@ -1,6 +1,7 @@
 // The routes for a bridge's cables and their endurance tables.
 import error
 import json { Json }
+import server/api_keys
 import server/http { Created, Reply, Request, Response, SignedIn }
 import server/private_rows { Private }
 import server/saved_state { Tx }
@@ -74,6 +75,27 @@ fn delete(caller: SignedIn<Text>, request: Request, bridge: Str, cable: Str) -> 
 }
 
 fn remove(edit state: State, edit tx: Tx, bridge: Str, name: Str) {
+  spec was_bare = (old state).is_bare(bridge, name)
+  spec may_remove =
+    (old state).is_engineer(old tx, bridge) and (old state).cables.has((bridge, name))
+
+  // No reading or record is ever lost with its cable.
+  claim if succeeds { may_remove and was_bare }
+
+  // An engineer can remove any other cable, unless the library fails to revoke its key.
+  claim if may_remove and was_bare { succeeds or api_keys.revoke failed _ }
+  claim if fails { identical(state, old state) }
+
+  // The cable and its key are gone, and nothing else has changed.
+  claim if succeeds {
+    not state.cables.has((bridge, name)) and not state.gauge_keys.has((bridge, name))
+  }
+
+  claim identical(state, State { ..old state, cables: state.cables, gauge_keys: state.gauge_keys })
+  claim state.cables.differs_only_at(old state.cables, (bridge, name))
+  claim state.gauge_keys.differs_only_at(old state.gauge_keys, (bridge, name))
+  claim if (old state).is_valid() { state.is_valid() }
+
   _ = access.engineer_for(state, tx, bridge).cable(state, name)
   if state.has_history(bridge, name) {
     fail error.conflict(
@@ -82,8 +104,19 @@ fn remove(edit state: State, edit tx: Tx, bridge: Str, name: Str) {
     )
   }
 
+  prove was_bare
+  prove every span: Int, first: Int {
+    if state.has_true_summaries() { state.summary(bridge, name, span, first) is none }
+  } by {
+    prove state.archive(bridge, name).batch(first) is none
+  }
+
   gauges.revoke_key(edit state, edit tx, bridge, name)
   state.cables.remove((bridge, name))
+  prove every other_bridge: Text, other: Text {
+    (other_bridge == bridge and other == name)
+      or state.max_gap_of(other_bridge, other) == (old state).max_gap_of(other_bridge, other)
+  }
 }
 
 fn set_endurance(

@@ -124,6 +124,9 @@ pub fn State.exclusion_count(self, bridge: Str, cable: Str) -> Int {
 
 // Whether the cable has a batch or a record, which the bridge's people must always be able to read.
 pub fn State.has_history(self, bridge: Str, cable: Str) -> Bool {
+  // A rule and a route both call this, so neither would notice if it overlooked a row.
+  claim result == not @is_bare(bridge, cable)
+
   @batches.count_under((bridge, cable)) > 0
     or @withdrawal_count(bridge, cable) > 0
     or @exclusion_count(bridge, cable) > 0
@@ -338,6 +341,16 @@ pub spec fn State.exclusion(self, bridge: Str, cable: Str, id: Int) -> Exclusion
 pub spec fn State.lift(self, bridge: Str, cable: Str, id: Int) -> Note? {
   stored = try @lifts.row((bridge, cable, id))
   stored.read(private_rows.read_as(bridge))
+}
+
+pub spec fn State.is_bare(self, bridge: Str, cable: Str) -> Bool {
+  every number: Int {
+    if archive.can_be_key(bridge, cable, number) {
+      @batches.row((bridge, cable, number)) is none
+        and @withdrawals.row((bridge, cable, number)) is none
+        and @exclusions.row((bridge, cable, number)) is none
+    }
+  }
 }
 
 // Whether one of the cable's records covers this time, and hasn't been lifted.
