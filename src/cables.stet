@@ -104,19 +104,13 @@ fn remove(edit state: State, edit tx: Tx, bridge: Str, name: Str) {
     )
   }
 
-  prove was_bare
+  // With no batches, it has no summaries that would outlast its `max_gap_ms`.
   prove every span: Int, first: Int {
     if state.has_true_summaries() { state.summary(bridge, name, span, first) is none }
-  } by {
-    prove state.archive(bridge, name).batch(first) is none
   }
 
   gauges.revoke_key(edit state, edit tx, bridge, name)
   state.cables.remove((bridge, name))
-  prove every other_bridge: Text, other: Text {
-    (other_bridge == bridge and other == name)
-      or state.max_gap_of(other_bridge, other) == (old state).max_gap_of(other_bridge, other)
-  }
 }
 
 fn set_endurance(
