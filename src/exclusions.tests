@@ -191,6 +191,23 @@ test "too wide a gap is unmonitored, until its exclusion is lifted" with scenari
   })
 }
 
+test "excluding a cable's first readings moves its total's start, unless a stage began earlier"
+    with scenarios {
+  with_server(() => {
+    site = new_site("ann")
+    gauge = site.new_steel_cable("N12")
+    _ = (gauge.send(1, june, [0]), gauge.send(2, june + 4, [3000, 3040, 3000]))
+    _ = site.exclude(gauge, june, june)
+    moved = site.report(gauge)
+    expect moved.text_at("status") == "complete" and moved.text_at("from") == "{second(june + 4)}"
+    expect moved.int_at("excluded_readings") == 1
+    expect site.report(gauge, "&as_received=true").json_at("unmonitored_seconds") == "4"
+
+    _ = site.put_stage("A", june + 1, none)
+    expect site.report(gauge).json_at("incomplete_because") == `["unmonitored_time"]`
+  })
+}
+
 // N13's false reading is a batch by itself, which arrives last.
 fn Site.exclude_before_arrival(self) -> Gauge {
   gauge = @new_steel_cable("N13")
