@@ -84,6 +84,36 @@ report="$cable/wear?until=2026-11-02T08:00:05Z"
    curl -s $cable/exclusions/1/lift -H "$me" --json '{"reason": "that one was real"}'
    ```
 
+## Putting a wrong name or `max_gap_ms` right
+
+Neither can be changed, so remove the cable and add it again. **Check both before its gauge starts
+sending,** since a cable can only be removed while it has no readings or records. Say that you meant
+N14 and 2 s:
+
+```sh
+table='"endurance": {"harmless_up_to_kn": 5, "rows": [{"range_kn": 200, "cycles": 10000}]}'
+curl -s $bridge/cables -H "$me" --json '{"name": "N41", "max_gap_ms": 2, '"$table}"
+```
+
+1. **Remove it.** Its gauge's key ends, and its name and its place among the 1,000 are free.
+   ```sh
+   curl -s -X DELETE $bridge/cables/N41 -H "$me"
+   ```
+2. **Add it properly,** with its table. It inherits nothing, even if its name is the same.
+   ```sh
+   curl -s $bridge/cables -H "$me" --json '{"name": "N14", "max_gap_ms": 2000, '"$table}"
+   ```
+3. **Make a new key,** and give it to the gauge.
+   ```sh
+   curl -s $bridge/cables/N14/gauge-key -H "$me" --json '{}'
+   ```
+
+A cable that has a saved batch, a withdrawal or an exclusion, even a lifted one, gets 409
+`cable_has_history`, because those are never lost. It stays in the bridge's reports and keeps its
+name. Revoke its key, and do steps 2 and 3 under a name that's free. Then send the new cable the
+batches from number 1, or it will report them as missing, and make any exclusions again. If the
+gauge no longer has those batches, the old cable's `readings` route does.
+
 ## Routes
 
 `B` is `/bridges/ID`, and `C` is `B/cables/NAME`. Cables and stages are named with up to 64 letters,
@@ -98,6 +128,7 @@ digits, `-` and `_`. Times are RFC 3339. Tensions are in kN, with at most one de
 | `GET /bridges` | anyone signed in | The bridges that they work on |
 | `PUT`, `DELETE B/people/NAME` | engineers | Gives an account a `role`: `engineer`, `contractor` or `owner` |
 | `POST B/cables` | engineers | Adds a cable, up to 1,000 |
+| `DELETE C` | engineers | Removes a cable that has no readings or records, and ends its gauge's key |
 | `PUT C/endurance` | engineers | Replaces its table, of up to 200 rows, which rates its whole history anew |
 | `PUT`, `DELETE B/stages/NAME` | engineers | Sets `starts_at`, and `ends_at` once it's known. Up to 500 stages, which can't overlap |
 | `POST`, `DELETE C/gauge-key` | engineers | Replaces or revokes the gauge's `key`. Ten minutes after login, `POST` needs `password` |
@@ -110,7 +141,7 @@ digits, `-` and `_`. Times are RFC 3339. Tensions are in kN, with at most one de
 | `GET C/exclusions` | the bridge's people | All the cable's `exclusions`, by `id` |
 | `GET B/people`, `B/stages`, `B/cables`, `C` | the bridge's people | What's set up |
 | `GET C/wear` | the bridge's people | The cable's wear up to `?until=`, or up to now. With `?as_received=true`, it's as if there were no exclusions |
-| `GET B/wear` | the bridge's people | The same for each cable, `?limit=` at a time (10, up to 50), or fewer if they take over 10 s. Until `next` is null, pass it as `?after=` |
+| `GET B/wear` | the bridge's people | The same for each cable, `?limit=` at a time (10, up to 50), or fewer if they take over 10 s. Until `next` is null, pass it as `?after=`, which works even if that cable has been removed |
 | `GET /healthz` | anyone | Whether the server is up |
 
 **Batches** are numbered from 1, in the order of their readings' times. A new one gets 201, and an
@@ -188,7 +219,8 @@ Proved of the saved data, for every route:
   its exclusion, which has at most one.
 - Only a cable's gauge adds a batch or a summary. Only a bridge's engineers withdraw a batch, make
   or lift an exclusion, or change its people, cables, keys and stages.
-- No cable is removed, and its `max_gap_ms` never changes.
+- A cable's `max_gap_ms` never changes. It's removed only if it has no batch, withdrawal or
+  exclusion, and it then has no gauge. Only a cable that exists is given a gauge or an exclusion.
 - A cable's batches are numbered in the order of their times.
 - Each summary is of just its block's batches, and none of those is missing. So is each outline,
   which has a block's count of readings and its lowest and highest.
@@ -209,6 +241,11 @@ the number of the cable's withdrawals.
 Excluding and lifting are proved to be refused just as described above, and then to change nothing.
 Otherwise, they only save the record or its lift. A record is shown as it was saved. A page of
 readings is proved to have the next saved ones in turn, with the right `excluded` and `next`.
+
+Removing a cable is proved to succeed just when the caller is one of the bridge's engineers and it
+has no batch, withdrawal or exclusion, unless the library fails to revoke its key. All that changes
+in the bridges' data is that the cable and its link to its gauge are gone. A refusal changes none of
+that data.
 
 Where the proofs stop:
 - They trust the library's sign-in and store, and are about requests that finish. They don't rule
@@ -234,6 +271,8 @@ Only tested:
   that a record has the right reason, engineer and time.
 - That acknowledged batches, withdrawals, exclusions and lifts survive crashes, disk faults and
   races, that data from each earlier release still opens, and that all its blocks get outlines.
+- That a removed cable's key gets 401, that a removal survives crashes, disk faults and races, and
+  that a bridge's report still works when a cable is removed in the middle of it.
 - Everything about changing a password: that the same one is refused, that the old one and its
   tokens end, even after a race or a restart, that roles and gauge keys stay, and that guesses are
   slowed.
