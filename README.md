@@ -207,7 +207,8 @@ Proved of every report:
   even if the readings beside it are excluded.
 - If a figure is `complete`, every moment that it covers is between two successive counted readings
   that are at most `max_gap_ms` apart, with no batch missing between them. A moment that's monitored
-  with exclusions is monitored without them.
+  with exclusions is monitored without them. But a total only covers the time from the first counted
+  reading or the first stage, whichever is earlier, so excluding the first readings can complete it.
 - Half a cycle never costs less than the table says. Within the table, rounding adds less than
   10⁻¹⁸ of a life to it.
 - No stage's wear is negative, nor is the wear outside stages, and they add up to the cable's.
@@ -215,37 +216,35 @@ Proved of every report:
 Proved of the saved data, for every route:
 - No saved batch is changed. One is removed only if it's a stray, and the same change then saves
   all of it in the cable's next withdrawal. No withdrawal is added otherwise.
-- No withdrawal, exclusion, lift, summary or outline is changed or removed. A lift is saved beside
-  its exclusion, which has at most one.
-- Only a cable's gauge adds a batch or a summary. Only a bridge's engineers withdraw a batch, make
-  or lift an exclusion, or change its people, cables, keys and stages.
+- No withdrawal, exclusion or lift is changed or removed. An exclusion is lifted at most once.
+- Only a cable's gauge adds a batch. Only a bridge's engineers withdraw a batch, make or lift an
+  exclusion, or change its people, cables, keys and stages.
 - A cable's `max_gap_ms` never changes. It's removed only if it has no batch, withdrawal or
   exclusion, and it then has no gauge. Only a cable that exists is given a gauge or an exclusion.
 - A cable's batches are numbered in the order of their times.
-- Each summary is of just its block's batches, and none of those is missing. So is each outline,
-  which has a block's count of readings and its lowest and highest.
+- To make reports quick, the server saves summaries of blocks of batches, and outlines with a
+  block's count of readings and its lowest and highest. Each is true of just its block, in which no
+  batch is missing, and never changes.
 - A bridge's stages never overlap.
-- A bridge's name, tables, stages, readings and records are opened only for its people, the admin
-  or one of its gauges, by a rule on the saved data that answers only yes or no, or to add outlines
-  as the server starts.
+- A bridge's name, tables, stages, readings and records are read only for its people, the admin or
+  one of its gauges. Otherwise, the server reads them only to check a change against these rules, or
+  to add outlines as it starts.
 
-It's also proved that a well-formed batch from its gauge is taken with the times and tensions that
-were sent, unless it contradicts a saved one, and that a repeat changes nothing. Setting or removing
-a stage is proved to leave the schedule's others.
-
-Withdrawing a batch is proved to succeed just when it's a stray, and otherwise to change nothing. It
-leaves the cable exactly the readings of its other batches, and every report is then proved of
-those. A record is shown with each of its readings' times and tensions, and `withdrawn_batches` is
-the number of the cable's withdrawals.
-
-Excluding and lifting are proved to be refused just as described above, and then to change nothing.
-Otherwise, they only save the record or its lift. A record is shown as it was saved. A page of
-readings is proved to have the next saved ones in turn, with the right `excluded` and `next`.
-
-Removing a cable is proved to succeed just when the caller is one of the bridge's engineers and it
-has no batch, withdrawal or exclusion, unless the library fails to revoke its key. All that changes
-in the bridges' data is that the cable and its link to its gauge are gone. A refusal changes none of
-that data.
+Proved of each action:
+- **Sending a batch.** Once it has passed the checks on its form and its gauge's key, it's saved
+  with the times and tensions that were sent, unless it contradicts a saved one. A repeat changes
+  nothing.
+- **Setting or removing a stage** leaves the other stages as they were.
+- **Withdrawing a batch** succeeds just when it's a stray, and otherwise changes nothing. The cable
+  is left with exactly the readings of its other batches. The record is shown with each reading's
+  time and tension, and `withdrawn_batches` is the number of the cable's withdrawals.
+- **Excluding and lifting** are refused just as described above, and then change nothing. Otherwise,
+  they only save the record or its lift. A record is shown as it was saved.
+- **A page of readings** has the next saved ones in turn, with the right `excluded` and `next`.
+- **Removing a cable** succeeds just when the caller is one of the bridge's engineers and the cable
+  has no batch, withdrawal or exclusion, unless revoking its key fails. No other cable's settings,
+  readings or records change, nor do the stages or the people, and a refusal changes none of the
+  bridges' data. What becomes of the gauges' keys is only tested.
 
 Where the proofs stop:
 - They trust the library's sign-in and store, and are about requests that finish. They don't rule
@@ -257,22 +256,24 @@ Where the proofs stop:
   src/state.stet, which are only tested.
 - They end at the record that a reply is made from, before its numbers become decimals and JSON.
 
-Checked at run time, on every change: the first five points about the saved data, and that only
-the admin adds a bridge, which isn't proved.
+The first five points about the saved data are also checked at run time, on every change. That only
+the admin adds a bridge is checked in the same way, but isn't proved.
 
 Only tested:
 - That the counting is rainflow: against the steps and the worked example in ASTM E1049. Whole
   reports are also compared with a plain model that uses those steps, with batches in random orders.
-- That a route passes on the cable, the stages, the numbers, the times and the `as_received` that
-  were asked for, and reads and writes its JSON rightly. The same goes for paging a bridge's report,
-  `last_batch`, listing every exclusion, refusing a malformed batch, and accepting and saving a fair
-  change to the cables, stages or people.
-- That an engineer's request to withdraw, exclude or lift is passed on unless its reason is bad, and
-  that a record has the right reason, engineer and time.
+- That a route hands the proved code the right cable, table, stages, numbers, times and
+  `as_received`, and gets its JSON, its status and its error code right.
+- That a well-formed batch from its gauge passes the checks, and that a malformed one doesn't.
+- That an engineer's request to withdraw, exclude, lift or remove reaches the proved code, unless
+  its reason is bad, and that a record has the right reason, engineer and time.
+- That any other valid change to the cables, stages or people is accepted and saved.
+- Paging a bridge's report, `last_batch`, and that every exclusion is listed.
 - That acknowledged batches, withdrawals, exclusions and lifts survive crashes, disk faults and
   races, that data from each earlier release still opens, and that all its blocks get outlines.
-- That a removed cable's key gets 401, that a removal survives crashes, disk faults and races, and
-  that a bridge's report still works when a cable is removed in the middle of it.
+- That a removed cable's key is revoked and gets 401, while other gauges' keys still work.
+- That a removal survives crashes, disk faults and races, and that a bridge's report still works
+  when a cable is removed in the middle of it.
 - Everything about changing a password: that the same one is refused, that the old one and its
   tokens end, even after a race or a restart, that roles and gauge keys stay, and that guesses are
   slowed.
@@ -280,7 +281,8 @@ Only tested:
   engineer of a cable, a stage or a batch. Only these tests keep a bridge's list of people, its
   cables' names and their `last_batch` private.
 - That whoever can join can be given a role.
-- How long a report takes, and that a bridge's pages come in time if each cable's report does.
+- How long a report takes, and that a bridge's pages come in time if each cable's report does. That
+  isn't always so: REVIEWS.md has a case where one slow cable makes a page fail.
 
 On four cores, a cable with 20 million readings was reported in 0.5 s with 20 stages, and in 2 s
 with 500. If they were all noise from a faulty gauge, it took 1 s and 3 s. With every eighth batch
