@@ -64,3 +64,71 @@ Two sentences in README.md said more than their claims, and I corrected them.
   batch's form or its gauge refused every batch, so passing those is only tested.
 - It read as if removing a cable were proved to leave other gauges alone. The claims don't cover the
   library's keys, so it's only tested that the right one is revoked, and that the others still work.
+
+## 2027-01-07, a second review, of 13644ca
+
+I looked where the review above didn't, and found one small new bug. I found no wrong figure, lost
+data or leak. Everything was run on `stet build`'s program, on four cores. "B's batches" below are
+like those above, with every eighth missing, but batch n is dated n days after 1800-01-01.
+
+### The bug above is still open, and it breaks rule 12 too
+**Input.** Add the cables A0 to A9, B and C, and send B's batches up to 24,000. `GET
+/bridges/ID/wear` gives A0 to A9 at once, and `?after=A9` gives B in 14 s. Remove A5, and ask for
+the first page again.
+
+**Right answer.** 200, with the nine cables that are left before B, and `"next": "A9"`. Removing a
+cable "never makes the bridge's report fail" (NOTES.md, rule 12).
+
+**What it did.** It gave 503 after 10.0 s, on each of three tries.
+
+### Small bug: an exclusion makes a report of an earlier time slow, or makes it fail
+**Input.** Send B's batches up to 16,000. `GET C/wear?until=1800-01-03T01:00:00Z` covers under two
+batches, and takes 0.004 s. Exclude 1800-01-03T00:00:00Z to 1980-01-01T00:00:00Z, and ask again.
+
+**Right answer.** 200, in about the same time. README.md says that "an exclusion costs about as much
+as a stage, however much it covers", and with a stage over that span it still takes 0.004 s. The
+owner accepted that lost batches add time, but all of these come after `until`.
+
+**What it did.** It took 11 s. With batches up to 2,300, it took 1 s, and with batches up to 64,000,
+it gave 503 after 30 s. With `as_received=true`, or after a lift, it took 0.003 s at most. With no
+batch missing, it took 0.01 s. So it takes a long exclusion over many lost batches.
+
+### For the owner to decide
+README.md or NOTES.md names each of these gaps. I tried them, and they could hurt a user.
+1. **An admin can never be removed, and the list of people doesn't show their rights.** After I
+   added a second admin, `PUT B/people/root` with `owner` got 200, and the list called root an
+   owner. `DELETE B/people/root` got 204, and the list was empty. After each, root's old token still
+   replaced a table. So an admin who leaves, or whose account is stolen, keeps every bridge.
+2. **Changing a stage can turn `incomplete` into `complete`, with no sign.** A stage began an hour
+   before the gauge did. Once I moved its start to the first reading, it and the total were
+   `complete`, even with `as_received=true`. Removing it completed the total too. You accepted "for
+   now" that earlier stages aren't kept, but NOTES.md speaks only of reassigning wear.
+3. **A cable's report can pass 30 s for good.** With B's batches up to 64,000 (560 million
+   readings), it gets 503, and excluding nearly all of them doesn't help. The page that begins with
+   B gets 503 too, with no `next`, so a reader has to know to pass `?after=B`.
+4. **A true overload can be withdrawn while the batch before it is late.** Batch 3 had a 500 kN
+   cycle, and came before batch 2. I withdrew it, and batch 2 then arrived. Up to `last_reading_at`,
+   the wear was `complete` and a hundredth of what it had been, even with `as_received=true`. Only
+   `withdrawn_batches` and the record show it, until the gauge sends batch 4.
+5. **A replaced gauge's unsent readings can never be added.** Once the new gauge had taken number 2,
+   the old one's batch 2 got 409 under that number and the next. Its 190 kN cycle is never counted,
+   though the wear is `incomplete`.
+
+### What I tried, and found right
+- **Long histories.** With 330 million readings and none missing, a report, a page of readings, a
+  withdrawal and a refused removal each took under 0.02 s. It also took batches and gave reports
+  with `STET_MEMORY=128M`.
+- **Faulty gauges.** Full-range noise, stuck and square signals, and a million swings that never
+  pair were all saved, and reported in under 0.03 s.
+- **The widest page.** Fifty cables with 500 stages and 200 rows, for up to 12 readers at once. With
+  24 or 40, the library held a few off with 429 or 503.
+- **Writes that fail.** Under a limit on file size, batches got 507 and reports still worked.
+  Writing went on once the limit was raised. After that and a kill, and after three SIGTERMs among
+  24 senders, just the acknowledged batches were there.
+- **An upgrade.** I built the release before exclusions, sent it 126 million readings and killed it.
+  I then killed this one five times as it started on that data. Every figure stayed the same.
+- **Races and repeats.** 300 times, a removal raced with a first batch, a new key, adding the cable
+  again and a report. A repeated removal with an `idempotency-key` spares the new cable.
+- **Accounts and input.** Fifty odd names, 250 replacements of a key, the password after ten
+  minutes, numbers with exponents, repeated fields, indented batches, odd queries and a 501st
+  exclusion. README.md's way of copying a cable's readings to a new one gave the right report.
