@@ -1,4 +1,4 @@
-import server/scenarios
+import server/scenarios { TestClient }
 import ./scenes { add_bridge, enlist, log_in, new_site, sign_up, start_with_admin, with_server }
 
 test "only an admin adds a bridge" with scenarios {
@@ -48,5 +48,57 @@ test "every admin is listed as an engineer, and can't be demoted or removed" wit
     }
 
     expect bob.get("{path}/people").body == listed.body
+  })
+}
+
+// Root begins as the admin, Ann as an ordinary account, and Cy with none.
+type Who = root | ann | cy
+type Step = give(by: Who, whom: Who, role: Role) | remove(by: Who, whom: Who) | add_admin(Who)
+type Steps = List<Step> where it.size <= 8
+
+// Finds out by trying, and returns none for someone who can't read the bridge.
+fn real_rights(client: TestClient, path: Str) -> Person? {
+  reads = client.get("{path}/wear").status() == 200
+  writes = client.put("{path}/stages/s", `{"starts_at":"2026-06-01T00:00:00Z"}`).status() == 200
+  admin = client.post("/bridges", `{"name":"Another"}`).status() == 201
+  if not (reads or writes or admin) { return none }
+
+  // A contractor and an owner may do the same things.
+  role = json.decode<Role>(client.get("/bridges").json_at("bridges.0.role"))
+  expect reads and writes == (role is :engineer)
+  Person { name: client.name, role }
+}
+
+test "whatever is done to the people, the list shows just who can read or change the bridge" (
+  steps: Steps,
+) with scenarios {
+  set_time_limit(5m)
+  with_server(() => {
+    var clients: List<TestClient> = [log_in("root"), sign_up("ann")]
+    path = add_bridge(clients[0], "Narrows")
+    for step in steps {
+      match step {
+        :give(by, whom, role) => if clients.get(Int(by)) is some(client) {
+          if client.put("{path}/people/{whom.name}", json.encode(NewRole { role })).status()
+              == 200 {
+            expect real_rights(clients[Int(whom)], path)?.role == role
+          }
+        }
+        :remove(by, whom) => if clients.get(Int(by)) is some(client) {
+          if client.delete("{path}/people/{whom.name}").status() == 204 {
+            expect real_rights(clients[Int(whom)], path) is none
+          }
+        }
+        :add_admin(whom) => {
+          start_with_admin(whom.name)
+          if Int(whom) == clients.size { clients.push(log_in(whom.name)) }
+        }
+      }
+
+      people = clients.filter_map(client => real_rights(client, path)).sorted_by(it => it.name)
+      for client in clients.filter(it => people.any(person => person.name == it.name)) {
+        expect client.get("{path}/people").body == json.encode(People { people })
+      }
+    }
   })
 }
