@@ -19,7 +19,7 @@
 5. Wear is never less than the engineers' table says, and none is lost or charged to two stages.
 6. Only a bridge's own people read its data, only its engineers change its tables and stages,
    remove a cable, withdraw a batch or make or lift an exclusion, and only a cable's own gauge adds
-   to its readings. The server's admin is an engineer on every bridge.
+   to its readings. Each admin is an engineer on every bridge.
 7. After a withdrawal, a cable's figures are just those of a cable that never received that batch.
 8. Once I've changed my password, neither the old one nor an old token gets in.
 9. A cable's wear is just that of its readings that aren't excluded, however they were split, and
@@ -32,6 +32,7 @@
     fail.
 13. Once I'm told that a cable is removed, it stays removed and its key never works again, even
     after a crash.
+14. The list of people shows everyone who can read or change my bridge, with their real role.
 
 ## Other rules
 ### Counting

@@ -1,11 +1,14 @@
 // Who may do what. Handlers look inside rows only through these functions.
 import error
 import server/http
+import server/members { Member }
 import server/private_rows { Private, Reader }
 import server/saved_state { Tx }
 import ./archive { Archive }
 import ./schedule { Schedule }
-import ./state { Cable, Role, State }
+import ./state { admin_role, Cable, Role, State }
+
+pub fn is_admin(member: Member) -> Bool { member.role >= admin_role }
 
 // Someone who may read one bridge's rows.
 pub check Viewer { reader: Reader, pub readonly role: Role }

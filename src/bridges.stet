@@ -2,10 +2,12 @@
 import error
 import json { Json }
 import server/http { Created, Reply, Request, Response, SignedIn, Staff }
+import server/members { Member }
 import server/private_rows { Private }
+import server/saved_state { Tx }
 import server/verbs { Verbs }
 import ./access
-import ./state { admin_role, Bridge, database, Role, Title }
+import ./state { admin_role, Bridge, database, Role, State, Title }
 
 pub fn add_routes(edit router: http.Router<Text>) {
   router.write("POST /bridges", create)
@@ -47,22 +49,33 @@ fn list(caller: SignedIn<Text>, request: Request) -> BridgeList {
 }
 
 data NewRole is Json { role: Role }
-data Person is Json { name: Text, role: Role }
+data GivenRole is Json { name: Text, role: Role }
+data Person is Json { name: Text, role: Role, admin: Bool }
 data People is Json { people: List<Person> }
 
+// This asks `role_of` about every account, so the list can't disagree with what they may do.
 fn list_people(caller: SignedIn<Text>, request: Request, bridge: Str) -> People {
-  roles = database.read(request, state => {
-    viewer = access.viewer_for(state, caller, bridge)
-    state.roles.all().under(viewer.bridge()).to_list()
-  })
+  accounts = database.members()
+  database.read(request, state => {
+    _ = access.viewer_for(state, caller, bridge)
+    people = accounts.list().items.filter_map(member => {
+      role = try state.role_of(member.id, member.role, bridge)
+      some(Person { name: member.name, role, admin: access.is_admin(member) })
+    })
 
-  members = database.members()
-  people = roles.map((((_, id), role)) => {
-    member = members.get(id) else panic("accounts are never removed")
-    Person { name: member.name, role }
+    People { people: people.sorted_by(person => person.name) }
   })
+}
 
-  People { people: people.sorted_by(person => person.name) }
+// Finds the account whose role an engineer is changing.
+fn person_to_change(state: State, tx: Tx, bridge: Str, name: Str) -> Member {
+  _ = access.engineer_for(state, tx, bridge)
+  member = error.found(tx.members.by_name(name))
+  if access.is_admin(member) {
+    fail error.conflict("an admin is an engineer on every bridge", code: "is_admin")
+  }
+
+  member
 }
 
 fn set_role(
@@ -73,17 +86,15 @@ fn set_role(
   new: NewRole,
 ) -> Response {
   database.write(request, caller, (state, tx) => {
-    _ = access.engineer_for(state, tx, bridge)
-    member = error.found(tx.members.by_name(name))
+    member = person_to_change(state, tx, bridge, name)
     state.roles.put((bridge, member.id), new.role)
-    http.json_of(200, Person { name: member.name, role: new.role })
+    http.json_of(200, GivenRole { name: member.name, role: new.role })
   })
 }
 
 fn remove_person(caller: SignedIn<Text>, request: Request, bridge: Str, name: Str) -> Response {
   database.write(request, caller, (state, tx) => {
-    _ = access.engineer_for(state, tx, bridge)
-    member = error.found(tx.members.by_name(name))
+    member = person_to_change(state, tx, bridge, name)
     if not state.roles.has((bridge, member.id)) { fail error.not_found() }
     state.roles.remove((bridge, member.id))
     tx.withhold_stored_responses(member.id)

@@ -66,7 +66,7 @@ fn real_rights(client: TestClient, path: Str) -> Person? {
   // A contractor and an owner may do the same things.
   role = json.decode<Role>(client.get("/bridges").json_at("bridges.0.role"))
   expect reads and writes == (role is :engineer)
-  Person { name: client.name, role }
+  Person { name: client.name, role, admin }
 }
 
 test "whatever is done to the people, the list shows just who can read or change the bridge" (
