@@ -14,6 +14,15 @@ It listens on `HOST` and `PORT` (127.0.0.1:8080), and saves its data in the fold
 `ADMIN_PASSWORD` is only the admin's first password, and a restart never brings it back. But a new
 `ADMIN_NAME` adds another admin, so give that one a password of its own.
 
+Every admin is an engineer on every bridge. To end that, start the server with `RETIRE_ADMIN=NAME`.
+That makes them an ordinary account for good, with only the roles that they were given by name. It
+happens after any new `ADMIN_NAME` is added, so one start can replace the only admin:
+
+    ADMIN_NAME=second ADMIN_PASSWORD='another long one' RETIRE_ADMIN=root tmp/main
+
+Naming an ordinary account changes nothing. Given an unknown name or the only admin, the server says
+why and doesn't start.
+
 The first start on data from a release before exclusions reads the saved readings once, before it
 listens. That took 1 s for 40 million. From then on, going back to that release needs a backup.
 
@@ -124,9 +133,10 @@ digits, `-` and `_`. Times are RFC 3339. Tensions are in kN, with at most one de
 |-|-|-|
 | `POST /join`, `POST /login` | anyone | Send `name` and `password`, and get a bearer `token`, which `POST /logout` ends. The name can't be an email address |
 | `POST /password` | anyone signed in | Send `password` and a different `new_password`, and get a new `token`. All earlier tokens end |
-| `POST /bridges` | the admin | Adds a bridge, with a `name` |
+| `POST /bridges` | an admin | Adds a bridge, with a `name` |
 | `GET /bridges` | anyone signed in | The bridges that they work on |
-| `PUT`, `DELETE B/people/NAME` | engineers | Gives an account a `role`: `engineer`, `contractor` or `owner` |
+| `PUT`, `DELETE B/people/NAME` | engineers | Gives an account a `role`: `engineer`, `contractor` or `owner`. Naming an admin gets 409 `is_admin` |
+| `GET B/people` | the bridge's people | Everyone who can read the bridge, with their `name` and `role`, and whether they're an `admin` |
 | `POST B/cables` | engineers | Adds a cable, up to 1,000 |
 | `DELETE C` | engineers | Removes a cable that has no readings or records, and ends its gauge's key |
 | `PUT C/endurance` | engineers | Replaces its table, of up to 200 rows, which rates its whole history anew |
@@ -139,7 +149,7 @@ digits, `-` and `_`. Times are RFC 3339. Tensions are in kN, with at most one de
 | `POST C/exclusions` | engineers | Excludes the readings from `from` to `until`, both included, for a `reason` of up to 500 characters |
 | `POST C/exclusions/ID/lift` | engineers | Makes them count again, for a `reason` |
 | `GET C/exclusions` | the bridge's people | All the cable's `exclusions`, by `id` |
-| `GET B/people`, `B/stages`, `B/cables`, `C` | the bridge's people | What's set up |
+| `GET B/stages`, `B/cables`, `C` | the bridge's people | What's set up |
 | `GET C/wear` | the bridge's people | The cable's wear up to `?until=`, or up to now. With `?as_received=true`, it's as if there were no exclusions |
 | `GET B/wear` | the bridge's people | The same for each cable, `?limit=` at a time (10, up to 50), or fewer if they take over 10 s. Until `next` is null, pass it as `?after=`, which works even if that cable has been removed |
 | `GET /healthz` | anyone | Whether the server is up |
@@ -172,8 +182,8 @@ The total and each stage say how many of their saved readings are excluded, as `
 which alone makes nothing incomplete. Each cable's report says whether it's `as_received`.
 
 **When someone leaves, engineers have to replace each gauge key that the person knew.** A key goes
-on working when whoever made it loses their role or changes their password. So do the same after an
-engineer's password has leaked, and check the bridge's people.
+on working when whoever made it loses their role, is retired as an admin or changes their password.
+So do the same after an engineer's password has leaked, and check the bridge's people.
 
 **`wear`** is the fraction of the cable's life that's used, by Miner's rule: a cycle that can be
 endured n times costs 1/n, and an unfinished one costs half that. A report has it for the cable, for

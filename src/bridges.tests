@@ -53,7 +53,13 @@ test "every admin is listed as an engineer, and can't be demoted or removed" wit
 
 // Root begins as the admin, Ann as an ordinary account, and Cy with none.
 type Who = root | ann | cy
-type Step = give(by: Who, whom: Who, role: Role) | remove(by: Who, whom: Who) | add_admin(Who)
+
+type Step =
+  | give(by: Who, whom: Who, role: Role)
+  | remove(by: Who, whom: Who)
+  | add_admin(Who)
+  | retire(Who)
+
 type Steps = List<Step> where it.size <= 8
 
 // Finds out by trying, and returns none for someone who can't read the bridge.
@@ -92,6 +98,10 @@ test "whatever is done to the people, the list shows just who can read or change
         :add_admin(whom) => {
           start_with_admin(whom.name)
           if Int(whom) == clients.size { clients.push(log_in(whom.name)) }
+        }
+        :retire(whom) => if clients.count(it => real_rights(it, path)?.admin == true) > 1 {
+          scenarios.start(["RETIRE_ADMIN={whom.name}"])
+          expect real_rights(clients[Int(whom)], path)?.admin != true
         }
       }
 

@@ -13,6 +13,7 @@ import server/saved_state
 import server/saved_state_disk
 import ./access
 import ./accounts
+import ./admins
 import ./bridges
 import ./cables
 import ./exclusions
@@ -38,6 +39,7 @@ claim never uses private_rows.read_as except [
 
 fn add_routes(edit router: http.Router<Text>) {
   claim never uses access.cable_to_upgrade
+  claim never uses members.set_role
 
   accounts.add_routes(edit router)
   bridges.add_routes(edit router)
@@ -59,6 +61,7 @@ pub fn main() {
   system.private_file_modes()  // so that this machine's other users can't read what it saves
   host = settings.host("HOST") else "127.0.0.1"
   port = settings.port("PORT") else 8080
+  retiring = settings.text("RETIRE_ADMIN")
   http_config = http.Config {
     max_body: 65_536,
     staff_role: admin_role,
@@ -69,6 +72,7 @@ pub fn main() {
   http_config.validate(host)
   with saved_state.Store = saved_state_disk.open(database) {
     members.add_admin_from_env("ADMIN_NAME", "ADMIN_PASSWORD", database, role: admin_role)
+    if retiring is some(name) { admins.retire(name) }
     upgrade.add_missing_outlines()
     cores.each(config.core_count(port), _ => {
       http.serve(
