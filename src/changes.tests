@@ -1,0 +1,100 @@
+import server/scenarios { kill, Reply, start }
+import ./scenes { Gauge, june, new_site, second, Site, steel, with_server }
+
+const lenient = `{"harmless_up_to_kn":500,"rows":[{"range_kn":600,"cycles":10000}]}`
+
+fn Site.put_table(self, cable: Str, limits: Str) -> Reply {
+  @engineer.put("{@path}/cables/{cable}/endurance", limits)
+}
+
+fn Site.records(self, query: Str = "") -> Reply { @contractor.get("{@path}/changes{query}") }
+
+fn Site.wear(self) -> Reply {
+  @owner.get("{@path}/cables/N12/wear?until={second(june + 2)}")
+}
+
+fn ids_in(page: Reply) -> List<Int> {
+  List.filled_by(page.int_at("changes.size"), at => page.int_at("changes.{at}.id"))
+}
+
+// Returns N12's gauge.
+fn Site.erase_and_restore_wear(self) -> Gauge {
+  gauge = @new_steel_cable("N12")
+  expect gauge.send(1, june, [3000, 3100, 3000]).status() == 201
+  expect @wear().json_at("wear") == "0.0001" and @wear().int_at("bridge_changes") == 0
+
+  before = @owner.get(gauge.cable).json_at("endurance")
+  after = @put_table("N12", lenient).json_at("endurance")
+  erased = @wear()
+  expect erased.json_at("wear") == "0" and erased.text_at("status") == "complete"
+  expect erased.int_at("bridge_changes") == 1
+
+  page = @records()
+  expect ids_in(page) == [1] and page.text_at("changes.0.kind") == "endurance"
+  expect page.text_at("changes.0.name") == "N12" and page.text_at("changes.0.by") == "ann"
+  expect page.json_at("changes.0.before") == before and page.json_at("changes.0.after") == after
+  expect page.is_time_near("changes.0.at", 0s)
+
+  expect @put_table("N12", lenient).status() == 200 and @records().body == page.body
+  expect @put_table("N12", steel).status() == 200
+  expect @wear().json_at("wear") == "0.0001" and @wear().int_at("bridge_changes") == 2
+  gauge
+}
+
+fn Site.hide_unmonitored_time(self) {
+  early = @put_stage("work", june - 3600, none).body
+  expect @wear().text_at("status") == "incomplete" and @wear().int_at("unmonitored_seconds") == 3600
+  expect @put_stage("other", june + 1, none).status() == 409 and ids_in(@records()) == [1, 2, 3]
+  moved = @put_stage("work", june, none).body
+  expect @wear().text_at("status") == "complete" and @wear().int_at("bridge_changes") == 4
+  expect @engineer.delete("{@path}/stages/work").status() == 204
+
+  page = @records("?after=2")
+  versions: List<Text> = ["null", early, moved, "null"]
+  for at in 0..3 {
+    expect page.text_at("changes.{at}.kind") == "stage"
+    expect page.text_at("changes.{at}.name") == "work"
+    expect page.json_at("changes.{at}.before") == versions[at]
+    expect page.json_at("changes.{at}.after") == versions[at + 1]
+  }
+}
+
+fn Site.expect_last_page(self, after: Int, ids: [Int]) {
+  page = @records("?after={after}")
+  expect ids_in(page) == ids and page.json_at("next") == "null"
+}
+
+test "the bridge's people can read each change to a table or a stage" with scenarios {
+  with_server(() => {
+    (site, other) = (new_site("ann"), new_site("bo"))
+    gauge = site.erase_and_restore_wear()
+    site.hide_unmonitored_time()
+
+    site.expect_last_page(3, [4, 5])
+    for after in [5, Int.max_value()] { site.expect_last_page(after, []) }
+    for after in ["x", "-1", "1.5", ""] { expect site.records("?after={after}").status() == 400 }
+    expect other.engineer.get("{site.path}/changes").status() == 404
+    other.expect_last_page(0, [])
+    expect gauge.client.get("{site.path}/changes").status() == 401
+
+    n13 = site.new_steel_cable("N13").cable
+    expect site.put_table("N13", lenient).status() == 200
+    expect site.engineer.delete(n13).status() == 204
+    kill()
+    start([])
+    site.expect_last_page(0, [1, 2, 3, 4, 5, 6])
+    expect site.records().text_at("changes.5.name") == "N13"
+
+    for turn in 0..96 {
+      _ = site.put_table("N12", if turn % 2 == 0 { lenient } else { steel })
+    }
+
+    first = site.records()
+    expect ids_in(first) == List.filled_by(100, at => at + 1) and first.json_at("next") == "100"
+    site.expect_last_page(100, [101, 102])
+    site.expect_last_page(2, List.filled_by(100, at => at + 3))
+
+    report = site.owner.get("{site.path}/wear?as_received=true&until={second(june - 1)}")
+    expect report.int_at("cables.0.bridge_changes") == 102
+  })
+}
