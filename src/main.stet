@@ -33,6 +33,8 @@ claim never uses private_rows.read_as except [
   access.gauged_cable,
   access.cable_to_upgrade,
   state.keeps_max_gap,
+  state.accounts_for_table,
+  state.accounts_for_stages,
   state.is_record_of,
   state.ends_before,
 ]

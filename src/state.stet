@@ -7,7 +7,7 @@ import ./archive { Archive, BatchKey }
 import ./batch { Batch }
 import ./endurance
 import ./outline { Outline }
-import ./schedule { Schedule }
+import ./schedule { Schedule, Stage }
 import ./span { Span }
 import ./stretch { Stretch }
 
@@ -55,6 +55,14 @@ pub data Withdrawal { number: Int, batch: Batch, note: Note }
 // The record of a span whose readings aren't counted, unless it has been lifted.
 pub data Exclusion { span: Span, note: Note }
 
+// A cable's table or a stage, before and after a change.
+pub type Versions =
+  | endurance(before: endurance.Table, after: endurance.Table)
+  | stage(before: Stage?, after: Stage?)
+
+// The record of a change to the cable or the stage that has this name.
+pub data Change { name: Text, versions: Versions, by: Text, at: Moment }
+
 // Every key begins with a bridge's id, which is also the owner of a `Private` row.
 pub type State {
   pub bridges: store.Table<Text, Private<Bridge>> = store.Table(),
@@ -86,6 +94,9 @@ pub type State {
   // These are numbered in the same way, and a lift has the key of its exclusion.
   pub exclusions: store.Table<(Text, Text, Int), Private<Exclusion>, store.OnDisk> = store.Table(),
   pub lifts: store.Table<(Text, Text, Int), Private<Note>, store.OnDisk> = store.Table(),
+
+  // By bridge and id. Each bridge's ids are 1, 2, 3 and so on.
+  pub changes: store.Table<(Text, Int), Private<Change>, store.OnDisk> = store.Table(),
 }
 
 pub State is store.Tables
@@ -122,6 +133,8 @@ pub fn State.exclusion_count(self, bridge: Str, cable: Str) -> Int {
   @exclusions.count_under((bridge, cable))
 }
 
+pub fn State.change_count(self, bridge: Str) -> Int { @changes.count_under(bridge) }
+
 // Whether the cable has a batch or a record, which the bridge's people must always be able to read.
 pub fn State.has_history(self, bridge: Str, cable: Str) -> Bool {
   // A rule and a route both call this, so neither would notice if it overlooked a row.
@@ -149,6 +162,7 @@ pub State is saved_state.Stored {
       withdrawals,
       exclusions,
       lifts,
+      changes,
     } = after
 
     by_admin = bridges.all_changes(before.bridges, (_, _, _) => tx.role >= admin_role)
@@ -173,6 +187,7 @@ pub State is saved_state.Stored {
         ((bridge, _, _), _, _) => before.is_engineer(tx, bridge),
       )
       and lifts.all_changes(before.lifts, ((bridge, _, _), _, _) => before.is_engineer(tx, bridge))
+      and changes.all_changes(before.changes, ((bridge, _), _, _) => before.is_engineer(tx, bridge))
     kept_by_engineer = tx.keeps_rule("only its engineers change a bridge", by_engineer)
     proved require kept_by_engineer
 
@@ -234,6 +249,29 @@ pub State is saved_state.Stored {
       tx.keeps_rule("a lift is of an exclusion, and never changes", is_lifted_once)
     proved require kept_is_lifted_once
 
+    is_appended = changes.all_changes(before.changes, ((bridge, id), was, _) => {
+      was is none and id == before.change_count(bridge) + 1
+    })
+
+    kept_is_appended = tx.keeps_rule("a change's record has the next id, and lasts", is_appended)
+    proved require kept_is_appended
+
+    shows_table = cables.all_changes(before.cables, ((bridge, cable), was, now) => {
+      record = changes.get((bridge, before.change_count(bridge) + 1))
+      accounts_for_table(record, bridge, cable, was, now)
+    })
+
+    kept_shows_table = tx.keeps_rule("a replaced table leaves a record of both", shows_table)
+    proved require kept_shows_table
+
+    shows_stage = schedules.all_changes(before.schedules, (bridge, was, now) => {
+      record = changes.get((bridge, before.change_count(bridge) + 1))
+      accounts_for_stages(record, bridge, was, now)
+    })
+
+    kept_shows_stage = tx.keeps_rule("a changed stage leaves a record of both", shows_stage)
+    proved require kept_shows_stage
+
     // Saved summaries were made with the cable's `max_gap_ms`.
     is_lasting =
       cables.all_changes(before.cables, ((bridge, _), was, now) => keeps_max_gap(bridge, was, now))
@@ -275,6 +313,38 @@ fn keeps_max_gap(bridge: Str, was: Private<Cable>?, now: Private<Cable>?) -> Boo
   earlier = was else return true
   later = now else return true
   later.read(reader)?.max_gap_ms == earlier.read(reader)?.max_gap_ms
+}
+
+// Whether the cable's table wasn't replaced, or the bridge's people can read both in this record.
+fn accounts_for_table(
+  record: Private<Change>?,
+  bridge: Str,
+  cable: Str,
+  was: Private<Cable>?,
+  now: Private<Cable>?,
+) -> Bool {
+  reader = private_rows.read_as(bridge)
+  earlier = (was else return true).read(reader) else return false
+  later = (now else return true).read(reader) else return false
+  if earlier.endurance == later.endurance { return true }
+  change = (record else return false).read(reader) else return false
+  change.name == cable and change.versions == :endurance(earlier.endurance, later.endurance)
+}
+
+// Whether just one stage has changed, and the bridge's people can read how in this record.
+fn accounts_for_stages(
+  record: Private<Change>?,
+  bridge: Str,
+  was: Private<Schedule>?,
+  now: Private<Schedule>?,
+) -> Bool {
+  reader = private_rows.read_as(bridge)
+  empty = Private(bridge, Schedule())
+  earlier = (was else empty).read(reader) else return false
+  later = (now else empty).read(reader) else return false
+  change = (record else return false).read(reader) else return false
+  change.versions == :stage(earlier.find(change.name), later.find(change.name))
+    and earlier.all_but(change.name) == later.all_but(change.name)
 }
 
 // Whether the bridge's people can read the whole batch in this record.

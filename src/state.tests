@@ -4,7 +4,7 @@
 // Returns whether the rules let `user_id` make this edit to the bridge "b", where Ann is the
 // engineer and Bo is the contractor. Cable N1 has the key g1, batches 1 and 4, two summaries, an
 // outline, a withdrawal and two exclusions, of which the first is lifted. Cable N3 has only the
-// key g3, and N4 has nothing.
+// key g3, and N4 has nothing. The bridge has the stage A, and one record of a change.
 fn is_allowed(user_id: Str, make_edit: fn(edit State)) -> Bool {
   var before = State {}
   before.bridges.put("b", Private("b", Bridge { name: "Narrows" }))
@@ -22,6 +22,8 @@ fn is_allowed(user_id: Str, make_edit: fn(edit State)) -> Bool {
   before.lifts.put(("b", "N1", 1), Private("b", note_of("real")))
   for name in ["N3", "N4"] { before.cables.put(("b", name), cable_of(1000, cycles: 1)) }
   before.gauge_keys.put(("b", "N3"), "g3")
+  before.set_stages([stage_of("A", 0)])
+  before.record(1, "A", :stage(none, stage_of("A", 0)))
 
   var after = copy before, tx = saved_state.fake_tx(user_id, Moment.epoch())
   make_edit(edit after)
@@ -29,9 +31,30 @@ fn is_allowed(user_id: Str, make_edit: fn(edit State)) -> Bool {
   tx.broken_rule is none
 }
 
+fn table_of(cycles: endurance.CycleLimit) -> endurance.Table {
+  endurance.Table { rows: [endurance.Row { range_kn: 1, cycles }] }
+}
+
 fn cable_of(max_gap_ms: GapMs, cycles: endurance.CycleLimit) -> Private<Cable> {
-  limits = endurance.Table { rows: [endurance.Row { range_kn: 1, cycles }] }
-  Private("b", Cable { max_gap_ms, endurance: limits })
+  Private("b", Cable { max_gap_ms, endurance: table_of(cycles) })
+}
+
+// It lasts for a second.
+fn stage_of(name: Text, second: Int) -> Stage {
+  Stage { name, starts_at: Moment.from_seconds(second), ends_at: Moment.from_seconds(second + 1) }
+}
+
+fn State.set_stages(edit self, stages: [Stage]) {
+  var new = Schedule()
+  for stage in stages {
+    new.put(stage) catch _ { panic("the stages don't overlap") }
+  }
+
+  @schedules.put("b", Private("b", new))
+}
+
+fn State.record(edit self, id: Int, name: Str, versions: Versions, owner: Str = "b") {
+  @changes.put(("b", id), Private(owner, Change { name, versions, by: "ann", at: Moment.epoch() }))
 }
 
 // Its readings are at `second`, and a second later.
@@ -75,9 +98,18 @@ test "only an admin adds a bridge" {
 
 test "only its engineers change a bridge" {
   expect is_only_for_engineers(state => state.roles.put(("b", "bo"), :engineer))
-  expect is_only_for_engineers(state => state.schedules.put("b", Private("b", Schedule())))
+  expect is_only_for_engineers(state => {
+    state.set_stages([])
+    state.record(2, "A", :stage(stage_of("A", 0), none))
+  })
+
+  expect is_only_for_engineers(state => state.record(2, "A", :stage(none, none)))
   expect is_only_for_engineers(state => state.gauge_keys.remove(("b", "N1")))
-  expect is_only_for_engineers(state => state.cables.put(("b", "N1"), cable_of(1000, cycles: 2)))
+  expect is_only_for_engineers(state => {
+    state.cables.put(("b", "N1"), cable_of(1000, cycles: 2))
+    state.record(2, "N1", :endurance(table_of(1), table_of(2)))
+  })
+
   expect is_only_for_engineers(state => state.cables.put(("b", "N2"), cable_of(5, cycles: 2)))
   expect is_only_for_engineers(state => state.cables.remove(("b", "N4")))
   expect is_only_for_engineers(state => state.move_to(2, 4, record_of(4, 20)))
@@ -142,6 +174,47 @@ test "a lift is of an exclusion, and never changes" {
   lift = Private("b", note_of("another reason"))
   expect not is_allowed("ann", state => state.lifts.put(("b", "N1", each(1, 3)), lift))
   expect not is_allowed("ann", state => state.lifts.remove(("b", "N1", 1)))
+}
+
+test "a change's record has the next id, and lasts" {
+  expect not is_allowed("ann", state => state.record(each(0, 1, 3), "A", :stage(none, none)))
+  expect not is_allowed("ann", state => state.changes.remove(("b", 1)))
+}
+
+type Flaw = unsaved | wrong_name | wrong_before | wrong_after | unreadable
+
+test "a replaced table leaves a record of both" {
+  flaw = each(Flaw.all)
+  expect not is_allowed("ann", state => {
+    state.cables.put(("b", "N1"), cable_of(1000, cycles: 2))
+    match flaw {
+      :unsaved => {}
+      :wrong_name => state.record(2, "N3", :endurance(table_of(1), table_of(2)))
+      :wrong_before => state.record(2, "N1", :endurance(table_of(3), table_of(2)))
+      :wrong_after => state.record(2, "N1", :endurance(table_of(1), table_of(3)))
+      :unreadable => state.record(2, "N1", :endurance(table_of(1), table_of(2)), owner: "c")
+    }
+  })
+}
+
+test "a changed stage leaves a record of both" {
+  (flaw, was, now) = (each(Flaw.all), stage_of("A", 0), stage_of("A", 1))
+  expect not is_allowed("ann", state => {
+    state.set_stages([now])
+    match flaw {
+      :unsaved => {}
+      :wrong_name => state.record(2, "B", :stage(was, now))
+      :wrong_before => state.record(2, "A", :stage(none, now))
+      :wrong_after => state.record(2, "A", :stage(was, none))
+      :unreadable => state.record(2, "A", :stage(was, now), owner: "c")
+    }
+  })
+
+  expect not is_allowed("ann", state => state.schedules.remove("b"))
+  expect not is_allowed("ann", state => {
+    state.set_stages([now, stage_of("B", 5)])
+    state.record(2, "A", :stage(was, now))
+  })
 }
 
 test "a cable keeps its max_gap_ms" {
