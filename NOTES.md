@@ -33,6 +33,8 @@
 13. Once I'm told that a cable is removed, it stays removed and its key never works again, even
     after a crash.
 14. The list of people shows everyone who can read or change my bridge, with their real role.
+15. No table is replaced and no stage changes without a lasting record that the bridge's people can
+    read, even after a crash.
 
 ## Other rules
 ### Counting
@@ -71,8 +73,9 @@
 - A request to exclude or lift is checked for its reason, then its caller's role, and then its times
   or id.
 - A batch's `idempotency-key` header is ignored, since its number says whether it's a repeat.
-- For now, earlier tables and stages aren't kept, so the contractor and the owner see no sign that
-  one has changed. Changing or removing a stage, even a finished one, reassigns the wear.
+- Changing or removing a stage, even a finished one, reassigns the wear.
+- Each cable's figures go with its own `bridge_changes`. So if a table or a stage changes while a
+  page of the bridge's report is being made, the cables on that page may differ in both.
 - A cable's name and `max_gap_ms` never change. Removing it frees its name, and leaves no record.
 - A cable that's removed while a page of the bridge's report is being made may be left out of it. So
   the page that `next` leads to can be empty.

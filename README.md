@@ -149,6 +149,7 @@ digits, `-` and `_`. Times are RFC 3339. Tensions are in kN, with at most one de
 | `POST C/exclusions` | engineers | Excludes the readings from `from` to `until`, both included, for a `reason` of up to 500 characters |
 | `POST C/exclusions/ID/lift` | engineers | Makes them count again, for a `reason` |
 | `GET C/exclusions` | the bridge's people | All the cable's `exclusions`, by `id` |
+| `GET B/changes` | the bridge's people | Up to 100 `changes` to tables and stages, by `id`. Until `next` is null, pass it as `?after=` |
 | `GET B/stages`, `B/cables`, `C` | the bridge's people | What's set up |
 | `GET C/wear` | the bridge's people | The cable's wear up to `?until=`, or up to now. With `?as_received=true`, it's as if there were no exclusions |
 | `GET B/wear` | the bridge's people | The same for each cable, `?limit=` at a time (10, up to 50), or fewer if they take over 10 s. Until `next` is null, pass it as `?after=`, which works even if that cable has been removed |
@@ -180,6 +181,16 @@ A report's figures are as if the gauge had never taken the excluded readings, so
 across the gap, unless a batch is missing there. A batch has arrived even if all of it is excluded.
 The total and each stage say how many of their saved readings are excluded, as `excluded_readings`,
 which alone makes nothing incomplete. Each cable's report says whether it's `as_received`.
+
+**A change to a table or a stage** rates the whole history anew, so it leaves a record that never
+changes. That has its `id`, its `kind` (`endurance` or `stage`), the cable's or stage's `name`,
+`before`, `after`, `by` and `at`. `before` is null for a new stage, and `after` for a removed one. A
+request that's refused or changes nothing saves none, and nor does adding or removing a cable. A
+cable's table changes don't prevent its removal, and they outlast it.
+
+Each cable's report has `bridge_changes`, the number of the bridge's records, whatever `until` and
+`as_received` are. It makes nothing incomplete. When it has gone up, pass the number that you last
+saw as `?after=` to see why. Changes that were made before these records existed have none.
 
 **When someone leaves, engineers have to replace each gauge key that the person knew.** A key goes
 on working when whoever made it loses their role, is retired as an admin or changes their password.

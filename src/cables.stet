@@ -7,6 +7,7 @@ import server/private_rows { Private }
 import server/saved_state { Tx }
 import server/verbs { Verbs }
 import ./access { OpenCable }
+import ./changes
 import ./endurance
 import ./gauges
 import ./history
@@ -122,15 +123,18 @@ fn set_endurance(
 ) -> Response {
   database.write(request, caller, (state, tx) => {
     engineer = access.engineer_for(state, tx, bridge)
-    replace_table(edit state, engineer.cable(state, cable), new)
+    replace_table(edit state, tx, engineer.cable(state, cable), new)
     http.json_of(200, reply_for(state, engineer.cable(state, cable)))
   })
 }
 
-fn replace_table(edit state: State, cable: OpenCable, new: endurance.Table) {
+fn replace_table(edit state: State, tx: Tx, cable: OpenCable, new: endurance.Table) {
   proved require cable.is_from(state)
   claim if (old state).is_valid() { state.is_valid() }
 
+  was = cable.settings.endurance
+  if new == was { return }
+  changes.record(edit state, tx, cable.bridge(), cable.name, :endurance(was, new))
   changed = Cable { ..cable.settings, endurance: new }
   state.cables.put(cable.key(), Private(cable.bridge(), changed))
   prove every bridge: Text, name: Text {

@@ -16,6 +16,7 @@ import ./accounts
 import ./admins
 import ./bridges
 import ./cables
+import ./changes
 import ./exclusions
 import ./gauges
 import ./readings
@@ -47,6 +48,7 @@ fn add_routes(edit router: http.Router<Text>) {
   bridges.add_routes(edit router)
   cables.add_routes(edit router)
   stages.add_routes(edit router)
+  changes.add_routes(edit router)
   gauges.add_routes(edit router)
   withdrawals.add_routes(edit router)
   exclusions.add_routes(edit router)

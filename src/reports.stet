@@ -51,7 +51,8 @@ data Wanted is http.Query {
 data BridgeWear { cables: List<CableWear>, next: Text? }
 BridgeWear is Json { writes_null = true }
 
-// Each cable has a read of its own, but they're all given the same stages and the same `until`.
+// The cables are all given the same `until`, but each has a read of its own. That includes the
+// stages, so that its figures always go with its `bridge_changes`.
 fn bridge_wear(
   caller: SignedIn<Text>,
   request: Request,
@@ -59,10 +60,9 @@ fn bridge_wear(
   wanted: Wanted,
 ) -> BridgeWear {
   until = not_after_now(wanted.until)
-  (schedule, names) = database.read(request, state => {
-    viewer = access.viewer_for(state, caller, bridge)
-    keys = state.cables.all().under(bridge).after((bridge, wanted.after)).keys()
-    (viewer.schedule(state), keys.map(key => key.1))
+  names = database.read(request, state => {
+    _ = access.viewer_for(state, caller, bridge)
+    state.cables.all().under(bridge).after((bridge, wanted.after)).keys().map(key => key.1)
   })
 
   page = paging.fill(names, wanted.limit, name => database.read(request, state => {
@@ -70,7 +70,9 @@ fn bridge_wear(
 
     // It may have been removed since the names were read.
     if not state.cables.has((bridge, name)) { return none }
-    some(wear_of(state, viewer.cable(state, name), schedule, until, wanted.as_received))
+    some(
+      wear_of(state, viewer.cable(state, name), viewer.schedule(state), until, wanted.as_received)
+    )
   }))
 
   BridgeWear { cables: page.items, next: page.next }
@@ -109,6 +111,7 @@ data CableWear {
   highest_reading: SentReading?,
   missing_batches: List<Numbers>,
   withdrawn_batches: Int,
+  bridge_changes: Int,
   as_received: Bool,
 }
 
@@ -133,6 +136,7 @@ fn wear_of(
 
   claim result.as_received == as_received
   claim result.withdrawn_batches == state.withdrawals.count_in(:under(cable.key()))
+  claim result.bridge_changes == state.changes.count_in(:under(cable.bridge()))
 
   left_out = if as_received { [] } else { exclusions.in_force(state, cable) }
   report = history.report(state, cable, left_out, schedule, until)
@@ -150,6 +154,7 @@ fn wear_of(
     highest_reading: report.latest.outline.map(found => as_sent(found.highest)),
     missing_batches: report.latest.missing,
     withdrawn_batches: state.withdrawal_count(cable.bridge(), cable.name),
+    bridge_changes: state.change_count(cable.bridge()),
     as_received,
   }
 }

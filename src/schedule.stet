@@ -25,7 +25,9 @@ fn Stage.ends_by(self, time: Moment) -> Bool { @ends_at is some(end) and end <= 
 
 pub fn Schedule.find(self, name: Str) -> Stage? { @stages.first_where(stage => stage.name == name) }
 
-pub fn Schedule.all_but(self, name: Str) -> List<Stage> { @stages.filter(stage => stage.name != name) }
+pub fn Schedule.all_but(self, name: Str) -> List<Stage> {
+  @stages.filter(stage => stage.name != name)
+}
 
 // Adds the stage, in place of any that has its name.
 pub fn Schedule.put(edit self, stage: Stage) {

@@ -3,11 +3,13 @@ import error
 import json { Json }
 import server/http { Request, Response, SignedIn }
 import server/private_rows { Private }
+import server/saved_state { Tx }
 import server/verbs { Verbs }
-import ./access
+import ./access { Viewer }
+import ./changes
 import ./name { Name }
-import ./schedule { max_stages, Refusal, Stage }
-import ./state { database }
+import ./schedule { max_stages, Refusal, Schedule, Stage }
+import ./state { database, State }
 
 pub fn add_routes(edit router: http.Router<Text>) {
   router.read("GET /bridges/:bridge/stages", list)
@@ -16,11 +18,11 @@ pub fn add_routes(edit router: http.Router<Text>) {
 }
 
 data Times is Json { starts_at: Moment, ends_at: Moment? }
-data StageReply { name: Text, starts_at: Moment, ends_at: Moment? }
-StageReply is Json { writes_null = true }
+pub data StageReply { name: Text, starts_at: Moment, ends_at: Moment? }
+pub StageReply is Json { writes_null = true }
 data StageList is Json { stages: List<StageReply> }
 
-fn reply_for(stage: Stage) -> StageReply {
+pub fn reply_for(stage: Stage) -> StageReply {
   StageReply { name: stage.name, starts_at: stage.starts_at, ends_at: stage.ends_at }
 }
 
@@ -39,10 +41,11 @@ fn put(
   times: Times,
 ) -> Response {
   database.write(request, caller, (state, tx) => {
-    var schedule = access.engineer_for(state, tx, bridge).schedule(state)
+    engineer = access.engineer_for(state, tx, bridge)
+    var schedule = engineer.schedule(state)
     new = Stage { name: stage, starts_at: times.starts_at, ends_at: times.ends_at }
     schedule.put(new) catch refusal { fail error_for(refusal) }
-    state.schedules.put(bridge, Private(bridge, schedule))
+    save(edit state, tx, engineer, stage, schedule)
     http.json_of(200, reply_for(new))
   })
 }
@@ -57,9 +60,19 @@ fn error_for(refusal: Refusal) -> error.Error {
 
 fn delete(caller: SignedIn<Text>, request: Request, bridge: Str, stage: Str) -> Response {
   database.write(request, caller, (state, tx) => {
-    var schedule = access.engineer_for(state, tx, bridge).schedule(state)
+    engineer = access.engineer_for(state, tx, bridge)
+    var schedule = engineer.schedule(state)
     if not schedule.remove(stage) { fail error.not_found() }
-    state.schedules.put(bridge, Private(bridge, schedule))
+    save(edit state, tx, engineer, stage, schedule)
     http.empty(204)
   })
+}
+
+// Only the stage that has this name may differ from the saved ones.
+fn save(edit state: State, tx: Tx, engineer: Viewer, name: Str, new: Schedule) {
+  bridge = engineer.bridge()
+  was = engineer.schedule(state)
+  if new.stages == was.stages { return }
+  changes.record(edit state, tx, bridge, name, :stage(was.find(name), new.find(name)))
+  state.schedules.put(bridge, Private(bridge, new))
 }

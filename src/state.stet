@@ -44,9 +44,11 @@ pub type Reason = Text
 // Why something was withdrawn, excluded or lifted, the name of the engineer who did it, and when.
 pub data Note { reason: Reason, by: Text, at: Moment }
 
-pub fn Note.new(tx: Tx, reason: Reason) -> Note {
+pub fn Note.new(tx: Tx, reason: Reason) -> Note { Note { reason, by: author_of(tx), at: tx.now } }
+
+pub fn author_of(tx: Tx) -> Text {
   engineer = tx.members.get(tx.user_id) else panic("accounts are never removed")
-  Note { reason, by: engineer.name, at: tx.now }
+  engineer.name
 }
 
 // The record of a batch that's no longer counted.
