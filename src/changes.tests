@@ -1,4 +1,5 @@
-import server/scenarios { kill, Reply, start }
+import tasks
+import server/scenarios { kill, power_loss, Reply, start }
 import ./scenes { Gauge, june, new_site, second, Site, steel, with_server }
 
 const lenient = `{"harmless_up_to_kn":500,"rows":[{"range_kn":600,"cycles":10000}]}`
@@ -96,5 +97,84 @@ test "the bridge's people can read each change to a table or a stage" with scena
 
     report = site.owner.get("{site.path}/wear?as_received=true&until={second(june - 1)}")
     expect report.int_at("cables.0.bridge_changes") == 102
+  })
+}
+
+type Step =
+  | put_table(is_lenient: Bool)
+  | put_stage(Slot, from: Slot, to: Slot?)
+  | remove_stage(Slot)
+
+type Slot = Int where 0 <= it <= 2
+type Steps = List<Step> where it.size <= 12
+
+fn Site.take_step(self, step: Step) -> Reply {
+  match step {
+    :put_table(is_lenient) => @put_table("N12", if is_lenient { lenient } else { steel })
+    :put_stage(slot, from, to) => @put_stage("s{slot}", from, to.map(it => Int(it)))
+    :remove_stage(slot) => @engineer.delete("{@path}/stages/s{slot}")
+  }
+}
+
+// The JSON of N12's table and of each stage, by name.
+fn Site.setup(self) -> Map<Text, Text> {
+  var shown = Map<Text, Text>()
+  shown["N12"] = @owner.get("{@path}/cables/N12").json_at("endurance")
+  listed = @owner.get("{@path}/stages")
+  for at in 0..listed.int_at("stages.size") {
+    shown[listed.text_at("stages.{at}.name")] = listed.json_at("stages.{at}")
+  }
+
+  shown
+}
+
+// Each record has to go on from the ones before it, and change something.
+fn Site.expect_records_lead_from(self, first: Map<Text, Text>) {
+  var replayed = copy first
+  page = @records()
+  for at, id in ids_in(page) {
+    name = page.text_at("changes.{at}.name")
+    (before, after) = (page.json_at("changes.{at}.before"), page.json_at("changes.{at}.after"))
+    expect id == at + 1 and before == (replayed.swap_remove(name) else "null") and after != before
+    if after != "null" { replayed[name] = after }
+  }
+
+  expect replayed == @setup() and @wear().int_at("bridge_changes") == ids_in(page).size
+}
+
+test "whatever is sent, the records lead to the current table and stages" (steps: Steps)
+    with scenarios {
+  set_time_limit(5m)
+  with_server(() => {
+    site = new_site("ann")
+    _ = site.new_steel_cable("N12")
+    first = site.setup()
+    for step in steps {
+      expect site.take_step(step).status() < 500
+      site.expect_records_lead_from(first)
+    }
+  })
+}
+
+test "whatever fails, changes that race are each saved with their record or not at all"
+    with scenarios {
+  set_time_limit(5m)
+  with_server(() => {
+    site = new_site("ann")
+    _ = site.new_steel_cable("N12")
+    first = site.setup()
+    steps: List<Step> = [:put_table(true), :put_stage(0, 0, none), :put_stage(0, 1, none)]
+    replies = simulate(() => tasks.map(steps, step => site.take_step(step)))
+    power_loss()
+    start([])
+
+    site.expect_records_lead_from(first)
+    page = site.records()
+    saved = ids_in(page).map(id => page.json_at("changes.{id - 1}.after"))
+    for at, reply in replies {
+      if reply.end is :status(200) {
+        expect saved.has(if at == 0 { reply.json_at("endurance") } else { reply.body })
+      }
+    }
   })
 }
