@@ -27,7 +27,7 @@ pub fn restore(name: Str, bytes: [u8]) {
 }
 
 // Starts the server, and waits until it says that it's ready.
-pub fn start() -> exec.Child {
+pub fn start(retired_admin: Literal = "") -> exec.Child {
   program = settings.program("PROGRAM") else panic("PROGRAM isn't set")
   options = exec.Start {
     output: :pipe,
@@ -35,6 +35,7 @@ pub fn start() -> exec.Child {
     env: [
       exec.Variable { name: "ADMIN_NAME", value: admin.name },
       exec.Variable { name: "ADMIN_PASSWORD", value: admin.password },
+      exec.Variable { name: "RETIRE_ADMIN", value: retired_admin },
     ],
     overrides: exec.any_environment(),
   }
@@ -49,10 +50,10 @@ fn client_with(token: Str) -> web.Client {
   web.Client { site: web.site(url), auth: web.bearer_from_secret(token, url) }
 }
 
-pub fn log_in() -> web.Client {
+pub fn log_in(name: Str = "root") -> web.Client {
   url = settings.url("URL") else panic("URL isn't set")
   stranger = web.Client { site: web.site(url) }
-  client_with(stranger.post_json<Session>("/login", json.encode(admin)).token)
+  client_with(stranger.post_json<Session>("/login", json.encode(Login { ..admin, name })).token)
 }
 
 // Returns the bridge's path.
@@ -77,6 +78,11 @@ pub fn add_cable(api: web.Client, bridge: Url, name: Str, rows: [Row]) -> Gauge 
 pub fn add_ungauged_cable(api: web.Client, bridge: Url, name: Str, rows: [Row]) {
   new = Cable { name, max_gap_ms: 1000, endurance: Table { rows } }
   _ = api.post("{bridge}/cables", :json(json.encode(new)))
+}
+
+pub fn put_table(api: web.Client, cable: Url, rows: [Row]) {
+  body = json.encode(Table { rows })
+  _ = api.request("{cable}/endurance", web.Request { method: "PUT", body: :json(body) })
 }
 
 pub fn remove_cable(api: web.Client, cable: Url) {

@@ -1,0 +1,1 @@
+l“ìÉwI9ÜÍUmvøVöAõUÍ$÷Ý‘é'éj)øÞg

@@ -1,0 +1,48 @@
+// Starts the built server on data from the release before changes were recorded. Its admins are
+// root and second, and root was made an owner. It has a stage, and N12 has a batch and a replaced
+// table.
+import exec
+import json { Json }
+import web
+import ./driver
+
+const saved_files = embed "third_release/"
+
+data Wear is Json { wear: F64, cycles: F64, status: Text, bridge_changes: Int }
+data Person is Json { name: Text, role: Text, admin: Bool }
+data People is Json { people: List<Person> }
+
+fn expect_root_as(api: web.Client, bridge: Url, role: Str, admin: Bool) {
+  seen = api.get_json<People>("{bridge}/people").people
+  second = Person { name: "second", role: "engineer", admin: true }
+  if seen != [Person { name: "root", role, admin }, second] { panic("the people are {seen}") }
+
+  wear = api.get_json<Wear>("{bridge}/cables/N12/wear?until=2026-06-01T00:00:02Z")
+  if wear != Wear { wear: 0.0001, cycles: 1.0, status: "complete", bridge_changes: 0 } {
+    panic("the report is {wear}")
+  }
+}
+
+fn expect_status(api: web.Client, path: Url, request: web.Request, status: u16) {
+  reply = api.send(path, request)
+  if reply.status() != status { panic("the reply is {reply}, and not {status}") }
+}
+
+fn main() {
+  for (name, bytes) in saved_files { driver.restore(name, bytes) }
+  var server = driver.start()
+  root = driver.log_in()
+  bridge = driver.first_bridge(root)
+  expect_root_as(root, bridge, "engineer", admin: true)
+
+  _ = exec.stop(server, :kill, 0s)
+  server = driver.start(retired_admin: "root")
+  expect_root_as(root, bridge, "owner", admin: false)
+  new_table = web.Request { method: "PUT", body: :json(`{"rows":[{"range_kn":600,"cycles":1}]}`) }
+  expect_status(root, "{bridge}/cables/N12/endurance", new_table, 403)
+
+  removal = web.Request { method: "DELETE" }
+  expect_status(driver.log_in("second"), "{bridge}/people/root", removal, 204)
+  expect_status(root, "{bridge}/wear", web.Request {}, 404)
+  if exec.stop(server, :term, 10s) is not :exited(0) { panic("the server didn't stop cleanly") }
+}
