@@ -93,8 +93,8 @@ pub fn new_gauge(api: web.Client, cable: Url) -> Gauge {
   Gauge { client: client_with(api.post_json<Key>("{cable}/gauge-key", "\{}").key), cable }
 }
 
-// A gauge takes a reading every second.
-pub fn time_of(reading: Int) -> Moment { Moment.from_seconds(1_700_000_000 + reading) }
+// A gauge takes a reading every second. It starts long ago, so that none is in the future.
+pub fn time_of(reading: Int) -> Moment { Moment.from_seconds(reading - 5_000_000_000) }
 
 // The JSON of a batch of the largest size. `tension` is given each reading's place in it.
 pub fn batch(number: Int, tension: fn(Int) -> Int) -> Text {

@@ -1,0 +1,67 @@
+// Reads the wear of a bridge that has one slow cable among quick ones. Only the built server shows
+// what becomes of a read that's cut off. It takes several minutes, and about 5 GB of disk.
+// README.md says how to run it.
+import exec
+import json { Json }
+import random
+import tasks
+import web
+import /test/driver { Gauge, Row }
+
+data Wear is Json { cable: Text }
+data Page is Json { cables: List<Wear>, next: Text? }
+
+const rows: List<Row> = [Row { range_kn: 1000, cycles: 500_000 }]
+
+// Every eighth batch is lost, so that no block has a summary.
+fn send_between(gauge: Gauge, sent: Int, wanted: Int) {
+  tasks.each_index(wanted - sent, max_tasks: 4, at => {
+    number = sent + at + 1
+    var rng = random.new(number)
+    if number % 8 != 0 {
+      gauge.send(number, driver.batch(number, _ => 3000 + rng.below(151)))
+    }
+  })
+}
+
+// Sends batches until the cable's report takes about 18 s, and returns the last one's number.
+fn make_slow(api: web.Client, gauge: Gauge) -> Int {
+  var sent = 0, wanted = 4000
+  loop {
+    send_between(gauge, sent, wanted)
+    sent = wanted
+    began = Clock.monotonic()
+    _ = api.request("{gauge.cable}/wear", web.Request { timeout: 1m })
+    took = Clock.monotonic() - began
+    if took >= 15s { return sent }
+    wanted = min(4 * sent, sent * 18_000 / took.ms())
+  }
+}
+
+// Follows `next` to the end, and returns the names on each page.
+fn pages(api: web.Client, bridge: Url, first_after: Str, limit: Int) -> List<List<Text>> {
+  var seen = List<List<Text>>(), after = Text(first_after)
+  loop {
+    reply = api.request("{bridge}/wear?limit={limit}&after={after}", web.Request { timeout: 1m })
+    page = json.decode<Page>(reply.body)
+    seen.push(page.cables.map(wear => wear.cable))
+    after = page.next else return seen
+  }
+}
+
+fn main() {
+  server = driver.start()
+  api = driver.log_in()
+  bridge = driver.add_bridge(api)
+  var quick = List.filled_by(10, at => "A{at}")
+  for name in quick + ["Z"] { driver.add_ungauged_cable(api, bridge, name, rows) }
+  _ = make_slow(api, driver.add_cable(api, bridge, "M", rows))
+
+  driver.remove_cable(api, "{bridge}/cables/{quick.remove(5)}")
+  for limit in [10, 50] {
+    seen = pages(api, bridge, "", limit)
+    if seen[0] != quick or seen[1..].join([]) != ["M", "Z"] { panic("the pages have {seen}") }
+  }
+
+  if exec.stop(server, :term, 10s) is not :exited(0) { panic("the server didn't stop cleanly") }
+}
