@@ -1,5 +1,5 @@
 // Reads the wear of a bridge that has one slow cable among quick ones. Only the built server shows
-// what becomes of a read that's cut off. It takes several minutes, and about 5 GB of disk.
+// what becomes of a read that's cut off. It takes about ten minutes, and 8 GB of disk.
 // README.md says how to run it.
 import exec
 import json { Json }
@@ -55,12 +55,25 @@ fn main() {
   bridge = driver.add_bridge(api)
   var quick = List.filled_by(10, at => "A{at}")
   for name in quick + ["Z"] { driver.add_ungauged_cable(api, bridge, name, rows) }
-  _ = make_slow(api, driver.add_cable(api, bridge, "M", rows))
+  slow_count = make_slow(api, driver.add_cable(api, bridge, "M", rows))
 
   driver.remove_cable(api, "{bridge}/cables/{quick.remove(5)}")
   for limit in [10, 50] {
     seen = pages(api, bridge, "", limit)
     if seen[0] != quick or seen[1..].join([]) != ["M", "Z"] { panic("the pages have {seen}") }
+  }
+
+  // Whatever time a page has left when it reaches a cable, the pages have every cable once.
+  for (name, share) in [("B", 3), ("C", 8), ("D", 8), ("E", 100), ("N", 3)] {
+    send_between(driver.add_cable(api, bridge, name, rows), 0, slow_count / share)
+  }
+
+  names: List<Text> = ["A8", "A9", "B", "C", "D", "E", "M", "N", "Z"]
+  for at, after in names {
+    for limit in [2, 50] {
+      seen = pages(api, bridge, after, limit)
+      if seen.join([]) != names[at + 1..] { panic("the pages after {after} have {seen}") }
+    }
   }
 
   if exec.stop(server, :term, 10s) is not :exited(0) { panic("the server didn't stop cleanly") }
