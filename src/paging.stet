@@ -5,6 +5,10 @@ import tasks
 // This is well within a request's 30 s.
 const page_time = 10s
 
+// A route that calls `fill` needs this CPU limit. Once a request is past its limit, cutting off a
+// read that has run for over 5 s ends the whole request with 503, and not just the read.
+pub const cpu_limit = page_time + 2s
+
 // `next` is the last name that the page has dealt with, if there are more.
 pub data Page<T> { items: List<T>, next: Text? }
 

@@ -18,8 +18,11 @@ import ./wear { Doubt, Figure }
 
 pub fn add_routes(edit router: http.Router<Text>) {
   router.with(http.Options { slow: :cut }, group => {
-    group.read("GET /bridges/:bridge/wear", bridge_wear)
     group.read("GET /bridges/:bridge/cables/:cable/wear", cable_wear)
+  })
+
+  router.with(http.Options { slow: :cut, cpu: paging.cpu_limit }, group => {
+    group.read("GET /bridges/:bridge/wear", bridge_wear)
   })
 }
 
