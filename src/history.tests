@@ -326,6 +326,36 @@ test "an exclusion of nearly all of a history reads only the batches near its en
   expect seen.total.excluded == 3070 and seen.total.half_cycles == 1
 }
 
+// Opening any later batch, or the summary of a later block, then panics.
+fn forbid_reads_after(edit state: State, cable: OpenCable, last: Int) {
+  for (key, stored) in state.batches.all().to_list() {
+    if key.2 > last {
+      state.batches.put(key, Private("another bridge", cable.open(stored)))
+    }
+  }
+
+  for (key, stored) in state.summaries.all().to_list() {
+    if key.3 > last {
+      state.summaries.put(key, Private("another bridge", cable.open(stored)))
+    }
+  }
+}
+
+test "a report doesn't follow a long exclusion past its own end" {
+  (empty, cable) = new_cable()
+  var state = empty
+  for number in 1..=100 {
+    readings = List.filled_by(3, at => Reading { at: second(3 * number + at), load: at })
+    if number % 8 != 0 {
+      _ = add(edit state, cable, BatchNumber(number), Batch { readings })
+    }
+  }
+
+  forbid_reads_after(edit state, cable, 2)
+  spans = [Span { from: second(6), until: second(9999) }]
+  expect report(state, cable, spans, Schedule(), second(7)).total.excluded == 2
+}
+
 // The last two of these are silences.
 const steps = [1us, 999us, 1500ms, 2s, 2_000_001us, 3s]
 
