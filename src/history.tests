@@ -7,15 +7,14 @@ import ./batch { Reading }
 import ./endurance { Rating, Row, Table, whole_life }
 import ./rainflow { Load }
 import ./schedule { max_stages, Stage }
-import ./state { Cable }
+import ./state { Cable, GapMs }
 
 fn second(count: Int) -> Moment { Moment.from_seconds(count) }
 
-// One cable, whose readings may be 2 s apart. Its table stops at a size of 5, and a size of 1 is
-// harmless.
-fn new_cable() -> (State, OpenCable) {
+// One cable. Its table stops at a size of 5, and a size of 1 is harmless.
+fn new_cable(max_gap_ms: GapMs = 2000) -> (State, OpenCable) {
   rows: List<Row> = [Row { range_kn: 0.3, cycles: 50 }, Row { range_kn: 0.5, cycles: 5 }]
-  settings = Cable { max_gap_ms: 2000, endurance: Table { harmless_up_to_kn: 0.1, rows } }
+  settings = Cable { max_gap_ms, endurance: Table { harmless_up_to_kn: 0.1, rows } }
   var state = State {}
   state.cables.put(("b", "N1"), Private("b", settings))
   state.gauge_keys.put(("b", "N1"), "g")
@@ -354,6 +353,38 @@ test "a report doesn't follow a long exclusion past its own end" {
   forbid_reads_after(edit state, cable, 2)
   spans = [Span { from: second(6), until: second(9999) }]
   expect report(state, cable, spans, Schedule(), second(7)).total.excluded == 2
+}
+
+// After `until`, all that matters is whether a counted reading comes soon, with no batch missing.
+test "a report reads no further than it needs to tell whether its end was monitored" (seed: u32) {
+  var rng = random.new(seed)
+  (empty, cable) = new_cable(if rng.below(2) == 0 { 2000 } else { 86_400_000 })
+  batches = random_batches(edit rng)
+  var state = empty, model = Model { readings: [], spans: random_spans(edit rng, batches) }
+  for at, batch in batches {
+    if rng.below(8) == 0 { continue }
+    _ = add(edit state, cable, BatchNumber(at + 1), batch)
+    model.readings.append(batch.readings.map(it => Arrived {
+      batch: at + 1,
+      at: it.at,
+      load: it.load,
+    }))
+  }
+
+  schedule = random_schedule(edit rng, batches)
+  for until in model.spans.flat_map(span => [span.from - 1us, span.from, span.until]) {
+    later = model.readings.filter(reading => reading.at > until)
+    decisive = later.first_where(reading => {
+      not model.is_excluded(reading)
+        or reading.at > until + cable.settings.max_gap()
+        or model.has_hole_between(later[0], reading)
+    }) else continue
+
+    var fenced = copy state
+    forbid_reads_after(edit fenced, cable, decisive.batch)
+    expect report(fenced, cable, model.spans, schedule, until).latest
+      == report(state, cable, model.spans, schedule, until).latest
+  }
 }
 
 // The last two of these are silences.
