@@ -133,7 +133,7 @@ pub fn Counter.snapshot(self, intake: Intake, upcoming: NextCounted?) -> Snapsho
   claim every history: History, seen: Entries {
     if @follows(seen.all)
         and intake.describes(history)
-        and is_cut(history.counted, seen.all, intake.at, upcoming) {
+        and is_cut(history.counted, seen.all, intake.at, upcoming, @max_gap) {
       result.describes(history, @max_gap, @meter.limits)
     }
   } by {
@@ -142,10 +142,7 @@ pub fn Counter.snapshot(self, intake: Intake, upcoming: NextCounted?) -> Snapsho
 
   // The time since the last reading depends on what comes next.
   var monitored = @monitored
-  if @last_at is some(last)
-      and upcoming is some(next)
-      and next.run <= @run
-      and monitored_between(last, next.at, @max_gap) > 0s {
+  if @last_at is some(last) and upcoming is some(next) and @is_monitored_up_to(next) {
     monitored += intake.at - last
   }
 
@@ -159,6 +156,11 @@ pub fn Counter.snapshot(self, intake: Intake, upcoming: NextCounted?) -> Snapsho
     missing: intake.missing,
     excluded: intake.excluded,
   }
+}
+
+// Whether the time from the latest reading to this one would be monitored.
+pub fn Counter.is_monitored_up_to(self, next: NextCounted) -> Bool {
+  @last_at is some(last) and next.run <= @run and monitored_between(last, next.at, @max_gap) > 0s
 }
 
 // All the time from the first reading to the latest was monitored.

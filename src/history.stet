@@ -213,10 +213,12 @@ fn snapshots(state: State, cable: OpenCable, spans: [Span], times: [Moment]) -> 
 
     time = times.get(intakes.size)
     excluding = if upcoming is some(next) { span.containing(spans, next.at) } else { none }
+    must_look_on = upcoming is some(next) and tracker.must_look_past(next)
     if time is some(due) and (upcoming is none or (upcoming is some(next) and due < next.at)) {
       intakes.push(tracker.intake(due, upcoming))
-    } else if excluding is some(gap) {
+    } else if excluding is some(gap) and (time is not none or must_look_on) {
       // A snapshot waits for the next counted reading, which says whether its time was monitored.
+      // After the last time, a long span or a missing batch settles that too.
       end = min(time else gap.until, gap.until)
       proof if can_trust(state, cable) {
         timeline.alike_times_have_alike_entries(
@@ -228,7 +230,14 @@ fn snapshots(state: State, cable: OpenCable, spans: [Span], times: [Moment]) -> 
         )
       }
 
-      upcoming = cursor.pass_until(end, is_excluded: true, state, cable, edit tracker)
+      upcoming = cursor.pass_until(
+        end,
+        is_excluded: true,
+        state,
+        cable,
+        edit tracker,
+        stops_at_hole: time is none,
+      )
     } else if taken.size < intakes.size {
       taken.push(tracker.snapshot(intakes[taken.size], upcoming))
     } else {
@@ -269,7 +278,7 @@ fn first_reading(state: State, cable: OpenCable) -> Upcoming? {
 type Cursor { number: Int = 1, done: Size = 0 }
 
 // Adds the readings up to `time`, which are all excluded or all counted. Returns the first reading
-// after that, if one has arrived.
+// that's left, if one has arrived. With `stops_at_hole`, it adds none after a missing batch.
 fn Cursor.pass_until(
   edit self,
   time: Moment,
@@ -277,6 +286,7 @@ fn Cursor.pass_until(
   state: State,
   cable: OpenCable,
   edit tracker: Tracker,
+  stops_at_hole: Bool = false,
 ) -> Upcoming? {
   spec saved = cable.archive(state)
   spec starts_right = can_trust(state, cable)
@@ -292,7 +302,7 @@ fn Cursor.pass_until(
     @agrees_with(tracker, saved)
       and @is_by(time, saved)
       and is_next(saved.timeline(), @passed(saved), result)
-      and (result is none or (result is some(next) and next.at > time))
+      and (stops_at_hole or result is none or (result is some(next) and next.at > time))
   }
 
   proof if starts_right { archive.timeline_is_in_order(saved) }
@@ -329,7 +339,8 @@ fn Cursor.pass_until(
     }
 
     rest = cable.open(stored).readings[@done..]
-    due = rest.partition_point(reading => reading.at <= time)
+    is_stopping = stops_at_hole and number > @number
+    due = if is_stopping { 0 } else { rest.partition_point(reading => reading.at <= time) }
     spec added = timeline.numbered(number, rest[..due])
     proof if starts_right {
       archive.hole_has_no_entries(saved, @number, number)

@@ -68,14 +68,25 @@ pub fn Tracker.intake(self, at: Moment, upcoming: Upcoming?) -> Intake {
   @arrivals.intake(at, upcoming)
 }
 
-// Any readings that were added after the intake have to be excluded, and `upcoming` can't be.
+// Whether `next` is excluded, and a reading after its span could still show that the time since the
+// last counted one was monitored.
+pub fn Tracker.must_look_past(self, next: Upcoming) -> Bool {
+  span.containing(@spans, next.at) is some(gap) and @counter.is_monitored_up_to(NextCounted {
+    run: @arrivals.run_of(next.batch),
+    at: gap.until,
+  })
+}
+
+// Any readings that were added after the intake have to be excluded, and there has to be no need to
+// look past `upcoming`.
 pub fn Tracker.snapshot(self, intake: Intake, upcoming: Upcoming?) -> Snapshot {
+  require if upcoming is some(reading) { intake.at < reading.at }
   claim result.at == intake.at
   claim every entries: Entries, seen: Entries {
     if @follows(seen.all)
         and is_in_order(entries.all)
         and is_next(entries.all, seen.all, upcoming)
-        and not (upcoming is some(reading) and is_covered(@spans, reading.at))
+        and not (upcoming is some(reading) and @must_look_past(reading))
         and intake.describes(timeline.history(entries.all, @spans)) {
       result.describes(
         timeline.history(entries.all, @spans),
@@ -88,14 +99,21 @@ pub fn Tracker.snapshot(self, intake: Intake, upcoming: Upcoming?) -> Snapshot {
     so_far = timeline.counted(seen.all, @spans)
     timeline.counted_is_in_order(entries.all, @spans)
     timeline.counting_goes_on(entries.all, seen.all.size, @spans)
-    if upcoming is some(reading) {
+    if upcoming is some(reading) and is_covered(@spans, reading.at) {
+      timeline.later_entries_count_later(entries.all, seen.all.size, @spans)
+    } else if upcoming is some(reading) {
       prove entries.all[..seen.all.size + 1] == seen.all + [entries.all[seen.all.size]]
       timeline.counting_goes_on(entries.all, seen.all.size + 1, @spans)
       prove counted[so_far.size].batch == 2 * @arrivals.run_of(reading.batch)
     }
   }
 
-  next = upcoming.map(it => NextCounted { run: @arrivals.run_of(it.batch), at: it.at })
+  next = if upcoming is some(reading) and span.containing(@spans, reading.at) is none {
+    NextCounted { run: @arrivals.run_of(reading.batch), at: reading.at }
+  } else {
+    none
+  }
+
   @counter.snapshot(intake, next)
 }
 

@@ -40,6 +40,23 @@ pub proof fn counting_goes_on(entries: [Entry], count: Int, spans: [Span]) {
   if count < entries.size { counting_goes_on(entries[..entries.size - 1], count, spans) }
 }
 
+pub proof fn later_entries_count_later(entries: [Entry], count: Int, spans: [Span]) {
+  spec all = counted(entries, spans)
+
+  require is_in_order(entries), 0 <= count < entries.size
+
+  claim holes(entries).size >= holes(entries[..count + 1]).size
+  claim every at in counted(entries[..count], spans).size..all.size {
+    all[at].at >= entries[count].at
+      and not is_covered(spans, all[at].at)
+      and all[at].batch >= 2 * holes(entries[..count + 1]).size
+  }
+
+  if count + 1 < entries.size {
+    later_entries_count_later(entries[..entries.size - 1], count, spans)
+  }
+}
+
 pub proof fn excluded_so_far(entries: [Entry], count: Int, spans: [Span], time: Moment) {
   require is_in_order(entries), splits_at(entries, count, time)
   claim up_to(excluded(entries, spans), time).size == excluded(entries[..count], spans).size

@@ -31,8 +31,15 @@ pub spec fn Counter.follows(self, entries: [Entry]) -> Bool {
     and outline.is_outline_of(@outline, entries)
 }
 
-// Whether those that were `seen` are all the entries up to `time`, and `upcoming` is the next.
-pub spec fn is_cut(entries: [Entry], seen: [Entry], time: Moment, upcoming: NextCounted?) -> Bool {
+// Whether those that were `seen` are all the entries up to `time`, and `upcoming` is the next. It
+// may be none if the time before the next wasn't monitored.
+pub spec fn is_cut(
+  entries: [Entry],
+  seen: [Entry],
+  time: Moment,
+  upcoming: NextCounted?,
+  max_gap: Duration,
+) -> Bool {
   timeline.is_in_order(entries)
     and seen.is_prefix_of(entries)
     and timeline.splits_at(entries, seen.size, time)
@@ -42,5 +49,7 @@ pub spec fn is_cut(entries: [Entry], seen: [Entry], time: Moment, upcoming: Next
         and next.at == entries[seen.size].at
     } else {
       seen.size == entries.size
+        or seen.size == 0
+        or not timeline.is_watched(entries[seen.size - 1], entries[seen.size], max_gap)
     }
 }
