@@ -33,6 +33,7 @@ pub fn Schedule.all_but(self, name: Str) -> List<Stage> {
 pub fn Schedule.put(edit self, stage: Stage) {
   claim if fails { @stages == old @stages } else { @stages.has(stage) }
   claim every other in old @stages { other.name == stage.name or @stages.has(other) }
+  claim @all_but(stage.name) == (old self).all_but(stage.name)
 
   if stage.ends_by(stage.starts_at) { fail Refusal.ends_too_soon }
   var others = copy self
@@ -53,6 +54,7 @@ pub fn Schedule.remove(edit self, name: Str) -> Bool {
   claim result == (old @stages).any(stage => stage.name == name)
   claim @stages.size == (old @stages).size - if result { 1 } else { 0 }
   claim every other in old @stages { other.name == name or @stages.has(other) }
+  claim @all_but(name) == (old self).all_but(name)
 
   at = @stages.find_where(stage => stage.name == name) else return false
   _ = @stages.remove(at)
