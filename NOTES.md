@@ -1,11 +1,7 @@
 # Notes
 
 ## Open questions about the spec
-- **What should become of a mistaken cable that already has readings or records?** The ticket on
-  removing a cable makes no exception for one, but rules 4 and 10 say that they're never lost. So a
-  cable with a saved batch, a withdrawal or an exclusion, even a lifted one, gets 409
-  `cable_has_history`, and keeps its name and `max_gap_ms`. To free its name, we'd need somewhere
-  else for the bridge's people to read that history.
+None.
 
 ## Rules that must always hold
 1. My cycle counts are the same however the gauge split its readings, and whichever batch came
@@ -77,12 +73,22 @@
 - Each cable's figures go with its own `bridge_changes`. So if a table or a stage changes while a
   page of the bridge's report is being made, the cables on that page may differ in both.
 - A cable's name and `max_gap_ms` never change. Removing it frees its name, and leaves no record.
+- A cable with a batch, a withdrawal or an exclusion, even a lifted one, can't be removed. It gets
+  409 `cable_has_history`.
+- The records of changes go by name, so a cable that takes a removed one's name shares it with that
+  one's records.
+- The list of changes gives 400 for an `after` that's empty, or 2⁶³ or more.
 - A cable that's removed while a page of the bridge's report is being made may be left out of it. So
   the page that `next` leads to can be empty.
 
 ### Accounts and keys
 - A new password that's the same as the `password` sent with it gets 400, even if that one is wrong.
-- A gauge's key outlasts the engineer who made it, so that no gauge goes dark.
+- A gauge's key outlasts the engineer or the admin who made it, so that no gauge goes dark. A gauge
+  isn't in the list of people.
+- A retired admin keeps their password and their tokens. Having added a bridge gives them no role on
+  it.
+- An empty `RETIRE_ADMIN` names nobody. If one stops the server from starting, a new `ADMIN_NAME`
+  has still been added.
 - For now, a forgotten password means joining under a new name. No account is ever closed.
 - Names go to whoever joins first, so an engineer has to ask a person for theirs before giving it a
   role.

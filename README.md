@@ -15,7 +15,7 @@ It listens on `HOST` and `PORT` (127.0.0.1:8080), and saves its data in the fold
 `ADMIN_NAME` adds another admin, so give that one a password of its own.
 
 Every admin is an engineer on every bridge. To end that, start the server with `RETIRE_ADMIN=NAME`.
-That makes them an ordinary account for good, with only the roles that they were given by name. It
+That makes them an ordinary account for good, with only the roles that an engineer gave them. It
 happens after any new `ADMIN_NAME` is added, so one start can replace the only admin:
 
     ADMIN_NAME=second ADMIN_PASSWORD='another long one' RETIRE_ADMIN=root tmp/main
@@ -24,7 +24,7 @@ Naming an ordinary account changes nothing. Given an unknown name or the only ad
 why and doesn't start.
 
 The first start on data from a release before exclusions reads the saved readings once, before it
-listens. That took 1 s for 40 million. From then on, going back to that release needs a backup.
+listens. That took 1 s for 40 million. Going back to any earlier release needs a backup.
 
 This adds a cable, sends it a batch and reads its wear:
 
@@ -47,10 +47,11 @@ curl -s -X PUT $bridge/cables/N12/batches/1 -H "Authorization: Bearer $key" --js
 curl -s "$bridge/cables/N12/wear?until=2026-11-02T08:00:03Z" -H "$me"
 ```
 
-`stet test --scripts` runs the tests, apart from one that takes minutes. After `stet build`, run that
-one with an empty folder as its `DATA`:
+`stet test --scripts` runs the tests, apart from two that take minutes. After `stet build`, run each
+of those with an empty folder as its `DATA`:
 
     DATA=tmp/slow PROGRAM=tmp/main URL=http://127.0.0.1:8080 stet run slow/bridge_report.stet
+    DATA=tmp/slower PROGRAM=tmp/main URL=http://127.0.0.1:8080 stet run slow/slow_cable.stet
 
 ## Finding and excluding a false reading
 
@@ -123,6 +124,16 @@ name. Revoke its key, and do steps 2 and 3 under a name that's free. Then send t
 batches from number 1, or it will report them as missing, and make any exclusions again. If the
 gauge no longer has those batches, the old cable's `readings` route does.
 
+## Paging past a cable whose report is cut off
+
+A page of the bridge's report ends before a cable that isn't done within its 10 s, and that cable
+begins the next page. But a cable's report is cut off at 30 s, which a very long history with many
+lost batches can reach. The page that begins with it then gets 503, with no `next`.
+
+To go on, find its name in `GET B/cables`, which has the report's order. It's the first name after
+the `after` that you sent, or the first of all if you sent none. Pass that name as `?after=`. You
+can still read that cable's own report up to an earlier `until`.
+
 ## Routes
 
 `B` is `/bridges/ID`, and `C` is `B/cables/NAME`. Cables and stages are named with up to 64 letters,
@@ -158,14 +169,16 @@ digits, `-` and `_`. Times are RFC 3339. Tensions are in kN, with at most one de
 **Batches** are numbered from 1, in the order of their readings' times. A new one gets 201, and an
 exact repeat gets 200. One that reuses a number, or is out of order with its neighbors, gets 409. A
 reading over five minutes in the future gets 400. A replacement gauge goes on from the cable's
-`last_batch`.
+`last_batch`, which can shut out the old gauge's unsent readings.
 
 **A stray** is a cable's highest batch, if its number is above 1 and the number just below it is
 missing. A mislabeled one makes the gauge's later batches out of order, until an engineer withdraws
 it. The cable is then as if it had never arrived: its number is free, and the gauge can send its
 readings under the right one, along with the batches that were refused. Any other saved batch gets
 409 `not_stray`. So **a run of consecutive wrong numbers can't be withdrawn**, and nor can a
-mislabeled batch once the next number up is saved.
+mislabeled batch once the next number up is saved. The server can't tell a mislabeled batch from an
+early one, so **a true batch can be withdrawn while the one before it is late**. Its record shows
+that.
 
 A withdrawal leaves a record that never changes, with its `id`, `batch`, `reason`, `by` and `at`. A
 report's `withdrawn_batches` counts the cable's records, whatever `until` is, and their ids go from
@@ -233,11 +246,14 @@ Proved of every report:
 - Half a cycle never costs less than the table says. Within the table, rounding adds less than
   10⁻¹⁸ of a life to it.
 - No stage's wear is negative, nor is the wear outside stages, and they add up to the cable's.
+- `bridge_changes` is the number of the bridge's records of changes.
 
 Proved of the saved data, for every route:
 - No saved batch is changed. One is removed only if it's a stray, and the same change then saves
   all of it in the cable's next withdrawal. No withdrawal is added otherwise.
 - No withdrawal, exclusion or lift is changed or removed. An exclusion is lifted at most once.
+- Whenever a table is replaced, or a stage is added, changed or removed, the bridge's next record is
+  saved along with it, with the name and both versions. No such record is changed or removed.
 - Only a cable's gauge adds a batch. Only a bridge's engineers withdraw a batch, make or lift an
   exclusion, or change its people, cables, keys and stages.
 - A cable's `max_gap_ms` never changes. It's removed only if it has no batch, withdrawal or
@@ -247,7 +263,7 @@ Proved of the saved data, for every route:
   block's count of readings and its lowest and highest. Each is true of just its block, in which no
   batch is missing, and never changes.
 - A bridge's stages never overlap.
-- A bridge's name, tables, stages, readings and records are read only for its people, the admin or
+- A bridge's name, tables, stages, readings and records are read only for its people, an admin or
   one of its gauges. Otherwise, the server reads them only to check a change against these rules, or
   to add outlines as it starts.
 
@@ -277,8 +293,8 @@ Where the proofs stop:
   src/state.stet, which are only tested.
 - They end at the record that a reply is made from, before its numbers become decimals and JSON.
 
-The first five points about the saved data are also checked at run time, on every change. That only
-the admin adds a bridge is checked in the same way, but isn't proved.
+The first six points about the saved data are also checked at run time, on every change. That only
+an admin adds a bridge is checked in the same way, but isn't proved.
 
 Only tested:
 - That the counting is rainflow: against the steps and the worked example in ASTM E1049. Whole
@@ -289,9 +305,14 @@ Only tested:
 - That an engineer's request to withdraw, exclude, lift or remove reaches the proved code, unless
   its reason is bad, and that a record has the right reason, engineer and time.
 - That any other valid change to the cables, stages or people is accepted and saved.
+- That the list of people matches what each account can do, that an admin's role can't be set or
+  removed, and everything about retiring one.
+- That a request that's refused or changes nothing saves no record of a change, that a record has
+  the right `by` and `at`, and that the list of changes shows each one as it was saved.
 - Paging a bridge's report, `last_batch`, and that every exclusion is listed.
-- That acknowledged batches, withdrawals, exclusions and lifts survive crashes, disk faults and
-  races, that data from each earlier release still opens, and that all its blocks get outlines.
+- That acknowledged batches, withdrawals, exclusions, lifts and records of changes survive crashes,
+  disk faults and races, that data from each earlier release still opens, and that all its blocks
+  get outlines.
 - That a removed cable's key is revoked and gets 401, while other gauges' keys still work.
 - That a removal survives crashes, disk faults and races, and that a bridge's report still works
   when a cable is removed in the middle of it.
@@ -302,8 +323,9 @@ Only tested:
   engineer of a cable, a stage or a batch. Only these tests keep a bridge's list of people, its
   cables' names and their `last_batch` private.
 - That whoever can join can be given a role.
-- How long a report takes, and that a bridge's pages come in time if each cable's report does. That
-  isn't always so: REVIEWS.md has a case where one slow cable makes a page fail.
+- How long a report takes, that it reads no further past `until` than it needs to, and that a
+  bridge's pages come in time if each cable's report does. Only the scripts in slow/ try that with
+  real slow cables.
 
 On four cores, a cable with 20 million readings was reported in 0.5 s with 20 stages, and in 2 s
 with 500. If they were all noise from a faulty gauge, it took 1 s and 3 s. With every eighth batch
