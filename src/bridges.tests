@@ -51,8 +51,8 @@ test "every admin is listed as an engineer, and can't be demoted or removed" wit
   })
 }
 
-// Root begins as the admin, Ann as an ordinary account, and Cy with none.
-type Who = root | ann | cy
+// Root and Second begin as admins, Ann as an ordinary account, and Cy with none.
+type Who = root | second | ann | cy
 
 type Step =
   | give(by: Who, whom: Who, role: Role)
@@ -80,7 +80,8 @@ test "whatever is done to the people, the list shows just who can read or change
 ) with scenarios {
   set_time_limit(5m)
   with_server(() => {
-    var clients: List<TestClient> = [log_in("root"), sign_up("ann")]
+    start_with_admin("second")
+    var clients: List<TestClient> = [log_in("root"), log_in("second"), sign_up("ann")]
     path = add_bridge(clients[0], "Narrows")
     for step in steps {
       match step {
@@ -99,9 +100,10 @@ test "whatever is done to the people, the list shows just who can read or change
           start_with_admin(whom.name)
           if Int(whom) == clients.size { clients.push(log_in(whom.name)) }
         }
-        :retire(whom) => if clients.count(it => real_rights(it, path)?.admin == true) > 1 {
+        :retire(whom) => if clients.get(Int(whom)) is some(client) {
+          if clients.count(it => real_rights(it, path)?.admin == true) == 1 { continue }
           scenarios.start(["RETIRE_ADMIN={whom.name}"])
-          expect real_rights(clients[Int(whom)], path)?.admin != true
+          expect real_rights(client, path)?.admin != true
         }
       }
 
