@@ -1,5 +1,5 @@
 // Reads the wear of a bridge that has one slow cable among quick ones. Only the built server shows
-// what becomes of a read that's cut off. It takes about ten minutes, and 8 GB of disk.
+// what becomes of a read that's cut off. It takes about ten minutes, and 6 GB of disk.
 // README.md says how to run it.
 import exec
 import json { Json }
