@@ -1,5 +1,5 @@
 import server/scenarios { checkpoint, power_loss, program_is_running, start, TestClient }
-import ./scenes { add_bridge, enlist, log_in, new_site, start_with_admin, with_server }
+import ./scenes { add_bridge, enlist, june, log_in, new_site, Site, start_with_admin, with_server }
 
 // Each one is a name, with a star for an admin.
 fn people(reader: TestClient, path: Str) -> List<Text> {
@@ -10,9 +10,9 @@ fn people(reader: TestClient, path: Str) -> List<Text> {
   })
 }
 
-fn expect_no_start(retired: Str, reason: Str) {
+fn expect_no_start(variables: [Text], reason: Str) {
   since = checkpoint()
-  start(["RETIRE_ADMIN={retired}"])
+  start(variables)
   expect not program_is_running() and since.exit_codes().last() == 2 and since.was_logged(reason)
 }
 
@@ -42,10 +42,25 @@ test "a retired admin is an ordinary account for good, and the last one stays" w
     expect root.get("{path}/wear").status() == 200
     expect root.put("{path}/stages/s", `{"starts_at":"2026-06-01T00:00:00Z"}`).status() == 403
 
-    expect_no_start("second", "that's the only admin")
-    expect_no_start("nobody", "no account has that name")
+    expect_no_start(["RETIRE_ADMIN=second"], "that's the only admin")
+    expect_no_start(["RETIRE_ADMIN=nobody"], "no account has that name")
     start(["RETIRE_ADMIN=second", "ADMIN_NAME=third", "ADMIN_PASSWORD=third password"])
     expect people(bob, path) == ["ann", "bob", "root", "third*"]
+  })
+}
+
+test "a start that fails has still added its admin, and a key outlasts the admin who made it"
+    with scenarios {
+  with_server(() => {
+    root = log_in("root")
+    path = add_bridge(root, "Narrows")
+    gauge = Site { path, engineer: root, contractor: root, owner: root }.new_steel_cable("N12")
+    adding: List<Text> = ["ADMIN_NAME=second", "ADMIN_PASSWORD=second password"]
+    expect_no_start(adding + ["RETIRE_ADMIN=nobody"], "no account has that name")
+
+    start(["RETIRE_ADMIN=root", "ADMIN_NAME=root"])
+    expect people(log_in("second"), path) == ["second*"]
+    expect gauge.send(1, june, [3000]).status() == 201
   })
 }
 

@@ -100,6 +100,33 @@ test "the bridge's people can read each change to a table or a stage" with scena
   })
 }
 
+test "a removed cable, its successor and a stage may all have records under one name"
+    with scenarios {
+  with_server(() => {
+    site = new_site("ann")
+    first = site.new_steel_cable("N12")
+    expect site.put_table("N12", lenient).status() == 200
+    expect site.engineer.delete(first.cable).status() == 204
+    _ = site.new_steel_cable("N12")
+    expect site.put_table("N12", lenient).status() == 200
+    expect site.put_stage("N12", june, none).status() == 200
+
+    page = site.records()
+    expect ids_in(page) == [1, 2, 3]
+    for at, kind in ["endurance", "endurance", "stage"] {
+      expect page.text_at("changes.{at}.kind") == kind
+      expect page.text_at("changes.{at}.name") == "N12"
+    }
+
+    expect page.json_at("changes.0.before") == page.json_at("changes.1.before")
+
+    rows = List.filled_by(201, at => "\{\"range_kn\":{at + 1},\"cycles\":1000}")
+    expect site.put_table("N12", "\{\"rows\":[{rows.join(",")}]}").status() == 400
+    expect site.wear().int_at("bridge_changes") == 3
+    expect site.records("?after=9223372036854775808").status() == 400
+  })
+}
+
 type Step =
   | put_table(is_lenient: Bool)
   | put_stage(Slot, from: Slot, to: Slot?)

@@ -1,6 +1,6 @@
 import tasks
-import server/scenarios { day, move_clock }
-import ./scenes { Gauge, new_site, with_server }
+import server/scenarios { checkpoint, day, move_clock, Reply }
+import ./scenes { Gauge, june, new_site, second, with_server }
 
 test "batches may be late or repeated, but can't change or be out of order" with scenarios {
   with_server(() => {
@@ -39,6 +39,68 @@ test "a malformed batch is refused" with scenarios {
   })
 }
 
+// Sends batch 1, with 3000 kN at each of these times.
+fn Gauge.send_at(self, times: [Str]) -> Reply {
+  readings = times.map(at => "\{\"at\":\"{at}\",\"kn\":3000}")
+  @client.put("{@cable}/batches/1", "\{\"readings\":[{readings.join(",")}]}")
+}
+
+test "a time is kept to the microsecond, and a leap second is the next second" with scenarios {
+  with_server(() => {
+    site = new_site("ann")
+    gauge = site.new_steel_cable("N12")
+    for times in [
+      ["2026-06-01T00:00:00.0000011Z", "2026-06-01T00:00:00.0000019Z"],
+      ["2016-12-31T23:59:60Z", "2017-01-01T00:00:00Z"],
+    ] {
+      refused = gauge.send_at(times)
+      expect refused.status() == 400 and refused.text_at("error") == "bad_readings"
+    }
+
+    expect gauge.send_at(["2026-06-01T02:00:00.0000019+02:00"]).status() == 201
+    listed = site.owner.get("{gauge.cable}/readings").text_at("readings.0.at")
+    expect listed == "2026-06-01T00:00:00.000001Z" and gauge.send_at([listed]).status() == 200
+  })
+}
+
+test "a gauge's clock may be five minutes fast, but a report stops at the present" with scenarios {
+  with_server(() => {
+    site = new_site("ann")
+    gauge = site.new_steel_cable("N12")
+    now = Moment.from_ms(checkpoint().at)
+    refused = gauge.send_at(["{now + 6m}"])
+    expect refused.status() == 400 and refused.text_at("error") == "future_reading"
+
+    ahead = "{now + 4m}"
+    expect gauge.send_at([ahead]).status() == 201
+    expect site.owner.get("{gauge.cable}/readings").text_at("readings.0.at") == ahead
+    seen = site.owner.get("{gauge.cable}/wear?until=9999-01-01T00:00:00Z")
+    expect seen.text_at("status") == "incomplete" and seen.json_at("last_reading_at") == "null"
+  })
+}
+
+test "a replacement gauge's numbers shut out the old gauge's unsent readings" with scenarios {
+  with_server(() => {
+    site = new_site("ann")
+    first = site.new_steel_cable("N12")
+    expect first.send(1, june, [3000, 3040]).status() == 201
+    gauge = site.new_gauge(first.cable)
+    expect gauge.send(2, june + 10, [3100, 3000]).status() == 201
+    for (number, code) in [(2, "number_reused"), (3, "out_of_order")] {
+      refused = gauge.send(number, june + 2, [3000, 3190, 3000])
+      expect refused.status() == 409 and refused.text_at("error") == code
+    }
+
+    kept = site.engineer.post("{gauge.cable}/withdrawals", `{"batch":2,"reason":"glitch"}`)
+    expect kept.status() == 409 and kept.text_at("error") == "not_stray"
+
+    seen = site.owner.get("{gauge.cable}/wear?until={second(june + 11)}")
+    expect seen.json_at("wear") == "0.0001" and seen.json_at("cycles") == "1"
+    expect seen.json_at("unmonitored_seconds") == "9" and seen.json_at("missing_batches") == "[]"
+    expect seen.json_at("incomplete_because") == `["unmonitored_time"]`
+  })
+}
+
 test "only a cable's current key adds its readings, and does nothing else" with scenarios {
   with_server(() => {
     site = new_site("ann")
@@ -48,12 +110,12 @@ test "only a cable's current key adds its readings, and does nothing else" with 
     expect Gauge { client: site.engineer, cable }.send(1, 0, [1]).status() == 401
     expect first.client.get(cable).status() == 401
 
-    second = site.new_gauge(cable)
+    replacement = site.new_gauge(cable)
     expect first.send(1, 0, [1]).status() == 401
     expect site.contractor.post("{cable}/gauge-key", "\{}").status() == 403
-    expect second.send(1, 0, [1]).status() == 201
+    expect replacement.send(1, 0, [1]).status() == 201
     expect site.engineer.delete("{cable}/gauge-key").status() == 204
-    expect second.send(2, 1, [1]).status() == 401
+    expect replacement.send(2, 1, [1]).status() == 401
 
     move_clock(day)
     expect site.engineer.post("{cable}/gauge-key", "\{}").status() == 403

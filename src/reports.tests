@@ -51,6 +51,28 @@ test "a gauge that's silent, or never reported, leaves the wear incomplete" with
   })
 }
 
+test "a gauge that's fitted late leaves the total incomplete, but not a later stage"
+    with scenarios {
+  with_server(() => {
+    site = new_site("ann")
+    gauge = site.new_steel_cable("N12")
+    _ = (site.put_stage("A", june, june + 10), site.put_stage("B", june + 10, june + 12))
+    expect site.put_stage("C", june + 12, none).status() == 200
+    _ = gauge.send(1, june + 8, [3000, 3040, 3000, 3100, 3000])
+
+    seen = site.wear(gauge.cable, june + 12)
+    expect seen.json_at("wear") == "0.000101" and seen.json_at("cycles") == "2"
+    for figure in ["", "stages.0."] {
+      expect seen.text_at("{figure}status") == "incomplete"
+      expect seen.json_at("{figure}unmonitored_seconds") == "8"
+    }
+
+    expect seen.json_at("stages.0.wear").to_float() == 0.000001
+    expect seen.json_at("stages.1.wear") == "0.0001" and seen.int_at("stages.size") == 2
+    expect seen.text_at("stages.1.status") == "complete"
+  })
+}
+
 test "times that are finer than a second keep their place" with scenarios {
   with_server(() => {
     site = new_site("ann")
@@ -83,6 +105,24 @@ test "a cycle beyond the table is flagged, until a new table rates it" with scen
     _ = site.engineer.put("{gauge.cable}/endurance", `{"rows":[{"range_kn":500,"cycles":2}]}`)
     expect site.wear(gauge.cable, 1).text_at("status") == "complete"
     expect site.wear(gauge.cable, 1).json_at("wear") == "0.25"
+  })
+}
+
+test "a cycle that's exactly as large as a row is rated by that row" with scenarios {
+  with_server(() => {
+    site = new_site("ann")
+    gauge = site.new_steel_cable("N12")
+    _ = gauge.send(1, june, [3000, 3005, 3000, 3050, 3000, 3200, 3000])
+    within = site.wear(gauge.cable, june + 6)
+    expect within.json_at("wear") == "0.000101" and within.text_at("status") == "complete"
+    expect List.filled_by(4, at => within.int_at("cycles_by_size.{at}.cycles")) == [1, 1, 1, 0]
+
+    just_over = `{"readings":[{"at":"2026-06-01T00:00:07Z","kn":3200.1}]}`
+    expect gauge.client.put("{gauge.cable}/batches/2", just_over).status() == 201
+    beyond = site.wear(gauge.cable, june + 7)
+    expect beyond.json_at("wear") == "0.000151" and beyond.text_at("status") == "incomplete"
+    expect beyond.json_at("incomplete_because") == `["cycles_beyond_table"]`
+    expect beyond.json_at("cycles_by_size.3") == `{"above_kn":200.0,"cycles":0.5}`
   })
 }
 
