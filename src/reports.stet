@@ -10,10 +10,10 @@ import ./arrivals { Numbers }
 import ./endurance { Kilonewtons, Rating, whole_life }
 import ./exclusions
 import ./gauges { as_sent, SentReading }
-import ./history
 import ./paging
 import ./schedule { Schedule }
 import ./state { database, State }
+import ./walk
 import ./wear { Doubt, Figure }
 
 pub fn add_routes(edit router: http.Router<Text>) {
@@ -128,7 +128,7 @@ fn wear_of(
   as_received: Bool,
 ) -> CableWear {
   // The reply shows its own cable's report, with every figure in its place.
-  claim any history.report(saved, asked, spans, stages, time) returned report {
+  claim any walk.report(saved, asked, spans, stages, time) returned report {
     identical(saved, state)
       and identical(asked, cable)
       and identical(stages, schedule)
@@ -142,7 +142,7 @@ fn wear_of(
   claim result.bridge_changes == state.changes.count_in(:under(cable.bridge()))
 
   left_out = if as_received { [] } else { exclusions.in_force(state, cable) }
-  report = history.report(state, cable, left_out, schedule, until)
+  report = walk.report(state, cable, left_out, schedule, until)
   CableWear {
     cable: cable.name,
     total: format.Flat(reply_for(report.total)),

@@ -1,13 +1,15 @@
 import random
 import tasks
+import server/private_rows { Private }
 import server/saved_state
 import ./access
 import ./astm
-import ./batch { Reading }
+import ./batch { Batch, BatchNumber, Reading }
 import ./endurance { Rating, Row, Table, whole_life }
+import ./history
 import ./rainflow { Load }
 import ./schedule { max_stages, Stage }
-import ./state { Cable, GapMs }
+import ./state { Cable, GapMs, Note }
 
 fn second(count: Int) -> Moment { Moment.from_seconds(count) }
 
@@ -161,12 +163,12 @@ fn Model.expect_withdrawal(edit self, edit state: State, cable: OpenCable, numbe
   note = Note { reason: "glitch", by: "ann", at: second(0) }
   numbers = @readings.map(reading => reading.batch)
   if not numbers.has(number) {
-    expect withdraw(edit state, cable, number, note) fails :not_saved
+    expect history.withdraw(edit state, cable, number, note) fails :not_saved
   } else if numbers.max() == number and number > 1 and not numbers.has(number - 1) {
-    _ = withdraw(edit state, cable, number, note)
+    _ = history.withdraw(edit state, cable, number, note)
     @readings.retain(reading => reading.batch != number)
   } else {
-    expect withdraw(edit state, cable, number, note) fails :not_stray
+    expect history.withdraw(edit state, cable, number, note) fails :not_stray
   }
 }
 
@@ -183,8 +185,8 @@ test "reports agree with a plain model as batches arrive" (seed: u32) {
   var state = empty, model = Model { readings: [] }
   for step, at in order {
     number = BatchNumber(at + 1)
-    expect add(edit state, cable, number, batches[at]) == :saved
-    expect add(edit state, cable, number, batches[at]) == :repeated
+    expect history.add(edit state, cable, number, batches[at]) == :saved
+    expect history.add(edit state, cable, number, batches[at]) == :repeated
     for reading in batches[at].readings {
       model.readings.push(Arrived { batch: number, at: reading.at, load: reading.load })
     }
@@ -210,7 +212,7 @@ test "reports agree with a plain model as batches arrive" (seed: u32) {
       expect stage.figure.unmonitored >= received.stages[place].figure.unmonitored
     }
 
-    expect last_number(state, cable) == model.readings.last()?.batch
+    expect history.last_number(state, cable) == model.readings.last()?.batch
   }
 }
 
@@ -234,7 +236,7 @@ test "summaries of every level leave a report as it was" {
       Reading { at: second(4 * number + at * (1 + number % 3)), load: rng.below(30) }
     })
 
-    _ = add(edit state, cable, BatchNumber(number), Batch { readings })
+    _ = history.add(edit state, cable, BatchNumber(number), Batch { readings })
     if step != count - 20 and step != count - 1 { continue }
     times = List.filled_by(30, _ => second(rng.below(4 * count))).sorted()
     ends = List.filled_by(10, _ => second(rng.below(4 * count))).sorted()
@@ -259,7 +261,7 @@ test "a block that's too varied to summarize is still counted" {
       Reading { at: second(place), load: if at % 2 == 0 { place } else { -place } }
     })
 
-    _ = add(edit state, cable, BatchNumber(number), Batch { readings })
+    _ = history.add(edit state, cable, BatchNumber(number), Batch { readings })
   }
 
   expect state.summaries.size() == 8
@@ -289,7 +291,7 @@ test "a faulty gauge doesn't hold up a report of the most stages" {
       Reading { at: second(place), load: faulty_load(fault, place, edit rng) }
     })
 
-    _ = add(edit state, cable, BatchNumber(number), Batch { readings })
+    _ = history.add(edit state, cable, BatchNumber(number), Batch { readings })
   }
 
   // The work is all before the readings or all after them, so no stage has anything to count.
@@ -311,7 +313,7 @@ test "an exclusion of nearly all of a history reads only the batches near its en
   var state = empty
   for number in 1..=1024 {
     readings = List.filled_by(3, at => Reading { at: second(3 * number + at), load: at })
-    _ = add(edit state, cable, BatchNumber(number), Batch { readings })
+    _ = history.add(edit state, cable, BatchNumber(number), Batch { readings })
   }
 
   // Reading one of these would panic.
@@ -346,7 +348,7 @@ test "a report doesn't follow a long exclusion past its own end" {
   for number in 1..=100 {
     readings = List.filled_by(3, at => Reading { at: second(3 * number + at), load: at })
     if number % 8 != 0 {
-      _ = add(edit state, cable, BatchNumber(number), Batch { readings })
+      _ = history.add(edit state, cable, BatchNumber(number), Batch { readings })
     }
   }
 
@@ -363,7 +365,7 @@ test "a report reads no further than it needs to tell whether its end was monito
   var state = empty, model = Model { readings: [], spans: random_spans(edit rng, batches) }
   for at, batch in batches {
     if rng.below(8) == 0 { continue }
-    _ = add(edit state, cable, BatchNumber(at + 1), batch)
+    _ = history.add(edit state, cable, BatchNumber(at + 1), batch)
     model.readings.append(batch.readings.map(it => Arrived {
       batch: at + 1,
       at: it.at,
