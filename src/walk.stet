@@ -1,16 +1,21 @@
-// Walks through a cable's saved readings to make its report.
+// Makes a cable's report, by walking through its saved readings once.
+//
+// A report needs a snapshot of the totals at each stage's start and end, and at its own end.
+// Whether the moments just before such a time were monitored depends on the first counted reading
+// after it. So at each time the walk notes what has arrived, as an `Intake`, and makes that into a
+// snapshot once it has got past any excluded readings that follow.
+part proofs/walk
+
 import ./access { OpenCable }
-import ./archive { Archive }
-import ./arrivals { Intake, is_next, Numbers, Upcoming }
+import ./archive
+import ./arrivals { Intake, is_next, Upcoming }
 import ./counter { Snapshot }
-import ./outline { Outline }
+import ./cursor { can_trust, Cursor }
 import ./schedule { Schedule }
 import ./span { Span }
 import ./state { State }
-import ./stretch { Stretch }
-import ./summaries
-import ./timeline { Entry }
-import ./tracker { Piece, Tracker }
+import ./timeline
+import ./tracker { Tracker }
 import ./wear
 
 // Leaves out the readings in `spans`.
@@ -61,7 +66,6 @@ pub fn report(
   wear.report(schedule, until, snapshots(state, cable, spans, wear.boundaries(schedule, until)))
 }
 
-// Goes through the cable's history once, and stops at each of the times and at each end of a span.
 // The times have to be in order.
 fn snapshots(state: State, cable: OpenCable, spans: [Span], times: [Moment]) -> List<Snapshot> {
   spec history = timeline.history(cable.archive(state).timeline(), spans)
@@ -72,225 +76,151 @@ fn snapshots(state: State, cable: OpenCable, spans: [Span], times: [Moment]) -> 
     every snapshot in result { snapshot.describes(history, max_gap, limits) }
   }
 
-  var tracker = Tracker(cable.settings.max_gap(), cable.settings.endurance, spans)
-  var cursor = Cursor {}, upcoming = first_reading(state, cable)
-  var intakes = List<Intake>(), taken = List<Snapshot>()
-  spec saved = cable.archive(state)
-  proof if can_trust(state, cable) { archive.timeline_is_in_order(saved) }
-  while taken.size < times.size {
-    invariant every at in 0..intakes.size { intakes[at].at == times[at] }
-    invariant every at in 0..taken.size { taken[at].at == times[at] }
-    invariant if can_trust(state, cable) {
-      cursor.agrees_with(tracker, saved)
-        and is_next(saved.timeline(), cursor.passed(saved), upcoming)
-    }
+  var walk = Walk(state, cable, spans), waiting = List<Intake>(), taken = List<Snapshot>()
+  proof if can_trust(state, cable) { archive.timeline_is_in_order(cable.archive(state)) }
+  for done, time in times {
+    invariant walk.tracker.spans == spans
+    invariant taken.map(it => it.at) + waiting.map(it => it.at) == times[..done]
+    invariant if can_trust(state, cable) { is_on_course(walk, waiting, taken, state, cable) }
 
-    invariant if can_trust(state, cable) {
-      every intake in intakes { intake.describes(history) }
-    }
+    while walk.upcoming is some(next) and next.at <= time {
+      invariant walk.tracker.spans == spans
+      invariant taken.map(it => it.at) + waiting.map(it => it.at) == times[..done]
+      invariant if can_trust(state, cable) { is_on_course(walk, waiting, taken, state, cable) }
 
-    invariant if can_trust(state, cable) {
-      every snapshot in taken { snapshot.describes(history, max_gap, limits) }
-    }
-
-    time = times.get(intakes.size)
-    excluding = if upcoming is some(next) { span.containing(spans, next.at) } else { none }
-    must_look_on = upcoming is some(next) and tracker.must_look_past(next)
-    if time is some(due) and (upcoming is none or (upcoming is some(next) and due < next.at)) {
-      intakes.push(tracker.intake(due, upcoming))
-    } else if excluding is some(gap) and (time is not none or must_look_on) {
-      // A snapshot waits for the next counted reading, which says whether its time was monitored.
-      // After the last time, a long span or a missing batch settles that too.
-      end = min(time else gap.until, gap.until)
-      proof if can_trust(state, cable) {
-        timeline.alike_times_have_alike_entries(
-          saved.timeline(),
-          cursor.passed(saved).size,
-          end,
-          spans,
-          true,
-        )
+      if span.containing(spans, next.at) is some(excluded) {
+        walk.pass_until(min(excluded.until, time), is_excluded: true, state, cable)
+      } else {
+        // This is the counted reading that the intakes were waiting for.
+        taken.append(walk.snapshots_of(waiting.split_off(0), state, cable))
+        walk.pass_until(span.before_next(spans, next.at, time), is_excluded: false, state, cable)
       }
-
-      upcoming = cursor.pass_until(
-        end,
-        is_excluded: true,
-        state,
-        cable,
-        edit tracker,
-        stops_at_hole: time is none,
-      )
-    } else if taken.size < intakes.size {
-      taken.push(tracker.snapshot(intakes[taken.size], upcoming))
-    } else {
-      next = upcoming else panic("with no more readings, every time has its intake")
-      end = span.before_next(spans, next.at, times[intakes.size])
-      proof if can_trust(state, cable) {
-        timeline.alike_times_have_alike_entries(
-          saved.timeline(),
-          cursor.passed(saved).size,
-          end,
-          spans,
-          false,
-        )
-      }
-
-      upcoming = cursor.pass_until(end, is_excluded: false, state, cable, edit tracker)
     }
+
+    waiting.push(walk.tracker.intake(time, walk.upcoming))
   }
 
-  taken
+  walk.look_past_end(state, cable)
+  taken + walk.snapshots_of(waiting, state, cable)
 }
 
-fn first_reading(state: State, cable: OpenCable) -> Upcoming? {
-  spec saved = cable.archive(state)
-  claim is_next(saved.timeline(), [], result)
+// The tracker has had every reading that the cursor has passed, and `upcoming` is the next.
+type Walk { cursor: Cursor, tracker: Tracker, upcoming: Upcoming? }
 
-  (number, stored) = archive.first_from(state.batches, cable.bridge(), cable.name, 1) else {
-    proof archive.timeline_ends(saved, 1)
-    return none
-  }
+fn Walk.new(state: State, cable: OpenCable, spans: [Span]) -> Walk {
+  claim result.tracker.spans == spans and result.is_in_step(state, cable)
 
-  proof archive.hole_has_no_entries(saved, 1, number)
-  proof archive.timeline_goes_through(saved, number)
-  Upcoming { batch: number, at: cable.open(stored).first_at() }
+  var cursor = Cursor()
+  upcoming = cursor.find_upcoming(state, cable)
+  tracker = Tracker(cable.settings.max_gap(), cable.settings.endurance, spans)
+  Walk { cursor, tracker, upcoming }
 }
 
-// Everything before batch `number` has been passed, along with the first `done` of its readings.
-type Cursor { number: Int = 1, done: Size = 0 }
+// Adds every reading up to `time`. They have to be all excluded or all counted.
+fn Walk.pass_until(edit self, time: Moment, is_excluded: Bool, state: State, cable: OpenCable) {
+  spec starts_right = (old self).can_pass(time, is_excluded, state, cable)
+  claim @tracker.spans == old @tracker.spans
+  claim not (@upcoming is some(next) and next.at <= time)
+  claim if starts_right { @can_pass(time, is_excluded, state, cable) }
 
-// Adds the readings up to `time`, which are all excluded or all counted. Returns the first reading
-// that's left, if one has arrived. With `stops_at_hole`, it adds none after a missing batch.
-fn Cursor.pass_until(
-  edit self,
-  time: Moment,
-  is_excluded: Bool,
-  state: State,
-  cable: OpenCable,
-  edit tracker: Tracker,
-  stops_at_hole: Bool = false,
-) -> Upcoming? {
+  while @upcoming is some(next) and next.at <= time {
+    invariant @tracker.spans == old @tracker.spans
+    invariant if starts_right { @can_pass(time, is_excluded, state, cable) }
+
+    @pass_run(time, is_excluded, state, cable)
+  }
+}
+
+// A report goes past its end only through excluded readings, to find the next counted one. It stops
+// as soon as that one couldn't show that the end was monitored: when a batch is missing before it,
+// or a span lasts until more than `max_gap_ms` after the last counted reading.
+fn Walk.look_past_end(edit self, state: State, cable: OpenCable) {
+  spec starts_right = can_trust(state, cable) and (old self).is_in_step(state, cable)
+  claim @tracker.spans == old @tracker.spans and not @must_look_on()
+  claim if starts_right { @is_in_step(state, cable) }
+
+  while @upcoming is some(next) and @tracker.must_look_past(next) {
+    invariant @tracker.spans == old @tracker.spans
+    invariant if starts_right { @is_in_step(state, cable) }
+
+    excluded = span.containing(@tracker.spans, next.at) else panic("only a span is looked past")
+    proof if starts_right { archive.timeline_is_in_order(cable.archive(state)) }
+    @pass_run(excluded.until, is_excluded: true, state, cable)
+  }
+}
+
+// Adds the readings up to `time` or the next missing batch, whichever comes first.
+fn Walk.pass_run(edit self, time: Moment, is_excluded: Bool, state: State, cable: OpenCable) {
   spec saved = cable.archive(state)
-  spec starts_right = can_trust(state, cable)
-    and (old self).agrees_with(old tracker, saved)
-    and (old self).is_by(time, saved)
-    and (old self).is_alike_until(time, is_excluded, saved, old tracker.spans)
-  proved require tracker.has_settings(cable.settings.max_gap(), cable.settings.endurance)
-  claim tracker.has_settings(cable.settings.max_gap(), cable.settings.endurance)
-  claim tracker.spans == old tracker.spans
+  spec starts_right = (old self).can_pass(time, is_excluded, state, cable)
+  claim @tracker.spans == old @tracker.spans
 
-  // It adds each reading up to `time` once and in order, and stops there.
-  claim if starts_right {
-    @agrees_with(tracker, saved)
-      and @is_by(time, saved)
-      and is_next(saved.timeline(), @passed(saved), result)
-      and (stops_at_hole or result is none or (result is some(next) and next.at > time))
+  // It adds each of them once and in order, and none that's after `time`.
+  claim if starts_right { @can_pass(time, is_excluded, state, cable) }
+
+  if @upcoming is none { return }
+  proof if starts_right {
+    archive.timeline_is_in_order(saved)
+    timeline.alike_times_have_alike_entries(
+      saved.timeline(),
+      @cursor.passed(saved).size,
+      time,
+      @tracker.spans,
+      is_excluded,
+    )
   }
 
-  proof if starts_right { archive.timeline_is_in_order(saved) }
   loop {
-    invariant if starts_right { @agrees_with(tracker, saved) and @is_by(time, saved) }
-    invariant if starts_right { @is_alike_until(time, is_excluded, saved, tracker.spans) }
-
-    if @done == 0 and summaries.largest_from(state, cable, @number, time) is some(piece) {
-      spec end = piece.batches.last + 1
-      proof if starts_right {
-        archive.block_has_its_numbers(saved, @number, end, piece.stretch, cable.settings.max_gap())
-        archive.entries_join(saved, 1, @number, end)
-        prove piece.covers(saved.entries(@number, end), cable.settings.max_gap())
-        prove @passed(saved) + saved.entries(@number, end) == saved.entries(1, end)
-        timeline.next_run_is_alike(
-          saved.timeline(),
-          @passed(saved),
-          saved.entries(@number, end),
-          time,
-          tracker.spans,
-          is_excluded,
-        )
-      }
-
-      tracker.add(piece, is_excluded)
-      @number = piece.batches.last + 1
-      prove if starts_right { @passed(saved) == saved.entries(1, end) }
-      continue
+    invariant @tracker.spans == old @tracker.spans
+    invariant if starts_right { @tracker_agrees(state, cable) and @cursor.is_by(time, saved) }
+    invariant if starts_right {
+      (old @cursor).passed(saved).size <= @cursor.passed(saved).size
     }
 
-    (number, stored) = archive.first_from(state.batches, cable.bridge(), cable.name, @number) else {
-      proof if starts_right { archive.timeline_ends(saved, @number) }
-      return none
-    }
-
-    rest = cable.open(stored).readings[@done..]
-    is_stopping = stops_at_hole and number > @number
-    due = if is_stopping { 0 } else { rest.partition_point(reading => reading.at <= time) }
-    spec added = timeline.numbered(number, rest[..due])
-    proof if starts_right {
-      archive.hole_has_no_entries(saved, @number, number)
-      archive.timeline_goes_through(saved, number)
-      prove saved.entries_of(number) == timeline.numbered(number, cable.open(stored).readings)
-      prove saved.entries_before(number, @done + due) == @passed(saved) + added
-      timeline.next_run_is_alike(
+    invariant if starts_right {
+      timeline.are_alike(
         saved.timeline(),
-        @passed(saved),
-        added,
+        @cursor.passed(saved).size,
         time,
-        tracker.spans,
+        @tracker.spans,
         is_excluded,
       )
     }
 
-    if due > 0 {
-      stretch = Stretch(rest[..due], cable.settings.max_gap())
-      piece = Piece {
-        batches: Numbers { first: number, last: number },
-        stretch,
-        outline: Outline(rest[..due]),
-      }
-
-      prove piece.covers(added, cable.settings.max_gap())
-      tracker.add(piece, is_excluded)
+    spec earlier = @cursor.passed(saved)
+    piece = @cursor.next_piece(state, cable, time) else break
+    proof if starts_right {
+      added = @cursor.passed(saved)[earlier.size..]
+      prove earlier + added == @cursor.passed(saved)
+      timeline.next_run_is_alike(
+        saved.timeline(),
+        earlier,
+        added,
+        time,
+        @tracker.spans,
+        is_excluded,
+      )
     }
 
-    prove if starts_right { tracker.follows(@passed(saved) + added) }
-    if due < rest.size {
-      self = Cursor { number, done: @done + due }
-      return Upcoming { batch: number, at: rest[due].at }
-    }
-
-    prove if starts_right {
-      saved.entries_before(number + 1, 0) == saved.entries_before(number, @done + due)
-    }
-
-    self = Cursor { number: number + 1 }
+    @tracker.add(piece, is_excluded)
   }
+
+  @upcoming = @cursor.find_upcoming(state, cable)
 }
 
-// Every state that a route can read is valid, and `Viewer.cable` takes a cable from its state.
-spec fn can_trust(state: State, cable: OpenCable) -> Bool {
-  state.is_valid() and cable.is_from(state)
-}
+// Any readings that the walk has passed since these intakes have to be excluded ones.
+fn Walk.snapshots_of(self, intakes: [Intake], state: State, cable: OpenCable) -> List<Snapshot> {
+  spec history = timeline.history(cable.archive(state).timeline(), @tracker.spans)
+  claim result.map(it => it.at) == intakes.map(it => it.at)
+  claim if can_trust(state, cable)
+      and @is_in_step(state, cable)
+      and not @must_look_on()
+      and every intake in intakes { intake.describes(history) } {
+    every snapshot in result {
+      snapshot.describes(history, cable.settings.max_gap(), cable.settings.endurance)
+    }
+  }
 
-spec fn Cursor.passed(self, saved: Archive) -> [Entry] { saved.entries_before(@number, @done) }
-
-// Whether the tracker has had just the readings that this has passed.
-spec fn Cursor.agrees_with(self, tracker: Tracker, saved: Archive) -> Bool {
-  @number >= 1
-    and (@done == 0 or @done < saved.entries_of(@number).size)
-    and tracker.follows(@passed(saved))
-}
-
-// Whether it has passed no reading that's later than `time`.
-spec fn Cursor.is_by(self, time: Moment, saved: Archive) -> Bool {
-  last = @passed(saved).last() else return true
-  last.at <= time
-}
-
-spec fn Cursor.is_alike_until(
-  self,
-  time: Moment,
-  is_excluded: Bool,
-  saved: Archive,
-  spans: [Span],
-) -> Bool {
-  timeline.are_alike(saved.timeline(), @passed(saved).size, time, spans, is_excluded)
+  proof if can_trust(state, cable) { archive.timeline_is_in_order(cable.archive(state)) }
+  intakes.map(intake => @tracker.snapshot(intake, @upcoming))
 }

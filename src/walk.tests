@@ -3,6 +3,7 @@ import tasks
 import server/private_rows { Private }
 import server/saved_state
 import ./access
+import ./arrivals { Numbers }
 import ./astm
 import ./batch { Batch, BatchNumber, Reading }
 import ./endurance { Rating, Row, Table, whole_life }
@@ -10,6 +11,7 @@ import ./history
 import ./rainflow { Load }
 import ./schedule { max_stages, Stage }
 import ./state { Cable, GapMs, Note }
+import ./outline { Outline }
 
 fn second(count: Int) -> Moment { Moment.from_seconds(count) }
 
