@@ -1,5 +1,5 @@
 import server/scenarios { checkpoint, power_loss, program_is_running, start, TestClient }
-import ./scenes { add_bridge, enlist, june, log_in, new_site, Site, start_with_admin, with_server }
+import ./scenes { add_bridge, enlist, log_in, new_site, Site, start_with_admin, with_server }
 
 // Each one is a name, with a star for an admin.
 fn people(reader: TestClient, path: Str) -> List<Text> {
@@ -60,7 +60,7 @@ test "a start that fails has still added its admin, and a key outlasts the admin
 
     start(["RETIRE_ADMIN=root", "ADMIN_NAME=root"])
     expect people(log_in("second"), path) == ["second*"]
-    expect gauge.send(1, june, [3000]).status() == 201
+    expect gauge.send(1, 0, [3000]).status() == 201
   })
 }
 

@@ -1,6 +1,7 @@
 import tasks
 import server/scenarios { anonymous, kill, power_loss, start }
-import ./scenes { cable_json, Gauge, june, log_in, new_site, second, Site, steel, with_server }
+import ./scenes { cable_json, Gauge, log_in, new_site, Site, steel, with_server }
+import ./times { second }
 
 test "an engineer adds a cable and replaces its table" with scenarios {
   with_server(() => {
@@ -33,11 +34,11 @@ fn Site.remove(self, name: Str) -> scenarios.Reply { @engineer.delete(@cable(nam
 fn Site.names(self) -> Text { @owner.get("{@path}/cables").json_at("cables") }
 
 fn Site.report(self, query: Str = "") -> scenarios.Reply {
-  @owner.get("{@path}/wear?until={second(june + 2)}{query}")
+  @owner.get("{@path}/wear?until={second(2)}{query}")
 }
 
 fn Site.wear(self, name: Str) -> scenarios.Reply {
-  @owner.get("{@cable(name)}/wear?until={second(june + 2)}")
+  @owner.get("{@cable(name)}/wear?until={second(2)}")
 }
 
 fn cables_in(report: scenarios.Reply) -> List<Text> {
@@ -53,7 +54,7 @@ fn expect_one_cycle(report: scenarios.Reply, wear: F64) {
 fn Site.remove_wrong_name(self) -> Gauge {
   n11 = @new_steel_cable("N11")
   expect @add("N21").status() == 201
-  expect n11.send(1, june, [3000, 3040, 3000]).status() == 201
+  expect n11.send(1, 0, [3000, 3040, 3000]).status() == 201
   expect @remove("N21").status() == 204
   expect @names() == `["N11"]` and cables_in(@report()) == ["N11"]
   expect_one_cycle(@wear("N11"), 0.000001)
@@ -70,8 +71,8 @@ fn Site.correct_max_gap(self) -> Gauge {
   expect @add("N12").status() == 201
   shown = @owner.get(@cable("N12"))
   expect shown.int_at("max_gap_ms") == 2000 and shown.json_at("last_batch") == "null"
-  expect ended.send(1, june, [3000, 3100, 3000]).status() == 401
-  expect @new_gauge(@cable("N12")).send(1, june, [3000, 3100, 3000]).status() == 201
+  expect ended.send(1, 0, [3000, 3100, 3000]).status() == 401
+  expect @new_gauge(@cable("N12")).send(1, 0, [3000, 3100, 3000]).status() == 201
   expect_one_cycle(@wear("N12"), 0.0001)
   ended
 }
@@ -114,13 +115,13 @@ test "an engineer removes mistaken cables for good, and the others are untouched
     earlier = site.report()
     other.make_room_on_full_bridge()
     expect site.report().body == earlier.body
-    expect n11.send(1, june, [3000, 3040, 3000]).status() == 200
+    expect n11.send(1, 0, [3000, 3040, 3000]).status() == 200
 
     kill()
     start([])
     expect site.names() == `["N11","N12","N14"]` and site.report().body == earlier.body
     for ended in [n13, old_n12] {
-      expect Gauge { ..ended, cable: site.cable("N12") }.send(2, june + 3, [3000]).status() == 401
+      expect Gauge { ..ended, cable: site.cable("N12") }.send(2, 3, [3000]).status() == 401
     }
   })
 }
@@ -132,21 +133,19 @@ test "a cable that has a batch or a record stays, and so does its key" with scen
   with_server(() => {
     (site, other) = (new_site("ann"), new_site("bo"))
     gauge = site.new_steel_cable("N12")
-    if history is :batch | :excluded_batch { _ = gauge.send(1, june, [3000, 3040]) }
-    if history is :late_batch | :withdrawal { _ = gauge.send(9, june, [3000, 3040]) }
+    if history is :batch | :excluded_batch { _ = gauge.send(1, 0, [3000, 3040]) }
+    if history is :late_batch | :withdrawal { _ = gauge.send(9, 0, [3000, 3040]) }
     if history is :withdrawal {
       expect site.engineer.post("{gauge.cable}/withdrawals", `{"batch":9,"reason":"glitch"}`)
           .status()
         == 201
     }
 
-    if history is :excluded_batch | :exclusion | :lifted_exclusion {
-      _ = site.exclude(gauge, june, june + 1)
-    }
+    if history is :excluded_batch | :exclusion | :lifted_exclusion { _ = site.exclude(gauge, 0, 1) }
 
     if history is :lifted_exclusion { expect site.lift(gauge, 1).status() == 200 }
 
-    paths = ["", "/wear?until={second(june + 2)}", "/readings", "/exclusions", "/withdrawals/1"]
+    paths = ["", "/wear?until={second(2)}", "/readings", "/exclusions", "/withdrawals/1"]
     earlier = paths.map(path => site.owner.get("{gauge.cable}{path}").body)
     for engineer in [site.engineer, log_in("root")] {
       refused = engineer.delete(gauge.cable)
@@ -156,7 +155,7 @@ test "a cable that has a batch or a record stays, and so does its key" with scen
     expect site.contractor.delete(gauge.cable).status() == 403
     expect other.engineer.delete(gauge.cable).status() == 404
     expect paths.map(path => site.owner.get("{gauge.cable}{path}").body) == earlier
-    expect gauge.send(10, june + 2, [3000]).status() == 201
+    expect gauge.send(10, 2, [3000]).status() == 201
 
     // Its history doesn't hold back a cable whose name begins the same, or another bridge's.
     for name in ["N1", "N120"] {
@@ -178,8 +177,8 @@ test "a removed cable has no routes, and its name starts afresh" with scenarios 
     expect site.owner.get("{gauge.cable}/readings").status() == 404
     expect site.engineer.put("{gauge.cable}/endurance", steel).status() == 404
     expect site.engineer.post("{gauge.cable}/gauge-key", "\{}").status() == 404
-    expect site.exclude(gauge, june, june).status() == 404
-    expect gauge.send(1, june, [3000]).status() == 401
+    expect site.exclude(gauge, 0, 0).status() == 404
+    expect gauge.send(1, 0, [3000]).status() == 401
     expect site.names() == "[]" and site.report().body == `{"cables":[],"next":null}`
 
     expect site.add(name).body == site.add("twin").body.replace("twin", name)
@@ -211,10 +210,10 @@ test "whatever fails, a cable is either gone with its key or still there with it
 
     if site.names() == "[]" {
       expect site.add("N12").status() == 201
-      expect gauge.send(1, june, [3000]).status() == 401
+      expect gauge.send(1, 0, [3000]).status() == 401
     } else {
       expect reply.end is not :status(204)
-      expect gauge.send(1, june, [3000]).status() == 201
+      expect gauge.send(1, 0, [3000]).status() == 201
     }
   })
 }
@@ -232,8 +231,8 @@ test "of a removal and a batch, an exclusion or a second removal, just one succe
     statuses = simulate(only: [], () => tasks.map_index(2, i => {
       if i == 0 { return site.remove("N12").status() }
       match rival {
-        :batch => gauge.send(1, june, [3000]).status()
-        :exclusion => admin.exclude(gauge, june, june).status()
+        :batch => gauge.send(1, 0, [3000]).status()
+        :exclusion => admin.exclude(gauge, 0, 0).status()
         :removal => admin.remove("N12").status()
       }
     }))
@@ -262,7 +261,7 @@ test "a key that's made as its cable is removed never works" with scenarios {
     expect replies[0].status() == 204 and site.add("N12").status() == 201
     if replies[1].status() != 404 {
       client = anonymous().with_login(replies[1], token_at: "key")
-      expect Gauge { client, cable }.send(1, june, [3000]).status() == 401
+      expect Gauge { client, cable }.send(1, 0, [3000]).status() == 401
     }
   })
 }

@@ -1,6 +1,7 @@
 import tasks
 import server/scenarios { kill, power_loss, Reply, start }
-import ./scenes { Gauge, june, new_site, second, Site, steel, with_server }
+import ./scenes { Gauge, new_site, Site, steel, with_server }
+import ./times { second }
 
 const lenient = `{"harmless_up_to_kn":500,"rows":[{"range_kn":600,"cycles":10000}]}`
 
@@ -10,9 +11,7 @@ fn Site.put_table(self, cable: Str, limits: Str) -> Reply {
 
 fn Site.records(self, query: Str = "") -> Reply { @contractor.get("{@path}/changes{query}") }
 
-fn Site.wear(self) -> Reply {
-  @owner.get("{@path}/cables/N12/wear?until={second(june + 2)}")
-}
+fn Site.wear(self) -> Reply { @owner.get("{@path}/cables/N12/wear?until={second(2)}") }
 
 fn ids_in(page: Reply) -> List<Int> {
   List.filled_by(page.int_at("changes.size"), at => page.int_at("changes.{at}.id"))
@@ -21,7 +20,7 @@ fn ids_in(page: Reply) -> List<Int> {
 // Returns N12's gauge.
 fn Site.erase_and_restore_wear(self) -> Gauge {
   gauge = @new_steel_cable("N12")
-  expect gauge.send(1, june, [3000, 3100, 3000]).status() == 201
+  expect gauge.send(1, 0, [3000, 3100, 3000]).status() == 201
   expect @wear().json_at("wear") == "0.0001" and @wear().int_at("bridge_changes") == 0
 
   before = @owner.get(gauge.cable).json_at("endurance")
@@ -43,10 +42,10 @@ fn Site.erase_and_restore_wear(self) -> Gauge {
 }
 
 fn Site.hide_unmonitored_time(self) {
-  early = @put_stage("work", june - 3600, none).body
+  early = @put_stage("work", -3600, none).body
   expect @wear().text_at("status") == "incomplete" and @wear().int_at("unmonitored_seconds") == 3600
-  expect @put_stage("other", june + 1, none).status() == 409 and ids_in(@records()) == [1, 2, 3]
-  moved = @put_stage("work", june, none).body
+  expect @put_stage("other", 1, none).status() == 409 and ids_in(@records()) == [1, 2, 3]
+  moved = @put_stage("work", 0, none).body
   expect @wear().text_at("status") == "complete" and @wear().int_at("bridge_changes") == 4
   expect @engineer.delete("{@path}/stages/work").status() == 204
 
@@ -95,7 +94,7 @@ test "the bridge's people can read each change to a table or a stage" with scena
     site.expect_last_page(100, [101, 102])
     site.expect_last_page(2, List.filled_by(100, at => at + 3))
 
-    report = site.owner.get("{site.path}/wear?as_received=true&until={second(june - 1)}")
+    report = site.owner.get("{site.path}/wear?as_received=true&until={second(-1)}")
     expect report.int_at("cables.0.bridge_changes") == 102
   })
 }
@@ -109,7 +108,7 @@ test "a removed cable, its successor and a stage may all have records under one 
     expect site.engineer.delete(first.cable).status() == 204
     _ = site.new_steel_cable("N12")
     expect site.put_table("N12", lenient).status() == 200
-    expect site.put_stage("N12", june, none).status() == 200
+    expect site.put_stage("N12", 0, none).status() == 200
 
     page = site.records()
     expect ids_in(page) == [1, 2, 3]

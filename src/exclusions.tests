@@ -1,6 +1,7 @@
 import tasks
 import server/scenarios { kill, Reply, start }
-import ./scenes { exclusion_json, Gauge, june, log_in, new_site, second, Site, with_server }
+import ./scenes { exclusion_json, Gauge, log_in, new_site, Site, with_server }
+import ./times { scene_start, second }
 
 fn Site.records(self, gauge: Gauge) -> Reply { @contractor.get("{gauge.cable}/exclusions") }
 
@@ -15,12 +16,12 @@ test "an exclusion and its lifting leave a record that the bridge's people can r
     gauge = site.new_n12()
     expect site.records(gauge).body == `{"exclusions":[]}`
 
-    first = site.exclude(gauge, june + 2, june + 2)
+    first = site.exclude(gauge, 2, 2)
     expect first.status() == 201 and first.is_time_near("at", 0s)
     expect first.body.replace(first.text_at("at"), "now")
       == `{"id":1,"from":"2026-06-01T00:00:02.000Z","until":"2026-06-01T00:00:02.000Z","reason":"loose connector","by":"ann","at":"now","lifted":null}`
 
-    made = site.exclude(gauge, june + 3, june + 3)
+    made = site.exclude(gauge, 3, 3)
     scenarios.wait(5m)
     lifted = Site { ..site, engineer: log_in("root") }.lift(gauge, 2)
     expect lifted.status() == 200 and lifted.is_time_near("lifted.at", 0s)
@@ -29,10 +30,10 @@ test "an exclusion and its lifting leave a record that the bridge's people can r
     expect lifted.body.replace(lifted.json_at("lifted"), "null") == made.body
     expect_conflict(site.lift(gauge, 2), "already_lifted")
 
-    expect site.exclude(gauge, june + 3, june + 3).int_at("id") == 3
+    expect site.exclude(gauge, 3, 3).int_at("id") == 3
     last = site.lift(gauge, 3)
     expect site.records(gauge).body == "\{\"exclusions\":[{first.body},{lifted.body},{last.body}]}"
-    expect site.exclude(site.new_steel_cable("N13"), june + 2, june + 2).int_at("id") == 1
+    expect site.exclude(site.new_steel_cable("N13"), 2, 2).int_at("id") == 1
 
     seen = site.contractor.get("{gauge.cable}/readings")
     expect seen.int_at("readings.size") == 7
@@ -45,18 +46,13 @@ test "a span has to be in the past, and share no moment with one that's in force
     site = new_site("ann")
     gauge = site.new_n12()
     path = "{gauge.cable}/exclusions"
-    _ = site.exclude(gauge, june + 2, june + 3)
+    _ = site.exclude(gauge, 2, 3)
     for (from, until) in [(1, 2), (2, 2), (3, 4), (0, 6)] {
-      expect_conflict(site.exclude(gauge, june + from, june + until), "exclusions_overlap")
+      expect_conflict(site.exclude(gauge, from, until), "exclusions_overlap")
     }
 
-    expect site.engineer.post(path, exclusion_json(june + 1, june + 2, " ")).status() == 400
-    for (from, until) in [
-      (june + 5, june + 4),
-      (june + 3, june + 2),
-      (june + 5, 86_400),
-      (june, 86_400),
-    ] {
+    expect site.engineer.post(path, exclusion_json(1, 2, " ")).status() == 400
+    for (from, until) in [(5, 4), (3, 2), (5, scene_start + 3600), (0, scene_start + 3600)] {
       expect site.exclude(gauge, from, until).status() == 400
     }
 
@@ -95,7 +91,7 @@ test "excluding or lifting needs one of the bridge's engineers, and a reason" wi
   with_server(() => {
     (site, other) = (new_site("ann"), new_site("bo"))
     gauge = site.new_n12()
-    _ = site.exclude(gauge, june + 2, june + 2)
+    _ = site.exclude(gauge, 2, 2)
     before = site.records(gauge).body
     for (client, status) in [
       (site.contractor, 403),
@@ -104,7 +100,7 @@ test "excluding or lifting needs one of the bridge's engineers, and a reason" wi
       (gauge.client, 401),
     ] {
       impostor = Site { ..site, engineer: client }
-      expect impostor.exclude(gauge, june + 4, june + 4).status() == status
+      expect impostor.exclude(gauge, 4, 4).status() == status
       expect impostor.lift(gauge, 1).status() == status
       expect impostor.lift(gauge, 9).status() == status
     }
@@ -114,7 +110,7 @@ test "excluding or lifting needs one of the bridge's engineers, and a reason" wi
     for id in [9, 2, 0, -1, Int.max_value()] { expect site.lift(gauge, id).status() == 404 }
     expect site.engineer.post("{path}/1/lift", "\{}").status() == 400
     for reason in ["", " ", "\t\u{a0}\n", "a".repeat(501)] {
-      expect site.engineer.post(path, exclusion_json(june + 4, june + 4, reason)).status() == 400
+      expect site.engineer.post(path, exclusion_json(4, 4, reason)).status() == 400
       sent = json.object().put("reason", reason).finish()
       expect site.engineer.post("{path}/1/lift", sent).status() == 400
     }
@@ -124,7 +120,7 @@ test "excluding or lifting needs one of the bridge's engineers, and a reason" wi
 }
 
 fn Site.report(self, gauge: Gauge, query: Str = "") -> Reply {
-  @owner.get("{gauge.cable}/wear?until={second(june + 6)}{query}")
+  @owner.get("{gauge.cable}/wear?until={second(6)}{query}")
 }
 
 // The JSON of a field for the total, stage A and stage B.
@@ -157,7 +153,7 @@ test "a report leaves out a false reading, unless it's asked for as received" wi
     expect has_doubts(first, `["cycles_beyond_table"]`)
     expect figures(first, "excluded_readings") == ["0", "0", "0"]
 
-    _ = site.exclude(gauge, june + 2, june + 2)
+    _ = site.exclude(gauge, 2, 2)
     expect_corrected(site.report(gauge))
     expect_corrected(site.report(gauge, "&as_received=false"))
     expect site.report(gauge, "&as_received=perhaps").status() == 400
@@ -165,11 +161,11 @@ test "a report leaves out a false reading, unless it's asked for as received" wi
     expect received != first.body
     expect received == first.body.replace(`"as_received":false`, `"as_received":true`)
 
-    bridge = "{site.path}/wear?until={second(june + 6)}"
+    bridge = "{site.path}/wear?until={second(6)}"
     expect site.contractor.get("{bridge}&as_received=true").json_at("cables.0") == received
     expect site.contractor.get(bridge).json_at("cables.0") == site.report(gauge).body
-    expect gauge.send(1, june, [3000, 3040, 0, 3000]).status() == 200
-    expect gauge.send(1, june, [3000, 3040, 3020, 3000]).text_at("error") == "number_reused"
+    expect gauge.send(1, 0, [3000, 3040, 0, 3000]).status() == 200
+    expect gauge.send(1, 0, [3000, 3040, 3020, 3000]).text_at("error") == "number_reused"
   })
 }
 
@@ -177,10 +173,10 @@ test "too wide a gap is unmonitored, until its exclusion is lifted" with scenari
   with_server(() => {
     site = new_site("ann")
     gauge = site.new_n12()
-    _ = site.exclude(gauge, june + 2, june + 2)
+    _ = site.exclude(gauge, 2, 2)
     corrected = site.report(gauge).body
     for id in [2, 3] {
-      expect site.exclude(gauge, june + 3, june + 3).int_at("id") == id
+      expect site.exclude(gauge, 3, 3).int_at("id") == id
       wide = site.report(gauge)
       expect wear_in(wide) == [0.0001005, 0.0000005, 0.0001]
       expect has_doubts(wide, `["unmonitored_time"]`)
@@ -196,14 +192,14 @@ test "excluding a cable's first readings moves its total's start, unless a stage
   with_server(() => {
     site = new_site("ann")
     gauge = site.new_steel_cable("N12")
-    _ = (gauge.send(1, june, [0]), gauge.send(2, june + 4, [3000, 3040, 3000]))
-    _ = site.exclude(gauge, june, june)
+    _ = (gauge.send(1, 0, [0]), gauge.send(2, 4, [3000, 3040, 3000]))
+    _ = site.exclude(gauge, 0, 0)
     moved = site.report(gauge)
-    expect moved.text_at("status") == "complete" and moved.text_at("from") == "{second(june + 4)}"
+    expect moved.text_at("status") == "complete" and moved.text_at("from") == "{second(4)}"
     expect moved.int_at("excluded_readings") == 1
     expect site.report(gauge, "&as_received=true").json_at("unmonitored_seconds") == "4"
 
-    _ = site.put_stage("A", june + 1, none)
+    _ = site.put_stage("A", 1, none)
     expect site.report(gauge).json_at("incomplete_because") == `["unmonitored_time"]`
   })
 }
@@ -211,13 +207,13 @@ test "excluding a cable's first readings moves its total's start, unless a stage
 // N13's false reading is a batch by itself, which arrives last.
 fn Site.exclude_before_arrival(self) -> Gauge {
   gauge = @new_steel_cable("N13")
-  expect @exclude(gauge, june + 2, june + 2).int_at("id") == 1
-  _ = (gauge.send(3, june + 3, [3000, 3100, 3000, 3040]), gauge.send(1, june, [3000, 3040]))
+  expect @exclude(gauge, 2, 2).int_at("id") == 1
+  _ = (gauge.send(3, 3, [3000, 3100, 3000, 3040]), gauge.send(1, 0, [3000, 3040]))
   early = @report(gauge)
   expect wear_in(early)[0] == 0.000101 and early.int_at("excluded_readings") == 0
   expect early.json_at("missing_batches") == `[{"first":2,"last":2}]`
 
-  expect gauge.send(2, june + 2, [0]).status() == 201
+  expect gauge.send(2, 2, [0]).status() == 201
   expect_corrected(@report(gauge))
   gauge
 }
@@ -232,13 +228,13 @@ test "a late reading is excluded too, and its batch has still arrived" with scen
 // N14 lacks batch 2, and its batch 3 is just a false reading.
 fn Site.exclude_beside_hole(self) -> Gauge {
   gauge = @new_steel_cable("N14")
-  _ = (gauge.send(1, june, [3000, 3040]), gauge.send(3, june + 3, [0]))
-  _ = (gauge.send(4, june + 4, [3100, 3000, 3040]), @exclude(gauge, june + 2, june + 3))
+  _ = (gauge.send(1, 0, [3000, 3040]), gauge.send(3, 3, [0]))
+  _ = (gauge.send(4, 4, [3100, 3000, 3040]), @exclude(gauge, 2, 3))
   some_of = @report(gauge)
   expect wear_in(some_of)[0] == 0.000051 and some_of.json_at("cycles") == "1.5"
   expect some_of.json_at("unmonitored_seconds") == "3" and some_of.int_at("excluded_readings") == 1
 
-  _ = (@lift(gauge, 1), @exclude(gauge, june, june + 6))
+  _ = (@lift(gauge, 1), @exclude(gauge, 0, 6))
   all_of = @report(gauge)
   expect wear_in(all_of)[0] == 0.0 and all_of.text_at("status") == "incomplete"
   expect all_of.json_at("unmonitored_seconds") == "6"
@@ -266,9 +262,9 @@ test "an exclusion changes no answer to a batch or a withdrawal" with scenarios 
   with_server(() => {
     site = new_site("ann")
     gauge = site.new_n12()
-    _ = (gauge.send(9, june + 7, [0]), site.exclude(gauge, june + 4, june + 9))
-    expect_conflict(gauge.send(3, june + 5, [3000]), "out_of_order")
-    expect_conflict(gauge.send(3, june + 8, [3000]), "out_of_order")
+    _ = (gauge.send(9, 7, [0]), site.exclude(gauge, 4, 9))
+    expect_conflict(gauge.send(3, 5, [3000]), "out_of_order")
+    expect_conflict(gauge.send(3, 8, [3000]), "out_of_order")
     path = "{gauge.cable}/withdrawals"
     expect_conflict(site.engineer.post(path, `{"batch":2,"reason":"glitch"}`), "not_stray")
 
@@ -283,18 +279,18 @@ test "whatever fails or races, a reading is left out just when one record says s
   with_server(() => {
     site = new_site("ann")
     gauge = site.new_steel_cable("N13")
-    _ = (gauge.send(1, june, [3000, 3040]), gauge.send(3, june + 3, [3000, 3100, 3000, 3040]))
+    _ = (gauge.send(1, 0, [3000, 3040]), gauge.send(3, 3, [3000, 3100, 3000, 3040]))
     admin = Site { ..site, engineer: log_in("root") }
 
     // Two engineers exclude the same moment, while its reading arrives and one of them lifts it.
     replies = simulate(() => tasks.map_index(4, i => match i {
-      0 => site.exclude(gauge, june + 2, june + 2)
-      1 => admin.exclude(gauge, june + 2, june + 2)
+      0 => site.exclude(gauge, 2, 2)
+      1 => admin.exclude(gauge, 2, 2)
       2 => site.lift(gauge, 1)
-      else => gauge.send(2, june + 2, [0])
+      else => gauge.send(2, 2, [0])
     }))
 
-    _ = gauge.send(2, june + 2, [0])
+    _ = gauge.send(2, 2, [0])
     records = site.records(gauge)
     count = records.int_at("exclusions.size")
     for i, name in ["ann", "root"] {
@@ -322,12 +318,10 @@ test "records, readings and both kinds of report outlast a kill" with scenarios 
   with_server(() => {
     site = new_site("ann")
     n12 = site.new_n12()
-    _ = site.exclude(n12, june + 2, june + 2)
-    for id in [2, 3] {
-      _ = (site.exclude(n12, june + 3, june + 3), site.lift(n12, id))
-    }
+    _ = site.exclude(n12, 2, 2)
+    for id in [2, 3] { _ = (site.exclude(n12, 3, 3), site.lift(n12, id)) }
 
-    report = "wear?until={second(june + 6)}"
+    report = "wear?until={second(6)}"
     var paths = List<Text>()
     for gauge in [n12, site.exclude_before_arrival(), site.exclude_beside_hole()] {
       for path in ["exclusions", "readings", report, "{report}&as_received=true"] {
@@ -341,6 +335,6 @@ test "records, readings and both kinds of report outlast a kill" with scenarios 
     start([])
     for at, path in paths { expect site.owner.get(path).body == earlier[at].body }
     expect_corrected(site.report(n12))
-    expect site.exclude(n12, june + 3, june + 3).int_at("id") == 4
+    expect site.exclude(n12, 3, 3).int_at("id") == 4
   })
 }

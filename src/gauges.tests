@@ -1,6 +1,7 @@
 import tasks
 import server/scenarios { checkpoint, day, move_clock, Reply }
-import ./scenes { Gauge, june, new_site, second, with_server }
+import ./scenes { Gauge, new_site, with_server }
+import ./times { scene_start, second }
 
 test "batches may be late or repeated, but can't change or be out of order" with scenarios {
   with_server(() => {
@@ -27,7 +28,7 @@ test "a malformed batch is refused" with scenarios {
     expect gauge.send(0, 0, [1]).status() == 404
     expect gauge.send(1, 0, []).text_at("error") == "bad_readings"
     expect gauge.send(1, 0, [100_001]).status() == 400
-    expect gauge.send(1, 10 * 3600, [1]).text_at("error") == "future_reading"
+    expect gauge.send(1, scene_start + 3600, [1]).text_at("error") == "future_reading"
 
     reading = `{"at":"2027-03-01T00:00:00Z","kn":1.5}`
     for readings in ["{reading},{reading}", reading.replace("1.5", "1.55")] {
@@ -83,18 +84,18 @@ test "a replacement gauge's numbers shut out the old gauge's unsent readings" wi
   with_server(() => {
     site = new_site("ann")
     first = site.new_steel_cable("N12")
-    expect first.send(1, june, [3000, 3040]).status() == 201
+    expect first.send(1, 0, [3000, 3040]).status() == 201
     gauge = site.new_gauge(first.cable)
-    expect gauge.send(2, june + 10, [3100, 3000]).status() == 201
+    expect gauge.send(2, 10, [3100, 3000]).status() == 201
     for (number, code) in [(2, "number_reused"), (3, "out_of_order")] {
-      refused = gauge.send(number, june + 2, [3000, 3190, 3000])
+      refused = gauge.send(number, 2, [3000, 3190, 3000])
       expect refused.status() == 409 and refused.text_at("error") == code
     }
 
     kept = site.engineer.post("{gauge.cable}/withdrawals", `{"batch":2,"reason":"glitch"}`)
     expect kept.status() == 409 and kept.text_at("error") == "not_stray"
 
-    seen = site.owner.get("{gauge.cable}/wear?until={second(june + 11)}")
+    seen = site.owner.get("{gauge.cable}/wear?until={second(11)}")
     expect seen.json_at("wear") == "0.0001" and seen.json_at("cycles") == "1"
     expect seen.json_at("unmonitored_seconds") == "9" and seen.json_at("missing_batches") == "[]"
     expect seen.json_at("incomplete_because") == `["unmonitored_time"]`

@@ -1,5 +1,6 @@
 import server/scenarios { Reply }
-import ./scenes { Gauge, june, new_site, second, Site, with_server }
+import ./scenes { Gauge, new_site, Site, with_server }
+import ./times { second }
 
 fn Site.readings(self, gauge: Gauge, query: Str) -> Reply {
   @contractor.get("{gauge.cable}/readings?{query}")
@@ -22,7 +23,7 @@ test "the bridge's people page through the readings from any time" with scenario
     last = site.readings(gauge, "from={first.text_at("next")}&limit={each(2, 1000)}")
     expect last.int_at("readings.size") == 2 and last.json_at("next") == "null"
     expect site.readings(gauge, "").int_at("readings.size") == 7
-    expect site.readings(gauge, "from={second(june + 7)}").body == `{"readings":[],"next":null}`
+    expect site.readings(gauge, "from={second(7)}").body == `{"readings":[],"next":null}`
   })
 }
 

@@ -1,6 +1,7 @@
 import tasks
 import server/scenarios { Reply }
-import ./scenes { Gauge, june, new_site, second, Site, with_server }
+import ./scenes { Gauge, new_site, Site, with_server }
+import ./times { scene_start, second }
 
 fn Site.wear(self, cable: Str, until: Int) -> Reply {
   @owner.get("{cable}/wear?until={second(until)}")
@@ -47,7 +48,9 @@ test "a gauge that's silent, or never reported, leaves the wear incomplete" with
     expect site.wear(gauge.cable, 2).text_at("status") == "complete"
     expect site.wear(gauge.cable, 3).json_at("incomplete_because") == `["unmonitored_time"]`
     expect site.contractor.get("{gauge.cable}/wear").text_at("status") == "incomplete"
-    expect site.wear(gauge.cable, 999_999).text_at("until").starts_with("2027-03-01T09:")
+    expect site.wear(gauge.cable, scene_start + 999_999)
+      .text_at("until")
+      .starts_with("2027-03-01T09:")
   })
 }
 
@@ -56,11 +59,11 @@ test "a gauge that's fitted late leaves the total incomplete, but not a later st
   with_server(() => {
     site = new_site("ann")
     gauge = site.new_steel_cable("N12")
-    _ = (site.put_stage("A", june, june + 10), site.put_stage("B", june + 10, june + 12))
-    expect site.put_stage("C", june + 12, none).status() == 200
-    _ = gauge.send(1, june + 8, [3000, 3040, 3000, 3100, 3000])
+    _ = (site.put_stage("A", 0, 10), site.put_stage("B", 10, 12))
+    expect site.put_stage("C", 12, none).status() == 200
+    _ = gauge.send(1, 8, [3000, 3040, 3000, 3100, 3000])
 
-    seen = site.wear(gauge.cable, june + 12)
+    seen = site.wear(gauge.cable, 12)
     expect seen.json_at("wear") == "0.000101" and seen.json_at("cycles") == "2"
     for figure in ["", "stages.0."] {
       expect seen.text_at("{figure}status") == "incomplete"
@@ -112,14 +115,14 @@ test "a cycle that's exactly as large as a row is rated by that row" with scenar
   with_server(() => {
     site = new_site("ann")
     gauge = site.new_steel_cable("N12")
-    _ = gauge.send(1, june, [3000, 3005, 3000, 3050, 3000, 3200, 3000])
-    within = site.wear(gauge.cable, june + 6)
+    _ = gauge.send(1, 0, [3000, 3005, 3000, 3050, 3000, 3200, 3000])
+    within = site.wear(gauge.cable, 6)
     expect within.json_at("wear") == "0.000101" and within.text_at("status") == "complete"
     expect List.filled_by(4, at => within.int_at("cycles_by_size.{at}.cycles")) == [1, 1, 1, 0]
 
     just_over = `{"readings":[{"at":"2026-06-01T00:00:07Z","kn":3200.1}]}`
     expect gauge.client.put("{gauge.cable}/batches/2", just_over).status() == 201
-    beyond = site.wear(gauge.cable, june + 7)
+    beyond = site.wear(gauge.cable, 7)
     expect beyond.json_at("wear") == "0.000151" and beyond.text_at("status") == "incomplete"
     expect beyond.json_at("incomplete_because") == `["cycles_beyond_table"]`
     expect beyond.json_at("cycles_by_size.3") == `{"above_kn":200.0,"cycles":0.5}`
@@ -131,14 +134,14 @@ test "a report has the lowest and highest readings so far, and the earliest of a
   with_server(() => {
     site = new_site("ann")
     gauge = site.new_n12()
-    whole = site.wear(gauge.cable, june + 6)
+    whole = site.wear(gauge.cable, 6)
     expect whole.json_at("lowest_reading") == `{"at":"2026-06-01T00:00:02.000Z","kn":0.0}`
     expect whole.json_at("highest_reading") == `{"at":"2026-06-01T00:00:04.000Z","kn":3100.0}`
-    early = site.wear(gauge.cable, june + 3)
+    early = site.wear(gauge.cable, 3)
     expect early.json_at("highest_reading") == `{"at":"2026-06-01T00:00:01.000Z","kn":3040.0}`
 
-    _ = gauge.send(4, june + 9, [3100, 0])
-    (tied, none_yet) = (site.wear(gauge.cable, june + 10), site.wear(gauge.cable, june - 1))
+    _ = gauge.send(4, 9, [3100, 0])
+    (tied, none_yet) = (site.wear(gauge.cable, 10), site.wear(gauge.cable, -1))
     for field in ["lowest_reading", "highest_reading"] {
       expect tied.json_at(field) == whole.json_at(field) and none_yet.json_at(field) == "null"
     }

@@ -2,6 +2,7 @@
 import json
 import server/scenarios { Reply, TestClient, anonymous, as_user }
 import ./main
+import ./times { second }
 
 pub fn with_server(scene: fn()) {
   scenarios.run(main.main, settings: ["ADMIN_NAME=root", "ADMIN_PASSWORD=root password"], scene)
@@ -59,9 +60,6 @@ pub fn Site.add_cable(self, name: Str) -> Text {
   "{@path}/cables/{name}"
 }
 
-// The time that many seconds into the day on which a scene starts, at 09:00.
-pub fn second(count: Int) -> Moment { Moment.from_seconds(1_803_859_200 + count) }
-
 pub fn Site.put_stage(self, name: Str, from: Int, to: Int?) -> Reply {
   end = if to is some(seconds) { "\"{second(seconds)}\"" } else { "null" }
   @engineer.put("{@path}/stages/{name}", "\{\"starts_at\":\"{second(from)}\",\"ends_at\":{end}}")
@@ -82,11 +80,6 @@ pub fn Gauge.send(self, number: Int, from: Int, tensions: [Int]) -> Reply {
   @client.put("{@cable}/batches/{number}", "\{\"readings\":[{readings.join(",")}]}")
 }
 
-// The tickets' cases begin at `second(june)`.
-pub const june = -273 * 86_400
-
-expect "{second(june)}" == "2026-06-01T00:00:00.000Z"
-
 pub const steel = `{"harmless_up_to_kn":5,"rows":[{"range_kn":50,"cycles":1000000},{"range_kn":200,"cycles":10000}]}`
 
 // The cable's readings may be 2 s apart.
@@ -98,10 +91,10 @@ pub fn Site.new_steel_cable(self, name: Str) -> Gauge {
 
 // Sets up the stages A and B, and the cable N12, whose reading at 2 s is false.
 pub fn Site.new_n12(self) -> Gauge {
-  _ = (@put_stage("A", june, june + 3), @put_stage("B", june + 3, june + 6))
+  _ = (@put_stage("A", 0, 3), @put_stage("B", 3, 6))
   gauge = @new_steel_cable("N12")
-  expect gauge.send(1, june, [3000, 3040, 0, 3000]).status() == 201
-  expect gauge.send(2, june + 4, [3100, 3000, 3040]).status() == 201
+  expect gauge.send(1, 0, [3000, 3040, 0, 3000]).status() == 201
+  expect gauge.send(2, 4, [3100, 3000, 3040]).status() == 201
   gauge
 }
 

@@ -8,7 +8,7 @@ test "an engineer starts, ends and removes stages" with scenarios {
     expect site.put_stage("unload", 0, none).status() == 200
     expect site.put_stage("restress", 60, none).text_at("error") == "stages_overlap"
     expect site.put_stage("unload", 60, 0).text_at("error") == "ends_too_soon"
-    expect site.put_stage("unload", 0, 60).text_at("ends_at") == "2027-03-01T00:01:00.000Z"
+    expect site.put_stage("unload", 0, 60).text_at("ends_at") == "2026-06-01T00:01:00.000Z"
     expect site.put_stage("restress", 60, none).status() == 200
     expect site.owner.get("{site.path}/stages").int_at("stages.size") == 2
 

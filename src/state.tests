@@ -1,5 +1,6 @@
 // These tests break each rule in `State.rules` on purpose. The routes never do, so nothing else
 // would notice if a rule were weakened or removed.
+import ./times { second }
 
 // Returns whether the rules let `user_id` make this edit to the bridge "b", where Ann is the
 // engineer and Bo is the contractor. Cable N1 has the key g1, batches 1 and 4, two summaries, an
@@ -40,8 +41,8 @@ fn cable_of(max_gap_ms: GapMs, cycles: endurance.CycleLimit) -> Private<Cable> {
 }
 
 // It lasts for a second.
-fn stage_of(name: Text, second: Int) -> Stage {
-  Stage { name, starts_at: Moment.from_seconds(second), ends_at: Moment.from_seconds(second + 1) }
+fn stage_of(name: Text, from: Int) -> Stage {
+  Stage { name, starts_at: second(from), ends_at: second(from + 1) }
 }
 
 fn State.set_stages(edit self, stages: [Stage]) {
@@ -57,25 +58,24 @@ fn State.record(edit self, id: Int, name: Str, versions: Versions, owner: Str = 
   @changes.put(("b", id), Private(owner, Change { name, versions, by: "ann", at: Moment.epoch() }))
 }
 
-// Its readings are at `second`, and a second later.
-fn open_batch_at(second: Int) -> Batch {
-  readings =
-    List.filled_by(2, at => batch.Reading { at: Moment.from_seconds(second + at), load: 0 })
+// Its readings are at `second(from)`, and a second later.
+fn open_batch_at(from: Int) -> Batch {
+  readings = List.filled_by(2, at => batch.Reading { at: second(from + at), load: 0 })
   Batch { readings }
 }
 
-fn batch_at(second: Int) -> Private<Batch> { Private("b", open_batch_at(second)) }
+fn batch_at(from: Int) -> Private<Batch> { Private("b", open_batch_at(from)) }
 
 fn note_of(reason: Reason) -> Note { Note { reason, by: "ann", at: Moment.epoch() } }
 
-fn exclusion_at(second: Int) -> Private<Exclusion> {
-  at = Moment.from_seconds(second)
+fn exclusion_at(from: Int) -> Private<Exclusion> {
+  at = second(from)
   Private("b", Exclusion { span: Span { from: at, until: at }, note: note_of("noise") })
 }
 
-fn record_of(number: Int, second: Int, owner: Str = "b") -> Private<Withdrawal> {
+fn record_of(number: Int, from: Int, owner: Str = "b") -> Private<Withdrawal> {
   note = note_of("glitch")
-  Private(owner, Withdrawal { number, batch: open_batch_at(second), note })
+  Private(owner, Withdrawal { number, batch: open_batch_at(from), note })
 }
 
 // Removes N1's batch `number`, and saves the record under `id`.
@@ -241,9 +241,9 @@ test "a key or an exclusion is of a cable that exists" {
 }
 
 test "a cable's batches are numbered in the order of their times" {
-  for second in 5..25 {
-    is_saved = is_allowed("key:g1", state => state.batches.put(("b", "N1", 3), batch_at(second)))
-    expect is_saved == (12 <= second <= 18)
+  for from in 5..25 {
+    is_saved = is_allowed("key:g1", state => state.batches.put(("b", "N1", 3), batch_at(from)))
+    expect is_saved == (12 <= from <= 18)
   }
 
   expect is_allowed("key:g1", state => state.batches.put(("b", "N1", 5), batch_at(22)))

@@ -1,12 +1,11 @@
 import ./batch { Reading }
 import ./endurance { Row, Table }
 import ./rainflow { Load }
+import ./times { second }
 
 fn limits() -> Table {
   Table { rows: [Row { range_kn: 1, cycles: 1000 }, Row { range_kn: 10, cycles: 100 }] }
 }
-
-fn second(count: Int) -> Moment { Moment.from_seconds(count) }
 
 // Each batch is its number, and its readings as a second and a load. They may be 2 s apart.
 fn tracker_of(batches: [(Int, List<(Int, Load)>)]) -> Tracker {

@@ -12,8 +12,7 @@ import ./rainflow { Load }
 import ./schedule { max_stages, Stage }
 import ./state { Cable, GapMs, Note }
 import ./outline { Outline }
-
-fn second(count: Int) -> Moment { Moment.from_seconds(count) }
+import ./times { second }
 
 // One cable. Its table stops at a size of 5, and a size of 1 is harmless.
 fn new_cable(max_gap_ms: GapMs = 2000) -> (State, OpenCable) {

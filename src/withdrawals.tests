@@ -1,6 +1,7 @@
 import tasks
 import server/scenarios { Reply, kill, start }
-import ./scenes { Gauge, june, log_in, new_site, second, Site, steel, with_server }
+import ./scenes { Gauge, log_in, new_site, Site, steel, with_server }
+import ./times { second }
 
 const stray = 4_294_967_295
 
@@ -21,22 +22,20 @@ fn Site.withdraw(self, gauge: Gauge, number: Int) -> Reply {
   @engineer.post("{gauge.cable}/withdrawals", request_for(number, "counter glitch"))
 }
 
-fn Site.report(self, gauge: Gauge) -> Reply {
-  @owner.get("{gauge.cable}/wear?until={second(june + 5)}")
-}
+fn Site.report(self, gauge: Gauge) -> Reply { @owner.get("{gauge.cable}/wear?until={second(5)}") }
 
 fn wear_in(report: Reply) -> F64? { report.json_at("wear").to_float() }
 
 // The gauge of N12 sends batch 1, and gives its next batch the wrong number.
 fn Site.mislabel_second_batch(self) -> Gauge {
   gauge = @gauge_on_new_cable("N12")
-  expect gauge.send(1, june, [3000, 3040]).status() == 201
-  expect gauge.send(stray, june + 2, [3000, 3100]).status() == 201
+  expect gauge.send(1, 0, [3000, 3040]).status() == 201
+  expect gauge.send(stray, 2, [3000, 3100]).status() == 201
   gauge
 }
 
 fn Site.expect_recovery(self, gauge: Gauge) {
-  expect gauge.send(3, june + 4, [3000, 3040]).text_at("error") == "out_of_order"
+  expect gauge.send(3, 4, [3000, 3040]).text_at("error") == "out_of_order"
   stuck = @report(gauge)
   record = @withdraw(gauge, stray)
   expect record.status() == 201
@@ -52,9 +51,9 @@ fn Site.expect_recovery(self, gauge: Gauge) {
   expect freed.json_at("unmonitored_seconds") == "4"
   expect freed.json_at("incomplete_because") == `["unmonitored_time"]`
 
-  expect gauge.send(3, june + 4, [3000, 3040]).status() == 201
+  expect gauge.send(3, 4, [3000, 3040]).status() == 201
   expect @report(gauge).json_at("missing_batches") == `[{"first":2,"last":2}]`
-  expect gauge.send(2, june + 2, [3000, 3100]).status() == 201
+  expect gauge.send(2, 2, [3000, 3100]).status() == 201
   whole = @report(gauge)
   expect wear_in(whole) == 0.0001015 and whole.json_at("cycles") == "2.5"
   expect whole.text_at("status") == "complete" and whole.int_at("withdrawn_batches") == 1
@@ -78,9 +77,9 @@ test "only a stray can be withdrawn" with scenarios {
     }
 
     run = site.gauge_on_new_cable("N14")
-    _ = run.send(1, june, [3000])
+    _ = run.send(1, 0, [3000])
     expect_not_stray(site.withdraw(run, 1))
-    _ = (run.send(8, june + 1, [3000]), run.send(9, june + 2, [3040]))
+    _ = (run.send(8, 1, [3000]), run.send(9, 2, [3040]))
     for number in [8, 9] { expect_not_stray(site.withdraw(run, number)) }
     expect site.report(run).int_at("withdrawn_batches") == 0
   })
@@ -148,7 +147,7 @@ test "the bridge's people read a record with its readings, just as they were sen
 // N13's only two batches are both strays, one after the other. The first is then sent again.
 fn Site.withdraw_every_batch(self) -> Gauge {
   gauge = @gauge_on_new_cable("N13")
-  _ = (gauge.send(20, june, [3000, 3040]), gauge.send(900, june + 2, [3000]))
+  _ = (gauge.send(20, 0, [3000, 3040]), gauge.send(900, 2, [3000]))
   expect_not_stray(@withdraw(gauge, 20))
   expect @withdraw(gauge, 900).int_at("id") == 1
   expect @owner.get(gauge.cable).int_at("last_batch") == 20
@@ -159,7 +158,7 @@ fn Site.withdraw_every_batch(self) -> Gauge {
   expect wear_in(empty) == 0.0 and empty.json_at("missing_batches") == "[]"
   expect empty.json_at("last_reading_at") == "null" and empty.text_at("status") == "incomplete"
 
-  for status in [201, 200] { expect gauge.send(20, june, [3000, 3040]).status() == status }
+  for status in [201, 200] { expect gauge.send(20, 0, [3000, 3040]).status() == status }
   again = @report(gauge)
   expect wear_in(again) == 0.0000005 and again.int_at("withdrawn_batches") == 2
   expect again.json_at("missing_batches") == `[{"first":1,"last":19}]`
@@ -171,7 +170,7 @@ test "each cable counts its own withdrawals, in the bridge's report too" with sc
     site = new_site("ann")
     site.expect_recovery(site.mislabel_second_batch())
     _ = (site.withdraw_every_batch(), site.add_cable("N1"))
-    early = site.contractor.get("{site.path}/wear?until={second(june - 1)}")
+    early = site.contractor.get("{site.path}/wear?until={second(-1)}")
     for at in 0..3 { expect early.int_at("cables.{at}.withdrawn_batches") == at }
   })
 }
@@ -184,14 +183,14 @@ type Step = send | delay | mislabel(Lead) | catch_up
 
 // Sends the readings that belong to batch `number` as batch `label`, and returns the status.
 fn Gauge.send_as(self, number: Int, label: Int) -> Int {
-  @send(label, june + 2 * number - 2, [3000 - 7 * (number % 5), 3000 + 30 * (number % 4)]).status()
+  @send(label, 2 * number - 2, [3000 - 7 * (number % 5), 3000 + 30 * (number % 4)]).status()
 }
 
 // Both cables have the same readings, but only the first ever had a stray.
 fn Site.expect_alike(self, gauge: Gauge, twin: Gauge, withdrawn: Int) {
   expect @owner.get(gauge.cable).json_at("last_batch")
     == @owner.get(twin.cable).json_at("last_batch")
-  path = "wear?until={second(june + 60)}"
+  path = "wear?until={second(60)}"
   expected = @owner.get("{twin.cable}/{path}").body
     .replace(`"cable":"twin"`, `"cable":"N1"`)
     .replace(`"withdrawn_batches":0`, "\"withdrawn_batches\":{withdrawn}")
@@ -205,7 +204,7 @@ test "whichever batches are mislabeled, a cable ends up like one whose gauge nev
   with_server(() => {
     site = new_site("ann")
     (gauge, twin) = (site.gauge_on_new_cable("N1"), site.gauge_on_new_cable("twin"))
-    _ = (site.put_stage("unload", june + 3, june + 10), site.put_stage("lift", june + 15, none))
+    _ = (site.put_stage("unload", 3, 10), site.put_stage("lift", 15, none))
 
     var count = 0, owed = List<Int>(), withdrawn = 0
     for step in steps[..] + [Step.send, Step.catch_up] {
@@ -233,7 +232,7 @@ test "whichever batches are mislabeled, a cable ends up like one whose gauge nev
       site.expect_alike(gauge, twin, withdrawn)
     }
 
-    whole = site.owner.get("{gauge.cable}/wear?until={second(june + 2 * count - 1)}")
+    whole = site.owner.get("{gauge.cable}/wear?until={second(2 * count - 1)}")
     expect whole.text_at("status") == "complete"
   })
 }
@@ -244,9 +243,9 @@ test "a gauge's idempotency key doesn't remember a withdrawn batch" with scenari
     plain = site.gauge_on_new_cable("N1")
     gauge = Gauge { ..plain, client: plain.client.with_header("idempotency-key", "batch-20") }
     for tensions in [[3000, 3040], [3000, 3040], [3000, 3100]] {
-      expect gauge.send(20, june, tensions).status() == 201
+      expect gauge.send(20, 0, tensions).status() == 201
       expect site.report(gauge).json_at("cycles") == "0.5"
-      expect gauge.send(20, june, tensions).status() == 200
+      expect gauge.send(20, 0, tensions).status() == 200
       expect site.withdraw(gauge, 20).status() == 201
     }
   })
@@ -263,11 +262,11 @@ test "whatever fails, a stray is either still counted or whole in one record" wi
     replies = simulate(() => tasks.map_index(3, i => match i {
       0 => site.withdraw(gauge, stray)
       1 => admin.withdraw(gauge, stray)
-      else => gauge.send(stray + 1, june + 4, [3000])
+      else => gauge.send(stray + 1, 4, [3000])
     }))
 
     acknowledged = replies[..2].count(reply => reply.end is :status(201))
-    seen = site.owner.get("{gauge.cable}/wear?until={second(june + 3)}")
+    seen = site.owner.get("{gauge.cable}/wear?until={second(3)}")
     record = site.owner.get("{gauge.cable}/withdrawals/1")
     if seen.int_at("withdrawn_batches") == 0 {
       expect acknowledged == 0 and record.status() == 404
@@ -289,7 +288,7 @@ test "reports and records outlast a kill" with scenarios {
     n12 = site.mislabel_second_batch()
     site.expect_recovery(n12)
     n13 = site.withdraw_every_batch()
-    paths = [n12.cable, n13.cable].map(cable => "{cable}/wear?until={second(june + 5)}")
+    paths = [n12.cable, n13.cable].map(cable => "{cable}/wear?until={second(5)}")
       + ["{n12.cable}/withdrawals/1", "{n13.cable}/withdrawals/1", "{n13.cable}/withdrawals/2"]
     earlier = paths.map(path => site.owner.get(path))
     expect earlier.all(reply => reply.status() == 200)
