@@ -55,7 +55,7 @@ fn is_signed_in(client: TestClient) -> Bool {
 test "a new password ends the old one and its tokens, and leaves roles and keys" with scenarios {
   with_server(() => {
     site = new_site("ann")
-    gauge = site.new_gauge(site.add_cable("N12"))
+    gauge = site.add_gauged_cable("N12")
     _ = gauge.send(1, 0, [3000, 3040])
     sessions = [site.engineer, scenes.log_in("ann")]
 
@@ -132,7 +132,8 @@ fn guess(by_key: Int) -> List<(Int, Int)> {
   var answers = List<(Int, Int)>()
   with_server(() => {
     site = new_site("ann")
-    cable = site.add_cable("N1")
+    cable = site.cable("N1")
+    expect site.add_cable("N1").status() == 201
     move_clock(day)
     for at in 0..20 {
       began = scenarios.now()

@@ -54,7 +54,7 @@ test "a start that fails has still added its admin, and a key outlasts the admin
   with_server(() => {
     root = log_in("root")
     path = add_bridge(root, "Narrows")
-    gauge = Site { path, engineer: root, contractor: root, owner: root }.new_steel_cable("N12")
+    gauge = Site { path, engineer: root, contractor: root, owner: root }.add_gauged_cable("N12")
     adding: List<Text> = ["ADMIN_NAME=second", "ADMIN_PASSWORD=second password"]
     expect_no_start(adding + ["RETIRE_ADMIN=nobody"], "no account has that name")
 

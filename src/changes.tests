@@ -1,17 +1,14 @@
 import tasks
 import server/scenarios { kill, power_loss, Reply, start }
 import ./scenes { Gauge, new_site, Site, steel, with_server }
-import ./times { second }
 
 const lenient = `{"harmless_up_to_kn":500,"rows":[{"range_kn":600,"cycles":10000}]}`
 
 fn Site.put_table(self, cable: Str, limits: Str) -> Reply {
-  @engineer.put("{@path}/cables/{cable}/endurance", limits)
+  @engineer.put("{@cable(cable)}/endurance", limits)
 }
 
-fn Site.records(self, query: Str = "") -> Reply { @contractor.get("{@path}/changes{query}") }
-
-fn Site.wear(self) -> Reply { @owner.get("{@path}/cables/N12/wear?until={second(2)}") }
+fn Site.changes(self, query: Str = "") -> Reply { @contractor.get("{@path}/changes{query}") }
 
 fn ids_in(page: Reply) -> List<Int> {
   List.filled_by(page.int_at("changes.size"), at => page.int_at("changes.{at}.id"))
@@ -19,37 +16,41 @@ fn ids_in(page: Reply) -> List<Int> {
 
 // Returns N12's gauge.
 fn Site.erase_and_restore_wear(self) -> Gauge {
-  gauge = @new_steel_cable("N12")
+  gauge = @add_gauged_cable("N12")
   expect gauge.send(1, 0, [3000, 3100, 3000]).status() == 201
-  expect @wear().json_at("wear") == "0.0001" and @wear().int_at("bridge_changes") == 0
+  expect @wear(@cable("N12"), 2).json_at("wear") == "0.0001"
+    and @wear(@cable("N12"), 2).int_at("bridge_changes") == 0
 
   before = @owner.get(gauge.cable).json_at("endurance")
   after = @put_table("N12", lenient).json_at("endurance")
-  erased = @wear()
+  erased = @wear(@cable("N12"), 2)
   expect erased.json_at("wear") == "0" and erased.text_at("status") == "complete"
   expect erased.int_at("bridge_changes") == 1
 
-  page = @records()
+  page = @changes()
   expect ids_in(page) == [1] and page.text_at("changes.0.kind") == "endurance"
   expect page.text_at("changes.0.name") == "N12" and page.text_at("changes.0.by") == "ann"
   expect page.json_at("changes.0.before") == before and page.json_at("changes.0.after") == after
   expect page.is_time_near("changes.0.at", 0s)
 
-  expect @put_table("N12", lenient).status() == 200 and @records().body == page.body
+  expect @put_table("N12", lenient).status() == 200 and @changes().body == page.body
   expect @put_table("N12", steel).status() == 200
-  expect @wear().json_at("wear") == "0.0001" and @wear().int_at("bridge_changes") == 2
+  expect @wear(@cable("N12"), 2).json_at("wear") == "0.0001"
+    and @wear(@cable("N12"), 2).int_at("bridge_changes") == 2
   gauge
 }
 
 fn Site.hide_unmonitored_time(self) {
   early = @put_stage("work", -3600, none).body
-  expect @wear().text_at("status") == "incomplete" and @wear().int_at("unmonitored_seconds") == 3600
-  expect @put_stage("other", 1, none).status() == 409 and ids_in(@records()) == [1, 2, 3]
+  expect @wear(@cable("N12"), 2).text_at("status") == "incomplete"
+    and @wear(@cable("N12"), 2).int_at("unmonitored_seconds") == 3600
+  expect @put_stage("other", 1, none).status() == 409 and ids_in(@changes()) == [1, 2, 3]
   moved = @put_stage("work", 0, none).body
-  expect @wear().text_at("status") == "complete" and @wear().int_at("bridge_changes") == 4
+  expect @wear(@cable("N12"), 2).text_at("status") == "complete"
+    and @wear(@cable("N12"), 2).int_at("bridge_changes") == 4
   expect @engineer.delete("{@path}/stages/work").status() == 204
 
-  page = @records("?after=2")
+  page = @changes("?after=2")
   versions: List<Text> = ["null", early, moved, "null"]
   for at in 0..3 {
     expect page.text_at("changes.{at}.kind") == "stage"
@@ -60,7 +61,7 @@ fn Site.hide_unmonitored_time(self) {
 }
 
 fn Site.expect_last_page(self, after: Int, ids: [Int]) {
-  page = @records("?after={after}")
+  page = @changes("?after={after}")
   expect ids_in(page) == ids and page.json_at("next") == "null"
 }
 
@@ -72,29 +73,29 @@ test "the bridge's people can read each change to a table or a stage" with scena
 
     site.expect_last_page(3, [4, 5])
     for after in [5, Int.max_value()] { site.expect_last_page(after, []) }
-    for after in ["x", "-1", "1.5", ""] { expect site.records("?after={after}").status() == 400 }
+    for after in ["x", "-1", "1.5", ""] { expect site.changes("?after={after}").status() == 400 }
     expect other.engineer.get("{site.path}/changes").status() == 404
     other.expect_last_page(0, [])
     expect gauge.client.get("{site.path}/changes").status() == 401
 
-    n13 = site.new_steel_cable("N13").cable
+    n13 = site.add_gauged_cable("N13").cable
     expect site.put_table("N13", lenient).status() == 200
     expect site.engineer.delete(n13).status() == 204
     kill()
     start([])
     site.expect_last_page(0, [1, 2, 3, 4, 5, 6])
-    expect site.records().text_at("changes.5.name") == "N13"
+    expect site.changes().text_at("changes.5.name") == "N13"
 
     for turn in 0..96 {
       _ = site.put_table("N12", if turn % 2 == 0 { lenient } else { steel })
     }
 
-    first = site.records()
+    first = site.changes()
     expect ids_in(first) == List.filled_by(100, at => at + 1) and first.json_at("next") == "100"
     site.expect_last_page(100, [101, 102])
     site.expect_last_page(2, List.filled_by(100, at => at + 3))
 
-    report = site.owner.get("{site.path}/wear?as_received=true&until={second(-1)}")
+    report = site.wear(site.path, -1, "&as_received=true")
     expect report.int_at("cables.0.bridge_changes") == 102
   })
 }
@@ -103,14 +104,14 @@ test "a removed cable, its successor and a stage may all have records under one 
     with scenarios {
   with_server(() => {
     site = new_site("ann")
-    first = site.new_steel_cable("N12")
+    first = site.add_gauged_cable("N12")
     expect site.put_table("N12", lenient).status() == 200
     expect site.engineer.delete(first.cable).status() == 204
-    _ = site.new_steel_cable("N12")
+    _ = site.add_gauged_cable("N12")
     expect site.put_table("N12", lenient).status() == 200
     expect site.put_stage("N12", 0, none).status() == 200
 
-    page = site.records()
+    page = site.changes()
     expect ids_in(page) == [1, 2, 3]
     for at, kind in ["endurance", "endurance", "stage"] {
       expect page.text_at("changes.{at}.kind") == kind
@@ -121,8 +122,8 @@ test "a removed cable, its successor and a stage may all have records under one 
 
     rows = List.filled_by(201, at => "\{\"range_kn\":{at + 1},\"cycles\":1000}")
     expect site.put_table("N12", "\{\"rows\":[{rows.join(",")}]}").status() == 400
-    expect site.wear().int_at("bridge_changes") == 3
-    expect site.records("?after=9223372036854775808").status() == 400
+    expect site.wear(site.cable("N12"), 2).int_at("bridge_changes") == 3
+    expect site.changes("?after=9223372036854775808").status() == 400
   })
 }
 
@@ -157,7 +158,7 @@ fn Site.setup(self) -> Map<Text, Text> {
 // Each record has to go on from the ones before it, and change something.
 fn Site.expect_records_lead_from(self, first: Map<Text, Text>) {
   var replayed = copy first
-  page = @records()
+  page = @changes()
   for at, id in ids_in(page) {
     name = page.text_at("changes.{at}.name")
     (before, after) = (page.json_at("changes.{at}.before"), page.json_at("changes.{at}.after"))
@@ -165,7 +166,8 @@ fn Site.expect_records_lead_from(self, first: Map<Text, Text>) {
     if after != "null" { replayed[name] = after }
   }
 
-  expect replayed == @setup() and @wear().int_at("bridge_changes") == ids_in(page).size
+  expect replayed == @setup()
+    and @wear(@cable("N12"), 2).int_at("bridge_changes") == ids_in(page).size
 }
 
 test "whatever is sent, the records lead to the current table and stages" (steps: Steps)
@@ -173,7 +175,7 @@ test "whatever is sent, the records lead to the current table and stages" (steps
   set_time_limit(5m)
   with_server(() => {
     site = new_site("ann")
-    _ = site.new_steel_cable("N12")
+    _ = site.add_gauged_cable("N12")
     first = site.setup()
     for step in steps {
       expect site.take_step(step).status() < 500
@@ -187,7 +189,7 @@ test "whatever fails, changes that race are each saved with their record or not 
   set_time_limit(5m)
   with_server(() => {
     site = new_site("ann")
-    _ = site.new_steel_cable("N12")
+    _ = site.add_gauged_cable("N12")
     first = site.setup()
     steps: List<Step> = [:put_table(true), :put_stage(0, 0, none), :put_stage(0, 1, none)]
     replies = simulate(() => tasks.map(steps, step => site.take_step(step)))
@@ -195,7 +197,7 @@ test "whatever fails, changes that race are each saved with their record or not 
     start([])
 
     site.expect_records_lead_from(first)
-    page = site.records()
+    page = site.changes()
     saved = ids_in(page).map(id => page.json_at("changes.{id - 1}.after"))
     for at, reply in replies {
       if reply.end is :status(200) {

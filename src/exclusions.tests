@@ -1,20 +1,18 @@
 import tasks
 import server/scenarios { kill, Reply, start }
-import ./scenes { exclusion_json, Gauge, log_in, new_site, Site, with_server }
+import ./scenes {
+  exclusion_json, expect_conflict, Gauge, log_in, new_site, Site, wear_in, with_server,
+}
 import ./times { scene_start, second }
 
-fn Site.records(self, gauge: Gauge) -> Reply { @contractor.get("{gauge.cable}/exclusions") }
-
-fn expect_conflict(reply: Reply, code: Str) {
-  expect reply.status() == 409 and reply.text_at("error") == code
-}
+fn Site.exclusions(self, gauge: Gauge) -> Reply { @contractor.get("{gauge.cable}/exclusions") }
 
 test "an exclusion and its lifting leave a record that the bridge's people can read"
     with scenarios {
   with_server(() => {
     site = new_site("ann")
     gauge = site.new_n12()
-    expect site.records(gauge).body == `{"exclusions":[]}`
+    expect site.exclusions(gauge).body == `{"exclusions":[]}`
 
     first = site.exclude(gauge, 2, 2)
     expect first.status() == 201 and first.is_time_near("at", 0s)
@@ -32,8 +30,9 @@ test "an exclusion and its lifting leave a record that the bridge's people can r
 
     expect site.exclude(gauge, 3, 3).int_at("id") == 3
     last = site.lift(gauge, 3)
-    expect site.records(gauge).body == "\{\"exclusions\":[{first.body},{lifted.body},{last.body}]}"
-    expect site.exclude(site.new_steel_cable("N13"), 2, 2).int_at("id") == 1
+    expect site.exclusions(gauge).body
+      == "\{\"exclusions\":[{first.body},{lifted.body},{last.body}]}"
+    expect site.exclude(site.add_gauged_cable("N13"), 2, 2).int_at("id") == 1
 
     seen = site.contractor.get("{gauge.cable}/readings")
     expect seen.int_at("readings.size") == 7
@@ -56,7 +55,7 @@ test "a span has to be in the past, and share no moment with one that's in force
       expect site.exclude(gauge, from, until).status() == 400
     }
 
-    expect site.records(gauge).int_at("exclusions.size") == 1
+    expect site.exclusions(gauge).int_at("exclusions.size") == 1
     for (from, until) in [
       ("0000-01-01T00:00:00+23:59", "2026-06-01T00:00:01.999999Z"),
       ("2026-06-01T00:00:03.000001Z", "2027-03-01T09:00:00Z"),
@@ -65,7 +64,7 @@ test "a span has to be in the past, and share no moment with one that's in force
       expect site.engineer.post(path, beside).status() == 201
     }
 
-    expect site.records(gauge).int_at("exclusions.size") == 3
+    expect site.exclusions(gauge).int_at("exclusions.size") == 3
   })
 }
 
@@ -80,10 +79,10 @@ test "a cable has at most 500 records, whether or not they're lifted" with scena
     expect_conflict(site.exclude(gauge, 8, 8), "exclusions_overlap")
     expect_conflict(site.exclude(gauge, 7, 7), "too_many_exclusions")
 
-    all = site.records(gauge)
+    all = site.exclusions(gauge)
     expect all.int_at("exclusions.size") == 500
     for id in [1, 10, 256, 500] { expect all.int_at("exclusions.{id - 1}.id") == id }
-    expect site.exclude(site.new_steel_cable("N1"), 7, 7).status() == 201
+    expect site.exclude(site.add_gauged_cable("N1"), 7, 7).status() == 201
   })
 }
 
@@ -92,7 +91,7 @@ test "excluding or lifting needs one of the bridge's engineers, and a reason" wi
     (site, other) = (new_site("ann"), new_site("bo"))
     gauge = site.new_n12()
     _ = site.exclude(gauge, 2, 2)
-    before = site.records(gauge).body
+    before = site.exclusions(gauge).body
     for (client, status) in [
       (site.contractor, 403),
       (site.owner, 403),
@@ -115,12 +114,8 @@ test "excluding or lifting needs one of the bridge's engineers, and a reason" wi
       expect site.engineer.post("{path}/1/lift", sent).status() == 400
     }
 
-    expect site.records(gauge).body == before
+    expect site.exclusions(gauge).body == before
   })
-}
-
-fn Site.report(self, gauge: Gauge, query: Str = "") -> Reply {
-  @owner.get("{gauge.cable}/wear?until={second(6)}{query}")
 }
 
 // The JSON of a field for the total, stage A and stage B.
@@ -128,7 +123,9 @@ fn figures(report: Reply, field: Str) -> List<Text> {
   ["", "stages.0.", "stages.1."].map(figure => report.json_at("{figure}{field}"))
 }
 
-fn wear_in(report: Reply) -> List<F64> { figures(report, "wear").filter_map(it => it.to_float()) }
+fn wear_of_figures(report: Reply) -> List<F64> {
+  figures(report, "wear").filter_map(it => it.to_float())
+}
 
 fn has_doubts(report: Reply, doubts: Str) -> Bool {
   status = if doubts == "[]" { `"complete"` } else { `"incomplete"` }
@@ -138,7 +135,8 @@ fn has_doubts(report: Reply, doubts: Str) -> Bool {
 
 // The report of N12's readings, less the false one.
 fn expect_corrected(report: Reply) {
-  expect wear_in(report) == [0.0001015, 0.000001, 0.0001005] and report.json_at("cycles") == "2.5"
+  expect wear_of_figures(report) == [0.0001015, 0.000001, 0.0001005]
+    and report.json_at("cycles") == "2.5"
   expect has_doubts(report, "[]") and figures(report, "excluded_readings") == ["1", "1", "0"]
   expect report.json_at("lowest_reading") == `{"at":"2026-06-01T00:00:00.000Z","kn":3000.0}`
   expect report.json_at("missing_batches") == "[]" and report.json_at("as_received") == "false"
@@ -148,22 +146,22 @@ test "a report leaves out a false reading, unless it's asked for as received" wi
   with_server(() => {
     site = new_site("ann")
     gauge = site.new_n12()
-    first = site.report(gauge)
-    expect wear_in(first) == [0.000151, 0.0001005, 0.0000505]
+    first = site.wear(gauge.cable, 6)
+    expect wear_of_figures(first) == [0.000151, 0.0001005, 0.0000505]
     expect has_doubts(first, `["cycles_beyond_table"]`)
     expect figures(first, "excluded_readings") == ["0", "0", "0"]
 
     _ = site.exclude(gauge, 2, 2)
-    expect_corrected(site.report(gauge))
-    expect_corrected(site.report(gauge, "&as_received=false"))
-    expect site.report(gauge, "&as_received=perhaps").status() == 400
-    received = site.report(gauge, "&as_received=true").body
+    expect_corrected(site.wear(gauge.cable, 6))
+    expect_corrected(site.wear(gauge.cable, 6, "&as_received=false"))
+    expect site.wear(gauge.cable, 6, "&as_received=perhaps").status() == 400
+    received = site.wear(gauge.cable, 6, "&as_received=true").body
     expect received != first.body
     expect received == first.body.replace(`"as_received":false`, `"as_received":true`)
 
     bridge = "{site.path}/wear?until={second(6)}"
     expect site.contractor.get("{bridge}&as_received=true").json_at("cables.0") == received
-    expect site.contractor.get(bridge).json_at("cables.0") == site.report(gauge).body
+    expect site.contractor.get(bridge).json_at("cables.0") == site.wear(gauge.cable, 6).body
     expect gauge.send(1, 0, [3000, 3040, 0, 3000]).status() == 200
     expect gauge.send(1, 0, [3000, 3040, 3020, 3000]).text_at("error") == "number_reused"
   })
@@ -174,15 +172,15 @@ test "too wide a gap is unmonitored, until its exclusion is lifted" with scenari
     site = new_site("ann")
     gauge = site.new_n12()
     _ = site.exclude(gauge, 2, 2)
-    corrected = site.report(gauge).body
+    corrected = site.wear(gauge.cable, 6).body
     for id in [2, 3] {
       expect site.exclude(gauge, 3, 3).int_at("id") == id
-      wide = site.report(gauge)
-      expect wear_in(wide) == [0.0001005, 0.0000005, 0.0001]
+      wide = site.wear(gauge.cable, 6)
+      expect wear_of_figures(wide) == [0.0001005, 0.0000005, 0.0001]
       expect has_doubts(wide, `["unmonitored_time"]`)
       expect figures(wide, "unmonitored_seconds") == ["3", "2", "1"]
       expect figures(wide, "excluded_readings") == ["2", "2", "0"]
-      expect site.lift(gauge, id).status() == 200 and site.report(gauge).body == corrected
+      expect site.lift(gauge, id).status() == 200 and site.wear(gauge.cable, 6).body == corrected
     }
   })
 }
@@ -191,30 +189,30 @@ test "excluding a cable's first readings moves its total's start, unless a stage
     with scenarios {
   with_server(() => {
     site = new_site("ann")
-    gauge = site.new_steel_cable("N12")
+    gauge = site.add_gauged_cable("N12")
     _ = (gauge.send(1, 0, [0]), gauge.send(2, 4, [3000, 3040, 3000]))
     _ = site.exclude(gauge, 0, 0)
-    moved = site.report(gauge)
+    moved = site.wear(gauge.cable, 6)
     expect moved.text_at("status") == "complete" and moved.text_at("from") == "{second(4)}"
     expect moved.int_at("excluded_readings") == 1
-    expect site.report(gauge, "&as_received=true").json_at("unmonitored_seconds") == "4"
+    expect site.wear(gauge.cable, 6, "&as_received=true").json_at("unmonitored_seconds") == "4"
 
     _ = site.put_stage("A", 1, none)
-    expect site.report(gauge).json_at("incomplete_because") == `["unmonitored_time"]`
+    expect site.wear(gauge.cable, 6).json_at("incomplete_because") == `["unmonitored_time"]`
   })
 }
 
 // N13's false reading is a batch by itself, which arrives last.
 fn Site.exclude_before_arrival(self) -> Gauge {
-  gauge = @new_steel_cable("N13")
+  gauge = @add_gauged_cable("N13")
   expect @exclude(gauge, 2, 2).int_at("id") == 1
   _ = (gauge.send(3, 3, [3000, 3100, 3000, 3040]), gauge.send(1, 0, [3000, 3040]))
-  early = @report(gauge)
-  expect wear_in(early)[0] == 0.000101 and early.int_at("excluded_readings") == 0
+  early = @wear(gauge.cable, 6)
+  expect wear_in(early) == 0.000101 and early.int_at("excluded_readings") == 0
   expect early.json_at("missing_batches") == `[{"first":2,"last":2}]`
 
   expect gauge.send(2, 2, [0]).status() == 201
-  expect_corrected(@report(gauge))
+  expect_corrected(@wear(gauge.cable, 6))
   gauge
 }
 
@@ -227,16 +225,16 @@ test "a late reading is excluded too, and its batch has still arrived" with scen
 
 // N14 lacks batch 2, and its batch 3 is just a false reading.
 fn Site.exclude_beside_hole(self) -> Gauge {
-  gauge = @new_steel_cable("N14")
+  gauge = @add_gauged_cable("N14")
   _ = (gauge.send(1, 0, [3000, 3040]), gauge.send(3, 3, [0]))
   _ = (gauge.send(4, 4, [3100, 3000, 3040]), @exclude(gauge, 2, 3))
-  some_of = @report(gauge)
-  expect wear_in(some_of)[0] == 0.000051 and some_of.json_at("cycles") == "1.5"
+  some_of = @wear(gauge.cable, 6)
+  expect wear_in(some_of) == 0.000051 and some_of.json_at("cycles") == "1.5"
   expect some_of.json_at("unmonitored_seconds") == "3" and some_of.int_at("excluded_readings") == 1
 
   _ = (@lift(gauge, 1), @exclude(gauge, 0, 6))
-  all_of = @report(gauge)
-  expect wear_in(all_of)[0] == 0.0 and all_of.text_at("status") == "incomplete"
+  all_of = @wear(gauge.cable, 6)
+  expect wear_in(all_of) == 0.0 and all_of.text_at("status") == "incomplete"
   expect all_of.json_at("unmonitored_seconds") == "6"
   expect figures(all_of, "excluded_readings") == ["6", "2", "3"]
   for field in ["lowest_reading", "highest_reading", "last_reading_at"] {
@@ -265,11 +263,10 @@ test "an exclusion changes no answer to a batch or a withdrawal" with scenarios 
     _ = (gauge.send(9, 7, [0]), site.exclude(gauge, 4, 9))
     expect_conflict(gauge.send(3, 5, [3000]), "out_of_order")
     expect_conflict(gauge.send(3, 8, [3000]), "out_of_order")
-    path = "{gauge.cable}/withdrawals"
-    expect_conflict(site.engineer.post(path, `{"batch":2,"reason":"glitch"}`), "not_stray")
+    expect_conflict(site.withdraw(gauge, 2), "not_stray")
 
     expect site.owner.get("{gauge.cable}/wear").int_at("excluded_readings") == 4
-    expect site.engineer.post(path, `{"batch":9,"reason":"glitch"}`).status() == 201
+    expect site.withdraw(gauge, 9).status() == 201
     expect site.owner.get("{gauge.cable}/wear").int_at("excluded_readings") == 3
   })
 }
@@ -278,7 +275,7 @@ test "whatever fails or races, a reading is left out just when one record says s
   set_time_limit(5m)
   with_server(() => {
     site = new_site("ann")
-    gauge = site.new_steel_cable("N13")
+    gauge = site.add_gauged_cable("N13")
     _ = (gauge.send(1, 0, [3000, 3040]), gauge.send(3, 3, [3000, 3100, 3000, 3040]))
     admin = Site { ..site, engineer: log_in("root") }
 
@@ -291,7 +288,7 @@ test "whatever fails or races, a reading is left out just when one record says s
     }))
 
     _ = gauge.send(2, 2, [0])
-    records = site.records(gauge)
+    records = site.exclusions(gauge)
     count = records.int_at("exclusions.size")
     for i, name in ["ann", "root"] {
       if replies[i].end is :status(201) {
@@ -305,10 +302,10 @@ test "whatever fails or races, a reading is left out just when one record says s
       .count(it => it == "null")
     expect in_force <= 1
 
-    seen = site.report(gauge)
+    seen = site.wear(gauge.cable, 6)
     expect seen.int_at("excluded_readings") == in_force
-    expect seen.json_at("wear").to_float() == if in_force == 1 { 0.0001015 } else { 0.000151 }
-    expect site.report(gauge, "&as_received=true").json_at("wear").to_float() == 0.000151
+    expect wear_in(seen) == if in_force == 1 { 0.0001015 } else { 0.000151 }
+    expect wear_in(site.wear(gauge.cable, 6, "&as_received=true")) == 0.000151
     listed = site.owner.get("{gauge.cable}/readings")
     expect listed.json_at("readings.2.excluded") == "{in_force == 1}"
   })
@@ -334,7 +331,7 @@ test "records, readings and both kinds of report outlast a kill" with scenarios 
     kill()
     start([])
     for at, path in paths { expect site.owner.get(path).body == earlier[at].body }
-    expect_corrected(site.report(n12))
+    expect_corrected(site.wear(n12.cable, 6))
     expect site.exclude(n12, 3, 3).int_at("id") == 4
   })
 }

@@ -1,12 +1,12 @@
 import tasks
 import server/scenarios { checkpoint, day, move_clock, Reply }
-import ./scenes { Gauge, new_site, with_server }
+import ./scenes { expect_conflict, Gauge, new_site, with_server }
 import ./times { scene_start, second }
 
 test "batches may be late or repeated, but can't change or be out of order" with scenarios {
   with_server(() => {
     site = new_site("ann")
-    gauge = site.new_gauge(site.add_cable("N1"))
+    gauge = site.add_gauged_cable("N1")
     expect site.owner.get(gauge.cable).json_at("last_batch") == "null"
     expect gauge.send(1, 0, [1, 2]).status() == 201
     expect gauge.send(4, 10, [1, 2]).status() == 201
@@ -24,7 +24,7 @@ test "batches may be late or repeated, but can't change or be out of order" with
 test "a malformed batch is refused" with scenarios {
   with_server(() => {
     site = new_site("ann")
-    gauge = site.new_gauge(site.add_cable("N1"))
+    gauge = site.add_gauged_cable("N1")
     expect gauge.send(0, 0, [1]).status() == 404
     expect gauge.send(1, 0, []).text_at("error") == "bad_readings"
     expect gauge.send(1, 0, [100_001]).status() == 400
@@ -49,7 +49,7 @@ fn Gauge.send_at(self, times: [Str]) -> Reply {
 test "a time is kept to the microsecond, and a leap second is the next second" with scenarios {
   with_server(() => {
     site = new_site("ann")
-    gauge = site.new_steel_cable("N12")
+    gauge = site.add_gauged_cable("N12")
     for times in [
       ["2026-06-01T00:00:00.0000011Z", "2026-06-01T00:00:00.0000019Z"],
       ["2016-12-31T23:59:60Z", "2017-01-01T00:00:00Z"],
@@ -67,7 +67,7 @@ test "a time is kept to the microsecond, and a leap second is the next second" w
 test "a gauge's clock may be five minutes fast, but a report stops at the present" with scenarios {
   with_server(() => {
     site = new_site("ann")
-    gauge = site.new_steel_cable("N12")
+    gauge = site.add_gauged_cable("N12")
     now = Moment.from_ms(checkpoint().at)
     refused = gauge.send_at(["{now + 6m}"])
     expect refused.status() == 400 and refused.text_at("error") == "future_reading"
@@ -83,19 +83,17 @@ test "a gauge's clock may be five minutes fast, but a report stops at the presen
 test "a replacement gauge's numbers shut out the old gauge's unsent readings" with scenarios {
   with_server(() => {
     site = new_site("ann")
-    first = site.new_steel_cable("N12")
+    first = site.add_gauged_cable("N12")
     expect first.send(1, 0, [3000, 3040]).status() == 201
     gauge = site.new_gauge(first.cable)
     expect gauge.send(2, 10, [3100, 3000]).status() == 201
     for (number, code) in [(2, "number_reused"), (3, "out_of_order")] {
-      refused = gauge.send(number, 2, [3000, 3190, 3000])
-      expect refused.status() == 409 and refused.text_at("error") == code
+      expect_conflict(gauge.send(number, 2, [3000, 3190, 3000]), code)
     }
 
-    kept = site.engineer.post("{gauge.cable}/withdrawals", `{"batch":2,"reason":"glitch"}`)
-    expect kept.status() == 409 and kept.text_at("error") == "not_stray"
+    expect_conflict(site.withdraw(gauge, 2), "not_stray")
 
-    seen = site.owner.get("{gauge.cable}/wear?until={second(11)}")
+    seen = site.wear(gauge.cable, 11)
     expect seen.json_at("wear") == "0.0001" and seen.json_at("cycles") == "1"
     expect seen.json_at("unmonitored_seconds") == "9" and seen.json_at("missing_batches") == "[]"
     expect seen.json_at("incomplete_because") == `["unmonitored_time"]`
@@ -105,8 +103,9 @@ test "a replacement gauge's numbers shut out the old gauge's unsent readings" wi
 test "only a cable's current key adds its readings, and does nothing else" with scenarios {
   with_server(() => {
     site = new_site("ann")
-    (cable, other) = (site.add_cable("N1"), site.add_cable("N2"))
-    first = site.new_gauge(cable)
+    (cable, other) = (site.cable("N1"), site.cable("N2"))
+    first = site.add_gauged_cable("N1")
+    expect site.add_cable("N2").status() == 201
     expect Gauge { ..first, cable: other }.send(1, 0, [1]).status() == 404
     expect Gauge { client: site.engineer, cable }.send(1, 0, [1]).status() == 401
     expect first.client.get(cable).status() == 401
@@ -127,7 +126,7 @@ test "only a cable's current key adds its readings, and does nothing else" with 
 test "of two batches that claim the same time at once, only one is saved" with scenarios {
   with_server(() => {
     site = new_site("ann")
-    gauge = site.new_gauge(site.add_cable("N1"))
+    gauge = site.add_gauged_cable("N1")
     statuses = simulate(only: [], () => tasks.map_index(2, i => gauge.send(i + 1, 0, [1]).status()))
     expect statuses.sorted() == [201, 409]
   })

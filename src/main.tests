@@ -5,8 +5,8 @@ import server/request_search
 import server/scenarios
 import server/two_worlds
 import ./scenes {
-  add_bridge, cable_json, enlist, exclusion_json, Gauge, log_in, new_site, sign_up, Site,
-  with_server,
+  add_bridge, brittle, cable_json, enlist, exclusion_json, Gauge, log_in, new_site, sign_up, Site,
+  with_server, withdrawal_json,
 }
 
 // A cable's only text is the name that's in its path, so a number has to show whose it is.
@@ -22,15 +22,15 @@ fn new_password(from: Str, to: Str) -> Text {
 fn set_up_customer(name: Str) -> Customer {
   site = new_site(name)
   spare = enlist(site.engineer, site.path, "{name}-spare", "engineer")
-  cable = site.add_cable("{name}-cable")
+  gauge = site.add_gauged_cable("{name}-cable")
+  cable = gauge.cable
   _ = site.engineer.put("{cable}/endurance", table_of(name))
   _ = site.put_stage("{name}-stage", 0, 60)
-  gauge = site.new_gauge(cable)
   for number in [1, 4, 2] { _ = gauge.send(number, 3 * number - 3, [name.size, 50, 20]) }
 
   // The stray is sent again, so that there's still one to withdraw.
   _ = gauge.send(9, 24, [name.size])
-  _ = site.engineer.post("{cable}/withdrawals", "\{\"batch\":9,\"reason\":\"{name} glitch\"}")
+  _ = site.engineer.post("{cable}/withdrawals", withdrawal_json(9, "{name} glitch"))
   _ = gauge.send(9, 24, [name.size])
 
   // One exclusion is left to lift.
@@ -41,7 +41,7 @@ fn set_up_customer(name: Str) -> Customer {
   _ = site.engineer.post("{cable}/exclusions/1/lift", "\{\"reason\":\"{name} was wrong\"}")
 
   // One cable is left that can be removed.
-  for slip in ["slip", "typo"] { _ = site.add_cable("{name}-{slip}") }
+  for slip in ["slip", "typo"] { expect site.add_cable("{name}-{slip}").status() == 201 }
   _ = site.engineer.delete("{site.path}/cables/{name}-slip")
 
   thief = enlist(site.engineer, site.path, "{name}-robbed", "engineer")
@@ -98,17 +98,22 @@ test "another bridge's engineer can't tell that a bridge has a cable, a stage or
 
     // The first batch that a server saves shifts its random numbers, and so its later tokens. So
     // both worlds have that one.
-    gauge = if secret is :batch { site.new_gauge(site.add_cable("bo")) } else { none }
+    gauge = if secret is :batch {
+      site.add_gauged_cable("bo", brittle, max_gap_ms: 1000)
+    } else {
+      none
+    }
+
     _ = gauge.map(ready => ready.send(1, 0, [1]))
     _ = worlds.secretly(owner: admin, outsiders: [outsider], () => {
       if gauge is some(ready) { return ready.send(2, 1, [1]) }
       if secret is :stage { return site.put_stage("bo", 0, none) }
-      admin.post("{path}/cables", cable_json("bo"))
+      site.add_cable("bo", brittle, max_gap_ms: 1000)
     })
 
-    _ = outsider.post("{path}/cables", cable_json("bo"))
+    _ = outsider.post("{path}/cables", cable_json("bo", brittle, max_gap_ms: 1000))
     _ = outsider.put("{path}/cables/bo/endurance", table_of("bo"))
-    _ = outsider.post("{path}/cables/bo/withdrawals", `{"batch":2,"reason":"bo"}`)
+    _ = outsider.post("{path}/cables/bo/withdrawals", withdrawal_json(2, "bo"))
     _ = outsider.post("{path}/cables/bo/exclusions", exclusion_json(0, 0, "bo"))
     _ = outsider.delete("{path}/cables/bo")
     if gauge is some(ready) {

@@ -30,7 +30,7 @@ test "the bridge's people page through the readings from any time" with scenario
 test "a page of readings goes on past missing batches, and has 100 by default" with scenarios {
   with_server(() => {
     site = new_site("ann")
-    gauge = site.new_gauge(site.add_cable("N1"))
+    gauge = site.add_gauged_cable("N1")
     expect site.readings(gauge, "from={second(0)}").body == `{"readings":[],"next":null}`
 
     numbers = [3, 4, 9, 5000, 1_000_000_000_000]

@@ -1,11 +1,7 @@
 import tasks
 import server/scenarios { Reply }
-import ./scenes { Gauge, new_site, Site, with_server }
+import ./scenes { brittle, Gauge, new_site, with_server }
 import ./times { scene_start, second }
-
-fn Site.wear(self, cable: Str, until: Int) -> Reply {
-  @owner.get("{cable}/wear?until={second(until)}")
-}
 
 // Three batches that cover seconds 0 to 8. These are ASTM E1049's loads, times ten.
 fn Gauge.send_sample(self, number: Int) -> Reply {
@@ -16,7 +12,7 @@ fn Gauge.send_sample(self, number: Int) -> Reply {
 test "wear is split by stage, and a late batch completes it" with scenarios {
   with_server(() => {
     site = new_site("ann")
-    gauge = site.new_gauge(site.add_cable("N1"))
+    gauge = site.add_gauged_cable("N1", brittle, max_gap_ms: 1000)
     _ = (site.put_stage("unload", 0, 2), site.put_stage("restress", 3, none))
     _ = (gauge.send_sample(1), gauge.send_sample(3))
 
@@ -41,7 +37,7 @@ test "wear is split by stage, and a late batch completes it" with scenarios {
 test "a gauge that's silent, or never reported, leaves the wear incomplete" with scenarios {
   with_server(() => {
     site = new_site("ann")
-    gauge = site.new_gauge(site.add_cable("N1"))
+    gauge = site.add_gauged_cable("N1", brittle, max_gap_ms: 1000)
     expect site.contractor.get("{gauge.cable}/wear").text_at("status") == "incomplete"
 
     _ = gauge.send_sample(1)
@@ -58,7 +54,7 @@ test "a gauge that's fitted late leaves the total incomplete, but not a later st
     with scenarios {
   with_server(() => {
     site = new_site("ann")
-    gauge = site.new_steel_cable("N12")
+    gauge = site.add_gauged_cable("N12")
     _ = (site.put_stage("A", 0, 10), site.put_stage("B", 10, 12))
     expect site.put_stage("C", 12, none).status() == 200
     _ = gauge.send(1, 8, [3000, 3040, 3000, 3100, 3000])
@@ -79,7 +75,7 @@ test "a gauge that's fitted late leaves the total incomplete, but not a later st
 test "times that are finer than a second keep their place" with scenarios {
   with_server(() => {
     site = new_site("ann")
-    gauge = site.new_gauge(site.add_cable("N1"))
+    gauge = site.add_gauged_cable("N1", brittle, max_gap_ms: 1000)
     readings = [("00.25", 0), ("01.25", 50), ("01.250001", 0), ("02.250002", 50)].map(
       ((at, kn)) => "\{\"at\":\"2027-03-01T00:00:{at}Z\",\"kn\":{kn}}"
     )
@@ -100,7 +96,7 @@ test "times that are finer than a second keep their place" with scenarios {
 test "a cycle beyond the table is flagged, until a new table rates it" with scenarios {
   with_server(() => {
     site = new_site("ann")
-    gauge = site.new_gauge(site.add_cable("N1"))
+    gauge = site.add_gauged_cable("N1", brittle, max_gap_ms: 1000)
     _ = gauge.send(1, 0, [0, 500])
     expect site.wear(gauge.cable, 1).json_at("incomplete_because") == `["cycles_beyond_table"]`
     expect site.wear(gauge.cable, 1).json_at("wear") == "0.005"
@@ -114,7 +110,7 @@ test "a cycle beyond the table is flagged, until a new table rates it" with scen
 test "a cycle that's exactly as large as a row is rated by that row" with scenarios {
   with_server(() => {
     site = new_site("ann")
-    gauge = site.new_steel_cable("N12")
+    gauge = site.add_gauged_cable("N12")
     _ = gauge.send(1, 0, [3000, 3005, 3000, 3050, 3000, 3200, 3000])
     within = site.wear(gauge.cable, 6)
     expect within.json_at("wear") == "0.000101" and within.text_at("status") == "complete"
@@ -151,7 +147,7 @@ test "a report has the lowest and highest readings so far, and the earliest of a
 test "a bridge's report has each cable, a page at a time" with scenarios {
   with_server(() => {
     site = new_site("ann")
-    for name in ["N1", "N10", "N2"] { _ = site.add_cable(name) }
+    for name in ["N1", "N10", "N2"] { expect site.add_cable(name).status() == 201 }
     _ = site.new_gauge("{site.path}/cables/N10").send_sample(1)
 
     first = site.wear(site.path, 2)
@@ -168,7 +164,7 @@ test "whatever fails, an acknowledged batch is kept and a retry isn't counted tw
   set_time_limit(5m)
   with_server(() => {
     site = new_site("ann")
-    gauge = site.new_gauge(site.add_cable("N1"))
+    gauge = site.add_gauged_cable("N1", brittle, max_gap_ms: 1000)
     replies = simulate(() => tasks.map_index(3, i => gauge.send_sample(i + 1)))
     for i, reply in replies {
       status = gauge.send_sample(i + 1).status()
@@ -184,7 +180,7 @@ test "whatever fails, batches that race to complete a block are each counted onc
   set_time_limit(5m)
   with_server(() => {
     site = new_site("ann")
-    gauge = site.new_gauge(site.add_cable("N1"))
+    gauge = site.add_gauged_cable("N1", brittle, max_gap_ms: 1000)
     for number in [1, 2, 4, 5, 6, 7, 9] { _ = gauge.send(number, 2 * number, [0, 5]) }
     late = [3, 8]
     _ = simulate(() => tasks.map_index(2, i => gauge.send(late[i], 2 * late[i], [0, 5])))

@@ -1,6 +1,8 @@
 import tasks
-import server/scenarios { Reply, kill, start }
-import ./scenes { Gauge, log_in, new_site, Site, steel, with_server }
+import server/scenarios { kill, start }
+import ./scenes {
+  expect_conflict, Gauge, log_in, new_site, Site, wear_in, with_server, withdrawal_json,
+}
 import ./times { second }
 
 const stray = 4_294_967_295
@@ -8,27 +10,9 @@ const stray = 4_294_967_295
 const stray_readings =
   `[{"at":"2026-06-01T00:00:02.000Z","kn":3000.0},{"at":"2026-06-01T00:00:03.000Z","kn":3100.0}]`
 
-fn Site.gauge_on_new_cable(self, name: Str) -> Gauge {
-  cable = @add_cable(name)
-  expect @engineer.put("{cable}/endurance", steel).status() == 200
-  @new_gauge(cable)
-}
-
-fn request_for(number: Int, reason: Str) -> Text {
-  json.object().put("batch", number).put("reason", reason).finish()
-}
-
-fn Site.withdraw(self, gauge: Gauge, number: Int) -> Reply {
-  @engineer.post("{gauge.cable}/withdrawals", request_for(number, "counter glitch"))
-}
-
-fn Site.report(self, gauge: Gauge) -> Reply { @owner.get("{gauge.cable}/wear?until={second(5)}") }
-
-fn wear_in(report: Reply) -> F64? { report.json_at("wear").to_float() }
-
 // The gauge of N12 sends batch 1, and gives its next batch the wrong number.
 fn Site.mislabel_second_batch(self) -> Gauge {
-  gauge = @gauge_on_new_cable("N12")
+  gauge = @add_gauged_cable("N12", max_gap_ms: 1000)
   expect gauge.send(1, 0, [3000, 3040]).status() == 201
   expect gauge.send(stray, 2, [3000, 3100]).status() == 201
   gauge
@@ -36,7 +20,7 @@ fn Site.mislabel_second_batch(self) -> Gauge {
 
 fn Site.expect_recovery(self, gauge: Gauge) {
   expect gauge.send(3, 4, [3000, 3040]).text_at("error") == "out_of_order"
-  stuck = @report(gauge)
+  stuck = @wear(gauge.cable, 5)
   record = @withdraw(gauge, stray)
   expect record.status() == 201
   expect wear_in(stuck) == 0.0000505 and stuck.int_at("withdrawn_batches") == 0
@@ -44,7 +28,7 @@ fn Site.expect_recovery(self, gauge: Gauge) {
   expect record.text_at("by") == "ann" and record.text_at("reason") == "counter glitch"
   expect @owner.get(gauge.cable).int_at("last_batch") == 1
 
-  freed = @report(gauge)
+  freed = @wear(gauge.cable, 5)
   expect wear_in(freed) == 0.0000005 and freed.json_at("cycles") == "0.5"
   expect freed.json_at("missing_batches") == "[]" and freed.int_at("withdrawn_batches") == 1
   expect freed.text_at("last_reading_at") == "2026-06-01T00:00:01.000Z"
@@ -52,9 +36,9 @@ fn Site.expect_recovery(self, gauge: Gauge) {
   expect freed.json_at("incomplete_because") == `["unmonitored_time"]`
 
   expect gauge.send(3, 4, [3000, 3040]).status() == 201
-  expect @report(gauge).json_at("missing_batches") == `[{"first":2,"last":2}]`
+  expect @wear(gauge.cable, 5).json_at("missing_batches") == `[{"first":2,"last":2}]`
   expect gauge.send(2, 2, [3000, 3100]).status() == 201
-  whole = @report(gauge)
+  whole = @wear(gauge.cable, 5)
   expect wear_in(whole) == 0.0001015 and whole.json_at("cycles") == "2.5"
   expect whole.text_at("status") == "complete" and whole.int_at("withdrawn_batches") == 1
 }
@@ -71,22 +55,18 @@ test "only a stray can be withdrawn" with scenarios {
     site = new_site("ann")
     gauge = site.mislabel_second_batch()
     site.expect_recovery(gauge)
-    for number in [3, 1] { expect_not_stray(site.withdraw(gauge, number)) }
+    for number in [3, 1] { expect_conflict(site.withdraw(gauge, number), "not_stray") }
     for number in [7, stray, 0, -1, Int.min_value(), Int.max_value()] {
       expect site.withdraw(gauge, number).status() == 404
     }
 
-    run = site.gauge_on_new_cable("N14")
+    run = site.add_gauged_cable("N14", max_gap_ms: 1000)
     _ = run.send(1, 0, [3000])
-    expect_not_stray(site.withdraw(run, 1))
+    expect_conflict(site.withdraw(run, 1), "not_stray")
     _ = (run.send(8, 1, [3000]), run.send(9, 2, [3040]))
-    for number in [8, 9] { expect_not_stray(site.withdraw(run, number)) }
-    expect site.report(run).int_at("withdrawn_batches") == 0
+    for number in [8, 9] { expect_conflict(site.withdraw(run, number), "not_stray") }
+    expect site.wear(run.cable, 5).int_at("withdrawn_batches") == 0
   })
-}
-
-fn expect_not_stray(reply: Reply) {
-  expect reply.status() == 409 and reply.text_at("error") == "not_stray"
 }
 
 test "a withdrawal needs one of the bridge's engineers, and a reason" with scenarios {
@@ -97,10 +77,10 @@ test "a withdrawal needs one of the bridge's engineers, and a reason" with scena
     for number in [stray, 1, 7] {
       expect site.engineer.post(path, "\{\"batch\":{number}}").status() == 400
       for reason in ["", " ", "\t\u{a0}\n", "a".repeat(501)] {
-        expect site.engineer.post(path, request_for(number, reason)).status() == 400
+        expect site.engineer.post(path, withdrawal_json(number, reason)).status() == 400
       }
 
-      sent = request_for(number, "counter glitch")
+      sent = withdrawal_json(number, "counter glitch")
       expect site.contractor.post(path, sent).status() == 403
       expect site.owner.post(path, sent).status() == 403
       expect other.engineer.post(path, sent).status() == 404
@@ -108,7 +88,7 @@ test "a withdrawal needs one of the bridge's engineers, and a reason" with scena
     }
 
     longest = "é".repeat(500)
-    record = log_in("root").post(path, request_for(stray, longest))
+    record = log_in("root").post(path, withdrawal_json(stray, longest))
     expect record.int_at("id") == 1 and record.text_at("reason") == longest
     expect record.text_at("by") == "root" and record.is_time_near("at", 0s)
   })
@@ -146,20 +126,20 @@ test "the bridge's people read a record with its readings, just as they were sen
 
 // N13's only two batches are both strays, one after the other. The first is then sent again.
 fn Site.withdraw_every_batch(self) -> Gauge {
-  gauge = @gauge_on_new_cable("N13")
+  gauge = @add_gauged_cable("N13", max_gap_ms: 1000)
   _ = (gauge.send(20, 0, [3000, 3040]), gauge.send(900, 2, [3000]))
-  expect_not_stray(@withdraw(gauge, 20))
+  expect_conflict(@withdraw(gauge, 20), "not_stray")
   expect @withdraw(gauge, 900).int_at("id") == 1
   expect @owner.get(gauge.cable).int_at("last_batch") == 20
   expect @withdraw(gauge, 20).int_at("id") == 2
   expect @owner.get(gauge.cable).json_at("last_batch") == "null"
 
-  empty = @report(gauge)
+  empty = @wear(gauge.cable, 5)
   expect wear_in(empty) == 0.0 and empty.json_at("missing_batches") == "[]"
   expect empty.json_at("last_reading_at") == "null" and empty.text_at("status") == "incomplete"
 
   for status in [201, 200] { expect gauge.send(20, 0, [3000, 3040]).status() == status }
-  again = @report(gauge)
+  again = @wear(gauge.cable, 5)
   expect wear_in(again) == 0.0000005 and again.int_at("withdrawn_batches") == 2
   expect again.json_at("missing_batches") == `[{"first":1,"last":19}]`
   gauge
@@ -169,7 +149,8 @@ test "each cable counts its own withdrawals, in the bridge's report too" with sc
   with_server(() => {
     site = new_site("ann")
     site.expect_recovery(site.mislabel_second_batch())
-    _ = (site.withdraw_every_batch(), site.add_cable("N1"))
+    _ = site.withdraw_every_batch()
+    expect site.add_cable("N1").status() == 201
     early = site.contractor.get("{site.path}/wear?until={second(-1)}")
     for at in 0..3 { expect early.int_at("cables.{at}.withdrawn_batches") == at }
   })
@@ -203,7 +184,10 @@ test "whichever batches are mislabeled, a cable ends up like one whose gauge nev
   set_time_limit(2m)
   with_server(() => {
     site = new_site("ann")
-    (gauge, twin) = (site.gauge_on_new_cable("N1"), site.gauge_on_new_cable("twin"))
+    (gauge, twin) = (
+      site.add_gauged_cable("N1", max_gap_ms: 1000),
+      site.add_gauged_cable("twin", max_gap_ms: 1000),
+    )
     _ = (site.put_stage("unload", 3, 10), site.put_stage("lift", 15, none))
 
     var count = 0, owed = List<Int>(), withdrawn = 0
@@ -232,7 +216,7 @@ test "whichever batches are mislabeled, a cable ends up like one whose gauge nev
       site.expect_alike(gauge, twin, withdrawn)
     }
 
-    whole = site.owner.get("{gauge.cable}/wear?until={second(2 * count - 1)}")
+    whole = site.wear(gauge.cable, 2 * count - 1)
     expect whole.text_at("status") == "complete"
   })
 }
@@ -240,11 +224,11 @@ test "whichever batches are mislabeled, a cable ends up like one whose gauge nev
 test "a gauge's idempotency key doesn't remember a withdrawn batch" with scenarios {
   with_server(() => {
     site = new_site("ann")
-    plain = site.gauge_on_new_cable("N1")
+    plain = site.add_gauged_cable("N1", max_gap_ms: 1000)
     gauge = Gauge { ..plain, client: plain.client.with_header("idempotency-key", "batch-20") }
     for tensions in [[3000, 3040], [3000, 3040], [3000, 3100]] {
       expect gauge.send(20, 0, tensions).status() == 201
-      expect site.report(gauge).json_at("cycles") == "0.5"
+      expect site.wear(gauge.cable, 5).json_at("cycles") == "0.5"
       expect gauge.send(20, 0, tensions).status() == 200
       expect site.withdraw(gauge, 20).status() == 201
     }
@@ -266,7 +250,7 @@ test "whatever fails, a stray is either still counted or whole in one record" wi
     }))
 
     acknowledged = replies[..2].count(reply => reply.end is :status(201))
-    seen = site.owner.get("{gauge.cable}/wear?until={second(3)}")
+    seen = site.wear(gauge.cable, 3)
     record = site.owner.get("{gauge.cable}/withdrawals/1")
     if seen.int_at("withdrawn_batches") == 0 {
       expect acknowledged == 0 and record.status() == 404
