@@ -5,7 +5,7 @@ import json { Json }
 import web
 import ./driver { Batch, Gauge, Reading }
 
-const saved_files = embed "first_release/"
+const saved_files = embed "data_before_withdrawals/"
 
 data Wear is Json { wear: F64, cycles: F64, status: Text, withdrawn_batches: Int }
 

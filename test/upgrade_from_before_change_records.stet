@@ -6,7 +6,7 @@ import json { Json }
 import web
 import ./driver
 
-const saved_files = embed "third_release/"
+const saved_files = embed "data_before_change_records/"
 
 data Wear is Json { wear: F64, cycles: F64, status: Text, bridge_changes: Int }
 data Person is Json { name: Text, role: Text, admin: Bool }

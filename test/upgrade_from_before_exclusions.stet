@@ -6,7 +6,7 @@ import json { Json }
 import web
 import ./driver
 
-const saved_files = embed "second_release/"
+const saved_files = embed "data_before_exclusions/"
 
 data Extreme is Json { at: Moment, kn: F64 }
 
