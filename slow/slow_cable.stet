@@ -1,15 +1,10 @@
 // Reads the wear of a bridge that has one slow cable among quick ones. Only the built server shows
 // what becomes of a read that's cut off. It takes about ten minutes, and 6 GB of disk.
 // README.md says how to run it.
-import exec
-import json { Json }
 import random
 import tasks
 import web
 import /test/driver { Gauge, Row }
-
-data Wear is Json { cable: Text }
-data Page is Json { cables: List<Wear>, next: Text? }
 
 const rows: List<Row> = [Row { range_kn: 1000, cycles: 500_000 }]
 
@@ -38,15 +33,9 @@ fn make_slow(api: web.Client, gauge: Gauge) -> Int {
   }
 }
 
-// Follows `next` to the end, and returns the names on each page.
-fn pages(api: web.Client, bridge: Url, first_after: Str, limit: Int) -> List<List<Text>> {
-  var seen = List<List<Text>>(), after = Text(first_after)
-  loop {
-    reply = api.request("{bridge}/wear?limit={limit}&after={after}", web.Request { timeout: 1m })
-    page = json.decode<Page>(reply.body)
-    seen.push(page.cables.map(wear => wear.cable))
-    after = page.next else return seen
-  }
+// The names on each page of the bridge's report.
+fn pages(api: web.Client, bridge: Url, after: Str, limit: Int) -> List<List<Text>> {
+  driver.wear_pages(api, bridge, limit, after).map(page => page.map(it => it.cable))
 }
 
 fn main() {
@@ -54,8 +43,8 @@ fn main() {
   api = driver.log_in()
   bridge = driver.add_bridge(api)
   var quick = List.filled_by(10, at => "A{at}")
-  for name in quick + ["Z"] { driver.add_ungauged_cable(api, bridge, name, rows) }
-  slow_count = make_slow(api, driver.add_cable(api, bridge, "M", rows))
+  for name in quick + ["Z"] { driver.add_cable(api, bridge, name, rows) }
+  slow_count = make_slow(api, driver.add_gauged_cable(api, bridge, "M", rows))
 
   driver.remove_cable(api, "{bridge}/cables/{quick.remove(5)}")
   for limit in [10, 50] {
@@ -65,7 +54,7 @@ fn main() {
 
   // Whatever time a page has left when it reaches a cable, the pages have every cable once.
   for (name, share) in [("B", 3), ("C", 8), ("D", 8), ("E", 100), ("N", 3)] {
-    send_between(driver.add_cable(api, bridge, name, rows), 0, slow_count / share)
+    send_between(driver.add_gauged_cable(api, bridge, name, rows), 0, slow_count / share)
   }
 
   names: List<Text> = ["A8", "A9", "B", "C", "D", "E", "M", "N", "Z"]
@@ -76,5 +65,5 @@ fn main() {
     }
   }
 
-  if exec.stop(server, :term, 10s) is not :exited(0) { panic("the server didn't stop cleanly") }
+  driver.stop(server)
 }

@@ -1,6 +1,5 @@
 // Moves a stage again and again while the bridge's report is read, which a scene's reads are too
 // quick for. Then it reads the largest page of changes.
-import exec
 import json { Json }
 import tasks
 import web
@@ -39,12 +38,12 @@ fn main() {
   server = driver.start()
   api = driver.log_in()
   bridge = driver.add_bridge(api)
-  gauge = driver.add_cable(api, bridge, "A", largest_table(0))
+  gauge = driver.add_gauged_cable(api, bridge, "A", largest_table(0))
   for number in 1..=7 {
     gauge.send(number, driver.batch(number, at => 3000 + at % 2))
   }
 
-  driver.add_ungauged_cable(api, bridge, "B", largest_table(0))
+  driver.add_cable(api, bridge, "B", largest_table(0))
 
   move_stage(api, bridge, 1)
   _ = tasks.map_index(2, task => if task == 0 {
@@ -56,5 +55,5 @@ fn main() {
   for version in 1..=101 { driver.put_table(api, gauge.cable, largest_table(version)) }
   page = api.get_json<Page>("{bridge}/changes?after={move_count}")
   if page.changes.size != 100 or page.next != move_count + 100 { panic("the page is {page}") }
-  if exec.stop(server, :term, 10s) is not :exited(0) { panic("the server didn't stop cleanly") }
+  driver.stop(server)
 }

@@ -1,4 +1,4 @@
-// Starts the built server for a script, and sets it up as its admin.
+// What the scripts share. It starts and stops the built server, and calls it as its admin.
 import exec
 import io
 import json { Json }
@@ -19,11 +19,13 @@ pub const batch_size = 10_000
 
 const admin = Login { name: "root", password: "a long password" }
 
-// Puts one of an earlier release's files in the data folder.
-pub fn restore(name: Str, bytes: [u8]) {
+// Puts an earlier release's files in the data folder.
+pub fn restore(files: [(Str, [u8])]) {
   io.make_folders("data/store")
-  path: Path = if name == "store/begun" { "data/store/begun" } else { "data/{name}" }
-  io.save(path, bytes)
+  for (name, bytes) in files {
+    path: Path = if name == "store/begun" { "data/store/begun" } else { "data/{name}" }
+    io.save(path, bytes)
+  }
 }
 
 // Starts the server, and waits until it says that it's ready.
@@ -44,6 +46,12 @@ pub fn start(retired_admin: Literal = "") -> exec.Child {
   if Exec.stream(server, :output)?.next() is none { panic("the server didn't start") }
   server
 }
+
+pub fn stop(server: exec.Child) {
+  if exec.stop(server, :term, 10s) is not :exited(0) { panic("the server didn't stop cleanly") }
+}
+
+pub fn kill(server: exec.Child) { _ = exec.stop(server, :kill, 0s) }
 
 fn client_with(token: Str) -> web.Client {
   url = settings.url("URL") else panic("URL isn't set")
@@ -70,12 +78,12 @@ pub fn first_bridge(api: web.Client) -> Url {
 // A gauge, and the path of its cable.
 pub data Gauge { client: web.Client, cable: Url }
 
-pub fn add_cable(api: web.Client, bridge: Url, name: Str, rows: [Row]) -> Gauge {
-  add_ungauged_cable(api, bridge, name, rows)
+pub fn add_gauged_cable(api: web.Client, bridge: Url, name: Str, rows: [Row]) -> Gauge {
+  add_cable(api, bridge, name, rows)
   new_gauge(api, "{bridge}/cables/{name}")
 }
 
-pub fn add_ungauged_cable(api: web.Client, bridge: Url, name: Str, rows: [Row]) {
+pub fn add_cable(api: web.Client, bridge: Url, name: Str, rows: [Row]) {
   new = Cable { name, max_gap_ms: 1000, endurance: Table { rows } }
   _ = api.post("{bridge}/cables", :json(json.encode(new)))
 }
@@ -93,7 +101,11 @@ pub fn new_gauge(api: web.Client, cable: Url) -> Gauge {
   Gauge { client: client_with(api.post_json<Key>("{cable}/gauge-key", "\{}").key), cable }
 }
 
-// A gauge takes a reading every second. It starts long ago, so that none is in the future.
+// The time that many seconds after 2026-06-01T00:00:00Z, as in src/times.tests.
+pub fn second(count: Int) -> Moment { Moment.from_seconds(1_780_272_000 + count) }
+
+// In `batch`, a gauge takes a reading every second. It starts long ago, so that none is in the
+// future.
 pub fn time_of(reading: Int) -> Moment { Moment.from_seconds(reading - 5_000_000_000) }
 
 // The JSON of a batch of the largest size. `tension` is given each reading's place in it.
@@ -124,4 +136,38 @@ pub fn exclude(api: web.Client, cable: Url, from: Moment, until: Moment) {
 pub fn lift(api: web.Client, cable: Url, id: Int) {
   body = json.object().put("reason", longest_reason).finish()
   _ = api.post("{cable}/exclusions/{id}/lift", :json(body))
+}
+
+// Reads the cable's report up to `until`, and compares the fields that `T` has.
+pub fn expect_wear<T: Json + Equal + Shown + Owned>(
+  api: web.Client,
+  cable: Url,
+  until: Moment,
+  expected: T,
+) {
+  time: Text = "{until}"
+  seen = api.get_json<T>("{cable}/wear?until={time}")
+  if seen != expected { panic("the report is {seen}, and not {expected}") }
+}
+
+pub data CableCycles is Json { cable: Text, cycles: F64 }
+data Page is Json { cables: List<CableCycles>, next: Text? }
+
+// Follows a bridge's report from the page after `first_after` to its end, and returns each page.
+pub fn wear_pages(
+  api: web.Client,
+  bridge: Url,
+  limit: Int,
+  first_after: Str = "",
+  until: Moment? = none,
+) -> List<List<CableCycles>> {
+  time: Text = if until is some(end) { "{end}" } else { "" }
+  var pages = List<List<CableCycles>>(), after = Text(first_after)
+  loop {
+    path: Url = "{bridge}/wear?until={time}&limit={limit}&after={after}"
+    reply = api.request(path, web.Request { timeout: 1m })
+    page = json.decode<Page>(reply.body)
+    pages.push(page.cables)
+    after = page.next else return pages
+  }
 }

@@ -1,7 +1,6 @@
 // Starts the built server on data from the release before changes were recorded. Its admins are
 // root and second, and root was made an owner. It has a stage, and N12 has a batch and a replaced
 // table.
-import exec
 import json { Json }
 import web
 import ./driver
@@ -17,10 +16,8 @@ fn expect_root_as(api: web.Client, bridge: Url, role: Str, admin: Bool) {
   second = Person { name: "second", role: "engineer", admin: true }
   if seen != [Person { name: "root", role, admin }, second] { panic("the people are {seen}") }
 
-  wear = api.get_json<Wear>("{bridge}/cables/N12/wear?until=2026-06-01T00:00:02Z")
-  if wear != Wear { wear: 0.0001, cycles: 1.0, status: "complete", bridge_changes: 0 } {
-    panic("the report is {wear}")
-  }
+  wear = Wear { wear: 0.0001, cycles: 1.0, status: "complete", bridge_changes: 0 }
+  driver.expect_wear(api, "{bridge}/cables/N12", driver.second(2), wear)
 }
 
 fn expect_status(api: web.Client, path: Url, request: web.Request, status: u16) {
@@ -29,13 +26,13 @@ fn expect_status(api: web.Client, path: Url, request: web.Request, status: u16) 
 }
 
 fn main() {
-  for (name, bytes) in saved_files { driver.restore(name, bytes) }
+  driver.restore(saved_files)
   var server = driver.start()
   root = driver.log_in()
   bridge = driver.first_bridge(root)
   expect_root_as(root, bridge, "engineer", admin: true)
 
-  _ = exec.stop(server, :kill, 0s)
+  driver.kill(server)
   server = driver.start(retired_admin: "root")
   expect_root_as(root, bridge, "owner", admin: false)
   new_table = web.Request { method: "PUT", body: :json(`{"rows":[{"range_kn":600,"cycles":1}]}`) }
@@ -44,5 +41,5 @@ fn main() {
   removal = web.Request { method: "DELETE" }
   expect_status(driver.log_in("second"), "{bridge}/people/root", removal, 204)
   expect_status(root, "{bridge}/wear", web.Request {}, 404)
-  if exec.stop(server, :term, 10s) is not :exited(0) { panic("the server didn't stop cleanly") }
+  driver.stop(server)
 }

@@ -1,10 +1,8 @@
 // Starts the built server on data from the release before exclusions, which has summaries but no
 // outlines. Cable N12 has 100 batches of one reading each, a second apart. They're 3000 and 3040 kN
 // by turns, but batch 30 has 0.
-import exec
 import json { Json }
-import web
-import ./driver
+import ./driver { expect_wear, second }
 
 const saved_files = embed "data_before_exclusions/"
 
@@ -18,16 +16,8 @@ data Wear is Json {
   highest_reading: Extreme,
 }
 
-fn second(count: Int) -> Moment { Moment.from_seconds(1_780_272_000 + count) }
-
-fn expect_wear(api: web.Client, cable: Url, expected: Wear) {
-  until: Text = "{second(99)}"
-  seen = api.get_json<Wear>("{cable}/wear?until={until}")
-  if seen != expected { panic("the report is {seen}, and not {expected}") }
-}
-
 fn main() {
-  for (name, bytes) in saved_files { driver.restore(name, bytes) }
+  driver.restore(saved_files)
 
   // The first start adds the outlines, and the second reads them back.
   var server = driver.start()
@@ -41,7 +31,7 @@ fn main() {
     highest_reading: Extreme { at: second(1), kn: 3040.0 },
   }
 
-  expect_wear(api, cable, received)
+  expect_wear(api, cable, second(99), received)
   driver.exclude(api, cable, second(29), second(29))
   corrected = Wear {
     ..received,
@@ -50,11 +40,11 @@ fn main() {
     lowest_reading: Extreme { at: second(0), kn: 3000.0 },
   }
 
-  expect_wear(api, cable, corrected)
-  _ = exec.stop(server, :kill, 0s)
+  expect_wear(api, cable, second(99), corrected)
+  driver.kill(server)
   server = driver.start()
-  expect_wear(api, cable, corrected)
+  expect_wear(api, cable, second(99), corrected)
   driver.lift(api, cable, 1)
-  expect_wear(api, cable, received)
-  if exec.stop(server, :term, 10s) is not :exited(0) { panic("the server didn't stop cleanly") }
+  expect_wear(api, cable, second(99), received)
+  driver.stop(server)
 }
