@@ -86,8 +86,8 @@ pub fn OpenCable.key(self) -> (Text, Text) { (@bridge(), @name) }
 
 pub fn OpenCable.batch_key(self, number: Int) -> (Text, Text, Int) { (@bridge(), @name, number) }
 
-pub fn OpenCable.summary_key(self, span: Int, first: Int) -> (Text, Text, Int, Int) {
-  (@bridge(), @name, span, first)
+pub fn OpenCable.block_key(self, block_size: Int, first: Int) -> (Text, Text, Int, Int) {
+  (@bridge(), @name, block_size, first)
 }
 
 pub fn OpenCable.record_key(self, id: Int) -> (Text, Text, Int) { (@bridge(), @name, id) }

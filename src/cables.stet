@@ -106,8 +106,8 @@ fn remove(edit state: State, edit tx: Tx, bridge: Str, name: Str) {
   }
 
   // With no batches, it has no summaries that would outlast its `max_gap_ms`.
-  prove every span: Int, first: Int {
-    if state.has_true_summaries() { state.summary(bridge, name, span, first) is none }
+  prove every block_size: Int, first: Int {
+    if state.has_true_summaries() { state.summary(bridge, name, block_size, first) is none }
   }
 
   gauges.revoke_key(edit state, edit tx, bridge, name)

@@ -103,9 +103,9 @@ pub fn withdraw(edit state: State, cable: OpenCable, number: Int, note: Note) ->
 
   // No summary has to go, since a block that had the stray would have one of its neighbors too.
   prove saved.batch(number - 1) is none and saved.batch(number + 1) is none
-  prove every span: Int, first: Int {
-    if state.has_true_summaries() and first <= number < first + span {
-      state.summary(cable.bridge(), cable.name, span, first) is none
+  prove every block_size: Int, first: Int {
+    if state.has_true_summaries() and first <= number < first + block_size {
+      state.summary(cable.bridge(), cable.name, block_size, first) is none
     }
   }
 
@@ -126,8 +126,9 @@ pub fn last_number(state: State, cable: OpenCable) -> Int? {
 proof fn summaries_stay_true(before: State, after: State) {
   require before.has_true_summaries()
   require identical(after.summaries, before.summaries), identical(after.cables, before.cables)
-  require every bridge: Text, name: Text, span: Int, first: Int, number: Int {
-    if before.summary(bridge, name, span, first) is not none and first <= number < first + span {
+  require every bridge: Text, name: Text, block_size: Int, first: Int, number: Int {
+    if before.summary(bridge, name, block_size, first) is not none
+        and first <= number < first + block_size {
       after.archive(bridge, name).batch(number) == before.archive(bridge, name).batch(number)
     }
   }
@@ -137,17 +138,17 @@ proof fn summaries_stay_true(before: State, after: State) {
     after.has_true_outlines()
   }
 
-  prove every bridge: Text, name: Text, span: Int, first: Int {
-    if before.summary(bridge, name, span, first) is not none {
-      before.archive(bridge, name).entries(first, first + span)
-        == after.archive(bridge, name).entries(first, first + span)
+  prove every bridge: Text, name: Text, block_size: Int, first: Int {
+    if before.summary(bridge, name, block_size, first) is not none {
+      before.archive(bridge, name).entries(first, first + block_size)
+        == after.archive(bridge, name).entries(first, first + block_size)
     }
   } by {
     archive.same_batches_have_same_entries(
       before.archive(bridge, name),
       after.archive(bridge, name),
       first,
-      first + span,
+      first + block_size,
     )
   }
 }

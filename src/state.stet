@@ -32,11 +32,11 @@ pub type State {
   // By bridge, cable and number.
   pub batches: store.Table<(Text, Text, Int), Private<Batch>, store.OnDisk> = store.Table(),
 
-  // Blocks of batches, by bridge, cable, how many batches and the first one's number.
+  // Blocks of batches, by bridge, cable, block size and the first batch's number.
   pub summaries: store.Table<(Text, Text, Int, Int), Private<Stretch>, store.OnDisk> =
     store.Table(),
 
-  // The same blocks, by the same keys.
+  // The same blocks, by the same keys. summaries.stet says why these are rows of their own.
   pub outlines: store.Table<(Text, Text, Int, Int), Private<Outline>, store.OnDisk> = store.Table(),
 
   // By bridge, cable and id. Each cable's ids are 1, 2, 3 and so on.

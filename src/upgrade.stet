@@ -28,7 +28,7 @@ fn outline_cable(bridge: Text, name: Text) {
   }
 }
 
-// Returns each block's span and first batch. Smaller ones come first, since the larger need them.
+// Returns each block's size and first batch. Smaller ones come first, since the larger need them.
 fn blocks_to_outline(state: State, bridge: Text, name: Text) -> List<(Int, Int)> {
   cable = (bridge, name)
   if state.outlines.count_under(cable) == state.summaries.count_under(cable) { return [] }
@@ -41,5 +41,5 @@ fn outline_blocks(edit state: State, bridge: Str, name: Str, blocks: [(Int, Int)
   claim if (old state).is_valid() { state.is_valid() }
 
   cable = access.cable_to_upgrade(state, bridge, name)
-  for (span, first) in blocks { summaries.add_outline(edit state, cable, span, first) }
+  for (block_size, first) in blocks { summaries.add_outline(edit state, cable, block_size, first) }
 }

@@ -247,7 +247,7 @@ test "summaries of every level leave a report as it was" {
     expect_same_without_summaries(state, cable, spans, times)
   }
 
-  expect state.summaries.has(cable.summary_key(32_768, 1))
+  expect state.summaries.has(cable.block_key(32_768, 1))
   expect state.outlines.all().keys() == state.summaries.all().keys()
 }
 

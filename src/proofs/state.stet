@@ -10,13 +10,13 @@ pub spec fn State.max_gap_of(self, bridge: Str, cable: Str) -> Duration? {
   stored.read(private_rows.read_as(bridge))?.max_gap()
 }
 
-pub spec fn State.summary(self, bridge: Str, cable: Str, span: Int, first: Int) -> Stretch? {
-  stored = try @summaries.row((bridge, cable, span, first))
+pub spec fn State.summary(self, bridge: Str, cable: Str, block_size: Int, first: Int) -> Stretch? {
+  stored = try @summaries.row((bridge, cable, block_size, first))
   stored.read(private_rows.read_as(bridge))
 }
 
-pub spec fn State.outline(self, bridge: Str, cable: Str, span: Int, first: Int) -> Outline? {
-  stored = try @outlines.row((bridge, cable, span, first))
+pub spec fn State.outline(self, bridge: Str, cable: Str, block_size: Int, first: Int) -> Outline? {
+  stored = try @outlines.row((bridge, cable, block_size, first))
   stored.read(private_rows.read_as(bridge))
 }
 
@@ -63,21 +63,21 @@ pub spec fn State.is_valid(self) -> Bool {
 
 // Each summary is of just its block's batches. There are several, and they have all arrived.
 pub spec fn State.has_true_summaries(self) -> Bool {
-  every bridge: Text, cable: Text, span: Int, first: Int {
-    if @summary(bridge, cable, span, first) is some(stretch) {
-      span > 1
+  every bridge: Text, cable: Text, block_size: Int, first: Int {
+    if @summary(bridge, cable, block_size, first) is some(stretch) {
+      block_size > 1
         and @max_gap_of(bridge, cable) is some(max_gap)
-        and @archive(bridge, cable).has_block(first, first + span, stretch, max_gap)
+        and @archive(bridge, cable).has_block(first, first + block_size, stretch, max_gap)
     }
   }
 }
 
 // So is each outline, whose block has a summary too.
 pub spec fn State.has_true_outlines(self) -> Bool {
-  every bridge: Text, cable: Text, span: Int, first: Int {
-    if @outline(bridge, cable, span, first) is some(found) {
-      @summary(bridge, cable, span, first) is not none
-        and found.describes(@archive(bridge, cable).entries(first, first + span))
+  every bridge: Text, cable: Text, block_size: Int, first: Int {
+    if @outline(bridge, cable, block_size, first) is some(found) {
+      @summary(bridge, cable, block_size, first) is not none
+        and found.describes(@archive(bridge, cable).entries(first, first + block_size))
     }
   }
 }
