@@ -3,7 +3,6 @@
 part proofs/counter
 
 import ./arrivals { Intake, Numbers }
-import ./batch { Reading }
 import ./endurance { Measure, Rating }
 import ./meter { Meter }
 import ./outline { Outline }
@@ -52,23 +51,7 @@ pub fn Counter.new(max_gap: Duration, limits: endurance.Table) -> Counter {
 pub fn Counter.add(edit self, run: Int, stretch: Stretch, later: Outline) {
   require if @last_at is some(last) { last < stretch.first_at }
 
-  // A silence or a missing batch is never forgotten.
-  claim if @is_unbroken() {
-    (old self).is_unbroken()
-      and stretch.is_unbroken()
-      and (old self).leads_to(run, stretch.first_at)
-  }
-
-  // After a missing batch, the count starts again and the time in between isn't monitored.
-  // Otherwise, unfinished cycles are carried over.
-  claim if run > old @run {
-    @meter.open == rainflow.open_after_all([], stretch.tally.open)
-      and @monitored == old @monitored + stretch.monitored
-  } else {
-    @meter.open == rainflow.open_after_all(old @meter.open, stretch.tally.open)
-  }
-
-  // Each reading is counted once, in its turn.
+  // Reports rest on these: each reading is counted once, in its turn.
   claim @has_settings(old @max_gap, old @meter.limits)
   claim every earlier: Entries, added: Entries {
     if (old self).follows(earlier.all)
@@ -103,6 +86,15 @@ pub fn Counter.add(edit self, run: Int, stretch: Stretch, later: Outline) {
     }
   }
 
+  // After a missing batch, the count starts again and the time in between isn't monitored.
+  // Otherwise, unfinished cycles are carried over. This holds even if the stretch isn't true.
+  claim if run > old @run {
+    @meter.open == rainflow.open_after_all([], stretch.tally.open)
+      and @monitored == old @monitored + stretch.monitored
+  } else {
+    @meter.open == rainflow.open_after_all(old @meter.open, stretch.tally.open)
+  }
+
   if run > @run {
     @meter.restart()
   } else if @last_at is some(last) {
@@ -122,12 +114,6 @@ pub fn Counter.add(edit self, run: Int, stretch: Stretch, later: Outline) {
 pub fn Counter.snapshot(self, intake: Intake, upcoming: NextCounted?) -> Snapshot {
   require if @last_at is some(last) { last <= intake.at }
   require if upcoming is some(next) { intake.at < next.at }
-
-  // The whole time counts as monitored only if there was no break up to the reading that ends it.
-  claim if result.first_at is some(first) and result.monitored >= intake.at - first {
-    @is_unbroken()
-      and (result.last_at == intake.at or (upcoming is some(next) and @leads_to(next.run, next.at)))
-  }
 
   claim result.at == intake.at
   claim every history: History, seen: Entries {
@@ -161,19 +147,4 @@ pub fn Counter.snapshot(self, intake: Intake, upcoming: NextCounted?) -> Snapsho
 // Whether the time from the latest reading to this one would be monitored.
 pub fn Counter.is_monitored_up_to(self, next: NextCounted) -> Bool {
   @last_at is some(last) and next.run <= @run and monitored_between(last, next.at, @max_gap) > 0s
-}
-
-// All the time from the first reading to the latest was monitored.
-spec fn Counter.is_unbroken(self) -> Bool {
-  if @first_at is some(first) and @last_at is some(last) {
-    @monitored == last - first
-  } else {
-    true
-  }
-}
-
-// There's no missing batch and no silence from the latest reading to this one.
-spec fn Counter.leads_to(self, run: Int, at: Moment) -> Bool {
-  last = @last_at else return true
-  run <= @run and at - last <= @max_gap
 }

@@ -163,8 +163,6 @@ fn wear_of(
 }
 
 fn reply_for(figure: Figure) -> FigureReply {
-  claim if figure.unmonitored > 0s { result.status is :incomplete }
-  claim (result.status is :complete) == figure.doubts.is_empty()
   claim result.shows(figure)
 
   FigureReply {

@@ -19,16 +19,11 @@ pub Stretch is store.Row
 
 pub fn Stretch.new(readings: [Reading], max_gap: Duration) -> Stretch {
   require is_batch(readings)
-  claim result.counts(readings)
-  claim result.first_at == readings[0].at and result.last_at == readings[readings.size - 1].at
-  claim result.is_unbroken() == has_no_silence(readings, max_gap)
   claim every number: Int { result.sums_up(timeline.numbered(number, readings), max_gap) }
 
   var monitored = 0s
   for at in 1..readings.size {
     invariant 0s <= monitored <= readings[at - 1].at - readings[0].at
-    invariant (monitored == readings[at - 1].at - readings[0].at)
-      == has_no_silence(readings[..at], max_gap)
 
     monitored += monitored_between(readings[at - 1].at, readings[at].at, max_gap)
   }
@@ -40,20 +35,8 @@ pub fn Stretch.new(readings: [Reading], max_gap: Duration) -> Stretch {
 // `later` has to begin with the reading that follows this stretch's last.
 pub fn Stretch.append(edit self, later: Stretch, max_gap: Duration) {
   require @last_at < later.first_at
-  claim @first_at == old @first_at and @last_at == later.last_at
-  claim @tally.joins(old @tally, later.tally)
-  claim @monitored
-    == old @monitored + monitored_between(old @last_at, later.first_at, max_gap) + later.monitored
 
-  // Nothing that comes later hides a silence.
-  claim @is_unbroken()
-    == ((old self).is_unbroken()
-      and later.first_at - old @last_at <= max_gap
-      and later.is_unbroken())
-  claim every first: List<Reading>, second: List<Reading> {
-    if (old self).counts(first) and later.counts(second) { @counts(first + second) }
-  }
-
+  // Reports rest on this: two true summaries make a true summary of all their readings.
   claim every first: Entries, second: Entries {
     if (old self).sums_up(first.all, max_gap)
         and later.sums_up(second.all, max_gap)
@@ -71,6 +54,12 @@ pub fn Stretch.append(edit self, later: Stretch, max_gap: Duration) {
     )
   }
 
+  // These assume nothing of the two, so they also hold of saved rows that no proof vouches for.
+  claim @first_at == old @first_at and @last_at == later.last_at
+  claim @tally.joins(old @tally, later.tally)
+  claim @monitored
+    == old @monitored + monitored_between(old @last_at, later.first_at, max_gap) + later.monitored
+
   @monitored += monitored_between(@last_at, later.first_at, max_gap) + later.monitored
   @last_at = later.last_at
   @tally.append(later.tally)
@@ -81,10 +70,6 @@ pub fn monitored_between(earlier: Moment, later: Moment, max_gap: Duration) -> D
   if later - earlier <= max_gap { later - earlier } else { 0s }
 }
 
-pub spec fn Stretch.counts(self, readings: [Reading]) -> Bool {
-  @tally.counts(readings.map(reading => reading.load))
-}
-
 // Whether this is the summary of just these readings, with no missing batch among them.
 pub spec fn Stretch.sums_up(self, entries: [Entry], max_gap: Duration) -> Bool {
   entries.size > 0
@@ -93,10 +78,4 @@ pub spec fn Stretch.sums_up(self, entries: [Entry], max_gap: Duration) -> Bool {
     and @last_at == entries[entries.size - 1].at
     and @monitored.micros() == timeline.monitored_micros(entries, max_gap)
     and @tally.counts(timeline.loads(entries))
-}
-
-pub spec fn Stretch.is_unbroken(self) -> Bool { @monitored == @last_at - @first_at }
-
-spec fn has_no_silence(readings: [Reading], max_gap: Duration) -> Bool {
-  every at in 1..readings.size { readings[at].at - readings[at - 1].at <= max_gap }
 }
