@@ -6,7 +6,7 @@ import server/saved_state { Tx }
 import server/verbs { Verbs }
 import ./access
 import ./schedule { Stage }
-import ./stages
+import ./shapes { StageJson }
 import ./state { author_of, Change, database, State, Versions }
 
 const page_size = 100
@@ -59,4 +59,4 @@ fn reply_for(id: Int, change: Change) -> RecordReply {
   RecordReply { id, kind, name: change.name, before, after, by: change.by, at: change.at }
 }
 
-fn stage_json(stage: Stage?) -> RawJson { json.encode_raw(stage.map(stages.reply_for)) }
+fn stage_json(stage: Stage?) -> RawJson { json.encode_raw(stage.map(StageJson.new)) }

@@ -6,6 +6,7 @@ import server/http { Request, Response, SignedIn }
 import server/private_rows { Private }
 import server/verbs { Verbs }
 import ./access { OpenCable }
+import ./shapes { NoteJson }
 import ./span { Span }
 import ./state { database, Exclusion, Note, Reason, State }
 import ./timeline { is_covered }
@@ -20,14 +21,13 @@ pub fn add_routes(edit router: http.Router<Text>) {
 
 data NewExclusion is Json { from: Moment, until: Moment, reason: Reason }
 data NewLift is Json { reason: Reason }
-data NoteReply is Json { reason: Text, by: Text, at: Moment }
 
 data RecordReply {
   id: Int,
   from: Moment,
   until: Moment,
-  note: format.Flat<NoteReply>,
-  lifted: NoteReply?,
+  note: format.Flat<NoteJson>,
+  lifted: NoteJson?,
 }
 
 RecordReply is Json { writes_null = true }
@@ -43,21 +43,11 @@ fn reply_for(state: State, cable: OpenCable, id: Int) -> RecordReply {
 
   stored = state.exclusions.get(cable.record_key(id)) else panic("records are never removed")
   Exclusion { span, note } = cable.open(stored)
-  lifted = state.lifts.get(cable.record_key(id)).map(lift => note_reply(cable.open(lift)))
-  RecordReply {
-    id,
-    from: span.from,
-    until: span.until,
-    note: format.Flat(note_reply(note)),
-    lifted,
-  }
+  lifted = state.lifts.get(cable.record_key(id)).map(lift => NoteJson(cable.open(lift)))
+  RecordReply { id, from: span.from, until: span.until, note: format.Flat(NoteJson(note)), lifted }
 }
 
-fn note_reply(note: Note) -> NoteReply {
-  NoteReply { reason: note.reason, by: note.by, at: note.at }
-}
-
-spec fn is_shown_as(saved: Note?, shown: NoteReply?) -> Bool {
+spec fn is_shown_as(saved: Note?, shown: NoteJson?) -> Bool {
   saved?.reason == shown?.reason and saved?.by == shown?.by and saved?.at == shown?.at
 }
 

@@ -10,8 +10,8 @@ import server/saved_state { Tx }
 import server/verbs { Verbs }
 import ./access
 import ./batch { Batch, BatchNumber, is_batch, max_readings }
-import ./endurance { Kilonewtons }
 import ./history
+import ./shapes { ReadingJson }
 import ./state { database, State }
 
 // A reading from further in the future would make the gauge's next batches out of order.
@@ -68,15 +68,8 @@ pub fn revoke_key(edit state: State, edit tx: Tx, bridge: Str, cable: Str) {
   state.gauge_keys.remove((bridge, cable))
 }
 
-type Tension = Kilonewtons where -100_000 <= it <= 100_000
-pub data SentReading is Json { at: Moment, kn: Tension }
-data SentBatch is Json { readings: List<SentReading> }
+data SentBatch is Json { readings: List<ReadingJson> }
 data Receipt is Json { number: Int, readings: Int }
-
-// A saved reading, in the form that its gauge sent.
-pub fn as_sent(reading: batch.Reading) -> SentReading {
-  SentReading { at: reading.at, kn: Kilonewtons.units(reading.load) }
-}
 
 fn SentBatch.checked(self, now: Moment) -> Batch {
   // What's saved is what was sent.

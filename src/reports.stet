@@ -9,9 +9,9 @@ import ./access { OpenCable }
 import ./arrivals { Numbers }
 import ./endurance { Kilonewtons, Rating, whole_life }
 import ./exclusions
-import ./gauges { as_sent, SentReading }
 import ./paging
 import ./schedule { Schedule }
+import ./shapes { ReadingJson }
 import ./state { database, State }
 import ./walk
 import ./wear { Doubt, Figure }
@@ -110,8 +110,8 @@ data CableWear {
   stages: List<StageReply>,
   cycles_by_size: List<SizeCount>,
   last_reading_at: Moment?,
-  lowest_reading: SentReading?,
-  highest_reading: SentReading?,
+  lowest_reading: ReadingJson?,
+  highest_reading: ReadingJson?,
   missing_batches: List<Numbers>,
   withdrawn_batches: Int,
   bridge_changes: Int,
@@ -153,8 +153,8 @@ fn wear_of(
     }),
     cycles_by_size: counts_by_size(report.latest.rating, cable.settings.endurance),
     last_reading_at: report.latest.last_at,
-    lowest_reading: report.latest.outline.map(found => as_sent(found.lowest)),
-    highest_reading: report.latest.outline.map(found => as_sent(found.highest)),
+    lowest_reading: report.latest.outline.map(found => ReadingJson(found.lowest)),
+    highest_reading: report.latest.outline.map(found => ReadingJson(found.highest)),
     missing_batches: report.latest.missing,
     withdrawn_batches: state.withdrawal_count(cable.bridge(), cable.name),
     bridge_changes: state.change_count(cable.bridge()),

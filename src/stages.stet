@@ -9,6 +9,7 @@ import ./access { Viewer }
 import ./changes
 import ./name { Name }
 import ./schedule { max_stages, Refusal, Schedule, Stage }
+import ./shapes { StageJson }
 import ./state { database, State }
 
 pub fn add_routes(edit router: http.Router<Text>) {
@@ -18,18 +19,12 @@ pub fn add_routes(edit router: http.Router<Text>) {
 }
 
 data Times is Json { starts_at: Moment, ends_at: Moment? }
-pub data StageReply { name: Text, starts_at: Moment, ends_at: Moment? }
-pub StageReply is Json { writes_null = true }
-data StageList is Json { stages: List<StageReply> }
-
-pub fn reply_for(stage: Stage) -> StageReply {
-  StageReply { name: stage.name, starts_at: stage.starts_at, ends_at: stage.ends_at }
-}
+data StageList is Json { stages: List<StageJson> }
 
 fn list(caller: SignedIn<Text>, request: Request, bridge: Str) -> StageList {
   database.read(request, state => {
     schedule = access.viewer_for(state, caller, bridge).schedule(state)
-    StageList { stages: schedule.stages.map(reply_for) }
+    StageList { stages: schedule.stages.map(StageJson.new) }
   })
 }
 
@@ -46,7 +41,7 @@ fn put(
     new = Stage { name: stage, starts_at: times.starts_at, ends_at: times.ends_at }
     schedule.put(new) catch refusal { fail error_for(refusal) }
     save(edit state, tx, engineer, stage, schedule)
-    http.json_of(200, reply_for(new))
+    http.json_of(200, StageJson(new))
   })
 }
 

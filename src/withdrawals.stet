@@ -5,8 +5,8 @@ import json { Json }
 import server/http { Request, Response, SignedIn }
 import server/verbs { Verbs }
 import ./access { OpenCable }
-import ./gauges { SentReading }
 import ./history
+import ./shapes { NoteJson, ReadingJson }
 import ./state { database, Note, Reason, State }
 
 pub fn add_routes(edit router: http.Router<Text>) {
@@ -16,11 +16,11 @@ pub fn add_routes(edit router: http.Router<Text>) {
 
 // A number that no batch could have gets 404, like any other that isn't saved.
 data NewWithdrawal is Json { batch: Int, reason: Reason }
-data RecordReply is Json { id: Int, batch: Int, reason: Text, by: Text, at: Moment }
-data WholeRecord is Json { record: format.Flat<RecordReply>, readings: List<SentReading> }
+data RecordReply is Json { id: Int, batch: Int, note: format.Flat<NoteJson> }
+data WholeRecord is Json { record: format.Flat<RecordReply>, readings: List<ReadingJson> }
 
 fn reply_for(id: Int, number: Int, note: Note) -> RecordReply {
-  RecordReply { id, batch: number, reason: note.reason, by: note.by, at: note.at }
+  RecordReply { id, batch: number, note: format.Flat(NoteJson(note)) }
 }
 
 fn create(
@@ -72,6 +72,6 @@ fn whole_record(state: State, cable: OpenCable, id: Int) -> WholeRecord {
   kept = cable.open(stored)
   WholeRecord {
     record: format.Flat(reply_for(id, kept.number, kept.note)),
-    readings: kept.batch.readings.map(gauges.as_sent),
+    readings: kept.batch.readings.map(ReadingJson.new),
   }
 }

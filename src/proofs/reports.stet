@@ -26,7 +26,7 @@ spec fn are_in_force(spans: [span.Span], state: State, cable: OpenCable) -> Bool
   }
 }
 
-spec fn is_shown_as(saved: batch.Reading?, shown: SentReading?) -> Bool {
+spec fn is_shown_as(saved: batch.Reading?, shown: ReadingJson?) -> Bool {
   saved?.at == shown?.at and saved?.load == shown?.kn.units
 }
 
