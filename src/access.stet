@@ -10,6 +10,12 @@ import ./state { admin_role, Cable, Role, State }
 
 pub fn is_admin(member: Member) -> Bool { member.role >= admin_role }
 
+// The ids of the bridges that the caller works on.
+pub fn bridges_of(state: State, caller: http.SignedIn<Text>) -> List<Text> {
+  if caller.role >= admin_role { return state.bridges.all().keys() }
+  state.roles.all_with_key(it => it.member, caller.id).keys().map(key => key.0)
+}
+
 // Someone who may read one bridge's rows.
 pub check Viewer { reader: Reader, pub readonly role: Role }
 

@@ -7,7 +7,7 @@ import server/private_rows { Private }
 import server/saved_state { Tx }
 import server/verbs { Verbs }
 import ./access
-import ./state { admin_role, Bridge, database, Role, State, Title }
+import ./state { Bridge, database, Role, State, Title }
 
 pub fn add_routes(edit router: http.Router<Text>) {
   router.write("POST /bridges", create)
@@ -32,13 +32,7 @@ fn create(caller: Staff<Text>, request: Request, new: NewBridge) -> Response {
 
 fn list(caller: SignedIn<Text>, request: Request) -> BridgeList {
   database.read(request, state => {
-    ids = if caller.role >= admin_role {
-      state.bridges.all().keys()
-    } else {
-      state.roles.all_with_key(it => it.member, caller.id).keys().map(key => key.0)
-    }
-
-    bridges = ids.map(id => {
+    bridges = access.bridges_of(state, caller).map(id => {
       viewer = access.viewer_for(state, caller, id)
       stored = state.bridges.get(id) else panic("a viewer's bridge exists")
       BridgeReply { id, name: viewer.open(stored).name, role: viewer.role }
