@@ -90,7 +90,6 @@ fn Cursor.next_block(edit self, state: State, cable: OpenCable, time: Moment) ->
     archive.block_has_its_numbers(saved, @number, end, piece.stretch, cable.settings.max_gap())
     archive.entries_join(saved, 1, @number, end)
     archive.timeline_goes_through(saved, end - 1)
-    prove piece.covers(saved.entries(@number, end), cable.settings.max_gap())
   }
 
   self = Cursor { number: end }

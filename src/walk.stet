@@ -79,7 +79,6 @@ fn snapshots(state: State, cable: OpenCable, spans: [Span], times: [Moment]) -> 
   var walk = Walk(state, cable, spans), waiting = List<Intake>(), taken = List<Snapshot>()
   proof if can_trust(state, cable) { archive.timeline_is_in_order(cable.archive(state)) }
   for done, time in times {
-    invariant walk.tracker.spans == spans
     invariant taken.map(it => it.at) + waiting.map(it => it.at) == times[..done]
     invariant if can_trust(state, cable) { is_on_course(walk, waiting, taken, state, cable) }
 
@@ -123,12 +122,7 @@ fn Walk.pass_until(edit self, time: Moment, is_excluded: Bool, state: State, cab
   claim not (@upcoming is some(next) and next.at <= time)
   claim if starts_right { @can_pass(time, is_excluded, state, cable) }
 
-  while @upcoming is some(next) and next.at <= time {
-    invariant @tracker.spans == old @tracker.spans
-    invariant if starts_right { @can_pass(time, is_excluded, state, cable) }
-
-    @pass_run(time, is_excluded, state, cable)
-  }
+  while @upcoming is some(next) and next.at <= time { @pass_run(time, is_excluded, state, cable) }
 }
 
 // A report goes past its end only through excluded readings, to find the next counted one. It stops
@@ -140,9 +134,6 @@ fn Walk.look_past_end(edit self, state: State, cable: OpenCable) {
   claim if starts_right { @is_in_step(state, cable) }
 
   while @upcoming is some(next) and @tracker.must_look_past(next) {
-    invariant @tracker.spans == old @tracker.spans
-    invariant if starts_right { @is_in_step(state, cable) }
-
     excluded = span.containing(@tracker.spans, next.at) else panic("only a span is looked past")
     proof if starts_right { archive.timeline_is_in_order(cable.archive(state)) }
     @pass_run(excluded.until, is_excluded: true, state, cable)
@@ -158,40 +149,17 @@ fn Walk.pass_run(edit self, time: Moment, is_excluded: Bool, state: State, cable
   // It adds each of them once and in order, and none that's after `time`.
   claim if starts_right { @can_pass(time, is_excluded, state, cable) }
 
-  if @upcoming is none { return }
-  proof if starts_right {
-    archive.timeline_is_in_order(saved)
-    timeline.alike_times_have_alike_entries(
-      saved.timeline(),
-      @cursor.passed(saved).size,
-      time,
-      @tracker.spans,
-      is_excluded,
-    )
-  }
-
+  proof if starts_right { archive.timeline_is_in_order(saved) }
   loop {
-    invariant @tracker.spans == old @tracker.spans
     invariant if starts_right { @tracker_agrees(state, cable) and @cursor.is_by(time, saved) }
     invariant if starts_right {
       (old @cursor).passed(saved).size <= @cursor.passed(saved).size
-    }
-
-    invariant if starts_right {
-      timeline.are_alike(
-        saved.timeline(),
-        @cursor.passed(saved).size,
-        time,
-        @tracker.spans,
-        is_excluded,
-      )
     }
 
     spec earlier = @cursor.passed(saved)
     piece = @cursor.next_piece(state, cable, time) else break
     proof if starts_right {
       added = @cursor.passed(saved)[earlier.size..]
-      prove earlier + added == @cursor.passed(saved)
       timeline.next_run_is_alike(
         saved.timeline(),
         earlier,

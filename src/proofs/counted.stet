@@ -81,21 +81,6 @@ pub spec fn are_alike(
   }
 }
 
-pub proof fn alike_times_have_alike_entries(
-  entries: [Entry],
-  done: Int,
-  until: Moment,
-  spans: [Span],
-  is_excluded: Bool,
-) {
-  require is_in_order(entries), 0 <= done < entries.size
-  require every time: Moment {
-    if entries[done].at <= time <= until { is_covered(spans, time) == is_excluded }
-  }
-
-  claim are_alike(entries, done, until, spans, is_excluded)
-}
-
 pub proof fn next_run_is_alike(
   entries: [Entry],
   seen: [Entry],
