@@ -1,5 +1,5 @@
 // Reads the wear of a bridge whose cables take longer to report than one request may last. It takes
-// a few minutes, and 2 GB of disk. README.md says how to run it.
+// a few minutes, and 5 GB of disk. README.md says how to run it.
 import json { Json }
 import random
 import web
@@ -8,7 +8,7 @@ import /test/driver { batch_size, Row, time_of }
 data Times is Json { starts_at: Moment, ends_at: Moment }
 
 const cable_count = 50
-const batch_count = 400
+const batch_count = 1000
 const stage_count = 500
 
 fn main() {
